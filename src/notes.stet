@@ -1,0 +1,167 @@
+// A trip's notes, which name their cave and then have a line for each measurement:
+//
+//     *cave badger
+//     A1 A2 12.50 045 -5  ; a comment
+//
+// The notes are cut at the names, and the bytes between the names are kept as they were written.
+// So renaming can't touch a reading, and comments may be in any encoding.
+import ./length { Length }
+
+pub type Name = Text
+  where is_name(it),
+    "a name is letters and digits, and after the first character it may have any of _ - . + '"
+
+pub fn is_name(word: Str) -> Bool {
+  first = word.bytes.first() else return false
+  is_alphanumeric(first)
+    and word.bytes.all(byte => is_alphanumeric(byte) or byte is '_' | '-' | '.' | '+' | '\'')
+}
+
+fn is_alphanumeric(byte: u8) -> Bool { byte.is_letter() or byte.is_digit() or byte >= 128 }
+
+// One measurement between two stations.
+pub data Leg {
+  line: Int,
+  lead: List<u8>,  // all that comes between the previous leg, or the cave's name, and `from`
+  from: Name,
+  gap: List<u8>,
+  to: Name,
+  readings: List<u8>,  // the rest of the line: the distance, the bearing and whatever follows
+  length: Length,
+}
+
+pub data Notes { preamble: List<u8>, cave: Name, legs: List<Leg>, ending: List<u8> }
+
+pub table Mistake | message: Str {
+  no_cave         | "the notes have to begin with *cave NAME"
+  bad_name        | "expected FROM TO DISTANCE BEARING, but FROM or TO isn't a station's name"
+  bad_distance    | "expected FROM TO DISTANCE BEARING, but DISTANCE isn't a number such as 12.50"
+  no_bearing      | "expected FROM TO DISTANCE BEARING, but there's no BEARING"
+}
+
+pub data Unreadable { line: Int, mistake: Mistake }
+
+// ## Writing
+
+fn Leg.written(self) -> List<u8> { @lead + @from.bytes + @gap + @to.bytes + @readings }
+
+pub fn Notes.written(self) -> List<u8> {
+  @preamble + @cave.bytes + @legs.flat_map(leg => leg.written()) + @ending
+}
+
+// ## Reading
+
+const blanks = ascii_set(" \t")
+const line_breaks = ascii_set("\r\n")
+const word_ends = ascii_set(" \t\r\n;")
+const byte_order_mark = "\u{feff}"
+
+data Span { start: Size, end: Size } where start <= end
+
+fn Span.is_empty(self) -> Bool { @start == @end }
+
+type Reader { text: [u8], at: Size, line: Int } where at <= text.size
+
+fn Reader.new(text: [u8]) -> Reader {
+  Reader { text, at: if text.starts_with(byte_order_mark) { 3 } else { 0 }, line: 1 }
+}
+
+fn Reader.skip_to(edit self, stops: AsciiSet) {
+  @at += @text[@at..].find_in(stops) else (@text.size - @at)
+}
+
+// Moves to the next word, past blank lines and comments. Returns false at the end of the text.
+fn Reader.find_word(edit self) -> Bool {
+  claim @at >= old @at
+
+  while @text.get(@at) is some(byte) {
+    if not word_ends.has(byte) { return true }
+    if byte == ';' {
+      @skip_to(line_breaks)
+      continue
+    }
+
+    if byte == '\n' or (byte == '\r' and @text.get(@at + 1) != '\n') { @line += 1 }
+    @at += 1
+  }
+
+  false
+}
+
+// Reads the line's next word, which is empty if only a comment is left.
+fn Reader.word(edit self) -> Span {
+  start = @text.skip(@at, blanks)
+  @at = start
+  @skip_to(word_ends)
+  Span { start, end: @at }
+}
+
+fn Reader.bytes_of(self, span: Span) -> [u8] { @text[span.start..span.end] }
+
+fn Reader.name_at(self, span: Span) -> Name? { Name.of(try @bytes_of(span).utf8()) }
+
+fn Reader.unreadable(self, mistake: Mistake) -> Unreadable { Unreadable { line: @line, mistake } }
+
+// Reads the line `*cave NAME`, and returns the name and where it is.
+fn Reader.cave(edit self) -> (Span, Name) {
+  claim if succeeds { result.0.end <= @at and result.1.bytes == @bytes_of(result.0) }
+
+  _ = @find_word()
+  keyword = @word()
+  span = @word()
+  extra = @word()
+  if @bytes_of(keyword) != "*cave".bytes or not extra.is_empty() { fail @unreadable(:no_cave) }
+
+  (span, @name_at(span) else fail @unreadable(:no_cave))
+}
+
+// Reads a leg to the end of its line. Its lead is all that has been skipped since `lead_start`.
+fn Reader.leg(edit self, lead_start: Size) -> Leg {
+  require lead_start <= @at
+  claim if succeeds {
+    lead_start <= @at and result.written() == @text[lead_start..@at]
+  }
+
+  from = @word()
+  to = @word()
+  distance = @word()
+  bearing = @word()
+  @skip_to(line_breaks)
+
+  leg = Leg {
+    line: @line,
+    lead: @text[lead_start..from.start],
+    from: @name_at(from) else fail @unreadable(:bad_name),
+    gap: @text[from.end..to.start],
+    to: @name_at(to) else fail @unreadable(:bad_name),
+    readings: @text[to.end..@at],
+    length: Length.read(@bytes_of(distance)) else fail @unreadable(:bad_distance),
+  }
+
+  if bearing.is_empty() { fail @unreadable(:no_bearing) }
+
+  leg
+}
+
+// Reads just the cave's name, so that a mistake in another cave's notes can't hold up a join.
+pub fn cave_of(text: [u8]) -> Name {
+  var reader = Reader(text)
+  reader.cave().1
+}
+
+pub fn parse(text: [u8]) -> Notes {
+  // Reading loses nothing: the notes are written back byte for byte.
+  claim if succeeds { result.written() == text }
+
+  var reader = Reader(text), legs = List<Leg>()
+  (span, cave) = reader.cave()
+  var done = span.end
+  while reader.find_word() {
+    invariant reader.text == text and span.end <= done <= reader.at
+    invariant legs.flat_map(leg => leg.written()) == text[span.end..done]
+    legs.push(reader.leg(done))
+    done = reader.at
+  }
+
+  Notes { preamble: text[..span.start], cave, legs, ending: text[done..] }
+}
