@@ -104,7 +104,9 @@ fn Reader.unreadable(self, mistake: Mistake) -> Unreadable { Unreadable { line: 
 
 // Reads the line `*cave NAME`, and returns the name and where it is.
 fn Reader.cave(edit self) -> (Span, Name) {
-  claim if succeeds { result.0.end <= @at and result.1.bytes == @bytes_of(result.0) }
+  claim if succeeds {
+    result.0.end <= @at and result.1.bytes == @bytes_of(result.0)
+  }
 
   _ = @find_word()
   keyword = @word()
@@ -159,6 +161,7 @@ pub fn parse(text: [u8]) -> Notes {
   while reader.find_word() {
     invariant reader.text == text and span.end <= done <= reader.at
     invariant legs.flat_map(leg => leg.written()) == text[span.end..done]
+
     legs.push(reader.leg(done))
     done = reader.at
   }
