@@ -59,3 +59,81 @@ pub fn Aliases.of_matches(request: Request) -> Aliases {
 
   aliases
 }
+
+// Every incoming station gets its old cave as a prefix, even if its name is free today. If badger's
+// A21 kept its name, the next party to extend otter's series from A20 would use it again.
+fn unused_name(station: Station, taken: Set<Name>) -> Name {
+  claim not taken.has(result)
+
+  var name = "{station.cave}_{station.name}", number = 1
+  while taken.has(name) {
+    number += 1
+    name = "{station.cave}_{station.name}_{number}"
+  }
+
+  Name.of(name) else panic("names that are joined by _ make a name")
+}
+
+// Returns the names in the joined cave that the aliases or these stations use.
+fn Aliases.taken_names(self, stations: [Station]) -> Set<Name> {
+  claim every station, name in @names {
+    result.has(name) and (station.cave != @cave or result.has(station.name))
+  }
+
+  claim every station in stations { station.cave != @cave or result.has(station.name) }
+
+  var taken = Set<Name>()
+  for station, name in @names {
+    taken.add(name)
+    if station.cave == @cave { taken.add(station.name) }
+  }
+
+  for station in stations {
+    if station.cave == @cave { taken.add(station.name) }
+  }
+
+  taken
+}
+
+// Picks a name in the joined cave for each of these stations that has none.
+pub fn Aliases.name_all(edit self, stations: [Station]) {
+  claim @cave == old @cave
+  claim every station in stations { @resolve(station).cave == @cave }
+
+  // A station that has a name there keeps it.
+  claim every station: Station {
+    if (old self).resolve(station).cave == @cave {
+      @resolve(station) == (old self).resolve(station)
+    }
+  }
+
+  // No two stations come to share a name, and none that shared one are parted.
+  claim every a in stations {
+    every b in stations {
+      (@resolve(a) == @resolve(b)) == ((old self).resolve(a) == (old self).resolve(b))
+    }
+  }
+
+  var taken = @taken_names(stations)
+  for at, station in stations {
+    invariant @cave == old @cave
+    invariant every key, name in @names {
+      taken.has(name) and (key.cave != @cave or taken.has(key.name))
+    }
+    invariant every _, name in @names { not @names.has(Station { cave: @cave, name }) }
+    invariant every a in stations { a.cave != @cave or taken.has(a.name) }
+    invariant every a in stations[..at] { @resolve(a).cave == @cave }
+    invariant every a: Station {
+      if (old self).resolve(a).cave == @cave { @resolve(a) == (old self).resolve(a) }
+    }
+    invariant every a in stations {
+      every b in stations {
+        (@resolve(a) == @resolve(b)) == ((old self).resolve(a) == (old self).resolve(b))
+      }
+    }
+    if @resolve(station).cave == @cave { continue }
+    name = unused_name(station, taken)
+    taken.add(name)
+    @names[station] = name
+  }
+}

@@ -18,3 +18,24 @@ test "a chain of matches makes one station, even of two in the same cave" {
 test "the order of the matches and repeats among them make no difference" {
   expect request_for("B2=A1 B1=A2 B1=A1 B2=A1") == request_for("B1=A1 B1=A2 B2=A1")
 }
+
+fn new_names(matches: Str, stations: [Station]) -> List<Text> {
+  var aliases = Aliases.of_matches(request_for(matches))
+  aliases.name_all(stations)
+  stations.map(station => "{aliases.resolve(station).name}")
+}
+
+test "incoming stations get their cave as a prefix, and the others keep their names" {
+  expect new_names("B7=A2", [badger("A1"), badger("B7"), badger("A1"), otter("A1"), otter("A2")])
+    == ["badger_A1", "A2", "badger_A1", "A1", "A2"]
+}
+
+test "a name that's taken gets a number" {
+  expect new_names("", [badger("A"), badger("A_2"), otter("badger_A")])
+    == ["badger_A_2", "badger_A_2_2", "badger_A"]
+}
+
+test "the names in an alias are taken, even if no trip uses them any more" {
+  expect new_names("B=badger_X B=badger_Y", [badger("X"), badger("Y")])
+    == ["badger_X_2", "badger_Y_2"]
+}
