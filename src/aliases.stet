@@ -120,17 +120,20 @@ pub fn Aliases.name_all(edit self, stations: [Station]) {
     invariant every key, name in @names {
       taken.has(name) and (key.cave != @cave or taken.has(key.name))
     }
+
     invariant every _, name in @names { not @names.has(Station { cave: @cave, name }) }
     invariant every a in stations { a.cave != @cave or taken.has(a.name) }
     invariant every a in stations[..at] { @resolve(a).cave == @cave }
     invariant every a: Station {
       if (old self).resolve(a).cave == @cave { @resolve(a) == (old self).resolve(a) }
     }
+
     invariant every a in stations {
       every b in stations {
         (@resolve(a) == @resolve(b)) == ((old self).resolve(a) == (old self).resolve(b))
       }
     }
+
     if @resolve(station).cave == @cave { continue }
     name = unused_name(station, taken)
     taken.add(name)

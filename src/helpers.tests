@@ -1,6 +1,7 @@
 // The tests join a cave called badger into one called otter.
 import ./notes { Name }
 import ./request { Match, Request, Station }
+import ./trips { Trip }
 
 pub fn name(text: Str) -> Name { Name.of(text) else panic("{text} isn't a name") }
 
@@ -16,4 +17,8 @@ pub fn request_for(matches: Str) -> Request {
   })
 
   Request("badger", "otter", pairs)
+}
+
+pub fn trip(document: Str, text: Str) -> Trip {
+  Trip { document, notes: notes.parse(text) catch _ { panic("{document} can't be read") } }
 }
