@@ -1,0 +1,196 @@
+// The stages of a join, as a series of writes that each change one document:
+//
+// 1. Publish an alias for every station that's to be renamed. This connects the caves.
+// 2. Rewrite the trips. An old name and a new one mean the same, so it's safe to stop anywhere.
+// 3. Retire the aliases, now that no trip needs them.
+import ./aliases { Aliases }
+import ./notes { Leg }
+import ./request { Request, Station }
+import ./trips { Trip, differ_only_in_names, stations_in }
+
+// What the archive holds of the two caves: their trips, and the aliases that are in force.
+pub data Survey { trips: List<Trip>, aliases: Aliases }
+
+pub type Write = publish(Aliases) | rewrite(Trip) | retire(Aliases)
+
+// The aliases would join both ends of this leg.
+pub data Collapse { document: Text, leg: Leg }
+
+// ## Terms for the claims
+
+// One end of one leg, by its position. Passages are connected where two ends meet at one station.
+pub data End { trip: Size, leg: Size, is_far: Bool }
+
+// The station that's written at this end, or none if there's no such leg.
+pub spec fn Survey.written_at(self, end: End) -> Station? {
+  trip = @trips.get(end.trip) else return none
+  leg = trip.notes.legs.get(end.leg) else return none
+  Station { cave: trip.notes.cave, name: if end.is_far { leg.to } else { leg.from } }
+}
+
+// The station that someone finds at this end, if they read the trips with these aliases.
+pub spec fn Survey.station_at(self, end: End, aliases: Aliases) -> Station? {
+  written = @written_at(end) else return none
+  aliases.resolve(written)
+}
+
+pub spec fn Survey.meet(self, a: End, b: End) -> Bool {
+  @station_at(a, @aliases) == @station_at(b, @aliases)
+}
+
+// Whether `after` is what the archive holds once it has carried out this write.
+pub spec fn Survey.becomes(self, write: Write, after: Survey) -> Bool {
+  match write {
+    :publish(aliases) => after.trips == @trips and after.aliases == aliases
+    :retire(_) => after.trips == @trips and after.aliases.names.is_empty()
+    :rewrite(trip) => {
+      after.aliases == @aliases and any at, was in @trips {
+        differ_only_in_names(was, trip) and after.trips == @trips.with_item_at(at, trip)
+      }
+    }
+  }
+}
+
+// ## The join
+
+// Converts one trip by the aliases that are in force, which leaves each end at the same station.
+fn Survey.rewrite(edit self, at: Size) -> Trip {
+  require at < @trips.size
+  proved require every end: End {
+    if @station_at(end, @aliases) is some(station) { station.cave == @aliases.cave }
+  }
+
+  claim identical(@aliases, old @aliases) and @trips == (old @trips).with_item_at(at, result)
+  claim differ_only_in_names((old @trips)[at], result) and result.is_converted(@aliases)
+  claim every end: End {
+    @station_at(end, @aliases) == (old self).station_at(end, @aliases)
+  }
+
+  prove every index, leg in @trips[at].notes.legs {
+    @station_at(End { trip: at, leg: index, is_far: false }, @aliases)
+        == @aliases.resolve(@trips[at].station(leg.from))
+      and @station_at(End { trip: at, leg: index, is_far: true }, @aliases)
+        == @aliases.resolve(@trips[at].station(leg.to))
+  }
+
+  trip = @trips[at].converted(@aliases)
+  @trips[at] = trip
+  trip
+}
+
+type Stage = publishing | rewriting | finished
+
+// `survey` is what the archive holds once the writes so far have been made. The trips before
+// `next_trip` need no more writes.
+pub type Join {
+  pub readonly survey: Survey,
+  pub readonly planned: Aliases,
+  stage: Stage,
+  next_trip: Size,
+}
+  claim @next_trip <= @survey.trips.size
+  claim every at in 0..@next_trip { @survey.trips[at].is_converted(@planned) }
+  claim every end: End {
+    if @survey.station_at(end, @planned) is some(station) { station.cave == @planned.cave }
+  }
+  claim every a: End, b: End {
+    if @survey.meet(a, b) { @will_meet(a, b) }
+  }
+  claim @stage != :rewriting or @survey.aliases == @planned
+  claim @stage != :finished
+    or (@next_trip == @survey.trips.size and @survey.aliases.names.is_empty())
+
+pub spec fn Join.will_meet(self, a: End, b: End) -> Bool {
+  @survey.station_at(a, @planned) == @survey.station_at(b, @planned)
+}
+
+// Plans the join. If it's already under way, its aliases stand, and new stations are added to them.
+pub fn Join.begin(take survey: Survey, request: Request) -> Join {
+  require survey.aliases.cave == request.into
+  spec start = old survey
+  spec is_new = start.aliases.names.is_empty()
+  claim if succeeds { result.survey == start }
+
+  // Two ends will share a name only if the matches say that they're at the same station.
+  claim if succeeds and is_new {
+    every a: End, b: End {
+      if start.written_at(a) is some(x) and start.written_at(b) is some(y) {
+        result.will_meet(a, b) == request.says_same(x, y)
+      }
+    }
+  }
+
+  claim if succeeds and not is_new {
+    every a: End, b: End { result.will_meet(a, b) == start.meet(a, b) }
+  }
+
+  // No measurement will have both ends at one station, unless it was written that way.
+  claim if succeeds {
+    every near: End {
+      far = End { ..near, is_far: true }
+      if result.will_meet(near, far) { start.written_at(near) == start.written_at(far) }
+    }
+  }
+
+  // A new join is refused for no other reason.
+  claim if fails and is_new {
+    any trip in start.trips {
+      any leg in trip.notes.legs {
+        leg.from != leg.to and request.says_same(trip.station(leg.from), trip.station(leg.to))
+      }
+    }
+  }
+
+  var planned = copy survey.aliases
+  if planned.names.is_empty() { planned = Aliases.of_matches(request) }
+  planned.name_all(stations_in(survey.trips))
+
+  for trip in survey.trips {
+    for leg in trip.notes.legs {
+      if trip.collapses(leg, planned) { fail Collapse { document: trip.document, leg } }
+    }
+  }
+
+  Join { survey, planned, stage: :publishing, next_trip: 0 }
+}
+
+// Returns the next write, and counts it as made. Returns none once the join is finished.
+pub fn Join.next_write(edit self) -> Write? {
+  claim if result is some(write) { (old @survey).becomes(write, @survey) }
+
+  // Connected passages stay connected after every write.
+  claim every a: End, b: End {
+    if (old @survey).meet(a, b) { @survey.meet(a, b) }
+  }
+
+  // After every write, the ends that meet are just those that were planned to.
+  claim every a: End, b: End { @survey.meet(a, b) == (old self).will_meet(a, b) }
+  claim every a: End, b: End { @will_meet(a, b) == (old self).will_meet(a, b) }
+
+  // At the end there's one cave, and it has no aliases.
+  claim if result is none {
+    @survey.aliases.names.is_empty()
+      and every trip in @survey.trips { trip.notes.cave == @planned.cave }
+  }
+
+  if @stage == :finished { return none }
+  if @stage == :publishing {
+    @stage = :rewriting
+    if @survey.aliases != @planned {
+      @survey.aliases = @planned
+      return :publish(@planned)
+    }
+  }
+
+  if @survey.trips[@next_trip..].find_where(trip => not trip.is_converted(@planned)) is some(skip) {
+    at = @next_trip + skip
+    trip = @survey.rewrite(at)
+    @next_trip = at + 1
+    return :rewrite(trip)
+  }
+
+  @next_trip = @survey.trips.size
+  @stage = :finished
+  @survey.aliases = Aliases.empty(@planned.cave)
+  :retire(@planned)
+}
