@@ -10,6 +10,12 @@ pub type Aliases { pub readonly cave: Name, pub readonly names: Map<Station, Nam
 
 pub fn Aliases.empty(cave: Name) -> Aliases { Aliases { cave, names: Map() } }
 
+// Returns none if one alias leads to another.
+pub fn Aliases.of(cave: Name, take names: Map<Station, Name>) -> Aliases? {
+  if names.any((_, name) => names.has(Station { cave, name })) { return none }
+  Aliases { cave, names }
+}
+
 pub fn Aliases.resolve(self, station: Station) -> Station {
   name = @names.get(station) else return station
   Station { cave: @cave, name }

@@ -1,4 +1,5 @@
 // What the user asks for: which cave to fold into which, and which of their stations are the same.
+import json { Json }
 import ./notes { Name }
 
 // A name only means something inside its cave, so A1 in one isn't A1 in another.
@@ -6,6 +7,8 @@ pub data Station { cave: Name, name: Name }
 
 // A station's name in the cave that's being folded in, and its name in the cave that remains.
 pub data Match { from: Name, into: Name }
+
+pub Match is Json
 
 pub Match is Shown {
   fn text(self) -> Text { "{@from}={@into}" }

@@ -1,0 +1,62 @@
+// The document in which a join keeps its aliases. It's all that a later run needs to carry on, on
+// any member's machine, and afterward it's the record of which names changed.
+import json { Json }
+import ./aliases { Aliases }
+import ./notes { Name }
+import ./request { Match, Request, Station }
+
+pub data NameChange { cave: Name, name: Name, new_name: Name }
+
+// `aliases` are in force. When the join finishes they move to `renamed`, which is only history.
+pub data Record {
+  from: Name,
+  into: Name,
+  matches: List<Match>,
+  aliases: List<NameChange>,
+  renamed: List<NameChange>,
+}
+
+pub Record is Json { is_saved = true }
+
+pub fn name_changes(aliases: Aliases) -> List<NameChange> {
+  aliases.names.map((station, new_name) => {
+    NameChange { cave: station.cave, name: station.name, new_name }
+  })
+}
+
+pub fn Record.under_way(request: Request, aliases: Aliases) -> Record {
+  Request { from, into, matches } = request
+  Record { from, into, matches, aliases: name_changes(aliases), renamed: [] }
+}
+
+pub fn Record.finished(request: Request, aliases: Aliases) -> Record {
+  Request { from, into, matches } = request
+  Record { from, into, matches, aliases: [], renamed: name_changes(aliases) }
+}
+
+pub fn Record.is_finished(self) -> Bool { @aliases.is_empty() }
+
+pub fn Record.request(self) -> Request { Request(@from, @into, @matches) }
+
+pub fn Record.written(self) -> List<u8> { "{json.pretty(json.encode(self))}\n".into_bytes() }
+
+// Returns the aliases that are in force, or none if they aren't ones that this command could have
+// picked. Any member can edit the record, and two stations that were given one name by a slip
+// couldn't be told apart again.
+pub fn Record.checked_aliases(self) -> Aliases? {
+  var names = Map<Station, Name>(), uses = Map<Name, Int>()
+  for alias in @aliases {
+    names[Station { cave: alias.cave, name: alias.name }] = alias.new_name
+    uses.increment(alias.new_name)
+  }
+
+  if names.size != @aliases.size { return none }
+
+  matched = Aliases.of_matches(@request()).names
+  if matched.any((station, name) => names.get(station) != name) { return none }
+  for station, name in names {
+    if not matched.has(station) and (station.cave != @from or uses[name] > 1) { return none }
+  }
+
+  Aliases.of(@into, names)
+}

@@ -1,0 +1,44 @@
+import ./helpers { badger, request_for }
+
+fn sample_aliases() -> Aliases {
+  var aliases = Aliases.of_matches(request_for("B1=A1 B1=A2"))
+  aliases.name_all([badger("B2"), badger("B3")])
+  aliases
+}
+
+fn sample() -> Record {
+  Record.under_way(request_for("B1=A1 B1=A2"), sample_aliases())
+}
+
+test "a record gives back the request and the aliases" {
+  record = json.decode<Record>(sample().written())
+  expect record.request() == request_for("B1=A1 B1=A2")
+  expect record.checked_aliases() == sample_aliases()
+  expect not record.is_finished()
+}
+
+test "a finished record has no aliases, but remembers the name changes" {
+  record = Record.finished(request_for("B1=A1 B1=A2"), sample_aliases())
+  expect record.is_finished() and record.aliases.is_empty()
+  expect record.renamed == sample().aliases
+}
+
+test "an alias that was added by hand is refused if it could confuse two stations" {
+  var record = sample()
+  record.aliases.push(
+    each(
+      NameChange { cave: "badger", name: "B4", new_name: "badger_B2" },  // another station's name
+      NameChange { cave: "badger", name: "B4", new_name: "A2" },  // a matched station's name
+      NameChange { cave: "badger", name: "B4", new_name: "A1" },  // a name that's being dropped
+      NameChange { cave: "badger", name: "B2", new_name: "other" },  // a second name
+      NameChange { cave: "otter", name: "A9", new_name: "other" },  // nothing to do with a match
+    )
+  )
+  expect record.checked_aliases() is none
+}
+
+test "a record that has lost a match's alias is refused" {
+  var record = sample()
+  _ = record.aliases.remove(0)
+  expect record.checked_aliases() is none
+}
