@@ -13,8 +13,8 @@ pub data Survey { trips: List<Trip>, aliases: Aliases }
 
 pub type Write = publish(Aliases) | rewrite(Trip) | retire(Aliases)
 
-// The aliases would join both ends of this leg.
-pub data Collapse { document: Text, leg: Leg }
+// Both ends of this leg would be at `station`.
+pub data Collapse { document: Text, leg: Leg, station: Station }
 
 // ## Terms for the claims
 
@@ -147,7 +147,10 @@ pub fn Join.begin(take survey: Survey, request: Request) -> Join {
 
   for trip in survey.trips {
     for leg in trip.notes.legs {
-      if trip.collapses(leg, planned) { fail Collapse { document: trip.document, leg } }
+      if trip.collapses(leg, planned) {
+        station = planned.resolve(trip.station(leg.from))
+        fail Collapse { document: trip.document, leg, station }
+      }
     }
   }
 

@@ -1,0 +1,148 @@
+// Decides from the archive's documents what's left to do, and turns each write into a document.
+import json
+import ./aliases { Aliases }
+import ./join { Join, Survey, Write }
+import ./notes { Name }
+import ./record { Record }
+import ./request { Request }
+import ./trips { Trip, stations_in }
+
+pub type Documents = Map<Text, List<u8>>
+
+pub data Document { name: Text, content: List<u8> }
+
+pub type Plan = to_do(Join) | done(Record, List<Trip>)
+
+// Why the join can't go ahead until someone corrects the command or a document.
+pub data Refusal { reason: Text }
+
+fn is_trip(name: Str) -> Bool { name.ends_with(".trip") }
+
+fn is_record(name: Str) -> Bool { name.ends_with(".join") }
+
+// The archive may hold other things, such as photographs.
+pub fn is_survey_document(name: Str) -> Bool { is_trip(name) or is_record(name) }
+
+fn record_name(request: Request) -> Text { "{request.from}.join" }
+
+fn involves(request: Request, cave: Name) -> Bool { cave == request.from or cave == request.into }
+
+fn read_trips(documents: Documents, request: Request) -> List<Trip> {
+  var trips = List<Trip>()
+  for name, content in documents {
+    if not is_trip(name) { continue }
+    {
+      if involves(request, notes.cave_of(content)) {
+        trips.push(Trip { document: name, notes: notes.parse(content) })
+      }
+    } catch e {
+      fail Refusal { reason: "{name}, line {e.line}: {e.mistake.message}" }
+    }
+  }
+
+  trips
+}
+
+// Returns this join's record, if it has begun. No other join may be renaming either cave.
+fn read_record(documents: Documents, request: Request) -> Record? {
+  var own: Record? = none
+  for name, content in documents {
+    if not is_record(name) { continue }
+    record = json.decode<Record>(content) catch e {
+      fail Refusal { reason: "{name} is damaged: {e}" }
+    }
+
+    command = "{record.from} {record.into} {record.matches.map(pair => "{pair}").join(" ")}"
+
+    if name == record_name(request) {
+      if record.request() != request {
+        fail Refusal { reason: "{name} shows that this cave has a different join: {command}" }
+      }
+
+      own = record
+    } else if not record.is_finished()
+        and (involves(request, record.from) or involves(request, record.into)) {
+      fail Refusal { reason: "another join has to be finished first: {command}" }
+    }
+  }
+
+  own
+}
+
+// A misspelled name would otherwise leave the caves apart.
+fn check_names(trips: [Trip], request: Request) {
+  for cave in [request.from, request.into] {
+    if not trips.any(trip => trip.notes.cave == cave) {
+      fail Refusal { reason: "the archive has no trips in a cave called {cave}" }
+    }
+  }
+
+  stations = Set.of(stations_in(trips))
+  for pair in request.matches {
+    for station in [request.incoming(pair), request.existing(pair)] {
+      if not stations.has(station) {
+        fail Refusal { reason: "can't match {pair}: {station.cave} has no station {station.name}" }
+      }
+    }
+  }
+}
+
+fn check_no_late_trips(trips: [Trip], request: Request) {
+  late = trips.filter(trip => trip.notes.cave == request.from).map(trip => trip.document)
+  if late.is_empty() { return }
+  fail Refusal {
+    reason: "{request.from} has already been joined into {request.into}, but it's still named in "
+      + "{late.join(", ")}. See {record_name(request)} for its stations' new names",
+  }
+}
+
+fn begin(take survey: Survey, request: Request) -> Join {
+  Join.begin(survey, request) catch e {
+    matched = Aliases.of_matches(request)
+    culprits = request.matches.filter(pair => matched.resolve(request.existing(pair)) == e.station)
+    fail Refusal {
+      reason: "matching {culprits.map(pair => "{pair}").join(" and ")} would join both ends of the "
+        + "measurement from {e.leg.from} to {e.leg.to} in {e.document}, line {e.leg.line}",
+    }
+  }
+}
+
+pub fn make(documents: Documents, request: Request) -> Plan {
+  trips = read_trips(documents, request)
+  record = read_record(documents, request) else {
+    check_names(trips, request)
+    return :to_do(begin(Survey { trips, aliases: Aliases.empty(request.into) }, request))
+  }
+
+  if record.is_finished() {
+    check_no_late_trips(trips, request)
+    return :done(record, trips)
+  }
+
+  aliases = record.checked_aliases() else fail Refusal {
+    reason: "{record_name(request)} is damaged: its aliases don't agree with its matches",
+  }
+
+  :to_do(begin(Survey { trips, aliases }, request))
+}
+
+// The join's rules are proved of notes that have been read, so the bytes have to read back as
+// those.
+fn trip_document(trip: Trip) -> Document {
+  claim result.name == trip.document and result.content == trip.notes.written()
+
+  content = trip.notes.written()
+  reread = notes.parse(content) catch _ { panic("converted notes can be read") }
+  if reread != trip.notes { panic("converted notes read back the same") }
+  Document { name: trip.document, content }
+}
+
+pub fn document_for(write: Write, request: Request) -> Document {
+  record = match write {
+    :rewrite(trip) => return trip_document(trip)
+    :publish(aliases) => Record.under_way(request, aliases)
+    :retire(aliases) => Record.finished(request, aliases)
+  }
+
+  Document { name: record_name(request), content: record.written() }
+}

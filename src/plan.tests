@@ -1,0 +1,92 @@
+import ./helpers { request_for }
+
+fn two_caves() -> Documents {
+  Map.of_pairs([
+    ("b.trip", copy "*cave badger\nA1 A2 1 0\nA2 A3 2 0\n".bytes),
+    ("o.trip", copy "*cave otter\nA1 A2 3 0\n".bytes),
+  ])
+}
+
+fn adding(take documents: Documents, name: Str, text: Str) -> Documents {
+  documents[name] = text.bytes
+  documents
+}
+
+// The documents after `count` writes of the join that matches A3=A1.
+fn after_writes(count: Int) -> Documents {
+  var documents = two_caves()
+  request = request_for("A3=A1")
+  for _ in 0..count {
+    :to_do(planned) = make(documents, request) else panic("there's a write left")
+    var join = planned
+    document = document_for(join.next_write() else panic("there's a write left"), request)
+    documents[document.name] = document.content
+  }
+
+  documents
+}
+
+fn refusal(documents: Documents, matches: Str = "A3=A1") -> Text? {
+  _ = make(documents, request_for(matches)) catch e { return e.reason }
+  none
+}
+
+test "the documents alone say how far a join has got" {
+  documents = after_writes(3)
+  expect documents["b.trip"] == "*cave otter\nbadger_A1 badger_A2 1 0\nbadger_A2 A1 2 0\n".bytes
+  expect make(documents, request_for("A3=A1")) is :done(_, _)
+}
+
+test "a match has to name stations that exist" {
+  expect refusal(two_caves(), "A4=A1") == "can't match A4=A1: badger has no station A4"
+  expect refusal(two_caves(), "A1=A3") == "can't match A1=A3: otter has no station A3"
+  expect refusal(Map()) == "the archive has no trips in a cave called badger"
+}
+
+test "a refusal names the matches and the measurement" {
+  expect refusal(two_caves(), "A1=A2 A2=A1 A3=A1")
+    == "matching A2=A1 and A3=A1 would join both ends of the measurement from A2 to A3 in b.trip, line 3"
+}
+
+test "a mistake in a trip stops the join, unless the trip is in another cave" {
+  expect refusal(adding(two_caves(), "x.trip", "*cave otter\nA1 A2 3"))
+    == "x.trip, line 2: expected FROM TO DISTANCE BEARING, but there's no BEARING"
+  expect refusal(adding(two_caves(), "x.trip", "A1 A2 3 0"))
+    == "x.trip, line 1: the notes have to begin with *cave NAME"
+  expect refusal(adding(two_caves(), "x.trip", "*cave mole\nA1 A2 3")) is none
+}
+
+test "the matches can't change once a join has begun" {
+  expect refusal(after_writes(each(1..=3)), "A3=A2")
+    == "badger.join shows that this cave has a different join: badger otter A3=A1"
+}
+
+fn other_join(from: Str, into: Str, is_finished: Bool = false) -> Documents {
+  aliases = if is_finished { "" } else { `{"cave":"x","name":"a","new_name":"b"}` }
+  record = `{"from":"FROM","into":"INTO","matches":[{"from":"a","into":"b"}],"renamed":[],`
+    .replace("FROM", from)
+    .replace("INTO", into)
+  adding(two_caves(), "{from}.join", "{record}\"aliases\":[{aliases}]\}")
+}
+
+test "a cave takes part in one join at a time" {
+  (from, into) = each(("mole", "otter"), ("mole", "badger"), ("otter", "mole"), ("otter", "badger"))
+  expect refusal(other_join(from, into))
+    == "another join has to be finished first: {from} {into} a=b"
+  expect refusal(other_join(from, into, is_finished: true)) is none
+  expect refusal(other_join("mole", "vole")) is none
+}
+
+test "a damaged record stops the join" {
+  record = after_writes(1)["badger.join"].utf8_lossy()
+  expect refusal(adding(two_caves(), "badger.join", record.replace("badger_A2", "badger_A1")))
+    == "badger.join is damaged: its aliases don't agree with its matches"
+  expect refusal(adding(two_caves(), "badger.join", record[..40])) is some(reason)
+    and reason.starts_with("badger.join is damaged: ")
+}
+
+test "a trip that turns up under the old cave's name after the join isn't guessed at" {
+  expect refusal(adding(after_writes(3), "late.trip", "*cave badger\nA1 A9 1 0"))
+    == "badger has already been joined into otter, but it's still named in late.trip. "
+      + "See badger.join for its stations' new names"
+}
