@@ -11,11 +11,7 @@ pub fn otter(station: Str) -> Station { Station { cave: "otter", name: name(stat
 
 // Takes matches as the command line has them, such as "B7=A2 B9=A3".
 pub fn request_for(matches: Str) -> Request {
-  pairs = matches.words().map(word => {
-    (from, into) = word.cut('=')
-    Match { from: name(from), into: name(into else "") }
-  })
-
+  pairs = matches.words().map(word => Match.read(word) else panic("{word} isn't a match"))
   Request("badger", "otter", pairs)
 }
 

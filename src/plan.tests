@@ -63,7 +63,7 @@ test "the matches can't change once a join has begun" {
 
 fn other_join(from: Str, into: Str, is_finished: Bool = false) -> Documents {
   aliases = if is_finished { "" } else { `{"cave":"x","name":"a","new_name":"b"}` }
-  record = `{"from":"FROM","into":"INTO","matches":[{"from":"a","into":"b"}],"renamed":[],`
+  record = `{"from":"FROM","into":"INTO","matches":["a=b"],"renamed":[],`
     .replace("FROM", from)
     .replace("INTO", into)
   adding(two_caves(), "{from}.join", "{record}\"aliases\":[{aliases}]\}")

@@ -1,5 +1,4 @@
 // What the user asks for: which cave to fold into which, and which of their stations are the same.
-import json { Json }
 import ./notes { Name }
 
 // A name only means something inside its cave, so A1 in one isn't A1 in another.
@@ -8,10 +7,17 @@ pub data Station { cave: Name, name: Name }
 // A station's name in the cave that's being folded in, and its name in the cave that remains.
 pub data Match { from: Name, into: Name }
 
-pub Match is Json
-
 pub Match is Shown {
   fn text(self) -> Text { "{@from}={@into}" }
+}
+
+pub Match is FromText {
+  misfit = "must be two stations' names, as in B7=A12"
+
+  fn read(text: Str) -> Match? {
+    (from, into) = text.cut('=')
+    Match { from: try Name.of(from), into: try Name.of(try into) }
+  }
 }
 
 pub data Request { from: Name, into: Name, matches: List<Match> }

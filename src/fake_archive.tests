@@ -1,0 +1,47 @@
+// An archive for the tests. It reads the notes with code of its own, which knows only tidy ones.
+import codec
+import json
+import sha256
+import server/scenarios { FakeResponse, PeerRequest, Peers }
+
+pub shared type FakeArchive {
+  pub documents: Map<Text, Text> = Map(),
+  pub revision: Int = 1,
+  pub writes: List<Text> = [],  // the names of the documents that the command has saved
+}
+
+// Saves a document as another member would.
+pub fn FakeArchive.save(edit self, name: Str, text: Str) {
+  @documents[name] = text
+  @revision += 1
+}
+
+fn listing(revision: Int, documents: Map<Text, Text>) -> Text {
+  entries = documents.map((name, text) => {
+    json.object().put("name", name).put("sha256", codec.hex(sha256.sha256(text))).finish()
+  })
+
+  json.object().put("revision", revision).raw_list("documents", entries).finish()
+}
+
+pub FakeArchive is Peers {
+  fn respond(edit self, request: PeerRequest) -> FakeResponse {
+    if request.header("authorization") != "Bearer placeholder-token" {
+      return FakeResponse { status: 401 }
+    }
+
+    match request.route {
+      ["GET", "documents"] => FakeResponse { body: listing(@revision, @documents) }
+      ["GET", "documents", name] if @documents.has(name) => FakeResponse { body: @documents[name] }
+      ["PUT", "documents", name] => {
+        condition = request.header("if-revision") else panic("every write has a condition")
+        if condition != "{@revision}" { return FakeResponse { status: 412 } }
+
+        @save(name, request.body)
+        @writes.push(name)
+        FakeResponse { body: json.object().put("revision", @revision).finish() }
+      }
+      else => FakeResponse { status: 404 }
+    }
+  }
+}

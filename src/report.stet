@@ -1,0 +1,26 @@
+// What the command prints.
+import ./record { NameChange }
+import ./request { Request }
+import ./trips { Trip, total_length }
+
+pub type Ending = joined | already_joined
+
+pub data Outcome { ending: Ending, changes: List<NameChange>, trips: List<Trip> }
+
+fn headline(ending: Ending, request: Request) -> Text {
+  match ending {
+    :joined => "Joined {request.from} into {request.into}."
+    :already_joined => "{request.from} was already joined into {request.into}."
+  }
+}
+
+pub fn summary(outcome: Outcome, request: Request) -> Text {
+  var text = "{headline(outcome.ending, request)}\nName changes:\n"
+  for change in outcome.changes {
+    text.add("  {change.cave} {change.name} -> {change.new_name}\n")
+  }
+
+  legs = outcome.trips.sum(trip => trip.notes.legs.size).with_noun("measurement", "measurements")
+  trips = outcome.trips.size.with_noun("trip", "trips")
+  text + "Combined length: {total_length(outcome.trips)} m ({legs} in {trips})\n"
+}
