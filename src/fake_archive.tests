@@ -4,15 +4,32 @@ import json
 import sha256
 import server/scenarios { FakeResponse, PeerRequest, Peers }
 
+// Another member saves or removes a document, just ahead of the command's next write once it has
+// made `after_writes` of them.
+pub data Edit { after_writes: Int, name: Text, text: Text? }
+
 pub shared type FakeArchive {
   pub documents: Map<Text, Text> = Map(),
   pub revision: Int = 1,
   pub writes: List<Text> = [],  // the names of the documents that the command has saved
+  pub edits: List<Edit> = [],
 }
 
 // Saves a document as another member would.
 pub fn FakeArchive.save(edit self, name: Str, text: Str) {
   @documents[name] = text
+  @revision += 1
+}
+
+pub fn FakeArchive.schedule(edit self, after_writes: Int, name: Str, text: Text?) {
+  @edits.push(Edit { after_writes, name, text })
+}
+
+fn FakeArchive.make_next_edit(edit self) {
+  at = @edits.find_where(next => next.after_writes <= @writes.size) else return
+  next = @edits.remove(at)
+  if next.text is some(text) { return @save(next.name, text) }
+  _ = @documents.swap_remove(next.name)
   @revision += 1
 }
 
@@ -34,6 +51,7 @@ pub FakeArchive is Peers {
       ["GET", "documents"] => FakeResponse { body: listing(@revision, @documents) }
       ["GET", "documents", name] if @documents.has(name) => FakeResponse { body: @documents[name] }
       ["PUT", "documents", name] => {
+        @make_next_edit()
         condition = request.header("if-revision") else panic("every write has a condition")
         if condition != "{@revision}" { return FakeResponse { status: 412 } }
 

@@ -4,12 +4,12 @@
 import cli
 import io
 import system
-import ./archive { Archive, Trouble }
+import ./archive { Trouble }
 import ./notes { Name }
 import ./plan { Refusal }
 import ./report
 import ./request { Match, Request }
-import ./session
+import ./session { Session }
 
 // Folds the cave FROM into the cave INTO, on the archive at ARCHIVE_URL. Each MATCH, such as
 // B7=A12, says that B7 in FROM is the same station as A12 in INTO.
@@ -29,19 +29,31 @@ fn complain(failure: Failure, message: Str) -> u8 {
   io.report(failure.exit_code, "cavejoin: {system.unquoted_line(message)}")
 }
 
+// A later run can't know of this one's collisions, so they're reported even if it ends early.
+fn give_up(work: Session, failure: Failure, reason: Str) -> u8 {
+  if not work.collisions.is_empty() { Console.print(report.collisions(work.collisions).trim_end()) }
+  exit_code = complain(failure, reason)
+  if not work.has_sent_write { return io.report(exit_code, "This run changed nothing.") }
+  io.report(
+    exit_code,
+    "The join may be partly done, but no passage has come apart. Run it again to finish it.",
+  )
+}
+
 fn main() -> u8 {
   options = cli.read<Options>("cavejoin") catch e { return cli.report(e) }
   request = Request(options.from, options.into, options.matches)
   server = archive.from_settings() catch e { return complain(:bad_setting, "{e}") }
 
-  outcome = session.run(server, request) catch e {
+  var work = Session(server, request)
+  outcome = work.run() catch e {
     return match e {
-      Refusal(refusal) => complain(:refused, refusal.reason)
-      Trouble(:stop(reason) | :try_again(reason)) => complain(:stopped, reason)
+      Refusal(refusal) => give_up(work, :refused, refusal.reason)
+      Trouble(:stop(reason) | :try_again(reason)) => give_up(work, :stopped, reason)
     }
   }
 
-  io.write_stdout(report.summary(outcome, request)) catch e {
+  io.write_stdout(report.summary(outcome, request) + report.collisions(work.collisions)) catch e {
     return complain(:stopped, "the report was lost, so run the command again to see it: {e}")
   }
 

@@ -26,6 +26,7 @@ const summary = """
     badger A1 -> badger_A1
     badger A2 -> badger_A2
   Combined length: 39.85 m (4 measurements in 3 trips)
+  Collisions: none
 
   """
 
@@ -49,10 +50,9 @@ test "a match that would join both ends of a measurement is refused before any w
   with_two_caves(() => {
     run = run_command("badger otter A3=A1 A3=A2")
     expect run.exit_code == 1 and Peers.writes.is_empty()
-    expect run.stderr.starts_with(
-      "cavejoin: matching A3=A1 and A3=A2 would join both ends of the measurement from A1 to A2 "
-        + "in o1.trip, line 2\n"
-    )
+    expect run.stderr
+      == "cavejoin: matching A3=A1 and A3=A2 would join both ends of the measurement from A1 to A2 "
+        + "in o1.trip, line 2\nThis run changed nothing.\n"
   })
 }
 
@@ -82,5 +82,89 @@ test "an archive that refuses or fails exits with 3" {
     run = run_command(join)
     expect run.exit_code == 3 and run.stderr.contains("can't list the archive")
     expect run.stderr.contains("{status}") and not run.stderr.contains("placeholder-token")
+  })
+}
+
+// ## Other members
+
+fn collided(edited: Str, writing: Str) -> Text {
+  "Collisions (the other member's edit was kept each time):\n"
+    + "  {edited} was edited just before the write to {writing}\n"
+}
+
+test "an edit to the trip that's being rewritten is kept, converted and reported" {
+  with_two_caves(() => {
+    Peers.schedule(2, "b2.trip", "*cave badger\nA2 A3 3.15 N45E\nA1 A4 1 000\n")
+    run = run_command(join)
+    expect run.exit_code == 0 and run.stdout.ends_with(collided("b2.trip", "b2.trip"))
+    expect run.stdout.contains("  badger A4 -> badger_A4\nCombined length: 40.90 m")
+    expect Peers.documents["b2.trip"]
+      == "*cave otter\nbadger_A2 A1 3.15 N45E\nbadger_A1 badger_A4 1 000\n"
+  })
+}
+
+test "a name that another member takes first isn't used" {
+  with_two_caves(() => {
+    Peers.schedule(0, "o2.trip", "*cave otter\nA3 badger_A1 1 000\n")
+    run = run_command(join)
+    expect run.stdout.contains("badger A1 -> badger_A1_2\n")
+    expect run.stdout.ends_with(collided("o2.trip", "badger.join"))
+  })
+}
+
+test "the aliases stay until a trip that's added or put back at the last moment is converted" {
+  with_two_caves(() => {
+    name = each("b1.trip", "b3.trip")
+    Peers.schedule(3, name, "*cave badger\nA1 A2 12.55 045\n")
+    expect run_command(join).stdout.ends_with(collided(name, "badger.join"))
+    expect Peers.documents[name] == "*cave otter\nbadger_A1 badger_A2 12.55 045\n"
+  })
+}
+
+test "a trip that another member removes stays removed" {
+  with_two_caves(() => {
+    Peers.schedule(1, "b1.trip", none)
+    expect run_command(join).stdout.ends_with(collided("b1.trip", "b1.trip"))
+    expect not Peers.documents.has("b1.trip")
+  })
+}
+
+test "an edit to another cave isn't a collision" {
+  with_two_caves(() => {
+    Peers.schedule(each(0..4), "m1.trip", "*cave mole\n")
+    expect run_command(join) == CommandResult { stdout: "Joined badger into otter.\n{summary}" }
+    expect_joined()
+  })
+}
+
+test "a new measurement between two matched stations stops the join until it's corrected" {
+  with_two_caves(() => {
+    Peers.schedule(2, "b3.trip", "*cave badger\nA1 A3 9 000\n")
+    run = run_command("badger otter A1=A1 A3=A1")
+    expect run.exit_code == 1 and run.stdout == collided("b3.trip", "b2.trip")
+    expect run.stderr.contains("in b3.trip, line 2\nThe join may be partly done")
+
+    Peers.save("b3.trip", "*cave badger\nA1 A4 9 000\n")
+    expect run_command("badger otter A3=A1 A1=A1").exit_code == 0
+  })
+}
+
+test "it gives up on an archive that never holds still, and can be run again" {
+  with_two_caves(() => {
+    for count in 0..12 { Peers.schedule(2, "m1.trip", "*cave mole ; {count}") }
+    run = run_command(join)
+    expect run.exit_code == 3 and run.stderr.contains("other members keep changing the archive")
+    expect run_command(join).exit_code == 0
+    expect_joined()
+  })
+}
+
+test "it gives up on a member who keeps putting a trip back" {
+  with_two_caves(() => {
+    for count in 2..40 {
+      Peers.schedule(count, "b1.trip", "*cave badger\nA1 A2 1 0\n")
+    }
+
+    expect run_command(join).exit_code == 3
   })
 }

@@ -27,6 +27,25 @@ fn record_name(request: Request) -> Text { "{request.from}.join" }
 
 fn involves(request: Request, cave: Name) -> Bool { cave == request.from or cave == request.into }
 
+fn concerns(request: Request, name: Str, content: [u8]) -> Bool {
+  if not is_trip(name) { return name == record_name(request) }
+  involves(request, notes.cave_of(content) catch _ { return true })  // It may be one of theirs.
+}
+
+// Lists the two caves' documents that were changed, added or removed.
+pub fn edited(before: Documents, after: Documents, request: Request) -> List<Text> {
+  var names = Set<Text>()
+  for name, content in before {
+    if after.get(name) != content and concerns(request, name, content) { names.add(name) }
+  }
+
+  for name, content in after {
+    if before.get(name) != content and concerns(request, name, content) { names.add(name) }
+  }
+
+  names.keys()
+}
+
 fn read_trips(documents: Documents, request: Request) -> List<Trip> {
   var trips = List<Trip>()
   for name, content in documents {

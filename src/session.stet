@@ -1,25 +1,84 @@
-// Carries out a join on the archive.
-import ./archive { Archive }
-import ./plan
+// Carries out a join on the archive, and plans it again whenever a write doesn't go through.
+import backoff { Backoff }
+import ./archive { Archive, Trouble }
+import ./plan { Document, Documents }
 import ./record { name_changes }
-import ./report { Outcome }
+import ./report { Collision, Ending, Outcome }
 import ./request { Request }
 
-pub fn run(archive: Archive, request: Request) -> Outcome {
-  snapshot = archive.read(Map())
-  var join = match take plan.make(snapshot.documents, request) {
-    :done(record, trips) => return Outcome {
-      ending: :already_joined,
-      changes: record.renamed,
-      trips,
+// How many tries in a row may get nowhere. The waits between them add up to about 20 seconds.
+const max_attempts = 10
+
+pub type Session {
+  archive: Archive,
+  request: Request,
+  // What the archive last held, as far as this run knows.
+  documents: Documents = Map(),
+  // The latest write, if it was refused or its reply was lost.
+  unconfirmed: Document? = none,
+  saved: Set<Text> = Set(),
+  retries: Backoff,
+  pub readonly collisions: List<Collision> = [],
+  pub readonly has_sent_write: Bool = false,
+}
+
+pub fn Session.new(archive: Archive, request: Request) -> Session {
+  Session { archive, request, retries: Backoff.new(max_attempts, max_delay: 5s) }
+}
+
+// Saving a document again isn't progress, or a program that kept undoing it could hold us forever.
+fn Session.note_saved(edit self, take document: Document) {
+  if not @saved.has(document.name) { @retries.reset() }
+  @saved.add(document.name)
+  @documents[document.name] = document.content
+}
+
+// Reads the archive, finds out what became of the latest write, and returns the revision.
+fn Session.catch_up(edit self) -> Int {
+  snapshot = @archive.read(@documents)
+  if @unconfirmed.take() is some(write) {
+    if snapshot.documents.get(write.name) == write.content {
+      @note_saved(write)
+    } else {
+      for edited in plan.edited(@documents, snapshot.documents, @request) {
+        @collisions.push(Collision { writing: write.name, edited })
+      }
     }
-    :to_do(planned) => planned
   }
 
-  var revision = snapshot.revision
+  @documents = snapshot.documents
+  snapshot.revision
+}
+
+fn Session.attempt(edit self) -> Outcome {
+  var revision = @catch_up()
+  var join = match take plan.make(@documents, @request) {
+    :to_do(planned) => planned
+    :done(record, trips) => {
+      ending: Ending = if @has_sent_write { :joined } else { :already_joined }
+      return Outcome { ending, changes: record.renamed, trips }
+    }
+  }
+
   while join.next_write() is some(write) {
-    revision = archive.write(revision, plan.document_for(write, request))
+    document = plan.document_for(write, @request)
+    @has_sent_write = true
+    revision = @archive.write(revision, document) catch e {
+      @unconfirmed = document
+      fail e
+    }
+
+    @note_saved(document)
   }
 
   Outcome { ending: :joined, changes: name_changes(join.planned), trips: join.survey.trips }
+}
+
+pub fn Session.run(edit self) -> Outcome {
+  loop {
+    return @attempt() catch Trouble(trouble) {
+      if trouble is :try_again(_) and @retries.wait() { continue }
+      fail trouble
+    }
+  }
 }
