@@ -1,8 +1,9 @@
-// An archive for the tests. It reads the notes with code of its own, which knows only tidy ones.
+// An archive for the tests, which checks each of the command's writes against the model.
 import codec
 import json
 import sha256
 import server/scenarios { FakeResponse, PeerRequest, Peers }
+import ./model
 
 // Another member saves or removes a document, just ahead of the command's next write once it has
 // made `after_writes` of them.
@@ -11,7 +12,8 @@ pub data Edit { after_writes: Int, name: Text, text: Text? }
 pub shared type FakeArchive {
   pub documents: Map<Text, Text> = Map(),
   pub revision: Int = 1,
-  pub writes: List<Text> = [],  // the names of the documents that the command has saved
+  pub writes: List<Text> = [],   // the names of the documents that the command has saved
+  pub matches: Text? = "A3=A1",  // the join that the model expects, if it can be known
   pub edits: List<Edit> = [],
 }
 
@@ -24,6 +26,8 @@ pub fn FakeArchive.save(edit self, name: Str, text: Str) {
 pub fn FakeArchive.schedule(edit self, after_writes: Int, name: Str, text: Text?) {
   @edits.push(Edit { after_writes, name, text })
 }
+
+pub fn FakeArchive.declare(edit self, matches: Text?) { @matches = matches }
 
 fn FakeArchive.make_next_edit(edit self) {
   at = @edits.find_where(next => next.after_writes <= @writes.size) else return
@@ -55,7 +59,9 @@ pub FakeArchive is Peers {
         condition = request.header("if-revision") else panic("every write has a condition")
         if condition != "{@revision}" { return FakeResponse { status: 412 } }
 
+        before = copy @documents
         @save(name, request.body)
+        if @matches is some(matches) { model.expect_rules_kept(before, @documents, matches) }
         @writes.push(name)
         FakeResponse { body: json.object().put("revision", @revision).finish() }
       }

@@ -1,6 +1,8 @@
 // These tests run the real main against a fake archive, on a simulated network.
-import server/scenarios { CommandResult, Peers, peer_address, run_command, set_peer }
+import tasks
+import server/scenarios { CommandResult, Peers, peer_address, run_command, set_peer, wait }
 import ./fake_archive { FakeArchive }
+import ./model
 
 with scenarios
 with Peers = FakeArchive {}
@@ -139,6 +141,7 @@ test "an edit to another cave isn't a collision" {
 
 test "a new measurement between two matched stations stops the join until it's corrected" {
   with_two_caves(() => {
+    Peers.declare("A1=A1 A3=A1")
     Peers.schedule(2, "b3.trip", "*cave badger\nA1 A3 9 000\n")
     run = run_command("badger otter A1=A1 A3=A1")
     expect run.exit_code == 1 and run.stdout == collided("b3.trip", "b2.trip")
@@ -166,5 +169,124 @@ test "it gives up on a member who keeps putting a trip back" {
     }
 
     expect run_command(join).exit_code == 3
+  })
+}
+
+// ## Failures and races
+
+test "whatever fails, running it again finishes the join, and no write is made twice" {
+  with_two_caves(() => {
+    run = simulate(() => run_command(join))
+    if run.exit_code == 0 {
+      expect run.stdout == "Joined badger into otter.\n{summary}"
+      expect_joined()
+    }
+
+    expect run_command(join).stdout.ends_with(summary)
+    wait(1m)  // Any write that was held up arrives in this time.
+    expect_joined()
+  })
+}
+
+test "whatever fails, another member's edit isn't lost" {
+  with_two_caves(() => {
+    Peers.schedule(2, "b2.trip", "*cave badger\nA2 A3 3.15 N45E\n")
+    _ = simulate(() => run_command(join))
+    expect run_command(join).exit_code == 0
+    wait(1m)
+    expect Peers.documents["b2.trip"] == "*cave otter\nbadger_A2 A1 3.15 N45E\n"
+  })
+}
+
+test "two members can run the same join at once, on a poor connection" {
+  with_two_caves(() => {
+    set_peer("archive", :flaky(30))
+    _ = simulate(only: [], () => tasks.map_index(2, _ => run_command(join)))
+
+    set_peer("archive", :ok)
+    expect run_command(join).stdout.ends_with(summary)
+    wait(1m)
+    expect_joined()
+  })
+}
+
+test "of two joins that disagree, just one goes ahead" {
+  with_two_caves(() => {
+    Peers.declare(none)
+    commands = [join, each("badger otter A1=A3", "otter badger A1=A3")]
+    runs = simulate(only: [], () => tasks.map(commands, command => run_command(command)))
+    expect runs.map(run => run.exit_code).sorted() == [0, 1]
+    expect Peers.writes.count(name => name.ends_with(".join")) == 2
+  })
+}
+
+// ## Generated surveys
+
+// So few names that they clash, with each other and with the ones that the command would pick.
+type Label = a | b | c | a_2 | badger_a | badger_a_2
+type Cave = badger | otter
+type Slot = first | second | third | fourth
+type Shots = List<(Label, Label)> where it.size <= 3
+type Few<T> = List<T> where it.size <= 3
+
+data Notebook { cave: Cave, shots: Shots }
+
+fn Notebook.text(self) -> Text {
+  var text = "*cave {@cave.name}\n"
+  for at, (from, to) in @shots { text.add("{from.name} {to.name} 0{at}.50 {Int(from)}0\n") }
+  text
+}
+
+// Stocks the archive, and returns matches between stations that it has.
+fn stock(notebooks: [Notebook], pairs: [(Label, Label)]) -> Text {
+  Peers.save("b.trip", "*cave badger\na b 1 0\n")
+  Peers.save("o.trip", "*cave otter\na b 1 0\n")
+  for at, notebook in notebooks { Peers.save("{at}.trip", notebook.text()) }
+
+  var matches = "b=a"
+  for (from, into) in pairs {
+    if model.has_station(Peers.documents, "badger {from.name}")
+        and model.has_station(Peers.documents, "otter {into.name}") {
+      matches.add(" {from.name}={into.name}")
+    }
+  }
+
+  Peers.declare(matches)
+  matches
+}
+
+test "a join is refused or carried out just as the model says" (
+  notebooks: Few<Notebook>,
+  pairs: Few<(Label, Label)>,
+) {
+  matches = stock(notebooks, pairs)
+  is_refused = model.joins_both_ends(Peers.documents, matches)
+  with_archive(() => {
+    expect run_command("badger otter {matches}").exit_code == if is_refused { 1 } else { 0 }
+    if is_refused { expect Peers.writes.is_empty() } else { model.expect_one_cave(Peers.documents) }
+  })
+}
+
+test "every write keeps the rules while other members edit" (
+  notebooks: Few<Notebook>,
+  pairs: Few<(Label, Label)>,
+  edits: Few<(Slot, Slot, Notebook)>,
+) {
+  matches = stock(notebooks, pairs)
+  for (after_writes, document, notebook) in edits {
+    Peers.schedule(Int(after_writes), "{Int(document)}.trip", notebook.text())
+  }
+
+  with_archive(() => {
+    run = run_command("badger otter {matches}")
+    if run.exit_code == 0 { return model.expect_one_cave(Peers.documents) }
+
+    // An edit may have removed a matched station before the join began, or measured between two.
+    expect run.exit_code == 1
+    expect if run.stderr.contains("has no station") {
+      Peers.writes.is_empty()
+    } else {
+      model.joins_both_ends(Peers.documents, matches)
+    }
   })
 }
