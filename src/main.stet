@@ -13,7 +13,12 @@ import ./session { Session }
 
 // Folds the cave FROM into the cave INTO, on the archive at ARCHIVE_URL. Each MATCH, such as
 // B7=A12, says that B7 in FROM is the same station as A12 in INTO.
-data Options { from: Name, into: Name, matches: List<Match> }
+data Options {
+  from: Name,
+  into: Name,
+  matches: List<Match>,
+  dry_run: Bool,  // print the report, but change nothing
+}
   where from != into, "FROM and INTO have to be different caves",
     not matches.is_empty(), "it takes at least one MATCH to connect the caves"
 
@@ -45,7 +50,7 @@ fn main() -> u8 {
   request = Request(options.from, options.into, options.matches)
   server = archive.from_settings() catch e { return complain(:bad_setting, "{e}") }
 
-  var work = Session(server, request)
+  var work = Session(server, request, is_dry_run: options.dry_run)
   outcome = work.run() catch e {
     return match e {
       Refusal(refusal) => give_up(work, :refused, refusal.reason)

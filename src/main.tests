@@ -58,6 +58,15 @@ test "a match that would join both ends of a measurement is refused before any w
   })
 }
 
+test "a dry run reports or refuses as a real one would, and writes nothing" {
+  with_two_caves(() => {
+    expect run_command("--dry-run {join}")
+      == CommandResult { stdout: "Would join badger into otter. Nothing was changed.\n{summary}" }
+    expect run_command("--dry-run {join} A2=A1").exit_code == 1
+    expect Peers.writes.is_empty()
+  })
+}
+
 test "a wrong command line or setting exits with 2" {
   with_two_caves(() => {
     for arguments in [

@@ -4,7 +4,7 @@ import ./record { NameChange }
 import ./request { Request }
 import ./trips { Trip, total_length }
 
-pub type Ending = joined | already_joined
+pub type Ending = joined | already_joined | previewed
 
 pub data Outcome { ending: Ending, changes: List<NameChange>, trips: List<Trip> }
 
@@ -14,6 +14,7 @@ pub data Collision { writing: Text, edited: Text }
 fn headline(ending: Ending, request: Request) -> Text {
   match ending {
     :joined => "Joined {request.from} into {request.into}."
+    :previewed => "Would join {request.from} into {request.into}. Nothing was changed."
     :already_joined => "{request.from} was already joined into {request.into}."
   }
 }

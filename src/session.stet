@@ -12,6 +12,7 @@ const max_attempts = 10
 pub type Session {
   archive: Archive,
   request: Request,
+  is_dry_run: Bool,
   // What the archive last held, as far as this run knows.
   documents: Documents = Map(),
   // The latest write, if it was refused or its reply was lost.
@@ -22,8 +23,8 @@ pub type Session {
   pub readonly has_sent_write: Bool = false,
 }
 
-pub fn Session.new(archive: Archive, request: Request) -> Session {
-  Session { archive, request, retries: Backoff.new(max_attempts, max_delay: 5s) }
+pub fn Session.new(archive: Archive, request: Request, is_dry_run: Bool) -> Session {
+  Session { archive, request, is_dry_run, retries: Backoff.new(max_attempts, max_delay: 5s) }
 }
 
 // Saving a document again isn't progress, or a program that kept undoing it could hold us forever.
@@ -60,7 +61,7 @@ fn Session.attempt(edit self) -> Outcome {
     }
   }
 
-  while join.next_write() is some(write) {
+  while not @is_dry_run and join.next_write() is some(write) {
     document = plan.document_for(write, @request)
     @has_sent_write = true
     revision = @archive.write(revision, document) catch e {
@@ -71,10 +72,13 @@ fn Session.attempt(edit self) -> Outcome {
     @note_saved(document)
   }
 
-  Outcome { ending: :joined, changes: name_changes(join.planned), trips: join.survey.trips }
+  ending: Ending = if @is_dry_run { :previewed } else { :joined }
+  Outcome { ending, changes: name_changes(join.planned), trips: join.survey.trips }
 }
 
 pub fn Session.run(edit self) -> Outcome {
+  claim if old @is_dry_run { Archive.write never called }
+
   loop {
     return @attempt() catch Trouble(trouble) {
       if trouble is :try_again(_) and @retries.wait() { continue }
