@@ -4,12 +4,16 @@
 import cli
 import io
 import system
-import ./archive { Trouble }
+import ./archive { Archive, Trouble }
 import ./notes { Name }
 import ./plan { Refusal }
 import ./report
 import ./request { Match, Request }
 import ./session { Session }
+
+// Nothing reaches the archive except by the calls that a session's claims describe.
+claim never uses network except [Archive.read, Archive.write]
+claim never uses Archive.write except [Session.attempt]
 
 // Folds the cave FROM into the cave INTO, on the archive at ARCHIVE_URL. Each MATCH, such as
 // B7=A12, says that B7 in FROM is the same station as A12 in INTO.

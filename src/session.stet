@@ -1,6 +1,7 @@
 // Carries out a join on the archive, and plans it again whenever a write doesn't go through.
 import backoff { Backoff }
 import ./archive { Archive, Trouble }
+import ./join { Join }
 import ./plan { Document, Documents }
 import ./record { name_changes }
 import ./report { Collision, Ending, Outcome }
@@ -52,6 +53,24 @@ fn Session.catch_up(edit self) -> Int {
 }
 
 fn Session.attempt(edit self) -> Outcome {
+  // Each document that's sent is the one for the join's latest write.
+  claim before Archive.write(_, _, document) { last plan.document_for returned document }
+  claim before plan.document_for(write, _) {
+    last Join.next_write returned some(next) and next == write
+  }
+
+  // A plan is dropped as soon as one of its writes is refused or in doubt.
+  claim before Archive.write(_, _, _) { Archive.write never failed }
+
+  // The first write is conditional on the revision that was read, and each other on the one before.
+  claim before Archive.write(_, condition, _) {
+    if Archive.write called {
+      last Archive.write returned condition
+    } else {
+      last Archive.read returned snapshot and snapshot.revision == condition
+    }
+  }
+
   var revision = @catch_up()
   var join = match take plan.make(@documents, @request) {
     :to_do(planned) => planned
