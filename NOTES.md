@@ -18,3 +18,27 @@
 4. A match that would join both ends of one measurement is refused.
 5. An edit that I save during a join is never overwritten.
 6. After any failure, running the same command again finishes the join.
+
+## Other rules
+- Names are compared byte for byte, so `a1` isn't `A1`. A character outside ASCII counts as a letter,
+  unless it's a space or a control character.
+- Names in comments aren't rewritten, and a trip's document keeps its name.
+- A join needs at least one match, and both of a match's stations have to be in some measurement.
+- Matches may chain. `B1=A1 B1=A2` makes A1 and A2 one station, which keeps one of those names, so
+  trips of INTO may be rewritten too. The order of the matches makes no difference.
+- One refused match refuses the whole join. A measurement that was written with the same name at both
+  ends is left that way, and refuses nothing.
+- If a member adds a measurement between two matched stations midway, the join stops, with its
+  aliases in force, until that trip is corrected.
+- Once a join has begun, its matches can't change, and neither cave can be in another join until
+  it's finished. There's no undo.
+- Once the aliases are saved, a member who writes one of the new names means that station.
+- Running a finished join again repeats the name changes and the length, but not the collisions.
+- If a trip names the old cave after the join, running it again is refused, and names that trip.
+  Convert it by hand from the record, or give it a cave name of its own and join that.
+- A trip of either cave that can't be read stops the join, and so does any `.trip` that names no cave
+  or any damaged `.join`. Other documents are never read.
+- The combined length is the exact sum of every measurement, so one that was surveyed twice counts twice.
+- An edit to another cave makes a write be tried again, but isn't reported as a collision.
+- The command gives up after ten tries in a row that get nowhere, or four failures of one read. Each
+  call has 60 seconds.

@@ -11,10 +11,13 @@ pub type Name = Text
   where is_name(it),
     "a name is letters and digits, and after the first character it may have any of _ - . + '"
 
+// A no-break space isn't part of a name. If it were, "A1 A2 12 045 5" could read as a leg to a
+// station called 12, and its distance would be renamed.
 pub fn is_name(word: Str) -> Bool {
   first = word.bytes.first() else return false
   is_alphanumeric(first)
     and word.bytes.all(byte => is_alphanumeric(byte) or byte is '_' | '-' | '.' | '+' | '\'')
+    and word.chars.all(char => not char.is_space() and not char.is_unsafe_to_print())
 }
 
 fn is_alphanumeric(byte: u8) -> Bool { byte.is_letter() or byte.is_digit() or byte >= 128 }

@@ -30,6 +30,8 @@ expect parse("\na b 1 0") fails Unreadable { line: 2, mistake: :no_cave }
 expect parse("*cave\nc") fails Unreadable { line: 1, mistake: :no_cave }
 expect parse("*cave c\n*equate a b") fails Unreadable { line: 2, mistake: :bad_name }
 expect parse("*cave c\na - 1 0") fails Unreadable { line: 2, mistake: :bad_name }
+expect parse("*cave c\na\u{a0}b 12 045 5") fails Unreadable { line: 2, mistake: :bad_name }
+expect parse("*cave c\na\u{9b} b 1 0") fails Unreadable { line: 2, mistake: :bad_name }
 expect parse("*cave c\na b\n1 0") fails Unreadable { line: 2, mistake: :bad_distance }
 expect parse("*cave c\na b 1 ; 0") fails Unreadable { line: 2, mistake: :no_bearing }
 expect parse("*cave big hole\n") fails Unreadable { line: 1, .. }
