@@ -55,7 +55,6 @@ pub fn Aliases.of_matches(request: Request) -> Aliases {
 
   var aliases = Aliases.empty(request.into)
   for at, pair in request.matches {
-    invariant aliases.cave == request.into
     invariant every a: Station, b: Station {
       (aliases.resolve(a) == aliases.resolve(b)) == request.links(at, a, b)
     }

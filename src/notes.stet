@@ -162,7 +162,6 @@ pub fn parse(text: [u8]) -> Notes {
   (span, cave) = reader.cave()
   var done = span.end
   while reader.find_word() {
-    invariant reader.text == text and span.end <= done <= reader.at
     invariant legs.flat_map(leg => leg.written()) == text[span.end..done]
 
     legs.push(reader.leg(done))
