@@ -15,6 +15,11 @@ import ./session { Session }
 claim never uses network except [Archive.read, Archive.write]
 claim never uses Archive.write except [Session.attempt]
 
+// A command line that asks for a dry run never leads to a write.
+claim before Archive.write(_, _, _) {
+  any cli.read<Options>(_, _, _, _, _) returned options { not options.dry_run }
+}
+
 // Folds the cave FROM into the cave INTO, on the archive at ARCHIVE_URL. Each MATCH, such as
 // B7=A12, says that B7 in FROM is the same station as A12 in INTO.
 data Options {

@@ -148,8 +148,6 @@ pub fn make(documents: Documents, request: Request) -> Plan {
 // The join's rules are proved of notes that have been read, so the bytes have to read back as
 // those.
 fn trip_document(trip: Trip) -> Document {
-  claim result.name == trip.document and result.content == trip.notes.written()
-
   content = trip.notes.written()
   reread = notes.parse(content) catch _ { panic("converted notes can be read") }
   if reread != trip.notes { panic("converted notes read back the same") }
@@ -157,6 +155,10 @@ fn trip_document(trip: Trip) -> Document {
 }
 
 pub fn document_for(write: Write, request: Request) -> Document {
+  claim if write is :rewrite(trip) {
+    result.name == trip.document and result.content == trip.notes.written()
+  }
+
   record = match write {
     :rewrite(trip) => return trip_document(trip)
     :publish(aliases) => Record.under_way(request, aliases)
