@@ -3,6 +3,7 @@ import tasks
 import server/scenarios { CommandResult, Peers, peer_address, run_command, set_peer, wait }
 import ./fake_archive { FakeArchive }
 import ./model
+import ./notebooks { Few, Label, Notebook }
 
 with scenarios
 with Peers = FakeArchive {}
@@ -231,32 +232,23 @@ test "of two joins that disagree, just one goes ahead" {
 
 // ## Generated surveys
 
-// So few names that they clash, with each other and with the ones that the command would pick.
-type Label = a | b | c | a_2 | badger_a | badger_a_2
-type Cave = badger | otter
 type Slot = first | second | third | fourth
-type Shots = List<(Label, Label)> where it.size <= 3
-type Few<T> = List<T> where it.size <= 3
 
-data Notebook { cave: Cave, shots: Shots }
-
-fn Notebook.text(self) -> Text {
-  var text = "*cave {@cave.name}\n"
-  for at, (from, to) in @shots { text.add("{from.name} {to.name} 0{at}.50 {Int(from)}0\n") }
-  text
+fn run_join(matches: Str) -> CommandResult {
+  run_command("badger otter {matches.replace("'", `\'`)}")
 }
 
 // Stocks the archive, and returns matches between stations that it has.
-fn stock(notebooks: [Notebook], pairs: [(Label, Label)]) -> Text {
+fn stock(books: [Notebook], pairs: [(Label, Label)]) -> Text {
   Peers.save("b.trip", "*cave badger\na b 1 0\n")
   Peers.save("o.trip", "*cave otter\na b 1 0\n")
-  for at, notebook in notebooks { Peers.save("{at}.trip", notebook.text()) }
+  for at, notebook in books { Peers.save("{at}.trip", notebook.text()) }
 
   var matches = "b=a"
   for (from, into) in pairs {
-    if model.has_station(Peers.documents, "badger {from.name}")
-        and model.has_station(Peers.documents, "otter {into.name}") {
-      matches.add(" {from.name}={into.name}")
+    if model.has_station(Peers.documents, "badger {from.text}")
+        and model.has_station(Peers.documents, "otter {into.text}") {
+      matches.add(" {from.text}={into.text}")
     }
   }
 
@@ -265,29 +257,29 @@ fn stock(notebooks: [Notebook], pairs: [(Label, Label)]) -> Text {
 }
 
 test "a join is refused or carried out just as the model says" (
-  notebooks: Few<Notebook>,
+  books: Few<Notebook>,
   pairs: Few<(Label, Label)>,
 ) {
-  matches = stock(notebooks, pairs)
+  matches = stock(books, pairs)
   is_refused = model.joins_both_ends(Peers.documents, matches)
   with_archive(() => {
-    expect run_command("badger otter {matches}").exit_code == if is_refused { 1 } else { 0 }
+    expect run_join(matches).exit_code == if is_refused { 1 } else { 0 }
     if is_refused { expect Peers.writes.is_empty() } else { model.expect_one_cave(Peers.documents) }
   })
 }
 
 test "every write keeps the rules while other members edit" (
-  notebooks: Few<Notebook>,
+  books: Few<Notebook>,
   pairs: Few<(Label, Label)>,
   edits: Few<(Slot, Slot, Notebook)>,
 ) {
-  matches = stock(notebooks, pairs)
+  matches = stock(books, pairs)
   for (after_writes, document, notebook) in edits {
     Peers.schedule(Int(after_writes), "{Int(document)}.trip", notebook.text())
   }
 
   with_archive(() => {
-    run = run_command("badger otter {matches}")
+    run = run_join(matches)
     if run.exit_code == 0 { return model.expect_one_cave(Peers.documents) }
 
     // An edit may have removed a matched station before the join began, or measured between two.

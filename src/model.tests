@@ -1,11 +1,46 @@
-// SPEC.md's rules, in a slow and plain form that uses none of the program's code. It reads only the
-// tidy notes that the tests write: a `*cave` line, and then legs with one space between words.
+// SPEC.md's rules, in a slow and plain form that uses none of the program's code.
 import json
 
 pub type Shelf = Map<Text, Text>
 
 // A leg, with each end written as "cave name" after any alias has been followed.
-data Measured { document: Text, from: Text, to: Text, readings: Text, has_two_names: Bool }
+data Measured { from: Text, to: Text, has_two_names: Bool }
+
+// The words of each line that has any. The first such line is `*cave NAME`.
+fn lines_of(text: Str) -> List<List<Text>> {
+  var lines = List<List<Text>>()
+  for line in text.trim_prefix("\u{feff}").replace("\r", "\n").lines() {
+    words = line.cut(';').0.words().map(word => "{word}")
+    if not words.is_empty() { lines.push(words) }
+  }
+
+  lines
+}
+
+fn cave_in(text: Str) -> Text { lines_of(text)[0][1] }
+
+// The notes with a # for each of the first two words of a line, which is all that may change.
+fn without_names(text: Str) -> Text {
+  var kept = "", words = 0, is_in_word = false, is_in_comment = false
+  for char in text.chars {
+    if char is '\r' | '\n' {
+      words = 0
+      is_in_comment = false
+    }
+
+    if char == ';' { is_in_comment = true }
+    was_in_word = is_in_word
+    is_in_word = not is_in_comment and char is not ' ' | '\t' | '\r' | '\n' | '\u{feff}'
+    if is_in_word and not was_in_word { words += 1 }
+    if not is_in_word or words > 2 {
+      kept.push_char(char)
+    } else if not was_in_word {
+      kept.add("#")
+    }
+  }
+
+  kept
+}
 
 fn aliases_on(shelf: Shelf) -> Map<Text, Text> {
   var aliases = Map<Text, Text>()
@@ -28,16 +63,12 @@ fn legs_on(shelf: Shelf) -> List<Measured> {
   var legs = List<Measured>()
   for document in shelf.keys().sorted() {
     if not document.ends_with(".trip") { continue }
-    lines = shelf[document].lines()
-    cave = lines[0].words().list()[1]
-    for line in lines[1..] {
-      words = line.split(' ').list()
+    cave = cave_in(shelf[document])
+    for words in lines_of(shelf[document])[1..] {
       (from, to) = ("{cave} {words[0]}", "{cave} {words[1]}")
       legs.push(Measured {
-        document,
         from: aliases.get(from) else from,
         to: aliases.get(to) else to,
-        readings: words[2..].join(" "),
         has_two_names: from != to,
       })
     }
@@ -77,8 +108,11 @@ pub fn has_station(shelf: Shelf, station: Str) -> Bool { stations_on(shelf, "").
 
 // Checks one write of a join of badger into otter.
 pub fn expect_rules_kept(before: Shelf, after: Shelf, matches: Str) {
-  expect legs_on(after).map(leg => (leg.document, leg.readings))
-    == legs_on(before).map(leg => (leg.document, leg.readings))
+  for name, text in after {
+    if name == "badger.join" or before.get(name) == text { continue }
+    expect before.get(name) is some(was) and without_names(text) == without_names(was)
+  }
+
   expect not joins_both_ends(before, matches)
 
   was = stations_on(before, matches)
@@ -90,5 +124,5 @@ pub fn expect_rules_kept(before: Shelf, after: Shelf, matches: Str) {
 
 pub fn expect_one_cave(shelf: Shelf) {
   expect shelf.has("badger.join") and aliases_on(shelf).is_empty()
-  expect not shelf.any((_, text) => text.starts_with("*cave badger"))
+  expect not shelf.any((name, text) => name.ends_with(".trip") and cave_in(text) == "badger")
 }

@@ -1,3 +1,5 @@
+import ./notebooks { Notebook }
+
 const sample = "\u{feff}; Easter trip\r\n*cave  badger ; top entrance\r\n\r\n"
   + "  A1\tA2  012.50 045 -5 ; muddy\r\nA2 Höhle.3 .5 N45E;tight\r\n; the end"
 
@@ -44,4 +46,14 @@ test "damaged notes are refused, or else read without loss" (position: u8, new_b
   if new_byte is some(byte) { text[at] = byte } else { text.truncate(at) }
   notes = parse(text) catch _ { return }
   expect notes.written() == text
+}
+
+test "however notes are laid out, their names and distances are found" (notebook: Notebook) {
+  notes = parse(notebook.text())
+  expect notes.cave == notebook.cave.name and notes.legs.size == notebook.shots.size
+  for at, shot in notebook.shots {
+    leg = notes.legs[at]
+    expect leg.from == shot.from.text and leg.to == shot.to.text
+    expect leg.length == Length.read(shot.distance.text)
+  }
 }

@@ -1,0 +1,89 @@
+// Notes for the generated tests, written in all the ways that README.md allows.
+
+// So few names that they clash, with each other, with a reading and with the ones that the command
+// would pick.
+pub table Label | text: Str {
+  a             | "a"
+  b             | "b"
+  c             | "c"
+  a_2           | "a_2"
+  badger_a      | "badger_a"
+  badger_a_2    | "badger_a_2"
+  number        | "12"
+  accented      | "Ö.1'"
+}
+
+pub table Blank | text: Str {
+  space         | " "
+  tab           | "\t"
+  mixed         | " \t "
+}
+
+pub table LineBreak | text: Str {
+  lf                | "\n"
+  cr_lf             | "\r\n"
+  cr                | "\r"
+}
+
+pub table Distance | text: Str {
+  padded           | "012.50"
+  whole            | "12"
+  fraction         | ".125"
+  point            | "7."
+  zero             | "0.0"
+}
+
+pub table Bearing | text: Str {
+  number          | "12"
+  quadrant        | "N45E"
+  name            | "a"
+  more            | "090 -5 a b"
+}
+
+// What may follow the last word of a line, or be a line by itself.
+pub table Remark | text: Str {
+  nothing        | ""
+  blanks         | " \t"
+  tight          | ";a"
+  leg            | " ; a b 12 045"
+  cave           | "\t;*cave otter; badger"
+}
+
+pub data Layout {
+  line_above: Remark?,
+  indent: Blank?,
+  gap: Blank,
+  remark: Remark,
+  line_break: LineBreak,
+}
+
+// Starts on a new line, and doesn't end it.
+fn Layout.text(self, words: [Str]) -> Text {
+  above = if @line_above is some(remark) { "{remark.text}{@line_break.text}" } else { "" }
+  "{above}{@indent?.text else ""}{words.join(@gap.text)}{@remark.text}"
+}
+
+pub data Shot { from: Label, to: Label, distance: Distance, bearing: Bearing, layout: Layout }
+
+pub type Cave = badger | otter
+pub type Few<T> = List<T> where it.size <= 3
+
+pub data Notebook {
+  cave: Cave,
+  shots: Few<Shot>,
+  has_byte_order_mark: Bool,
+  heading: Layout,
+  last_line: Remark?,
+}
+
+pub fn Notebook.text(self) -> Text {
+  var text: Text = if @has_byte_order_mark { "\u{feff}" } else { "" }
+  text.add(@heading.text(["*cave", @cave.name]))
+  for shot in @shots {
+    words = [shot.from.text, shot.to.text, shot.distance.text, shot.bearing.text]
+    text.add("{shot.layout.line_break.text}{shot.layout.text(words)}")
+  }
+
+  if @last_line is some(remark) { text.add("{@heading.line_break.text}{remark.text}") }
+  text
+}
