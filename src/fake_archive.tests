@@ -15,6 +15,10 @@ pub shared type FakeArchive {
   pub writes: List<Text> = [],   // the names of the documents that the command has saved
   pub matches: Text? = "A3=A1",  // the join that the model expects, if it can be known
   pub edits: List<Edit> = [],
+  // What the report has to list, in its words.
+  pub renames: Set<Text> = Set(),  // as seen in the trips that the command has saved
+  pub promised: List<Text> = [],   // the aliases that were in force at its latest write
+  pub collisions: List<Text> = [],
 }
 
 // Saves a document as another member would.
@@ -29,9 +33,17 @@ pub fn FakeArchive.schedule(edit self, after_writes: Int, name: Str, text: Text?
 
 pub fn FakeArchive.declare(edit self, matches: Text?) { @matches = matches }
 
-fn FakeArchive.make_next_edit(edit self) {
+fn FakeArchive.make_next_edit(edit self, writing: Str, body: Str) {
   at = @edits.find_where(next => next.after_writes <= @writes.size) else return
   next = @edits.remove(at)
+
+  was: Text? = @documents.get(next.name)
+  is_ours = [was, next.text].any(text => model.is_trip_of_either_cave(next.name, text))
+  is_same_write = next.name == writing and next.text == body
+  if is_ours and next.text != was and not is_same_write {
+    @collisions.push("  {next.name} was edited just before the write to {writing}")
+  }
+
   if next.text is some(text) { return @save(next.name, text) }
   _ = @documents.swap_remove(next.name)
   @revision += 1
@@ -55,13 +67,15 @@ pub FakeArchive is Peers {
       ["GET", "documents"] => FakeResponse { body: listing(@revision, @documents) }
       ["GET", "documents", name] if @documents.has(name) => FakeResponse { body: @documents[name] }
       ["PUT", "documents", name] => {
-        @make_next_edit()
+        @make_next_edit(name, request.body)
         condition = request.header("if-revision") else panic("every write has a condition")
         if condition != "{@revision}" { return FakeResponse { status: 412 } }
 
         before = copy @documents
         @save(name, request.body)
         if @matches is some(matches) { model.expect_rules_kept(before, @documents, matches) }
+        if name.ends_with(".trip") { @renames.extend(model.renames(before[name], request.body)) }
+        @promised = model.promised_renames(before)
         @writes.push(name)
         FakeResponse { body: json.object().put("revision", @revision).finish() }
       }

@@ -256,6 +256,22 @@ fn stock(books: [Notebook], pairs: [(Label, Label)]) -> Text {
   matches
 }
 
+// Checks all that a finished join prints against what the archive saw.
+fn expect_true_report(stdout: Str) {
+  lines = stdout.lines().map(line => "{line}")
+  count = Peers.promised.size
+  expect lines[..2] == ["Joined badger into otter.", "Name changes:"]
+  expect lines[2..2 + count].sorted() == Peers.promised.sorted()
+  expect Set.of(Peers.promised).has_all(Peers.renames)
+  expect lines[2 + count] == model.length_line(Peers.documents)
+  expect lines[3 + count..].join("\n") == collision_lines().trim_end()
+}
+
+fn collision_lines() -> Text {
+  if Peers.collisions.is_empty() { return "Collisions: none\n" }
+  "Collisions (the other member's edit was kept each time):\n{Peers.collisions.join("\n")}\n"
+}
+
 test "a join is refused or carried out just as the model says" (
   books: Few<Notebook>,
   pairs: Few<(Label, Label)>,
@@ -263,8 +279,26 @@ test "a join is refused or carried out just as the model says" (
   matches = stock(books, pairs)
   is_refused = model.joins_both_ends(Peers.documents, matches)
   with_archive(() => {
-    expect run_join(matches).exit_code == if is_refused { 1 } else { 0 }
-    if is_refused { expect Peers.writes.is_empty() } else { model.expect_one_cave(Peers.documents) }
+    preview = run_join("--dry-run {matches}")
+    expect Peers.writes.is_empty()
+    run = run_join(matches)
+    if is_refused {
+      expect run.exit_code == 1 and run.stdout == "" and Peers.writes.is_empty()
+      expect preview == run
+      return
+    }
+
+    expect run.exit_code == 0
+    model.expect_one_cave(Peers.documents)
+    expect_true_report(run.stdout)
+
+    // With nobody else at work, each name change that's listed was made in some trip.
+    expect Set.of(Peers.promised) == Peers.renames
+
+    // Only the headline differs for a dry run, and for a run after the join has finished.
+    for other in [preview, run_join(matches)] {
+      expect other.exit_code == 0 and other.stdout.lines()[1..] == run.stdout.lines()[1..]
+    }
   })
 }
 
@@ -280,10 +314,14 @@ test "every write keeps the rules while other members edit" (
 
   with_archive(() => {
     run = run_join(matches)
-    if run.exit_code == 0 { return model.expect_one_cave(Peers.documents) }
+    if run.exit_code == 0 {
+      model.expect_one_cave(Peers.documents)
+      return expect_true_report(run.stdout)
+    }
 
     // An edit may have removed a matched station before the join began, or measured between two.
     expect run.exit_code == 1
+    expect run.stdout == if Peers.collisions.is_empty() { "" } else { collision_lines() }
     expect if run.stderr.contains("has no station") {
       Peers.writes.is_empty()
     } else {

@@ -126,3 +126,54 @@ pub fn expect_one_cave(shelf: Shelf) {
   expect shelf.has("badger.join") and aliases_on(shelf).is_empty()
   expect not shelf.any((name, text) => name.ends_with(".trip") and cave_in(text) == "badger")
 }
+
+// ## The report
+
+pub fn is_trip_of_either_cave(name: Str, text: Text?) -> Bool {
+  name.ends_with(".trip") and text is some(notes) and cave_in(notes) is "badger" | "otter"
+}
+
+// The name changes that one write has made to a trip, worded as in the report.
+pub fn renames(before: Str, after: Str) -> List<Text> {
+  (was, now) = (lines_of(before), lines_of(after))
+  var changes = List<Text>()
+  for line in 1..was.size {
+    for word in 0..2 {
+      if cave_in(before) != cave_in(after) or was[line][word] != now[line][word] {
+        changes.push("  {cave_in(before)} {was[line][word]} -> {now[line][word]}")
+      }
+    }
+  }
+
+  changes
+}
+
+// The aliases that are in force, worded as in the report.
+pub fn promised_renames(shelf: Shelf) -> List<Text> {
+  aliases_on(shelf).map((old_name, new_name) => "  {old_name} -> {new_name.trim_prefix("otter ")}")
+}
+
+// Adds in millimetres, so no distance may have more than three places.
+pub fn length_line(shelf: Shelf) -> Text {
+  var millimetres = 0, places = 0, legs = 0, trips = 0
+  for name, text in shelf {
+    if not is_trip_of_either_cave(name, text) { continue }
+    trips += 1
+    for words in lines_of(text)[1..] {
+      (whole, after_point) = words[2].cut('.')
+      fraction = after_point else ""
+      millimetres += "{whole}{fraction.pad_end(3, '0')}".to_int() else panic("it's a distance")
+      places = max(places, fraction.size)
+      legs += 1
+    }
+  }
+
+  decimals = (millimetres % 1000).zero_pad(3)
+  metres = "{millimetres / 1000}.{decimals[..places]}"
+  totals = "{counted(legs, "measurement")} in {counted(trips, "trip")}"
+  "Combined length: {metres.trim_suffix(".")} m ({totals})"
+}
+
+fn counted(count: Int, noun: Str) -> Text {
+  if count == 1 { "1 {noun}" } else { "{count} {noun}s" }
+}
