@@ -33,6 +33,11 @@ pub fn FakeArchive.schedule(edit self, after_writes: Int, name: Str, text: Text?
 
 pub fn FakeArchive.declare(edit self, matches: Text?) { @matches = matches }
 
+// Keeps the documents, and forgets how they came to be there.
+pub fn FakeArchive.start_afresh(edit self) {
+  self = FakeArchive { documents: @documents, revision: @revision }
+}
+
 fn FakeArchive.make_next_edit(edit self, writing: Str, body: Str) {
   at = @edits.find_where(next => next.after_writes <= @writes.size) else return
   next = @edits.remove(at)

@@ -232,29 +232,57 @@ test "of two joins that disagree, just one goes ahead" {
 
 // ## Generated surveys
 
-type Slot = first | second | third | fourth
+type Turn = first | second | third | fourth
+type Slot = b | o | x | y | z
+
+// Where the cave called mole was folded in, if it was.
+type History = no_join | into_badger | into_otter
+
+data Club { history: History, books: Few<Notebook>, pairs: Few<(Label, Label)> }
 
 fn run_join(matches: Str) -> CommandResult {
   run_command("badger otter {matches.replace("'", `\'`)}")
 }
 
+// This merges the cave's own `a` into its `b`, so a later trip's `a` is a new station, whatever the
+// finished record lists.
+fn join_mole_into(cave: Str) {
+  Peers.declare(none)
+  Peers.save("m.trip", "*cave mole\na b 1 0\n")
+  Peers.save("early.trip", "*cave {cave}\na c 1 0\nc b 1 0\n")
+  expect run_command("mole {cave} a=a a=b").exit_code == 0
+  Peers.start_afresh()
+}
+
 // Stocks the archive, and returns matches between stations that it has.
-fn stock(books: [Notebook], pairs: [(Label, Label)]) -> Text {
+fn Club.stock(self) -> Text {
+  match @history {
+    :no_join => {}
+    :into_badger => join_mole_into("badger")
+    :into_otter => join_mole_into("otter")
+  }
+
   Peers.save("b.trip", "*cave badger\na b 1 0\n")
   Peers.save("o.trip", "*cave otter\na b 1 0\n")
-  for at, notebook in books { Peers.save("{at}.trip", notebook.text()) }
+  for at, notebook in @books { Peers.save("{Slot.all[2 + at].name}.trip", notebook.text()) }
+
+  // None of these is the join's business.
+  Peers.save("vole.trip", "*cave vole\nnot yet typed up\n")
+  Peers.save("b.trip.bak", "*cave badger\na b 1 0\n")
+  Peers.save("shrew.join", shrew_record)
 
   var matches = "b=a"
-  for (from, into) in pairs {
-    if model.has_station(Peers.documents, "badger {from.text}")
-        and model.has_station(Peers.documents, "otter {into.text}") {
-      matches.add(" {from.text}={into.text}")
-    }
+  for (from, into) in @pairs {
+    pair = "{from.text}={into.text}"
+    if model.has_stations(Peers.documents, pair) { matches.add(" {pair}") }
   }
 
   Peers.declare(matches)
   matches
 }
+
+const shrew_record = `{"from": "shrew", "into": "vole", "matches": ["a=b"], "renamed": [], `
+  + `"aliases": [{"cave": "shrew", "name": "a", "new_name": "b"}]}`
 
 // Checks all that a finished join prints against what the archive saw.
 fn expect_true_report(stdout: Str) {
@@ -272,13 +300,10 @@ fn collision_lines() -> Text {
   "Collisions (the other member's edit was kept each time):\n{Peers.collisions.join("\n")}\n"
 }
 
-test "a join is refused or carried out just as the model says" (
-  books: Few<Notebook>,
-  pairs: Few<(Label, Label)>,
-) {
-  matches = stock(books, pairs)
-  is_refused = model.joins_both_ends(Peers.documents, matches)
+test "a join is refused or carried out just as the model says" (club: Club) {
   with_archive(() => {
+    matches = club.stock()
+    is_refused = model.joins_both_ends(Peers.documents, matches)
     preview = run_join("--dry-run {matches}")
     expect Peers.writes.is_empty()
     run = run_join(matches)
@@ -302,17 +327,16 @@ test "a join is refused or carried out just as the model says" (
   })
 }
 
-test "every write keeps the rules while other members edit" (
-  books: Few<Notebook>,
-  pairs: Few<(Label, Label)>,
-  edits: Few<(Slot, Slot, Notebook)>,
+test "every write keeps the rules while other members save and remove trips" (
+  club: Club,
+  edits: Few<(Turn, Slot, Notebook?)>,
 ) {
-  matches = stock(books, pairs)
-  for (after_writes, document, notebook) in edits {
-    Peers.schedule(Int(after_writes), "{Int(document)}.trip", notebook.text())
-  }
-
   with_archive(() => {
+    matches = club.stock()
+    for (turn, slot, notebook) in edits {
+      Peers.schedule(Int(turn), "{slot.name}.trip", notebook?.text())
+    }
+
     run = run_join(matches)
     if run.exit_code == 0 {
       model.expect_one_cave(Peers.documents)
@@ -322,8 +346,8 @@ test "every write keeps the rules while other members edit" (
     // An edit may have removed a matched station before the join began, or measured between two.
     expect run.exit_code == 1
     expect run.stdout == if Peers.collisions.is_empty() { "" } else { collision_lines() }
-    expect if run.stderr.contains("has no station") {
-      Peers.writes.is_empty()
+    expect if run.stderr.contains("has no station") or run.stderr.contains("has no trips") {
+      Peers.writes.is_empty() and not model.has_stations(Peers.documents, matches)
     } else {
       model.joins_both_ends(Peers.documents, matches)
     }

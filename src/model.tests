@@ -19,6 +19,10 @@ fn lines_of(text: Str) -> List<List<Text>> {
 
 fn cave_in(text: Str) -> Text { lines_of(text)[0][1] }
 
+pub fn is_trip_of_either_cave(name: Str, text: Text?) -> Bool {
+  name.ends_with(".trip") and text is some(notes) and cave_in(notes) is "badger" | "otter"
+}
+
 // The notes with a # for each of the first two words of a line, which is all that may change.
 fn without_names(text: Str) -> Text {
   var kept = "", words = 0, is_in_word = false, is_in_comment = false
@@ -62,7 +66,7 @@ fn legs_on(shelf: Shelf) -> List<Measured> {
   aliases = aliases_on(shelf)
   var legs = List<Measured>()
   for document in shelf.keys().sorted() {
-    if not document.ends_with(".trip") { continue }
+    if not is_trip_of_either_cave(document, shelf[document]) { continue }
     cave = cave_in(shelf[document])
     for words in lines_of(shelf[document])[1..] {
       (from, to) = ("{cave} {words[0]}", "{cave} {words[1]}")
@@ -104,13 +108,20 @@ pub fn joins_both_ends(shelf: Shelf, matches: Str) -> Bool {
   false
 }
 
-pub fn has_station(shelf: Shelf, station: Str) -> Bool { stations_on(shelf, "").has(station) }
+pub fn has_stations(shelf: Shelf, matches: Str) -> Bool {
+  stations = stations_on(shelf, "")
+  matches.words().all(word => {
+    (from, into) = word.cut('=')
+    stations.has("badger {from}") and stations.has("otter {into else ""}")
+  })
+}
 
 // Checks one write of a join of badger into otter.
 pub fn expect_rules_kept(before: Shelf, after: Shelf, matches: Str) {
   for name, text in after {
     if name == "badger.join" or before.get(name) == text { continue }
-    expect before.get(name) is some(was) and without_names(text) == without_names(was)
+    expect is_trip_of_either_cave(name, before.get(name))
+    expect without_names(text) == without_names(before[name])
   }
 
   expect not joins_both_ends(before, matches)
@@ -128,10 +139,6 @@ pub fn expect_one_cave(shelf: Shelf) {
 }
 
 // ## The report
-
-pub fn is_trip_of_either_cave(name: Str, text: Text?) -> Bool {
-  name.ends_with(".trip") and text is some(notes) and cave_in(notes) is "badger" | "otter"
-}
 
 // The name changes that one write has made to a trip, worded as in the report.
 pub fn renames(before: Str, after: Str) -> List<Text> {

@@ -65,7 +65,7 @@ fn Layout.text(self, words: [Str]) -> Text {
 
 pub data Shot { from: Label, to: Label, distance: Distance, bearing: Bearing, layout: Layout }
 
-pub type Cave = badger | otter
+pub type Cave = badger | otter | mole
 pub type Few<T> = List<T> where it.size <= 3
 
 pub data Notebook {
