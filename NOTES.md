@@ -33,6 +33,8 @@
 - Once a join has begun, its matches can't change, and neither cave can be in another join until
   it's finished. There's no undo.
 - Once the aliases are saved, a member who writes one of the new names means that station.
+- The record isn't the place to choose names. An alias that's been edited to a name which the command
+  wouldn't pick for that station stops the join.
 - Running a finished join again repeats the name changes and the length, but not the collisions.
 - If a trip names the old cave after the join, running it again is refused, and names that trip.
   Convert it by hand from the record, or give it a cave name of its own and join that.

@@ -79,6 +79,12 @@ fn unused_name(station: Station, taken: Set<Name>) -> Name {
   Name.of(name) else panic("names that are joined by _ make a name")
 }
 
+// Whether `name` is the station's prefixed name, with or without a suffix.
+pub fn is_made_from(name: Name, station: Station) -> Bool {
+  suffix = name.bytes.strip_prefix("{station.cave}_{station.name}") else return false
+  suffix.is_empty() or suffix[0] == '_'
+}
+
 // Returns the names in the joined cave that the aliases or these stations use.
 fn Aliases.taken_names(self, stations: [Station]) -> Set<Name> {
   claim every station, name in @names {

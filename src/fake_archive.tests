@@ -15,9 +15,10 @@ pub shared type FakeArchive {
   pub writes: List<Text> = [],   // the names of the documents that the command has saved
   pub matches: Text? = "A3=A1",  // the join that the model expects, if it can be known
   pub edits: List<Edit> = [],
+  pub write_limit: Int? = none,  // how many of the command's writes it takes before it forbids them
   // What the report has to list, in its words.
   pub renames: Set<Text> = Set(),  // as seen in the trips that the command has saved
-  pub promised: List<Text> = [],   // the aliases that were in force at its latest write
+  pub promised: List<Text> = [],  // the aliases that were in force at its latest write
   pub collisions: List<Text> = [],
 }
 
@@ -32,6 +33,8 @@ pub fn FakeArchive.schedule(edit self, after_writes: Int, name: Str, text: Text?
 }
 
 pub fn FakeArchive.declare(edit self, matches: Text?) { @matches = matches }
+
+pub fn FakeArchive.limit_writes(edit self, limit: Int?) { @write_limit = limit }
 
 // Keeps the documents, and forgets how they came to be there.
 pub fn FakeArchive.start_afresh(edit self) {
@@ -71,6 +74,7 @@ pub FakeArchive is Peers {
     match request.route {
       ["GET", "documents"] => FakeResponse { body: listing(@revision, @documents) }
       ["GET", "documents", name] if @documents.has(name) => FakeResponse { body: @documents[name] }
+      ["PUT", "documents", _] if @write_limit == @writes.size => FakeResponse { status: 403 }
       ["PUT", "documents", name] => {
         @make_next_edit(name, request.body)
         condition = request.header("if-revision") else panic("every write has a condition")

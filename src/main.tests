@@ -182,6 +182,18 @@ test "it gives up on a member who keeps putting a trip back" {
   })
 }
 
+test "an alias that's edited between two runs to name another station is refused" {
+  with_two_caves(() => {
+    Peers.limit_writes(1)
+    expect run_command(join).exit_code == 3
+
+    // Otter has an A2 of its own.
+    Peers.save("badger.join", Peers.documents["badger.join"].replace("badger_A2", "A2"))
+    Peers.limit_writes(none)
+    expect run_command(join).exit_code == 1 and Peers.writes == ["badger.join"]
+  })
+}
+
 // ## Failures and races
 
 test "whatever fails, running it again finishes the join, and no write is made twice" {
@@ -351,5 +363,28 @@ test "every write keeps the rules while other members save and remove trips" (
     } else {
       model.joins_both_ends(Peers.documents, matches)
     }
+  })
+}
+
+test "a join that's stopped at any write ends as it would have, once it's run again" (
+  club: Club,
+  stop: Turn,
+) {
+  with_archive(() => {
+    matches = club.stock()
+    if model.joins_both_ends(Peers.documents, matches) { return }
+    preview = run_join("--dry-run {matches}")
+
+    Peers.limit_writes(Int(stop))
+    stopped = run_join(matches)
+    expect stopped.exit_code == if model.is_finished(Peers.documents) { 0 } else { 3 }
+
+    Peers.limit_writes(none)
+    run = run_join(matches)
+    expect run.exit_code == 0 and run.stdout.lines()[1..] == preview.stdout.lines()[1..]
+    model.expect_one_cave(Peers.documents)
+
+    // Only the record is written twice.
+    expect Set.of(Peers.writes).size == Peers.writes.size - 1
   })
 }

@@ -133,8 +133,12 @@ pub fn expect_rules_kept(before: Shelf, after: Shelf, matches: Str) {
   }
 }
 
+pub fn is_finished(shelf: Shelf) -> Bool {
+  shelf.has("badger.join") and aliases_on(shelf).is_empty()
+}
+
 pub fn expect_one_cave(shelf: Shelf) {
-  expect shelf.has("badger.join") and aliases_on(shelf).is_empty()
+  expect is_finished(shelf)
   expect not shelf.any((name, text) => name.ends_with(".trip") and cave_in(text) == "badger")
 }
 

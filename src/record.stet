@@ -1,7 +1,7 @@
 // The document in which a join keeps its aliases. It's all that a later run needs to carry on, on
 // any member's machine, and afterward it's the record of which names changed.
 import json { Json }
-import ./aliases { Aliases }
+import ./aliases { Aliases, is_made_from }
 import ./notes { Name }
 import ./request { Match, Request, Station }
 
@@ -55,7 +55,8 @@ pub fn Record.checked_aliases(self) -> Aliases? {
   matched = Aliases.of_matches(@request()).names
   if matched.any((station, name) => names.get(station) != name) { return none }
   for station, name in names {
-    if not matched.has(station) and (station.cave != @from or uses[name] > 1) { return none }
+    if matched.has(station) { continue }
+    if station.cave != @from or not is_made_from(name, station) or uses[name] > 1 { return none }
   }
 
   Aliases.of(@into, names)

@@ -31,9 +31,19 @@ test "an alias that was added by hand is refused if it could confuse two station
       NameChange { cave: "badger", name: "B4", new_name: "A2" },  // a matched station's name
       NameChange { cave: "badger", name: "B4", new_name: "A1" },  // a name that's being dropped
       NameChange { cave: "badger", name: "B2", new_name: "other" },  // a second name
+      NameChange { cave: "badger", name: "B4", new_name: "A9" },  // perhaps a station of otter's
+      NameChange { cave: "badger", name: "B4", new_name: "badger_B41" },  // and so may this be
       NameChange { cave: "otter", name: "A9", new_name: "other" },  // nothing to do with a match
     )
   )
+  expect record.checked_aliases() is none
+}
+
+test "two aliases can't give one name, even if the command could have picked it for either" {
+  var record = sample()
+  record.aliases.push(NameChange { cave: "badger", name: "B4", new_name: "badger_B4_2" })
+  expect record.checked_aliases() is not none
+  record.aliases.push(NameChange { cave: "badger", name: "B4_2", new_name: "badger_B4_2" })
   expect record.checked_aliases() is none
 }
 
