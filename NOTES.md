@@ -10,6 +10,10 @@
 - **What about a trip that's uploaded under the old cave's name after the join?** Its names may be
   the old stations or new ones, and a wrong guess would break rule 1. For now the command refuses
   to guess.
+- **Can the archive stop members from removing or editing `FROM.join`?** Midway, it's all that ties
+  the rewritten trips to the others. A run that sees it lose an alias stops, and prints it to be put
+  back. But if that happens between two runs, the second can't always tell: it picks new names, and
+  rules 1 and 2 may break.
 
 ## Rules that must always hold
 1. Two different stations never end up with the same name.

@@ -43,7 +43,8 @@ The command prints:
 3. It removes the aliases. `FROM.join` stays, as a record of the name changes.
 
 If another member saves something meanwhile, the next write is turned away. The command then reads
-their edit, plans again with it, and lists it under Collisions.
+their edit, plans again with it, and lists it under Collisions. If they have removed or spoiled
+`FROM.join`, it stops, and prints the record as it was. Put that back before you run it again.
 
 ## The notes
 Each document whose name ends in `.trip` names its cave, and then has a line for each measurement:

@@ -3,11 +3,36 @@ import codec
 import json
 import sha256
 import server/scenarios { FakeResponse, PeerRequest, Peers }
+import ./helpers
 import ./model
+import ./record { Record }
 
 // Another member saves or removes a document, just ahead of the command's next write once it has
 // made `after_writes` of them.
-pub data Edit { after_writes: Int, name: Text, text: Text? }
+pub data Edit { after_writes: Int, name: Text, change: Change }
+
+pub type Change = replace(Text?) | slip(Slip)
+
+// What a member might do to a join's record. Only the first leaves its aliases as they were.
+pub type Slip = respaced | removed | cut_short | emptied | alias_dropped | alias_renamed | rematched
+
+fn Slip.applied_to(self, text: Str) -> Text? {
+  var record = json.decode<Record>(text) catch _ { panic("the command stops at the first slip") }
+  match self {
+    :respaced => {}
+    :removed => return none
+    :cut_short => return text[..20]
+    :emptied => record.aliases.clear()
+    :alias_dropped => _ = record.aliases.pop()
+    :alias_renamed => {
+      edit alias = record.aliases[record.aliases.size - 1]
+      alias.new_name = helpers.name("{alias.new_name}_9")
+    }
+    :rematched => record.matches[0].into = "elsewhere"
+  }
+
+  json.encode(record)
+}
 
 pub shared type FakeArchive {
   pub documents: Map<Text, Text> = Map(),
@@ -16,9 +41,11 @@ pub shared type FakeArchive {
   pub matches: Text? = "A3=A1",  // the join that the model expects, if it can be known
   pub edits: List<Edit> = [],
   pub write_limit: Int? = none,  // how many of the command's writes it takes before it forbids them
+  pub saved_record: Text? = none,  // the latest that the command has saved
+  pub has_lost_aliases: Bool = false,
   // What the report has to list, in its words.
   pub renames: Set<Text> = Set(),  // as seen in the trips that the command has saved
-  pub promised: List<Text> = [],  // the aliases that were in force at its latest write
+  pub promised: List<Text> = [],   // the aliases that were in force at its latest write
   pub collisions: List<Text> = [],
 }
 
@@ -29,7 +56,18 @@ pub fn FakeArchive.save(edit self, name: Str, text: Str) {
 }
 
 pub fn FakeArchive.schedule(edit self, after_writes: Int, name: Str, text: Text?) {
-  @edits.push(Edit { after_writes, name, text })
+  @edits.push(Edit { after_writes, name, change: :replace(text) })
+}
+
+pub fn FakeArchive.schedule_slip(edit self, after_writes: Int, slip: Slip) {
+  @edits.push(Edit { after_writes, name: "badger.join", change: :slip(slip) })
+}
+
+// Puts the record back, as the command's message says to.
+pub fn FakeArchive.restore(edit self, record: Str) {
+  @save("badger.join", record)
+  @has_lost_aliases = false
+  @collisions.clear()  // The next run doesn't repeat them.
 }
 
 pub fn FakeArchive.declare(edit self, matches: Text?) { @matches = matches }
@@ -46,13 +84,22 @@ fn FakeArchive.make_next_edit(edit self, writing: Str, body: Str) {
   next = @edits.remove(at)
 
   was: Text? = @documents.get(next.name)
-  is_ours = [was, next.text].any(text => model.is_trip_of_either_cave(next.name, text))
-  is_same_write = next.name == writing and next.text == body
-  if is_ours and next.text != was and not is_same_write {
+  now: Text? = match next.change {
+    :replace(text) => text
+    :slip(slip) => {
+      if slip != :respaced { @has_lost_aliases = true }
+      slip.applied_to(was else panic("the join has begun"))
+    }
+  }
+
+  is_ours = next.name == "badger.join"
+    or [was, now].any(text => model.is_trip_of_either_cave(next.name, text))
+  is_same_write = next.name == writing and now == body
+  if is_ours and now != was and not is_same_write {
     @collisions.push("  {next.name} was edited just before the write to {writing}")
   }
 
-  if next.text is some(text) { return @save(next.name, text) }
+  if now is some(text) { return @save(next.name, text) }
   _ = @documents.swap_remove(next.name)
   @revision += 1
 }
@@ -80,11 +127,15 @@ pub FakeArchive is Peers {
         condition = request.header("if-revision") else panic("every write has a condition")
         if condition != "{@revision}" { return FakeResponse { status: 412 } }
 
+        // Without its aliases, a write could part a passage for good.
+        expect not @has_lost_aliases
+
         before = copy @documents
         @save(name, request.body)
         if @matches is some(matches) { model.expect_rules_kept(before, @documents, matches) }
         if name.ends_with(".trip") { @renames.extend(model.renames(before[name], request.body)) }
         @promised = model.promised_renames(before)
+        if name == "badger.join" { @saved_record = request.body }
         @writes.push(name)
         FakeResponse { body: json.object().put("revision", @revision).finish() }
       }

@@ -6,7 +6,7 @@ import io
 import system
 import ./archive { Archive, Trouble }
 import ./notes { Name }
-import ./plan { Refusal }
+import ./plan { LostAliases, Refusal }
 import ./report
 import ./request { Match, Request }
 import ./session { Session }
@@ -44,14 +44,28 @@ fn complain(failure: Failure, message: Str) -> u8 {
 }
 
 // A later run can't know of this one's collisions, so they're reported even if it ends early.
-fn give_up(work: Session, failure: Failure, reason: Str) -> u8 {
+fn print_collisions(work: Session) {
   if not work.collisions.is_empty() { Console.print(report.collisions(work.collisions).trim_end()) }
+}
+
+fn give_up(work: Session, failure: Failure, reason: Str) -> u8 {
   exit_code = complain(failure, reason)
   if not work.has_sent_write { return io.report(exit_code, "This run changed nothing.") }
   io.report(
     exit_code,
     "The join may be partly done, but no passage has come apart. Run it again to finish it.",
   )
+}
+
+// This run may have the only copy of the record.
+fn ask_to_restore(lost: LostAliases) -> u8 {
+  exit_code = complain(
+    :refused,
+    "{lost.name} was removed or spoiled during the join, so passages may have come apart. "
+      + "Don't run the command again until you've put it back as it was:",
+  )
+  io.print_error(lost.record.written().utf8_lossy().trim_end())
+  exit_code
 }
 
 fn main() -> u8 {
@@ -61,7 +75,9 @@ fn main() -> u8 {
 
   var work = Session(server, request, is_dry_run: options.dry_run)
   outcome = work.run() catch e {
+    print_collisions(work)
     return match e {
+      LostAliases(lost) => ask_to_restore(lost)
       Refusal(refusal) => give_up(work, :refused, refusal.reason)
       Trouble(:stop(reason) | :try_again(reason)) => give_up(work, :stopped, reason)
     }

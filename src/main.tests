@@ -1,7 +1,7 @@
 // These tests run the real main against a fake archive, on a simulated network.
 import tasks
 import server/scenarios { CommandResult, Peers, peer_address, run_command, set_peer, wait }
-import ./fake_archive { FakeArchive }
+import ./fake_archive { FakeArchive, Slip }
 import ./model
 import ./notebooks { Few, Label, Notebook }
 
@@ -179,6 +179,21 @@ test "it gives up on a member who keeps putting a trip back" {
     }
 
     expect run_command(join).exit_code == 3
+  })
+}
+
+const lost_aliases = "cavejoin: badger.join was removed or spoiled during the join, so passages "
+  + "may have come apart. Don't run the command again until you've put it back as it was:\n"
+
+test "a record that's removed midway stops the join, and is printed so that it can be put back" {
+  with_two_caves(() => {
+    Peers.schedule_slip(2, :removed)
+    run = run_command(join)
+    expect run.exit_code == 1 and run.stdout == collided("badger.join", "b2.trip")
+
+    Peers.restore(run.stderr.strip_prefix(lost_aliases) else panic("the record is printed"))
+    expect run_command(join) == CommandResult { stdout: "Joined badger into otter.\n{summary}" }
+    expect_joined()
   })
 }
 
@@ -363,6 +378,37 @@ test "every write keeps the rules while other members save and remove trips" (
     } else {
       model.joins_both_ends(Peers.documents, matches)
     }
+  })
+}
+
+test "no write is made once a member's slip has cost the record an alias" (
+  club: Club,
+  added: Notebook?,
+  turn: Turn,
+  slip: Slip,
+) {
+  with_archive(() => {
+    matches = club.stock()
+    Peers.schedule(1, "added.trip", added?.text())  // This may add to the aliases.
+    Peers.schedule_slip(1 + Int(turn), slip)
+    var run = run_join(matches)
+    if Peers.has_lost_aliases {
+      record = Peers.saved_record else panic("the join has begun")
+      expect run
+        == CommandResult { exit_code: 1, stdout: collision_lines(), stderr: lost_aliases + record }
+
+      Peers.restore(record)
+      run = run_join(matches)
+    }
+
+    if model.joins_both_ends(Peers.documents, matches) {
+      expect run.exit_code == 1
+      return
+    }
+
+    expect run.exit_code == 0
+    model.expect_one_cave(Peers.documents)
+    expect_true_report(run.stdout)
   })
 }
 

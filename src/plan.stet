@@ -16,6 +16,9 @@ pub type Plan = to_do(Join) | done(Record, List<Trip>)
 // Why the join can't go ahead until someone corrects the command or a document.
 pub data Refusal { reason: Text }
 
+// A member has removed or spoiled the document `name`, which held this record.
+pub data LostAliases { name: Text, record: Record }
+
 fn is_trip(name: Str) -> Bool { name.ends_with(".trip") }
 
 fn is_record(name: Str) -> Bool { name.ends_with(".join") }
@@ -44,6 +47,18 @@ pub fn edited(before: Documents, after: Documents, request: Request) -> List<Tex
   }
 
   names.keys()
+}
+
+fn own_record(documents: Documents, request: Request) -> Record? {
+  json.decode<Record>(try documents.get(record_name(request))) catch _ { none }
+}
+
+// Only the aliases tie the trips that have been rewritten to those that haven't. A plan that was
+// made without one would pick its station a second name, and part the passage for good.
+pub fn check_aliases_kept(before: Documents, after: Documents, request: Request) {
+  earlier = own_record(before, request) else return
+  if own_record(after, request) is some(later) and later.carries_on(earlier) { return }
+  fail LostAliases { name: record_name(request), record: earlier }
 }
 
 fn read_trips(documents: Documents, request: Request) -> List<Trip> {

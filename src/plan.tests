@@ -90,3 +90,18 @@ test "a trip that turns up under the old cave's name after the join isn't guesse
     == "badger has already been joined into otter, but it's still named in late.trip. "
       + "See badger.join for its stations' new names"
 }
+
+test "a record may gain aliases or finish between two reads, but can't go missing" {
+  request = request_for("A3=A1")
+  grown = adding(after_writes(1), "new.trip", "*cave badger\nA3 A4 1 0\n")
+  :to_do(planned) = make(grown, request) else panic("there's a write left")
+  var join = planned
+  document = document_for(join.next_write() else panic("there's a write left"), request)
+  republished = adding(grown, document.name, document.content.utf8_lossy())
+
+  expect check_aliases_kept(two_caves(), after_writes(1), request) succeeds
+  expect check_aliases_kept(after_writes(1), republished, request) succeeds
+  expect check_aliases_kept(after_writes(1), after_writes(3), request) succeeds
+  expect check_aliases_kept(republished, after_writes(1), request) fails LostAliases { .. }
+  expect check_aliases_kept(after_writes(1), two_caves(), request) fails LostAliases { .. }
+}

@@ -36,6 +36,16 @@ pub fn Record.finished(request: Request, aliases: Aliases) -> Record {
 
 pub fn Record.is_finished(self) -> Bool { @aliases.is_empty() }
 
+// The join's name changes, whether or not it has finished.
+pub fn Record.changes(self) -> [NameChange] {
+  if @is_finished() { @renamed } else { @aliases }
+}
+
+// A join only ever adds to its name changes, whichever member's run carries it on.
+pub fn Record.carries_on(self, earlier: Record) -> Bool {
+  @request() == earlier.request() and Set.of(@changes()).has_all(Set.of(earlier.changes()))
+}
+
 pub fn Record.request(self) -> Request { Request(@from, @into, @matches) }
 
 pub fn Record.written(self) -> List<u8> { "{json.pretty(json.encode(self))}\n".into_bytes() }

@@ -48,6 +48,7 @@ fn Session.catch_up(edit self) -> Int {
     }
   }
 
+  plan.check_aliases_kept(@documents, snapshot.documents, @request)
   @documents = snapshot.documents
   snapshot.revision
 }
