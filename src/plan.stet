@@ -1,5 +1,4 @@
 // Decides from the archive's documents what's left to do, and turns each write into a document.
-import json
 import ./aliases { Aliases }
 import ./join { Join, Survey, Write }
 import ./notes { Name }
@@ -50,7 +49,7 @@ pub fn edited(before: Documents, after: Documents, request: Request) -> List<Tex
 }
 
 fn own_record(documents: Documents, request: Request) -> Record? {
-  json.decode<Record>(try documents.get(record_name(request))) catch _ { none }
+  Record.read(try documents.get(record_name(request))) catch _ { none }
 }
 
 // Only the aliases tie the trips that have been rewritten to those that haven't. A plan that was
@@ -82,9 +81,7 @@ fn read_record(documents: Documents, request: Request) -> Record? {
   var own: Record? = none
   for name, content in documents {
     if not is_record(name) { continue }
-    record = json.decode<Record>(content) catch e {
-      fail Refusal { reason: "{name} is damaged: {e}" }
-    }
+    record = Record.read(content) catch e { fail Refusal { reason: "{name} is damaged: {e}" } }
 
     command = "{record.from} {record.into} {record.matches.map(pair => "{pair}").join(" ")}"
 

@@ -48,7 +48,31 @@ pub fn Record.carries_on(self, earlier: Record) -> Bool {
 
 pub fn Record.request(self) -> Request { Request(@from, @into, @matches) }
 
-pub fn Record.written(self) -> List<u8> { "{json.pretty(json.encode(self))}\n".into_bytes() }
+// Whether any reader of JSON finds this record in these bytes.
+pub spec fn Record.is_in(self, content: [u8]) -> Bool {
+  is_utf8(json.unmarked(content)) and json.means(json.unmarked(content), self)
+}
+
+pub fn Record.written(self) -> List<u8> {
+  claim @is_in(result)
+
+  text = "{json.pretty(json.encode(self))}\n"
+  prove json.means(text, self)
+  prove json.unmarked(text) == text.bytes
+  text.into_bytes()
+}
+
+pub fn Record.read(content: [u8]) -> Record {
+  claim if succeeds { result.is_in(content) }
+  claim every record: Record {
+    if record.is_in(content) { succeeds and result == record }
+  }
+
+  prove json.is_lossless<Record>()
+  json.decode<Record>(content)
+}
+
+pub proof fn reads_back(record: Record) { claim Record.read(record.written()) == record }
 
 // Returns the aliases that are in force, or none if they aren't ones that this command could have
 // picked. Any member can edit the record, and two stations that were given one name by a slip

@@ -8,13 +8,25 @@ pub data Station { cave: Name, name: Name }
 pub data Match { from: Name, into: Name }
 
 pub Match is Shown {
-  fn text(self) -> Text { "{@from}={@into}" }
+  fn text(self) -> Text {
+    claim result.bytes == @from.bytes + "=".bytes + @into.bytes
+
+    "{@from}={@into}"
+  }
 }
 
 pub Match is FromText {
   misfit = "must be two stations' names, as in B7=A12"
 
+  spec fn printed(self) -> List<u8> {
+    claim is_utf8(result)
+
+    @from.bytes + "=".bytes + @into.bytes
+  }
+
   fn read(text: Str) -> Match? {
+    claim every pair: Match { (result == pair) == (text.bytes == pair.printed()) }
+
     (from, into) = text.cut('=')
     Match { from: try Name.of(from), into: try Name.of(try into) }
   }
@@ -22,9 +34,31 @@ pub Match is FromText {
 
 pub data Request { from: Name, into: Name, matches: List<Match> }
 
+pub spec fn is_in_order(matches: [Match]) -> Bool {
+  every at in 1..matches.size {
+    (matches[at - 1].from[..], matches[at - 1].into[..])
+      < (matches[at].from[..], matches[at].into[..])
+  }
+}
+
+proof fn dedup_keeps_order(matches: [Match]) {
+  claim if is_in_order(matches) { matches.deduped() == matches }
+
+  if matches.size > 0 { dedup_keeps_order(matches[..matches.size - 1]) }
+}
+
 // The matches are sorted, so that the order in which they were typed makes no difference.
 pub fn Request.new(from: Name, into: Name, matches: [Match]) -> Request {
+  claim result.from == from and result.into == into
+  claim every pair: Match { result.matches.has(pair) == matches.has(pair) }
+
+  // So a request that's made again from its saved matches is the same one.
+  claim is_in_order(result.matches)
+  claim if is_in_order(matches) { result.matches == matches }
+
   var sorted = matches.sorted_by(pair => (pair.from[..], pair.into[..]))
+  prove if is_in_order(matches) { sorted == matches }
+  proof dedup_keeps_order(matches)
   sorted.dedup()
   Request { from, into, matches: sorted }
 }
