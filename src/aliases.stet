@@ -12,6 +12,9 @@ pub fn Aliases.empty(cave: Name) -> Aliases { Aliases { cave, names: Map() } }
 
 // Returns none if one alias leads to another.
 pub fn Aliases.of(cave: Name, take names: Map<Station, Name>) -> Aliases? {
+  claim if result is some(aliases) { aliases.cave == cave and identical(aliases.names, old names) }
+  claim (result is none) == any _, name in old names { (old names).has(Station { cave, name }) }
+
   if names.any((_, name) => names.has(Station { cave, name })) { return none }
   Aliases { cave, names }
 }
@@ -65,10 +68,25 @@ pub fn Aliases.of_matches(request: Request) -> Aliases {
   aliases
 }
 
+// Whether `name` is the station's prefixed name, with or without a suffix.
+pub spec fn is_made_from(name: Name, station: Station) -> Bool {
+  opaque
+
+  prefixed = station.cave.bytes + "_".bytes + station.name.bytes
+  prefixed.is_prefix_of(name.bytes) and (name.size == prefixed.size or name[prefixed.size] == '_')
+}
+
+fn could_pick(name: Name, station: Station) -> Bool {
+  claim result == is_made_from(name, station)
+
+  suffix = name.bytes.strip_prefix("{station.cave}_{station.name}") else return false
+  suffix.is_empty() or suffix[0] == '_'
+}
+
 // Every incoming station gets its old cave as a prefix, even if its name is free today. If badger's
 // A21 kept its name, the next party to extend otter's series from A20 would use it again.
 fn unused_name(station: Station, taken: Set<Name>) -> Name {
-  claim not taken.has(result)
+  claim not taken.has(result) and is_made_from(result, station)
 
   var name = "{station.cave}_{station.name}", number = 1
   while taken.has(name) {
@@ -77,12 +95,6 @@ fn unused_name(station: Station, taken: Set<Name>) -> Name {
   }
 
   Name.of(name) else panic("names that are joined by _ make a name")
-}
-
-// Whether `name` is the station's prefixed name, with or without a suffix.
-pub fn is_made_from(name: Name, station: Station) -> Bool {
-  suffix = name.bytes.strip_prefix("{station.cave}_{station.name}") else return false
-  suffix.is_empty() or suffix[0] == '_'
 }
 
 // Returns the names in the joined cave that the aliases or these stations use.
@@ -106,6 +118,12 @@ fn Aliases.taken_names(self, stations: [Station]) -> Set<Name> {
   taken
 }
 
+// Whether no other station has an alias to this one's new name, and it's a name of the usual form.
+pub spec fn Aliases.has_own_name(self, station: Station) -> Bool {
+  name = @names.get(station) else return false
+  is_made_from(name, station) and every other, used in @names { other == station or used != name }
+}
+
 // Picks a name in the joined cave for each of these stations that has none.
 pub fn Aliases.name_all(edit self, stations: [Station]) {
   claim @cave == old @cave
@@ -123,6 +141,17 @@ pub fn Aliases.name_all(edit self, stations: [Station]) {
     every b in stations {
       (@resolve(a) == @resolve(b)) == ((old self).resolve(a) == (old self).resolve(b))
     }
+  }
+
+  // It only adds aliases, and each gives one of these stations a name of its own.
+  claim every station, name in old @names { @names.get(station) == name }
+  claim every station: Station {
+    if (old self).has_own_name(station) { @has_own_name(station) }
+  }
+
+  claim every station, _ in @names {
+    (old @names).has(station)
+      or (stations.has(station) and station.cave != @cave and @has_own_name(station))
   }
 
   var taken = @taken_names(stations)
@@ -145,9 +174,71 @@ pub fn Aliases.name_all(edit self, stations: [Station]) {
       }
     }
 
+    invariant every key, name in old @names { @names.get(key) == name }
+    invariant every a: Station {
+      if (old self).has_own_name(a) { @has_own_name(a) }
+    }
+
+    invariant every key, _ in @names {
+      (old @names).has(key) or (stations.has(key) and key.cave != @cave and @has_own_name(key))
+    }
+
     if @resolve(station).cave == @cave { continue }
     name = unused_name(station, taken)
     taken.add(name)
     @names[station] = name
   }
+}
+
+// Whether these are the matches' aliases, plus names of their own for other stations of `from`.
+pub spec fn Aliases.extends(self, matched: Aliases, from: Name) -> Bool {
+  @cave == matched.cave
+    and every station, name in matched.names { @names.get(station) == name }
+    and every station, _ in @names {
+      matched.names.has(station) or (station.cave == from and @has_own_name(station))
+    }
+}
+
+// Whether the command could have picked these aliases, starting from the matches'.
+pub fn Aliases.could_come_from(self, matched: Aliases, from: Name) -> Bool {
+  claim result == @extends(matched, from)
+
+  if @cave != matched.cave { return false }
+
+  var used = Set<Name>()
+  for station, name in matched.names {
+    if @names.get(station) != name { return false }
+    used.add(name)
+  }
+
+  for station, name in @names {
+    invariant every key, value in @names {
+      if matched.names.has(key) or not _rest.has(key) { used.has(value) }
+    }
+
+    invariant every value in used {
+      any key, _ in @names {
+        @names[key] == value and (matched.names.has(key) or not _rest.has(key))
+      }
+    }
+
+    invariant every key, value in @names {
+      if not matched.names.has(key) and not _rest.has(key) {
+        key.cave == from and is_made_from(value, key) and every other, taken in @names {
+          if other != key and (matched.names.has(other) or not _rest.has(other)) { taken != value }
+        }
+      }
+    }
+
+    if matched.names.has(station) { continue }
+    if station.cave != from or not could_pick(name, station) or used.has(name) { return false }
+
+    used.add(name)
+  }
+
+  true
+}
+
+pub proof fn equal_aliases_extend_alike(a: Aliases, b: Aliases, matched: Aliases, from: Name) {
+  claim if a == b and a.extends(matched, from) { b.extends(matched, from) }
 }

@@ -1,7 +1,7 @@
 // The document in which a join keeps its aliases. It's all that a later run needs to carry on, on
 // any member's machine, and afterward it's the record of which names changed.
 import json { Json }
-import ./aliases { Aliases, is_made_from }
+import ./aliases { Aliases, equal_aliases_extend_alike }
 import ./notes { Name }
 import ./request { Match, Request, Station }
 
@@ -18,7 +18,20 @@ pub data Record {
 
 pub Record is Json { is_saved = true }
 
+fn NameChange.station(self) -> Station { Station { cave: @cave, name: @name } }
+
+// Whether the list has each of these aliases once, and nothing else.
+pub spec fn lists(changes: [NameChange], aliases: Aliases) -> Bool {
+  changes.all_distinct(change => change.station())
+    and every change in changes { aliases.names.get(change.station()) == change.new_name }
+    and every station, _ in aliases.names {
+      any change in changes { change.station() == station }
+    }
+}
+
 pub fn name_changes(aliases: Aliases) -> List<NameChange> {
+  claim lists(result, aliases)
+
   aliases.names.map((station, new_name) => {
     NameChange { cave: station.cave, name: station.name, new_name }
   })
@@ -78,20 +91,37 @@ pub proof fn reads_back(record: Record) { claim Record.read(record.written()) ==
 // picked. Any member can edit the record, and two stations that were given one name by a slip
 // couldn't be told apart again.
 pub fn Record.checked_aliases(self) -> Aliases? {
-  var names = Map<Station, Name>(), uses = Map<Name, Int>()
-  for alias in @aliases {
-    names[Station { cave: alias.cave, name: alias.name }] = alias.new_name
-    uses.increment(alias.new_name)
+  spec matched = Aliases.of_matches(@request())
+  claim if result is some(aliases) { lists(@aliases, aliases) and aliases.extends(matched, @from) }
+  claim every aliases: Aliases {
+    if lists(@aliases, aliases) and aliases.extends(matched, @from) { result == aliases }
   }
 
-  if names.size != @aliases.size { return none }
+  base = Aliases.of_matches(@request())
+  var names = Map<Station, Name>()
+  for at, alias in @aliases {
+    invariant every change in @aliases[..at] { names.get(change.station()) == change.new_name }
+    invariant every station, _ in names {
+      any change in @aliases[..at] { change.station() == station }
+    }
 
-  matched = Aliases.of_matches(@request()).names
-  if matched.any((station, name) => names.get(station) != name) { return none }
-  for station, name in names {
-    if matched.has(station) { continue }
-    if station.cave != @from or not is_made_from(name, station) or uses[name] > 1 { return none }
+    invariant @aliases[..at].all_distinct(change => change.station())
+
+    if names.has(alias.station()) { return none }
+    names[alias.station()] = alias.new_name
   }
 
-  Aliases.of(@into, names)
+  aliases = try Aliases.of(@into, names)
+  prove lists(@aliases, aliases)
+  prove every other: Aliases {
+    if lists(@aliases, other) and other.cave == @into { other == aliases }
+  }
+
+  prove every other: Aliases {
+    if other == aliases and other.extends(base, @from) { aliases.extends(base, @from) }
+  } by {
+    equal_aliases_extend_alike(other, aliases, base, @from)
+  }
+
+  if aliases.could_come_from(base, @from) { aliases } else { none }
 }
