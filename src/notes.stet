@@ -5,6 +5,7 @@
 //
 // The notes are cut at the names, and the bytes between the names are kept as they were written.
 // So renaming can't touch a reading, and comments may be in any encoding.
+import ./layout { ends_word, is_blank, is_gap, is_line_break, is_word, place_after }
 import ./length { Length }
 
 pub type Name = Text
@@ -44,6 +45,25 @@ pub table Mistake | message: Str {
 
 pub data Unreadable { line: Int, mistake: Mistake }
 
+// Whether the names are the first two words of a line, and the readings are the rest of that line.
+pub spec fn Leg.is_cut_at_names(self) -> Bool {
+  layout.leads_to_next_line(@lead)
+    and is_word(@from.bytes)
+    and is_gap(@gap)
+    and is_word(@to.bytes)
+    and @readings.size > 0
+    and is_blank(@readings[0])
+    and layout.is_on_one_line(@readings)
+}
+
+// Whether the cave is the word after `*cave`, and each later line that has any words is a leg.
+pub spec fn Notes.is_cut_at_names(self) -> Bool {
+  layout.is_heading(@preamble)
+    and is_word(@cave.bytes)
+    and every leg in @legs { leg.is_cut_at_names() }
+    and layout.has_no_words(@ending)
+}
+
 // ## Writing
 
 fn Leg.written(self) -> List<u8> { @lead + @from.bytes + @gap + @to.bytes + @readings }
@@ -70,17 +90,48 @@ fn Reader.new(text: [u8]) -> Reader {
 }
 
 fn Reader.skip_to(edit self, stops: AsciiSet) {
+  claim @at >= old @at and every at in old @at..@at { not stops.has(@text[at]) }
+  claim @at == @text.size or stops.has(@text[@at])
+
   @at += @text[@at..].find_in(stops) else (@text.size - @at)
+}
+
+// Whether nothing but blanks and a comment is left on this line.
+spec fn Reader.is_after_last_word(self) -> Bool {
+  next = @text.skip(@at, blanks)
+  next == @text.size or ends_word(@text[next])
 }
 
 // Moves to the next word, past blank lines and comments. Returns false at the end of the text.
 fn Reader.find_word(edit self) -> Bool {
   claim @at >= old @at
+  claim if result {
+    @at < @text.size
+      and not ends_word(@text[@at])
+      and place_after(@text[old @at..@at]) == :between_words
+  } else {
+    @at == @text.size and layout.has_no_words(@text[old @at..@at])
+  }
 
+  claim if result and (old self).is_after_last_word() {
+    not layout.is_on_one_line(@text[old @at..@at])
+  }
+
+  spec start = @at
   while @text.get(@at) is some(byte) {
+    invariant start <= @at
+    invariant place_after(@text[start..@at]) == :between_words
+      or (place_after(@text[start..@at]) == :in_comment
+        and (@at == @text.size or is_line_break(@text[@at])))
+    invariant (every at in start..@at { is_blank(@text[at]) })
+      or (any at in start..@at { is_line_break(@text[at]) })
+      or place_after(@text[start..@at]) == :in_comment
+
     if not word_ends.has(byte) { return true }
     if byte == ';' {
+      spec semicolon = @at
       @skip_to(line_breaks)
+      proof layout.comment_runs_to_line_break(@text, start, semicolon, @at)
       continue
     }
 
@@ -93,6 +144,13 @@ fn Reader.find_word(edit self) -> Bool {
 
 // Reads the line's next word, which is empty if only a comment is left.
 fn Reader.word(edit self) -> Span {
+  claim old @at <= result.start and result.end == @at
+  claim result.start == @text.skip(old @at, blanks)
+  claim every at in old @at..result.start { is_blank(@text[at]) }
+  claim result.start == @text.size or not is_blank(@text[result.start])
+  claim every at in result.start..result.end { not ends_word(@text[at]) }
+  claim @at == @text.size or ends_word(@text[@at])
+
   start = @text.skip(@at, blanks)
   @at = start
   @skip_to(word_ends)
@@ -107,8 +165,13 @@ fn Reader.unreadable(self, mistake: Mistake) -> Unreadable { Unreadable { line: 
 
 // Reads the line `*cave NAME`, and returns the name and where it is.
 fn Reader.cave(edit self) -> (Span, Name) {
+  proved require @at == if "\u{feff}".bytes.is_prefix_of(@text) { 3 } else { 0 }
   claim if succeeds {
-    result.0.end <= @at and result.1.bytes == @bytes_of(result.0)
+    result.0.end == @at and result.1.bytes == @bytes_of(result.0)
+  }
+
+  claim if succeeds {
+    layout.is_heading(@text[..result.0.start]) and is_word(result.1.bytes) and @is_after_last_word()
   }
 
   _ = @find_word()
@@ -117,12 +180,16 @@ fn Reader.cave(edit self) -> (Span, Name) {
   extra = @word()
   if @bytes_of(keyword) != "*cave".bytes or not extra.is_empty() { fail @unreadable(:no_cave) }
 
+  @at = span.end
   (span, @name_at(span) else fail @unreadable(:no_cave))
 }
 
 // Reads a leg to the end of its line. Its lead is all that has been skipped since `lead_start`.
 fn Reader.leg(edit self, lead_start: Size) -> Leg {
   require lead_start <= @at
+  proved require @at < @text.size and not ends_word(@text[@at])
+  proved require layout.leads_to_next_line(@text[lead_start..@at])
+  claim if succeeds { result.is_cut_at_names() and @is_after_last_word() }
   claim if succeeds {
     lead_start <= @at and result.written() == @text[lead_start..@at]
   }
@@ -150,6 +217,8 @@ fn Reader.leg(edit self, lead_start: Size) -> Leg {
 
 // Reads just the cave's name, so that a mistake in another cave's notes can't hold up a join.
 pub fn cave_of(text: [u8]) -> Name {
+  claim if succeeds { layout.names_cave(text, result.bytes) }
+
   var reader = Reader(text)
   reader.cave().1
 }
@@ -158,11 +227,15 @@ pub fn parse(text: [u8]) -> Notes {
   // Reading loses nothing: the notes are written back byte for byte.
   claim if succeeds { result.written() == text }
 
+  claim if succeeds { result.is_cut_at_names() and result.cave == cave_of(text) }
+
   var reader = Reader(text), legs = List<Leg>()
   (span, cave) = reader.cave()
   var done = span.end
   while reader.find_word() {
     invariant legs.flat_map(leg => leg.written()) == text[span.end..done]
+    invariant every leg in legs { leg.is_cut_at_names() }
+    invariant done == reader.at and reader.is_after_last_word()
 
     legs.push(reader.leg(done))
     done = reader.at
