@@ -66,9 +66,17 @@ pub spec fn Notes.is_cut_at_names(self) -> Bool {
 
 // ## Writing
 
+spec fn Leg.bytes(self) -> [u8] { @lead + @from.bytes + @gap + @to.bytes + @readings }
+
+pub spec fn Notes.bytes(self) -> [u8] {
+  @preamble + @cave.bytes + @legs.flat_map(leg => leg.bytes()) + @ending
+}
+
 fn Leg.written(self) -> List<u8> { @lead + @from.bytes + @gap + @to.bytes + @readings }
 
 pub fn Notes.written(self) -> List<u8> {
+  claim result == @bytes()
+
   @preamble + @cave.bytes + @legs.flat_map(leg => leg.written()) + @ending
 }
 
@@ -191,7 +199,7 @@ fn Reader.leg(edit self, lead_start: Size) -> Leg {
   proved require layout.leads_to_next_line(@text[lead_start..@at])
   claim if succeeds { result.is_cut_at_names() and @is_after_last_word() }
   claim if succeeds {
-    lead_start <= @at and result.written() == @text[lead_start..@at]
+    lead_start <= @at and result.bytes() == @text[lead_start..@at]
   }
 
   from = @word()
@@ -225,7 +233,7 @@ pub fn cave_of(text: [u8]) -> Name {
 
 pub fn parse(text: [u8]) -> Notes {
   // Reading loses nothing: the notes are written back byte for byte.
-  claim if succeeds { result.written() == text }
+  claim if succeeds { result.bytes() == text }
 
   claim if succeeds { result.is_cut_at_names() and result.cave == cave_of(text) }
 
@@ -233,7 +241,7 @@ pub fn parse(text: [u8]) -> Notes {
   (span, cave) = reader.cave()
   var done = span.end
   while reader.find_word() {
-    invariant legs.flat_map(leg => leg.written()) == text[span.end..done]
+    invariant legs.flat_map(leg => leg.bytes()) == text[span.end..done]
     invariant every leg in legs { leg.is_cut_at_names() }
     invariant done == reader.at and reader.is_after_last_word()
 

@@ -1,6 +1,7 @@
 // Decides from the archive's documents what's left to do, and turns each write into a document.
 import ./aliases { Aliases }
 import ./join { Join, Survey, Write }
+import ./layout
 import ./notes { Name }
 import ./record { Record }
 import ./request { Request }
@@ -60,9 +61,47 @@ pub fn check_aliases_kept(before: Documents, after: Documents, request: Request)
   fail LostAliases { name: record_name(request), record: earlier }
 }
 
+// Whether each trip is in one of the two caves, and is a different document, read byte for byte.
+pub spec fn are_read_from(trips: [Trip], documents: Documents, request: Request) -> Bool {
+  trips.all_distinct(trip => trip.document) and every trip in trips {
+    trip.document.ends_with(".trip")
+      and documents.has(trip.document)
+      and documents[trip.document] == trip.notes.bytes()
+      and trip.notes.is_cut_at_names()
+      and (trip.notes.cave == request.from or trip.notes.cave == request.into)
+  }
+}
+
+// Whether each .trip document is either one of these trips, or says that it's in some other cave.
+pub spec fn leave_none_out(trips: [Trip], documents: Documents, request: Request) -> Bool {
+  every name, content in documents {
+    not name.ends_with(".trip")
+      or (any trip in trips { trip.document == name })
+      or is_in_other_cave(content, request)
+  }
+}
+
+spec fn is_in_other_cave(content: [u8], request: Request) -> Bool {
+  any cave: Name {
+    layout.names_cave(content, cave.bytes) and cave != request.from and cave != request.into
+  }
+}
+
 fn read_trips(documents: Documents, request: Request) -> List<Trip> {
+  claim if succeeds { are_read_from(result, documents, request) }
+  claim if succeeds { leave_none_out(result, documents, request) }
+
   var trips = List<Trip>()
   for name, content in documents {
+    invariant are_read_from(trips, documents, request)
+    invariant every trip in trips { not _rest.has(trip.document) }
+    invariant every other, text in documents {
+      _rest.has(other)
+        or not other.ends_with(".trip")
+        or (any trip in trips { trip.document == other })
+        or is_in_other_cave(text, request)
+    }
+
     if not is_trip(name) { continue }
     {
       if involves(request, notes.cave_of(content)) {
@@ -138,7 +177,18 @@ fn begin(take survey: Survey, request: Request) -> Join {
   }
 }
 
+pub spec fn Plan.trips(self) -> [Trip] {
+  match self {
+    :to_do(join) => join.survey.trips
+    :done(_, trips) => trips
+  }
+}
+
 pub fn make(documents: Documents, request: Request) -> Plan {
+  // The plan takes in every trip of the two caves, just as it's written, and nothing else.
+  claim if succeeds { are_read_from(result.trips(), documents, request) }
+  claim if succeeds { leave_none_out(result.trips(), documents, request) }
+
   trips = read_trips(documents, request)
   record = read_record(documents, request) else {
     check_names(trips, request)
