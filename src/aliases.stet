@@ -56,6 +56,12 @@ pub fn Aliases.of_matches(request: Request) -> Aliases {
     (result.resolve(a) == result.resolve(b)) == request.says_same(a, b)
   }
 
+  // So a join that's under way always has an alias, and can't be taken for a finished one.
+  claim if request.is_valid() { not result.names.is_empty() } by {
+    pair = request.matches[request.matches.size - 1]
+    prove result.resolve(request.incoming(pair)) == result.resolve(request.existing(pair))
+  }
+
   var aliases = Aliases.empty(request.into)
   for at, pair in request.matches {
     invariant every a: Station, b: Station {

@@ -132,6 +132,21 @@ pub fn Join.begin(take survey: Survey, request: Request) -> Join {
     }
   }
 
+  // The aliases that are in force stand, and the planned ones will pass a later run's check.
+  claim if succeeds {
+    every station, name in start.aliases.names { result.planned.names.get(station) == name }
+  }
+
+  spec has_two_caves = every trip in start.trips {
+    trip.notes.cave == request.from or trip.notes.cave == request.into
+  }
+
+  claim if succeeds and has_two_caves and Aliases.of_matches(request) returns matched {
+    if is_new or start.aliases.extends(matched, request.from) {
+      result.planned.extends(matched, request.from)
+    }
+  }
+
   // A new join is refused for no other reason.
   claim if fails and is_new {
     any trip in start.trips {
@@ -143,7 +158,18 @@ pub fn Join.begin(take survey: Survey, request: Request) -> Join {
 
   var planned = copy survey.aliases
   if planned.names.is_empty() { planned = Aliases.of_matches(request) }
-  planned.name_all(stations_in(survey.trips))
+  spec unnamed = planned
+  stations = stations_in(survey.trips)
+  planned.name_all(stations)
+  prove if has_two_caves {
+    every station in stations { station.cave == request.from or station.cave == request.into }
+  }
+
+  prove every base: Aliases {
+    if has_two_caves and unnamed.extends(base, request.from) { planned.extends(base, request.from) }
+  }
+
+  prove if is_new { unnamed.extends(unnamed, request.from) }
 
   for trip in survey.trips {
     for leg in trip.notes.legs {
@@ -160,6 +186,8 @@ pub fn Join.begin(take survey: Survey, request: Request) -> Join {
 // Returns the next write, and counts it as made. Returns none once the join is finished.
 pub fn Join.next_write(edit self) -> Write? {
   claim if result is some(write) { (old @survey).becomes(write, @survey) }
+  claim identical(@planned, old @planned)
+  claim if result is some(:publish(aliases) | :retire(aliases)) { identical(aliases, @planned) }
 
   // Connected passages stay connected after every write.
   claim every a: End, b: End {

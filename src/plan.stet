@@ -3,7 +3,7 @@ import ./aliases { Aliases }
 import ./join { Join, Survey, Write }
 import ./layout
 import ./notes { Name }
-import ./record { Record }
+import ./record { Record, lists, one_list_has_one_meaning }
 import ./request { Request }
 import ./trips { Trip, stations_in }
 
@@ -26,7 +26,11 @@ fn is_record(name: Str) -> Bool { name.ends_with(".join") }
 // The archive may hold other things, such as photographs.
 pub fn is_survey_document(name: Str) -> Bool { is_trip(name) or is_record(name) }
 
-fn record_name(request: Request) -> Text { "{request.from}.join" }
+fn record_name(request: Request) -> Text {
+  claim is_record(result)
+
+  "{request.from}.join"
+}
 
 fn involves(request: Request, cave: Name) -> Bool { cave == request.from or cave == request.into }
 
@@ -117,14 +121,29 @@ fn read_trips(documents: Documents, request: Request) -> List<Trip> {
 
 // Returns this join's record, if it has begun. No other join may be renaming either cave.
 fn read_record(documents: Documents, request: Request) -> Record? {
+  spec content = documents.get(record_name(request))
+  claim if succeeds and content is none { result is none }
+  claim if succeeds and content is some(saved) {
+    result is some(record) and record == Record.read(saved) and record.request() == request
+  }
+
+  own_name = record_name(request)
   var own: Record? = none
-  for name, content in documents {
+  for name, text in documents {
+    invariant if own is some(record) {
+      documents.has(own_name)
+        and Record.read(documents[own_name]) == record
+        and record.request() == request
+    } else {
+      not documents.has(own_name) or _rest.has(own_name)
+    }
+
     if not is_record(name) { continue }
-    record = Record.read(content) catch e { fail Refusal { reason: "{name} is damaged: {e}" } }
+    record = Record.read(text) catch e { fail Refusal { reason: "{name} is damaged: {e}" } }
 
     command = "{record.from} {record.into} {record.matches.map(pair => "{pair}").join(" ")}"
 
-    if name == record_name(request) {
+    if name == own_name {
       if record.request() != request {
         fail Refusal { reason: "{name} shows that this cave has a different join: {command}" }
       }
@@ -189,6 +208,24 @@ pub fn make(documents: Documents, request: Request) -> Plan {
   claim if succeeds { are_read_from(result.trips(), documents, request) }
   claim if succeeds { leave_none_out(result.trips(), documents, request) }
 
+  // It starts from just the aliases that the record lists, and from none if there's no record.
+  spec content = documents.get(record_name(request))
+  claim if succeeds and content is none {
+    result is :to_do(join) and join.survey.aliases.names.is_empty()
+  }
+
+  claim if succeeds and content is some(saved) {
+    record = Record.read(saved)
+    match result {
+      :to_do(join) => not record.is_finished() and lists(record.aliases, join.survey.aliases)
+      :done(finished, _) => record.is_finished() and finished == record
+    }
+  }
+
+  claim if succeeds and result is :to_do(join) and Aliases.of_matches(request) returns matched {
+    join.planned.extends(matched, request.from)
+  }
+
   trips = read_trips(documents, request)
   record = read_record(documents, request) else {
     check_names(trips, request)
@@ -204,6 +241,8 @@ pub fn make(documents: Documents, request: Request) -> Plan {
     reason: "{record_name(request)} is damaged: its aliases don't agree with its matches",
   }
 
+  prove identical(record.request(), request) and record.from == request.from
+  prove aliases.extends(Aliases.of_matches(request), request.from)
   :to_do(begin(Survey { trips, aliases }, request))
 }
 
@@ -221,6 +260,20 @@ pub fn document_for(write: Write, request: Request) -> Document {
     result.name == trip.document and result.content == trip.notes.written()
   }
 
+  // The record lists just these aliases, under the name where a later run looks for it.
+  claim if write is :publish(aliases) {
+    saved = Record.read(result.content)
+    result.name == record_name(request) and saved.is_of(request) and lists(saved.aliases, aliases)
+  }
+
+  claim if write is :retire(aliases) {
+    saved = Record.read(result.content)
+    result.name == record_name(request)
+      and saved.is_of(request)
+      and saved.aliases.is_empty()
+      and lists(saved.renamed, aliases)
+  }
+
   record = match write {
     :rewrite(trip) => return trip_document(trip)
     :publish(aliases) => Record.under_way(request, aliases)
@@ -228,4 +281,29 @@ pub fn document_for(write: Write, request: Request) -> Document {
   }
 
   Document { name: record_name(request), content: record.written() }
+}
+
+// If a later run makes a plan, that starts from the aliases that were saved, whatever else has
+// changed in the archive.
+pub proof fn saved_aliases_are_resumed(aliases: Aliases, request: Request, documents: Documents) {
+  require not aliases.names.is_empty()
+
+  claim if document_for(:publish(aliases), request) returns saved
+      and documents.get(saved.name) == saved.content
+      and Record.read(saved.content) returns _
+      and make(documents, request) returns plan {
+    plan is :to_do(join) and join.survey.aliases.names == aliases.names
+  }
+
+  if document_for(:publish(aliases), request) returns saved
+      and documents.get(saved.name) == saved.content
+      and Record.read(saved.content) returns record
+      and make(documents, request) returns plan {
+    prove lists(record.aliases, aliases) and not record.is_finished()
+    prove documents.get(record_name(request)) == saved.content
+    prove plan is :to_do(join) and lists(record.aliases, join.survey.aliases)
+    if plan is :to_do(join) {
+      one_list_has_one_meaning(record.aliases, aliases, join.survey.aliases)
+    }
+  }
 }

@@ -37,6 +37,10 @@ pub fn name_changes(aliases: Aliases) -> List<NameChange> {
   })
 }
 
+pub spec fn Record.is_of(self, request: Request) -> Bool {
+  @from == request.from and @into == request.into and @matches == request.matches
+}
+
 pub fn Record.under_way(request: Request, aliases: Aliases) -> Record {
   Request { from, into, matches } = request
   Record { from, into, matches, aliases: name_changes(aliases), renamed: [] }
@@ -124,4 +128,17 @@ pub fn Record.checked_aliases(self) -> Aliases? {
   }
 
   if aliases.could_come_from(base, @from) { aliases } else { none }
+}
+
+// A later run takes a record that this command saved for its own, and finds nothing wrong with it.
+pub proof fn is_accepted(record: Record, request: Request, aliases: Aliases) {
+  require request.is_valid() and record.is_of(request) and lists(record.aliases, aliases)
+  claim record.request() == request
+  claim if aliases.extends(Aliases.of_matches(request), request.from) {
+    not record.is_finished() and record.checked_aliases() == aliases
+  }
+}
+
+pub proof fn one_list_has_one_meaning(changes: [NameChange], a: Aliases, b: Aliases) {
+  claim if lists(changes, a) and lists(changes, b) { a.names == b.names }
 }

@@ -63,6 +63,11 @@ pub fn Request.new(from: Name, into: Name, matches: [Match]) -> Request {
   Request { from, into, matches: sorted }
 }
 
+// What's true of every request that comes from a command line.
+pub spec fn Request.is_valid(self) -> Bool {
+  @from != @into and not @matches.is_empty() and is_in_order(@matches)
+}
+
 pub fn Request.incoming(self, pair: Match) -> Station { Station { cave: @from, name: pair.from } }
 
 pub fn Request.existing(self, pair: Match) -> Station { Station { cave: @into, name: pair.into } }

@@ -16,6 +16,10 @@ pub fn stations_in(trips: [Trip]) -> List<Station> {
     }
   }
 
+  claim every station in result {
+    any trip in trips { station.cave == trip.notes.cave }
+  }
+
   var stations = List<Station>()
   for trip in trips {
     for leg in trip.notes.legs {
