@@ -35,6 +35,8 @@ fn client_for(url: Url) -> web.Client {
   web.Client { site: web.site(url), timeout: 60s, retry, headers: [("cache-control", "no-cache")] }
 }
 
+fn path_of(name: Str) -> Url { "/documents/{name}" }
+
 fn Entry.describes(self, content: [u8]) -> Bool {
   codec.hex(sha256.sha256(content)) == @sha256.lower_ascii()
 }
@@ -44,7 +46,7 @@ fn Archive.fetch(self, entry: Entry) -> List<u8> {
   claim if succeeds { entry.describes(result) }
 
   call = web.Request { max_body: system.no_limit }
-  response = @api.request("/documents/{entry.name}", call) catch e {
+  response = @api.request(path_of(entry.name), call) catch e {
     if e.cause is :missing {
       fail Trouble.try_again("{entry.name} is listed, but isn't there")
     }
@@ -61,6 +63,20 @@ fn Archive.fetch(self, entry: Entry) -> List<u8> {
 
 // Reads the archive, without fetching again what hasn't changed since `known`.
 pub fn Archive.read(self, known: Documents) -> Snapshot {
+  // The snapshot has every trip and record that the listing of its revision has, and nothing else.
+  claim if succeeds {
+    last web.Response.parse_json<Listing> returned listed
+      and result.revision == listed.revision
+      and every entry in listed.documents {
+        if entry.name.ends_with(".trip") or entry.name.ends_with(".join") {
+          result.documents.has(entry.name)
+        }
+      }
+      and every name, content in result.documents {
+        any entry in listed.documents { entry.name == name and entry.describes(content) }
+      }
+  }
+
   call = web.Request { max_body: system.no_limit }
   listing = @api.request("/documents", call).parse_json<Listing>() catch e {
     fail Trouble.stop("can't list the archive: {e.operator_message()}")
@@ -78,12 +94,29 @@ pub fn Archive.read(self, known: Documents) -> Snapshot {
     (entry.name, @fetch(entry))
   })
 
+  prove every at, entry in entries { fetched[at].0 == entry.name }
+  prove every at, entry in entries { entry.describes(fetched[at].1) }
   Snapshot { revision: listing.revision, documents: Map.of_pairs(fetched) }
 }
 
 // Saves a document if the whole archive is still at `revision`, and returns the new revision. So a
 // write that's repeated or arrives late either lands on what it was planned for, or not at all.
 pub fn Archive.write(self, revision: Int, document: Document) -> Int {
+  // It sends just this document, and never without its condition.
+  claim before web.Client.request(_, path, sent) {
+    sent.method == "PUT"
+      and path == path_of(document.name)
+      and sent.headers.size == 1
+      and sent.headers[0].0 == "if-revision"
+      and sent.headers[0].1.bytes == signed_decimal(revision)
+      and sent.body is :bytes(_, content)
+      and content == document.content
+  }
+
+  claim if succeeds {
+    last web.Response.parse_json<Receipt> returned reply and result == reply.revision
+  }
+
   condition = "{revision}"
   call = web.Request {
     method: "PUT",
@@ -91,7 +124,7 @@ pub fn Archive.write(self, revision: Int, document: Document) -> Int {
     body: :bytes("application/octet-stream", document.content),
   }
 
-  receipt = @api.request("/documents/{document.name}", call).parse_json<Receipt>() catch e {
+  receipt = @api.request(path_of(document.name), call).parse_json<Receipt>() catch e {
     if e.code == "412" {
       fail Trouble.try_again("other members keep changing the archive")
     }

@@ -1,5 +1,6 @@
 // Carries out a join on the archive, and plans it again whenever a write doesn't go through.
 import backoff { Backoff }
+import ./aliases { Aliases }
 import ./archive { Archive, Trouble }
 import ./join { Join }
 import ./plan { Document, Documents }
@@ -23,8 +24,11 @@ pub type Session {
   pub readonly collisions: List<Collision> = [],
   pub readonly has_sent_write: Bool = false,
 }
+  claim @request.is_valid()
 
 pub fn Session.new(archive: Archive, request: Request, is_dry_run: Bool) -> Session {
+  proved require request.is_valid()
+
   Session { archive, request, is_dry_run, retries: Backoff.new(max_attempts, max_delay: 5s) }
 }
 
@@ -54,6 +58,39 @@ fn Session.catch_up(edit self) -> Int {
 }
 
 fn Session.attempt(edit self) -> Outcome {
+  // There's one read, and one plan, which is made from just the documents that were read.
+  claim Archive.read.calls.size <= 1 and plan.make.calls.size <= 1
+  claim before plan.make(documents, request) {
+    request == old @request
+      and last Archive.read returned snapshot
+      and identical(snapshot.documents, documents)
+  }
+
+  // The writes are that plan's, in order, and each has been made before the next is asked for.
+  claim before Join.next_write(join) {
+    if Join.next_write called {
+      last Join.next_write(previous) returned _ and identical(previous, join)
+    } else {
+      last plan.make returned :to_do(planned) and identical(planned, join)
+    }
+  }
+
+  claim before Join.next_write(_) { Archive.write.calls.size == Join.next_write.calls.size }
+
+  // A join is only reported as made once the plan has no write left.
+  claim if succeeds and not old @is_dry_run {
+    last Join.next_write returned none or last plan.make returned :done(_, _)
+  }
+
+  // Every record that's published is one that a later run accepts (see record.is_accepted).
+  claim before plan.document_for(write, request) {
+    request == old @request
+      and request.is_valid()
+      and if write is :publish(aliases) and Aliases.of_matches(request) returns matched {
+        aliases.extends(matched, request.from)
+      }
+  }
+
   // Each document that's sent is the one for the join's latest write.
   claim before Archive.write(_, _, document) { last plan.document_for returned document }
   claim before plan.document_for(write, _) {
