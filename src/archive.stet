@@ -63,6 +63,8 @@ fn Archive.fetch(self, entry: Entry) -> List<u8> {
 
 // Reads the archive, without fetching again what hasn't changed since `known`.
 pub fn Archive.read(self, known: Documents) -> Snapshot {
+  claim before web.Client.request(_, _, sent) { sent.method == "GET" }
+
   // The snapshot has every trip and record that the listing of its revision has, and nothing else.
   claim if succeeds {
     last web.Response.parse_json<Listing> returned listed

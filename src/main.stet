@@ -4,6 +4,7 @@
 import cli
 import io
 import system
+import web
 import ./archive { Archive, Trouble }
 import ./notes { Name }
 import ./plan { LostAliases, Refusal }
@@ -13,7 +14,17 @@ import ./session { Session }
 
 // Nothing reaches the archive except by the calls that a session's claims describe.
 claim never uses network except [Archive.read, Archive.write]
+claim never uses network except [web.Client.request]
 claim never uses Archive.write except [Session.attempt]
+
+// Every plan is for just the caves and the matches on the command line.
+claim before plan.make(_, request) {
+  any cli.read<Options>(_, _, _, _, _) returned options {
+    request.from == options.from
+      and request.into == options.into
+      and every pair: Match { request.matches.has(pair) == options.matches.has(pair) }
+  }
+}
 
 // A command line that asks for a dry run never leads to a write.
 claim before Archive.write(_, _, _) {
