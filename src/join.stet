@@ -158,18 +158,7 @@ pub fn Join.begin(take survey: Survey, request: Request) -> Join {
 
   var planned = copy survey.aliases
   if planned.names.is_empty() { planned = Aliases.of_matches(request) }
-  spec unnamed = planned
-  stations = stations_in(survey.trips)
-  planned.name_all(stations)
-  prove if has_two_caves {
-    every station in stations { station.cave == request.from or station.cave == request.into }
-  }
-
-  prove every base: Aliases {
-    if has_two_caves and unnamed.extends(base, request.from) { planned.extends(base, request.from) }
-  }
-
-  prove if is_new { unnamed.extends(unnamed, request.from) }
+  planned.name_all(stations_in(survey.trips))
 
   for trip in survey.trips {
     for leg in trip.notes.legs {

@@ -63,13 +63,3 @@ pub spec fn names_cave(text: [u8], cave: [u8]) -> Bool {
     is_heading(text[..at]) and text[at..end] == cave and (end == text.size or ends_word(text[end]))
   }
 }
-
-pub proof fn comment_runs_to_line_break(text: [u8], start: Int, from: Int, to: Int) {
-  require 0 <= start <= from < to <= text.size
-  require place_after(text[start..from]) == :between_words and text[from] == ';'
-  require every at in from..to { not is_line_break(text[at]) }
-  decreases to - from
-  claim place_after(text[start..to]) == :in_comment
-
-  if to > from + 1 { comment_runs_to_line_break(text, start, from, to - 1) }
-}

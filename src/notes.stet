@@ -127,7 +127,6 @@ fn Reader.find_word(edit self) -> Bool {
 
   spec start = @at
   while @text.get(@at) is some(byte) {
-    invariant start <= @at
     invariant place_after(@text[start..@at]) == :between_words
       or (place_after(@text[start..@at]) == :in_comment
         and (@at == @text.size or is_line_break(@text[@at])))
@@ -137,9 +136,7 @@ fn Reader.find_word(edit self) -> Bool {
 
     if not word_ends.has(byte) { return true }
     if byte == ';' {
-      spec semicolon = @at
       @skip_to(line_breaks)
-      proof layout.comment_runs_to_line_break(@text, start, semicolon, @at)
       continue
     }
 
@@ -241,6 +238,7 @@ pub fn parse(text: [u8]) -> Notes {
   (span, cave) = reader.cave()
   var done = span.end
   while reader.find_word() {
+    // The legs so far are all that lies between the cave's name and `done`.
     invariant legs.flat_map(leg => leg.bytes()) == text[span.end..done]
     invariant every leg in legs { leg.is_cut_at_names() }
     invariant done == reader.at and reader.is_after_last_word()

@@ -300,7 +300,6 @@ pub proof fn saved_aliases_are_resumed(aliases: Aliases, request: Request, docum
       and Record.read(saved.content) returns record
       and make(documents, request) returns plan {
     prove lists(record.aliases, aliases) and not record.is_finished()
-    prove documents.get(record_name(request)) == saved.content
     prove plan is :to_do(join) and lists(record.aliases, join.survey.aliases)
     if plan is :to_do(join) {
       one_list_has_one_meaning(record.aliases, aliases, join.survey.aliases)

@@ -65,7 +65,7 @@ pub fn Record.carries_on(self, earlier: Record) -> Bool {
 
 pub fn Record.request(self) -> Request { Request(@from, @into, @matches) }
 
-// Whether any reader of JSON finds this record in these bytes.
+// Whether these bytes are JSON that stands for this record.
 pub spec fn Record.is_in(self, content: [u8]) -> Bool {
   is_utf8(json.unmarked(content)) and json.means(json.unmarked(content), self)
 }
@@ -73,10 +73,7 @@ pub spec fn Record.is_in(self, content: [u8]) -> Bool {
 pub fn Record.written(self) -> List<u8> {
   claim @is_in(result)
 
-  text = "{json.pretty(json.encode(self))}\n"
-  prove json.means(text, self)
-  prove json.unmarked(text) == text.bytes
-  text.into_bytes()
+  "{json.pretty(json.encode(self))}\n".into_bytes()
 }
 
 pub fn Record.read(content: [u8]) -> Record {
@@ -85,7 +82,6 @@ pub fn Record.read(content: [u8]) -> Record {
     if record.is_in(content) { succeeds and result == record }
   }
 
-  prove json.is_lossless<Record>()
   json.decode<Record>(content)
 }
 

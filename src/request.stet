@@ -18,6 +18,7 @@ pub Match is Shown {
 pub Match is FromText {
   misfit = "must be two stations' names, as in B7=A12"
 
+  // A record keeps its matches as text, so the proof that it reads back rests on these claims.
   spec fn printed(self) -> List<u8> {
     claim is_utf8(result)
 
@@ -57,7 +58,6 @@ pub fn Request.new(from: Name, into: Name, matches: [Match]) -> Request {
   claim if is_in_order(matches) { result.matches == matches }
 
   var sorted = matches.sorted_by(pair => (pair.from[..], pair.into[..]))
-  prove if is_in_order(matches) { sorted == matches }
   proof dedup_keeps_order(matches)
   sorted.dedup()
   Request { from, into, matches: sorted }
