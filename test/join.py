@@ -17,9 +17,13 @@ archive = Archive({}, int(os.environ["PORT"]))
 archive.start()
 
 
-def join(*arguments):
+def run_command(*arguments):
     command = [os.environ["PROGRAM"], *arguments]
-    run = subprocess.run(command, env=environment, capture_output=True, text=True, timeout=300)
+    return subprocess.run(command, env=environment, capture_output=True, text=True, timeout=300)
+
+
+def join(*arguments):
+    run = run_command(*arguments)
     assert run.returncode == 0, run.stderr
     return run.stdout
 
@@ -69,5 +73,30 @@ def test_large():
     )
 
 
+def test_large_record_is_put_back():
+    badger, otter = long_cave("badger", "S{}".format), long_cave("otter", "S{}".format)
+    archive.documents = {f"b{n}.trip": text for n, text in enumerate(badger)}
+    archive.documents |= {f"o{n}.trip": text for n, text in enumerate(otter)}
+    halfway = archive.revision + 500
+    removed = []
+
+    def answer(*request):
+        if archive.revision == halfway:
+            removed.append(archive.documents.pop("badger.join"))
+            archive.revision += 1
+        return Archive.answer(archive, *request)
+
+    archive.answer = answer
+    stopped = run_command("badger", "otter", "S0=S0")
+    record = stopped.stderr.partition("\n")[2].encode()
+    assert stopped.returncode == 1 and [record] == removed
+
+    archive.documents["badger.join"] = record
+    join("badger", "otter", "S0=S0")
+    joined = long_cave("otter", lambda n: f"badger_S{n}" if n else "S0")
+    assert [archive.documents[f"b{n}.trip"] for n in range(1000)] == joined
+
+
 test_demo()
 test_large()
+test_large_record_is_put_back()
