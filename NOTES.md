@@ -36,10 +36,12 @@
   aliases in force, until that trip is corrected.
 - Once a join has begun, its matches can't change, and neither cave can be in another join until
   it's finished. There's no undo.
-- Once the aliases are saved, a member who writes one of the new names means that station.
+- Once the aliases are saved, a member who writes one of the new names in a trip of INTO means that
+  station. A trip that still names FROM has to use the old names.
 - The record isn't the place to choose names. An alias that's been edited to a name which the command
   wouldn't pick for that station stops the join.
-- Running a finished join again repeats the name changes and the length, but not the collisions.
+- Running a finished join again repeats the name changes and the length, but not the collisions. The
+  length is added up afresh from the trips that name INTO, so it's 0 if INTO has since been folded away.
 - If a trip names the old cave after the join, running it again is refused, and names that trip.
   Convert it by hand from the record, or give it a cave name of its own and join that.
 - A trip of either cave that can't be read stops the join, and so does any `.trip` that names no cave

@@ -69,26 +69,47 @@ A program that draws the survey should follow the `aliases` in each `.join` docu
 the cave that `into` names.
 
 ## What's proved
-These are proved of the plan for a join, given the trips and aliases that were read:
+**Reading**
+- A plan is for the caves and matches on the command line. It's made from just the trips and records
+  that the archive listed at one revision.
+- It takes in every trip of the two caves, once each and byte for byte. A `.trip` is only left out if
+  it names another cave.
+- A trip's cave is the word after `*cave`. Each later line that has any words is a measurement, and
+  its first two words are taken as its stations. That all well-formed notes are accepted is only tested.
+
+**The plan**
 - In a new join, two stations get the same name exactly when a chain of your matches links them.
-  Carrying on with a join that has begun doesn't merge or part any stations.
+  Carrying on with a join that has begun doesn't merge or part any stations, as its record has them.
 - Measurements that meet at a station still meet after every write. When the writes end, every trip
   is in one cave and no alias is left.
-- Rewriting a trip changes no byte but the names of its cave and stations, so every distance and
-  bearing stays as written. Telling which words on a line are the names is only tested.
+- Rewriting a trip changes no byte but those names, so every distance and bearing stays as written.
 - No plan joins both ends of a measurement that had two different names.
 
-It's also proved that only the plan's writes are sent, that each is conditional on the revision that
-was read or that the write before it made, that a plan is dropped once a write fails, and that a
-dry run writes nothing.
+**The record**
+- The JSON that's saved lists just the plan's aliases.
+- While nobody edits it, that record passes a later run's checks of it, and any plan which that run
+  makes starts from the same aliases.
+
+**Writing**
+- Only the plan's writes are sent, in order and with none skipped. A plan is dropped once a write
+  fails, and a run that has writes to make only succeeds after the last.
+- Each write is a PUT of the planned bytes, with `If-Revision` set to the revision that the plan was
+  made from, or that the write before it made.
+- A dry run writes nothing.
+
+**Where the proofs stop:** at the calls to Stet's HTTP client. They take it that the archive lists
+all its documents, honors `If-Revision` and stores what it's sent. Given that, no write can overwrite
+an edit that the plan hasn't seen. They don't show that a run ends, or never panics. Nor can they tell
+what a member meant: if a line leaves out a station, as in `A1 12.5 045 -5`, its distance is read as a
+station's name. See NOTES.md for a record that's changed between two runs.
 
 **Checked on every run:** a rewritten trip reads back as it was meant to, each document has the hash
-that the archive lists for it, and saved aliases agree with their matches.
+that the archive lists for it, saved aliases are ones that the command could have picked for their
+matches, and the record hasn't lost an alias since the run last saw it.
 
-**Only tested:** finding the two caves' trips, saving and reading the aliases, the other refusals,
-the HTTP calls, the length and the report. Tests also show that other members' edits are kept, and
-that a second run finishes the job after a crash or a lost reply. Their archive checks each write
-against a separate model of the rules. A join of 200,000 measurements in 2,000 trips takes about a
-second against the demo archive.
-
-All of this depends on the archive honoring `If-Revision`.
+**Only tested:** the documents' URLs, retries, the other refusals, the length and the report, and that
+a second run finishes the job after a crash or a lost reply. The tests' archive checks each write
+against a separate model of the rules. Generated joins have untidy notes, other caves, an earlier
+join, and a member who saves and removes trips or spoils the record. Their reports are compared with
+what the archive saw. A join of 200,000 measurements in 2,000 trips takes about a second against the
+demo archive.
