@@ -209,6 +209,31 @@ test "an alias that's edited between two runs to name another station is refused
   })
 }
 
+test "an alias that's given a suffix between two runs doesn't part its passage" {
+  with_two_caves(() => {
+    Peers.limit_writes(2)
+    expect run_command(join).exit_code == 3
+
+    // b1.trip says badger_A2 by now, and b2.trip still says A2.
+    new_name = each("badger_A2_sump", "badger_A2_2")
+    Peers.save("badger.join", Peers.documents["badger.join"].replace("badger_A2", new_name))
+    Peers.limit_writes(none)
+    expect run_command(join).exit_code == 1 and Peers.writes == ["badger.join", "b1.trip"]
+  })
+}
+
+test "an alias that loses its suffix between two runs doesn't merge two stations" {
+  with_two_caves(() => {
+    Peers.save("o2.trip", "*cave otter\nA3 badger_A1 1 000\n")
+    Peers.limit_writes(1)
+    expect run_command(join).exit_code == 3
+
+    Peers.save("badger.join", Peers.documents["badger.join"].replace("badger_A1_2", "badger_A1"))
+    Peers.limit_writes(none)
+    expect run_command(join).exit_code == 1 and Peers.writes == ["badger.join"]
+  })
+}
+
 // ## Failures and races
 
 test "whatever fails, running it again finishes the join, and no write is made twice" {
