@@ -5,7 +5,8 @@ import sha256
 import server/scenarios { FakeResponse, PeerRequest, Peers }
 import ./helpers
 import ./model
-import ./record { Record }
+import ./notebooks { Label }
+import ./record { NameChange, Record }
 
 // Another member saves or removes a document, just ahead of the command's next write once it has
 // made `after_writes` of them.
@@ -14,19 +15,47 @@ pub data Edit { after_writes: Int, name: Text, change: Change }
 pub type Change = replace(Text?) | slip(Slip)
 
 // What a member might do to a join's record. Only the first leaves its aliases as they were.
-pub type Slip = respaced | removed | cut_short | emptied | alias_dropped | alias_renamed | rematched
+pub type Slip =
+  | respaced
+  | removed
+  | cut_short
+  | emptied
+  | marked_finished
+  | alias_added(Label)
+  | alias_dropped(u8)
+  | alias_renamed(u8, Respelling)
+  | rematched
 
-fn Slip.applied_to(self, text: Str) -> Text? {
+pub type Respelling = numbered | described | plainly_prefixed | unprefixed
+
+// Returns a name that the alias doesn't give now.
+fn Respelling.applied_to(self, alias: NameChange) -> Text {
+  name = match self {
+    :numbered => "{alias.new_name}_9"
+    :described => "{alias.new_name}_sump"
+    :plainly_prefixed => "{alias.cave}_{alias.name}"
+    :unprefixed => "{alias.name}"
+  }
+
+  if name == alias.new_name { "{name}_2" } else { name }
+}
+
+pub fn Slip.applied_to(self, text: Str) -> Text? {
   var record = json.decode<Record>(text) catch _ { panic("the command stops at the first slip") }
   match self {
     :respaced => {}
     :removed => return none
     :cut_short => return text[..20]
     :emptied => record.aliases.clear()
-    :alias_dropped => _ = record.aliases.pop()
-    :alias_renamed => {
-      edit alias = record.aliases[record.aliases.size - 1]
-      alias.new_name = helpers.name("{alias.new_name}_9")
+    :marked_finished => swap(edit record.aliases, edit record.renamed)
+    :alias_added(label) => {
+      (name, new_name) = (helpers.name(label.text), helpers.name("badger_{label.text}"))
+      record.aliases.push(NameChange { cave: "badger", name, new_name })
+    }
+    :alias_dropped(at) => _ = record.aliases.remove(Int(at) % record.aliases.size)
+    :alias_renamed(at, respelling) => {
+      edit alias = record.aliases[Int(at) % record.aliases.size]
+      alias.new_name = helpers.name(respelling.applied_to(alias))
     }
     :rematched => record.matches[0].into = "elsewhere"
   }

@@ -437,6 +437,35 @@ test "no write is made once a member's slip has cost the record an alias" (
   })
 }
 
+test "a record that's changed between two runs is refused, until it's put back" (
+  club: Club,
+  stop: Turn,
+  slip: Slip,
+) {
+  with_archive(() => {
+    matches = club.stock()
+    Peers.limit_writes(1 + Int(stop))
+    if run_join(matches).exit_code != 3 { return }  // It's refused, or has already finished.
+    Peers.limit_writes(none)
+
+    // With no record, it looks like a join that hasn't begun. NOTES.md asks the owner about that.
+    record = copy Peers.documents["badger.join"]
+    Peers.save("badger.join", slip.applied_to(record) else return)
+    if slip != :respaced {
+      writes = copy Peers.writes
+      run = run_join(matches)
+      expect run.exit_code == 1 and Peers.writes == writes
+      expect run.stderr.starts_with("cavejoin: badger.join ")
+      Peers.restore(record)
+    }
+
+    run = run_join(matches)
+    expect run.exit_code == 0
+    model.expect_one_cave(Peers.documents)
+    expect_true_report(run.stdout)
+  })
+}
+
 test "a join that's stopped at any write ends as it would have, once it's run again" (
   club: Club,
   stop: Turn,
