@@ -10,10 +10,11 @@
 - **What about a trip that's uploaded under the old cave's name after the join?** Its names may be
   the old stations or new ones, and a wrong guess would break rule 1. For now the command refuses
   to guess.
-- **Can the archive stop members from removing or editing `FROM.join`?** Midway, it's all that ties
-  the rewritten trips to the others. A run that sees it lose an alias stops, and prints it to be put
-  back. But if that happens between two runs, the second can't always tell: it picks new names, and
-  rules 1 and 2 may break.
+- **Can the archive stop members from removing `FROM.join`?** Midway, it's all that ties the
+  rewritten trips to the others. Its checksum shows an edit, and a run notices if it goes missing. But
+  if it's removed between two runs, or an older copy is put back, the second picks new names such as
+  `badger_A2_2`, parts the passages there, and exits with 0. The command could instead refuse whenever
+  a prefixed name is already taken, but that would also refuse a clash that's mere chance.
 
 ## Rules that must always hold
 1. Two different stations never end up with the same name.
@@ -38,8 +39,9 @@
   it's finished. There's no undo.
 - Once the aliases are saved, a member who writes one of the new names in a trip of INTO means that
   station. A trip that still names FROM has to use the old names.
-- The record isn't the place to choose names. An alias that's been edited to a name which the command
-  wouldn't pick for that station stops the join.
+- The record isn't the place to choose names. An edit to what it says stops any join of either of its
+  caves, even after it has finished. Its layout and order may change. A record with no `checksum`, as
+  the first release saved it, is accepted if its aliases agree with its matches.
 - Running a finished join again repeats the name changes and the length, but not the collisions. The
   length is added up afresh from the trips that name INTO, so it's 0 if INTO has since been folded away.
 - If a trip names the old cave after the join, running it again is refused, and names that trip.

@@ -46,6 +46,8 @@ If another member saves something meanwhile, the next write is turned away. The 
 their edit, plans again with it, and lists it under Collisions. If they have removed or spoiled
 `FROM.join`, it stops, and prints the record as it was. Put that back before you run it again.
 
+Don't edit a `.join` document. It has a checksum, and a later run refuses one that's been changed.
+
 ## The notes
 Each document whose name ends in `.trip` names its cave, and then has a line for each measurement:
 two stations, the distance in metres, the bearing, and anything else. A comment starts with `;`.
@@ -89,6 +91,7 @@ the cave that `into` names.
 - The JSON that's saved lists just the plan's aliases.
 - While nobody edits it, that record passes a later run's checks of it, and any plan which that run
   makes starts from the same aliases.
+- No plan is made from a record whose checksum is wrong. That an edit makes it wrong is only tested.
 
 **Writing**
 - Only the plan's writes are sent, in order and with none skipped. A plan is dropped once a write
@@ -101,11 +104,11 @@ the cave that `into` names.
 all its documents, honors `If-Revision` and stores what it's sent. Given that, no write can overwrite
 an edit that the plan hasn't seen. They don't show that a run ends, or never panics. Nor can they tell
 what a member meant: if a line leaves out a station, as in `A1 12.5 045 -5`, its distance is read as a
-station's name. See NOTES.md for a record that's changed between two runs.
+station's name. See NOTES.md for a record that's removed between two runs.
 
 **Checked on every run:** a rewritten trip reads back as it was meant to, each document has the hash
-that the archive lists for it, saved aliases are ones that the command could have picked for their
-matches, and the record hasn't lost an alias since the run last saw it.
+that the archive lists for it, saved aliases agree with their matches, and the record hasn't lost an
+alias since the run last saw it.
 
 **Only tested:** the documents' URLs, retries, the other refusals, the length and the report, and that
 a second run finishes the job after a crash or a lost reply. The tests' archive checks each write

@@ -127,6 +127,8 @@ fn read_record(documents: Documents, request: Request) -> Record? {
     result is some(record) and record == Record.read(saved) and record.request() == request
   }
 
+  claim if succeeds and result is some(record) { not record.is_edited() }
+
   own_name = record_name(request)
   var own: Record? = none
   for name, text in documents {
@@ -134,23 +136,28 @@ fn read_record(documents: Documents, request: Request) -> Record? {
       documents.has(own_name)
         and Record.read(documents[own_name]) == record
         and record.request() == request
+        and not record.is_edited()
     } else {
       not documents.has(own_name) or _rest.has(own_name)
     }
 
     if not is_record(name) { continue }
     record = Record.read(text) catch e { fail Refusal { reason: "{name} is damaged: {e}" } }
+    is_relevant =
+      name == own_name or involves(request, record.from) or involves(request, record.into)
+    if not is_relevant { continue }
+    if record.is_edited() {
+      fail Refusal { reason: "{name} has been edited since it was saved. Put it back as it was" }
+    }
 
     command = "{record.from} {record.into} {record.matches.map(pair => "{pair}").join(" ")}"
-
     if name == own_name {
       if record.request() != request {
         fail Refusal { reason: "{name} shows that this cave has a different join: {command}" }
       }
 
       own = record
-    } else if not record.is_finished()
-        and (involves(request, record.from) or involves(request, record.into)) {
+    } else if not record.is_finished() {
       fail Refusal { reason: "another join has to be finished first: {command}" }
     }
   }
@@ -222,6 +229,9 @@ pub fn make(documents: Documents, request: Request) -> Plan {
     }
   }
 
+  // It never relies on a record whose checksum shows an edit.
+  claim if succeeds and content is some(saved) { not Record.read(saved).is_edited() }
+
   claim if succeeds and result is :to_do(join) and Aliases.of_matches(request) returns matched {
     join.planned.extends(matched, request.from)
   }
@@ -243,7 +253,12 @@ pub fn make(documents: Documents, request: Request) -> Plan {
 
   prove identical(record.request(), request) and record.from == request.from
   prove aliases.extends(Aliases.of_matches(request), request.from)
-  :to_do(begin(Survey { trips, aliases }, request))
+  spec resumed = aliases
+  prove lists(record.aliases, resumed)
+  join = begin(Survey { trips, aliases }, request)
+  prove join.survey.aliases.names == resumed.names
+  prove lists(record.aliases, join.survey.aliases)
+  :to_do(join)
 }
 
 // The join's rules are proved of notes that have been read, so the bytes have to read back as
@@ -272,6 +287,12 @@ pub fn document_for(write: Write, request: Request) -> Document {
       and saved.is_of(request)
       and saved.aliases.is_empty()
       and lists(saved.renamed, aliases)
+  }
+
+  // It has a checksum, and a later run won't take it for a record that's been edited.
+  claim if write is :publish(_) | :retire(_) {
+    saved = Record.read(result.content)
+    saved.checksum is not none and not saved.is_edited()
   }
 
   record = match write {

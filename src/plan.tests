@@ -77,8 +77,32 @@ test "a cave takes part in one join at a time" {
   expect refusal(other_join("mole", "vole")) is none
 }
 
-test "a damaged record stops the join" {
-  record = after_writes(1)["badger.join"].utf8_lossy()
+// The record as the first release saved it.
+fn without_checksum(content: [u8]) -> Text {
+  Record { ..Record.read(content), checksum: none }.written().utf8_lossy()
+}
+
+test "a join that was begun without a checksum is carried on" {
+  documents = after_writes(each(1..=3))
+  expect refusal(adding(documents, "badger.join", without_checksum(documents["badger.join"])))
+    is none
+}
+
+test "another join's record that's been edited stops the join, if it's about either cave" {
+  into = each("badger", "otter", "vole")
+  request = Request("mole", helpers.name(into), request_for("a=b").matches)
+  var record = Record.under_way(request, Aliases.of_matches(request))
+  record.aliases.clear()
+  reason = refusal(adding(two_caves(), "mole.join", record.written().utf8_lossy()))
+  if into == "vole" {
+    expect reason is none
+  } else {
+    expect reason == "mole.join has been edited since it was saved. Put it back as it was"
+  }
+}
+
+test "a damaged record stops the join, even if it has no checksum" {
+  record = without_checksum(after_writes(1)["badger.join"])
   expect refusal(adding(two_caves(), "badger.join", record.replace("badger_A2", "badger_A1")))
     == "badger.join is damaged: its aliases don't agree with its matches"
   expect refusal(adding(two_caves(), "badger.join", record[..40])) is some(reason)

@@ -1,6 +1,8 @@
 // The document in which a join keeps its aliases. It's all that a later run needs to carry on, on
 // any member's machine, and afterward it's the record of which names changed.
+import codec
 import json { Json }
+import sha256
 import ./aliases { Aliases, equal_aliases_extend_alike }
 import ./notes { Name }
 import ./request { Match, Request, Station }
@@ -14,6 +16,7 @@ pub data Record {
   matches: List<Match>,
   aliases: List<NameChange>,
   renamed: List<NameChange>,
+  checksum: Text? = none,  // The first release saved none.
 }
 
 pub Record is Json { is_saved = true }
@@ -41,14 +44,34 @@ pub spec fn Record.is_of(self, request: Request) -> Bool {
   @from == request.from and @into == request.into and @matches == request.matches
 }
 
-pub fn Record.under_way(request: Request, aliases: Aliases) -> Record {
+// It covers what the record says, and not its layout or the order of its lists. Records that have
+// been saved depend on every byte of this.
+fn checksum_of(request: Request, aliases: [NameChange], renamed: [NameChange]) -> Text {
+  var lines: List<Text> = ["join {request.from} {request.into}"]
+  lines += request.matches.map(pair => "match {pair}")
+  lines += aliases.map(change => "alias {change.cave} {change.name} {change.new_name}")
+  lines += renamed.map(change => "renamed {change.cave} {change.name} {change.new_name}")
+  lines.sort()
+  codec.hex(sha256.sha256(lines.join("\n")))
+}
+
+fn Record.new(request: Request, aliases: [NameChange], renamed: [NameChange]) -> Record {
   Request { from, into, matches } = request
-  Record { from, into, matches, aliases: name_changes(aliases), renamed: [] }
+  Record { from, into, matches, aliases, renamed, checksum: checksum_of(request, aliases, renamed) }
+}
+
+pub fn Record.under_way(request: Request, aliases: Aliases) -> Record {
+  Record(request, aliases: name_changes(aliases), renamed: [])
 }
 
 pub fn Record.finished(request: Request, aliases: Aliases) -> Record {
-  Request { from, into, matches } = request
-  Record { from, into, matches, aliases: [], renamed: name_changes(aliases) }
+  Record(request, aliases: [], renamed: name_changes(aliases))
+}
+
+// The trips can't show this, since a name that has been edited may look like any other station's.
+pub fn Record.is_edited(self) -> Bool {
+  request = Request { from: @from, into: @into, matches: @matches }
+  @checksum is some(saved) and saved != checksum_of(request, @aliases, @renamed)
 }
 
 pub fn Record.is_finished(self) -> Bool { @aliases.is_empty() }
@@ -60,7 +83,9 @@ pub fn Record.changes(self) -> [NameChange] {
 
 // A join only ever adds to its name changes, whichever member's run carries it on.
 pub fn Record.carries_on(self, earlier: Record) -> Bool {
-  @request() == earlier.request() and Set.of(@changes()).has_all(Set.of(earlier.changes()))
+  not @is_edited()
+    and @request() == earlier.request()
+    and Set.of(@changes()).has_all(Set.of(earlier.changes()))
 }
 
 pub fn Record.request(self) -> Request { Request(@from, @into, @matches) }
@@ -87,9 +112,8 @@ pub fn Record.read(content: [u8]) -> Record {
 
 pub proof fn reads_back(record: Record) { claim Record.read(record.written()) == record }
 
-// Returns the aliases that are in force, or none if they aren't ones that this command could have
-// picked. Any member can edit the record, and two stations that were given one name by a slip
-// couldn't be told apart again.
+// Returns the aliases that are in force, or none if they aren't the matches' aliases plus a
+// prefixed name of its own for each other station.
 pub fn Record.checked_aliases(self) -> Aliases? {
   spec matched = Aliases.of_matches(@request())
   claim if result is some(aliases) { lists(@aliases, aliases) and aliases.extends(matched, @from) }

@@ -23,6 +23,17 @@ test "a finished record has no aliases, but remembers the name changes" {
   expect record.renamed == sample().aliases
 }
 
+test "the checksum stays the same from one release to the next" {
+  expect sample().checksum == "4c37f150be360183e1fc3686857106df7fed67775ecd23c00f2b605af7c888cd"
+}
+
+test "putting a record's lists in another order isn't an edit" {
+  var record = sample()
+  record.matches.reverse()
+  record.aliases.reverse()
+  expect not record.is_edited()
+}
+
 test "an alias that was added by hand is refused if it could confuse two stations" {
   var record = sample()
   record.aliases.push(
