@@ -1,5 +1,6 @@
 #!/usr/bin/env python3
 """Runs the built program against the demo archive: on the demo's caves, and on very large ones."""
+import contextlib
 import os
 import pathlib
 import subprocess
@@ -17,9 +18,27 @@ archive = Archive({}, int(os.environ["PORT"]))
 archive.start()
 
 
-def run_command(*arguments):
+def run_command(*arguments, stdout=subprocess.PIPE):
     command = [os.environ["PROGRAM"], *arguments]
-    return subprocess.run(command, env=environment, capture_output=True, text=True, timeout=300)
+    return subprocess.run(
+        command, env=environment, stdout=stdout, stderr=subprocess.PIPE, text=True, timeout=300
+    )
+
+
+@contextlib.contextmanager
+def member_edit(after_writes, change):
+    """Has another member call `change` on the documents, once the command has made some writes."""
+    revision = archive.revision + after_writes
+
+    def answer(*request):
+        if archive.revision == revision:
+            change(archive.documents)
+            archive.revision += 1
+        return Archive.answer(archive, *request)
+
+    archive.answer = answer
+    yield
+    del archive.answer
 
 
 def join(*arguments):
@@ -43,6 +62,36 @@ Collisions: none
 """
     converted = b"*cave otter\r\nA3\tbadger_A5 1.0 270 ; 45\xb0\r\n"
     assert archive.documents["Höhle 50% #2?.trip"] == converted
+
+
+def closed_pipe():
+    reader, writer = os.pipe()
+    os.close(reader)
+    return open(writer, "w")
+
+
+def full_disk():
+    return open("/dev/full", "w")
+
+
+def join_demo_despite(change, open_output):
+    archive.documents = read_folder(demo / "trips")
+    with member_edit(1, change), open_output() as output:
+        return run_command("badger", "otter", "A4=A3", stdout=output)
+
+
+def test_lost_output(open_output):
+    """What no later run could say goes to standard error, if standard output fails."""
+    collision = "{} was edited just before the write to badger-dig.trip\n".format
+
+    removed = []
+    run = join_demo_despite(lambda documents: removed.append(documents.pop("badger.join")), open_output)
+    assert run.returncode == 1 and run.stderr.endswith(removed[0].decode()), run
+    assert collision("badger.join") in run.stderr, run
+
+    for notes, exit_code in [(b"*cave badger\n", 3), (b"*cave badger\nunreadable\n", 1)]:
+        run = join_demo_despite(lambda documents: documents.update({"new.trip": notes}), open_output)
+        assert run.returncode == exit_code and collision("new.trip") in run.stderr, run
 
 
 def long_cave(cave, name_of):
@@ -77,17 +126,9 @@ def test_large_record_is_put_back():
     badger, otter = long_cave("badger", "S{}".format), long_cave("otter", "S{}".format)
     archive.documents = {f"b{n}.trip": text for n, text in enumerate(badger)}
     archive.documents |= {f"o{n}.trip": text for n, text in enumerate(otter)}
-    halfway = archive.revision + 500
     removed = []
-
-    def answer(*request):
-        if archive.revision == halfway:
-            removed.append(archive.documents.pop("badger.join"))
-            archive.revision += 1
-        return Archive.answer(archive, *request)
-
-    archive.answer = answer
-    stopped = run_command("badger", "otter", "S0=S0")
+    with member_edit(500, lambda documents: removed.append(documents.pop("badger.join"))):
+        stopped = run_command("badger", "otter", "S0=S0")
     record = stopped.stderr.partition("\n")[2].encode()
     assert stopped.returncode == 1 and [record] == removed
 
@@ -98,5 +139,7 @@ def test_large_record_is_put_back():
 
 
 test_demo()
+test_lost_output(closed_pipe)
+test_lost_output(full_disk)
 test_large()
 test_large_record_is_put_back()
