@@ -17,6 +17,9 @@ claim never uses network except [Archive.read, Archive.write]
 claim never uses network except [web.Client.request]
 claim never uses Archive.write except [Session.attempt]
 
+// Other ways of printing end the program at a closed pipe, before it can say how the join stands.
+claim never uses Stdout except [io.write_stdout, cli.read, cli.report]
+
 // Every plan is for just the caves and the matches on the command line.
 claim before plan.make(_, request) {
   any cli.read<Options>(_, _, _, _, _) returned options {
