@@ -57,9 +57,12 @@ fn complain(failure: Failure, message: Str) -> u8 {
   io.report(failure.exit_code, "cavejoin: {system.unquoted_line(message)}")
 }
 
-// A later run can't know of this one's collisions, so they're reported even if it ends early.
+// A later run can't know of this one's collisions, so they're reported even if it ends early, and
+// go to standard error if the output fails.
 fn print_collisions(work: Session) {
-  if not work.collisions.is_empty() { Console.print(report.collisions(work.collisions).trim_end()) }
+  if work.collisions.is_empty() { return }
+  text = report.collisions(work.collisions)
+  io.write_stdout(text) catch _ { io.print_error(text.trim_end()) }
 }
 
 fn give_up(work: Session, failure: Failure, reason: Str) -> u8 {
@@ -98,6 +101,7 @@ fn main() -> u8 {
   }
 
   io.write_stdout(report.summary(outcome, request) + report.collisions(work.collisions)) catch e {
+    print_collisions(work)
     return complain(:stopped, "the report was lost, so run the command again to see it: {e}")
   }
 

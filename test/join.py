@@ -85,12 +85,12 @@ def test_lost_output(open_output):
     collision = "{} was edited just before the write to badger-dig.trip\n".format
 
     removed = []
-    run = join_demo_despite(lambda documents: removed.append(documents.pop("badger.join")), open_output)
+    run = join_demo_despite(lambda shelf: removed.append(shelf.pop("badger.join")), open_output)
     assert run.returncode == 1 and run.stderr.endswith(removed[0].decode()), run
     assert collision("badger.join") in run.stderr, run
 
     for notes, exit_code in [(b"*cave badger\n", 3), (b"*cave badger\nunreadable\n", 1)]:
-        run = join_demo_despite(lambda documents: documents.update({"new.trip": notes}), open_output)
+        run = join_demo_despite(lambda shelf: shelf.update({"new.trip": notes}), open_output)
         assert run.returncode == exit_code and collision("new.trip") in run.stderr, run
 
 
