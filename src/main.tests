@@ -49,6 +49,17 @@ test "it joins two caves, and a second run only repeats the report" {
   })
 }
 
+test "a second run gives no length once the joined cave has been folded into another" {
+  with_two_caves(() => {
+    Peers.declare(none)
+    expect run_command(join).exit_code == 0 and run_command("otter mole A3=A1").exit_code == 0
+
+    run = run_command(join)
+    expect run.exit_code == 0
+    expect run.stdout.contains("Combined length: not known, as otter has been joined into mole\n")
+  })
+}
+
 test "a match that would join both ends of a measurement is refused before any write" {
   with_two_caves(() => {
     run = run_command("badger otter A3=A1 A3=A2")
