@@ -3,7 +3,7 @@ import tasks
 import server/scenarios { CommandResult, Peers, peer_address, run_command, set_peer, wait }
 import ./fake_archive { FakeArchive, Slip }
 import ./model
-import ./notebooks { Few, Label, Notebook }
+import ./notebooks { Few, Label, Notebook, Shot }
 
 with scenarios
 with Peers = FakeArchive {}
@@ -387,6 +387,47 @@ test "a join is refused or carried out just as the model says" (club: Club) {
     for other in [preview, run_join(matches)] {
       expect other.exit_code == 0 and other.stdout.lines()[1..] == run.stdout.lines()[1..]
     }
+  })
+}
+
+// What the club may do once the join has finished.
+type Sequel = add_trip(Few<Shot>) | join_stoat_into_otter | join_otter_into_stoat | join_elsewhere
+
+fn Sequel.happen(self) {
+  // A join that's refused changes nothing, which is as good a sequel as any.
+  match self {
+    :add_trip(shots) => {
+      legs = shots.map(shot => "{shot.from.text} {shot.to.text} {shot.distance.text} 0\n")
+      Peers.save("later{Peers.revision}.trip", "*cave otter\n{legs.join("")}")
+    }
+    :join_stoat_into_otter => _ = run_command("stoat otter s=end")
+    :join_otter_into_stoat => _ = run_command("otter stoat end=s")
+    :join_elsewhere => _ = run_command("stoat weasel s=w")
+  }
+}
+
+test "whatever happens after a join, any length that it reports is of a cave with its trips" (
+  club: Club,
+  sequels: Few<Sequel>,
+) {
+  with_archive(() => {
+    matches = club.stock()
+    Peers.save("end.trip", "*cave otter\nend far 1 0\n")
+    Peers.save("stoat.trip", "*cave stoat\ns t 2 0\n")
+    Peers.save("weasel.trip", "*cave weasel\nw x 4 0\n")
+    if run_join(matches).exit_code != 0 { return }
+
+    Peers.declare(none)
+    for sequel in sequels { sequel.happen() }
+
+    run = run_join(matches)
+    expected: Text = if Peers.documents["b.trip"].starts_with("*cave otter") {
+      model.length_line(Peers.documents)
+    } else {
+      "Combined length: not known, as otter has been joined into stoat"
+    }
+
+    expect run.exit_code == 0 and run.stdout.ends_with("\n{expected}\nCollisions: none\n")
   })
 }
 
