@@ -43,7 +43,7 @@
   caves, even after it has finished. Its layout and order may change. A record with no `checksum`, as
   the first release saved it, is accepted if its aliases agree with its matches.
 - Running a finished join again repeats the name changes and the length, but not the collisions. The
-  length is added up afresh from the trips that name INTO, so it's 0 if INTO has since been folded away.
+  length is added up afresh from the trips that name INTO, and isn't given if INTO has been folded away.
 - If a trip names the old cave after the join, running it again is refused, and names that trip.
   Convert it by hand from the record, or give it a cave name of its own and join that.
 - A trip of either cave that can't be read stops the join, and so does any `.trip` that names no cave

@@ -26,16 +26,16 @@ fn is_record(name: Str) -> Bool { name.ends_with(".join") }
 // The archive may hold other things, such as photographs.
 pub fn is_survey_document(name: Str) -> Bool { is_trip(name) or is_record(name) }
 
-fn record_name(request: Request) -> Text {
+fn record_name(from: Name) -> Text {
   claim is_record(result)
 
-  "{request.from}.join"
+  "{from}.join"
 }
 
 fn involves(request: Request, cave: Name) -> Bool { cave == request.from or cave == request.into }
 
 fn concerns(request: Request, name: Str, content: [u8]) -> Bool {
-  if not is_trip(name) { return name == record_name(request) }
+  if not is_trip(name) { return name == record_name(request.from) }
   involves(request, notes.cave_of(content) catch _ { return true })  // It may be one of theirs.
 }
 
@@ -53,16 +53,19 @@ pub fn edited(before: Documents, after: Documents, request: Request) -> List<Tex
   names.keys()
 }
 
-fn own_record(documents: Documents, request: Request) -> Record? {
-  Record.read(try documents.get(record_name(request))) catch _ { none }
+fn record_of(documents: Documents, cave: Name) -> Record? {
+  Record.read(try documents.get(record_name(cave))) catch _ { none }
 }
+
+// The cave that this one has been folded into, if any.
+pub fn successor(documents: Documents, cave: Name) -> Name? { record_of(documents, cave)?.into }
 
 // Only the aliases tie the trips that have been rewritten to those that haven't. A plan that was
 // made without one would pick its station a second name, and part the passage for good.
 pub fn check_aliases_kept(before: Documents, after: Documents, request: Request) {
-  earlier = own_record(before, request) else return
-  if own_record(after, request) is some(later) and later.carries_on(earlier) { return }
-  fail LostAliases { name: record_name(request), record: earlier }
+  earlier = record_of(before, request.from) else return
+  if record_of(after, request.from) is some(later) and later.carries_on(earlier) { return }
+  fail LostAliases { name: record_name(request.from), record: earlier }
 }
 
 // Whether each trip is in one of the two caves, and is a different document, read byte for byte.
@@ -121,7 +124,7 @@ fn read_trips(documents: Documents, request: Request) -> List<Trip> {
 
 // Returns this join's record, if it has begun. No other join may be renaming either cave.
 fn read_record(documents: Documents, request: Request) -> Record? {
-  spec content = documents.get(record_name(request))
+  spec content = documents.get(record_name(request.from))
   claim if succeeds and content is none { result is none }
   claim if succeeds and content is some(saved) {
     result is some(record) and record == Record.read(saved) and record.request() == request
@@ -129,7 +132,7 @@ fn read_record(documents: Documents, request: Request) -> Record? {
 
   claim if succeeds and result is some(record) { not record.is_edited() }
 
-  own_name = record_name(request)
+  own_name = record_name(request.from)
   var own: Record? = none
   for name, text in documents {
     invariant if own is some(record) {
@@ -188,7 +191,7 @@ fn check_no_late_trips(trips: [Trip], request: Request) {
   if late.is_empty() { return }
   fail Refusal {
     reason: "{request.from} has already been joined into {request.into}, but it's still named in "
-      + "{late.join(", ")}. See {record_name(request)} for its stations' new names",
+      + "{late.join(", ")}. See {record_name(request.from)} for its stations' new names",
   }
 }
 
@@ -216,7 +219,7 @@ pub fn make(documents: Documents, request: Request) -> Plan {
   claim if succeeds { leave_none_out(result.trips(), documents, request) }
 
   // It starts from just the aliases that the record lists, and from none if there's no record.
-  spec content = documents.get(record_name(request))
+  spec content = documents.get(record_name(request.from))
   claim if succeeds and content is none {
     result is :to_do(join) and join.survey.aliases.names.is_empty()
   }
@@ -248,7 +251,7 @@ pub fn make(documents: Documents, request: Request) -> Plan {
   }
 
   aliases = record.checked_aliases() else fail Refusal {
-    reason: "{record_name(request)} is damaged: its aliases don't agree with its matches",
+    reason: "{record_name(request.from)} is damaged: its aliases don't agree with its matches",
   }
 
   prove identical(record.request(), request) and record.from == request.from
@@ -278,12 +281,14 @@ pub fn document_for(write: Write, request: Request) -> Document {
   // The record lists just these aliases, under the name where a later run looks for it.
   claim if write is :publish(aliases) {
     saved = Record.read(result.content)
-    result.name == record_name(request) and saved.is_of(request) and lists(saved.aliases, aliases)
+    result.name == record_name(request.from)
+      and saved.is_of(request)
+      and lists(saved.aliases, aliases)
   }
 
   claim if write is :retire(aliases) {
     saved = Record.read(result.content)
-    result.name == record_name(request)
+    result.name == record_name(request.from)
       and saved.is_of(request)
       and saved.aliases.is_empty()
       and lists(saved.renamed, aliases)
@@ -301,7 +306,7 @@ pub fn document_for(write: Write, request: Request) -> Document {
     :retire(aliases) => Record.finished(request, aliases)
   }
 
-  Document { name: record_name(request), content: record.written() }
+  Document { name: record_name(request.from), content: record.written() }
 }
 
 // If a later run makes a plan, that starts from the aliases that were saved, whatever else has

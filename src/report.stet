@@ -1,12 +1,16 @@
 // What the command prints.
 import printf
+import ./notes { Name }
 import ./record { NameChange }
 import ./request { Request }
 import ./trips { Trip, total_length }
 
 pub type Ending = joined | already_joined | previewed
 
-pub data Outcome { ending: Ending, changes: List<NameChange>, trips: List<Trip> }
+// The trips of the joined cave, unless a later join has moved them on to another.
+pub type Extent = trips(List<Trip>) | moved_to(Name)
+
+pub data Outcome { ending: Ending, changes: List<NameChange>, extent: Extent }
 
 // A write was turned away because another member had edited a document, which may be the same one.
 pub data Collision { writing: Text, edited: Text }
@@ -19,15 +23,23 @@ fn headline(ending: Ending, request: Request) -> Text {
   }
 }
 
+fn combined_length(extent: Extent, request: Request) -> Text {
+  match extent {
+    :trips(trips) => {
+      legs = trips.sum(trip => trip.notes.legs.size).with_noun("measurement", "measurements")
+      "{total_length(trips)} m ({legs} in {trips.size.with_noun("trip", "trips")})"
+    }
+    :moved_to(cave) => "not known, as {request.into} has been joined into {cave}"
+  }
+}
+
 pub fn summary(outcome: Outcome, request: Request) -> Text {
   var text = "{headline(outcome.ending, request)}\nName changes:\n"
   for change in outcome.changes {
     text.add("  {change.cave} {change.name} -> {change.new_name}\n")
   }
 
-  legs = outcome.trips.sum(trip => trip.notes.legs.size).with_noun("measurement", "measurements")
-  trips = outcome.trips.size.with_noun("trip", "trips")
-  text + "Combined length: {total_length(outcome.trips)} m ({legs} in {trips})\n"
+  text + "Combined length: {combined_length(outcome.extent, request)}\n"
 }
 
 pub fn collisions(all: [Collision]) -> Text {

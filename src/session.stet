@@ -5,7 +5,7 @@ import ./archive { Archive, Trouble }
 import ./join { Join }
 import ./plan { Document, Documents }
 import ./record { name_changes }
-import ./report { Collision, Ending, Outcome }
+import ./report { Collision, Ending, Extent, Outcome }
 import ./request { Request }
 
 // How many tries in a row may get nowhere. The waits between them add up to about 20 seconds.
@@ -114,7 +114,9 @@ fn Session.attempt(edit self) -> Outcome {
     :to_do(planned) => planned
     :done(record, trips) => {
       ending: Ending = if @has_sent_write { :joined } else { :already_joined }
-      return Outcome { ending, changes: record.renamed, trips }
+      successor = plan.successor(@documents, @request.into)
+      extent: Extent = if successor is some(cave) { :moved_to(cave) } else { :trips(trips) }
+      return Outcome { ending, changes: record.renamed, extent }
     }
   }
 
@@ -130,7 +132,7 @@ fn Session.attempt(edit self) -> Outcome {
   }
 
   ending: Ending = if @is_dry_run { :previewed } else { :joined }
-  Outcome { ending, changes: name_changes(join.planned), trips: join.survey.trips }
+  Outcome { ending, changes: name_changes(join.planned), extent: :trips(join.survey.trips) }
 }
 
 pub fn Session.run(edit self) -> Outcome {
