@@ -77,6 +77,13 @@ test "a cave takes part in one join at a time" {
   expect refusal(other_join("mole", "vole")) is none
 }
 
+test "a copy of the record isn't taken for another join" {
+  documents = after_writes(1)
+  expect refusal(adding(documents, "backup.join", documents["badger.join"].utf8_lossy()))
+    == "backup.join has aliases that belong in badger.join. If it's a copy, give it a name that "
+      + "doesn't end in .join"
+}
+
 // The record as the first release saved it.
 fn without_checksum(content: [u8]) -> Text {
   Record { ..Record.read(content), checksum: none }.written().utf8_lossy()
