@@ -116,6 +116,23 @@ test "a damaged record stops the join, even if it has no checksum" {
     and reason.starts_with("badger.join is damaged: ")
 }
 
+test "whichever document stops a join, the refusal names it" {
+  content = each(
+    "",
+    "*cave badger\nA1 A9 1 0",
+    "*cave otter\nA1",
+    "*cave badger\nA3 A4 1 0\n*cave otter",
+    after_writes(1)["badger.join"].utf8_lossy(),
+    after_writes(1)["badger.join"].utf8_lossy().replace("badger_A1", "A9"),
+    after_writes(3)["badger.join"].utf8_lossy(),
+    other_join("mole", "otter")["mole.join"].utf8_lossy(),
+    other_join("otter", "mole")["otter.join"].utf8_lossy(),
+  )
+  name = each("new.trip", "new.join", "mole.join", "otter.join")
+  reason = refusal(adding(after_writes(each(0..=3)), name, content)) else return
+  expect reason.contains(name)
+}
+
 test "a trip that turns up under the old cave's name after the join isn't guessed at" {
   expect refusal(adding(after_writes(3), "late.trip", "*cave badger\nA1 A9 1 0"))
     == "badger has already been joined into otter, but it's still named in late.trip. "
