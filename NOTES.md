@@ -49,6 +49,7 @@
 - A trip of either cave that can't be read stops the join, and so does any `.trip` that names no cave
   or any damaged `.join`. Other documents are never read.
 - The combined length is the exact sum of every measurement, so one that was surveyed twice counts twice.
+- A copy of an unfinished record stops a join of either of its caves, if its name ends in `.join`.
 - If standard output fails, the collisions go to standard error.
 - An edit to another cave makes a write be tried again, but isn't reported as a collision.
 - The command gives up after ten tries in a row that get nowhere, or four failures of one read. Each

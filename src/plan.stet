@@ -58,7 +58,10 @@ fn record_of(documents: Documents, cave: Name) -> Record? {
 }
 
 // The cave that this one has been folded into, if any.
-pub fn successor(documents: Documents, cave: Name) -> Name? { record_of(documents, cave)?.into }
+pub fn successor(documents: Documents, cave: Name) -> Name? {
+  record = try record_of(documents, cave)
+  if record.from == cave { record.into } else { none }
+}
 
 // Only the aliases tie the trips that have been rewritten to those that haven't. A plan that was
 // made without one would pick its station a second name, and part the passage for good.
@@ -122,6 +125,21 @@ fn read_trips(documents: Documents, request: Request) -> List<Trip> {
   trips
 }
 
+// Explains why another record's aliases stop this join. No run could finish one that's misnamed.
+fn in_the_way(name: Str, record: Record) -> Refusal {
+  home = record_name(record.from)
+  if name == home {
+    return Refusal {
+      reason: "{name} shows a join that has to be finished first: {record.command()}",
+    }
+  }
+
+  Refusal {
+    reason: "{name} has aliases that belong in {home}. If it's a copy, give it a name that doesn't "
+      + "end in .join",
+  }
+}
+
 // Returns this join's record, if it has begun. No other join may be renaming either cave.
 fn read_record(documents: Documents, request: Request) -> Record? {
   spec content = documents.get(record_name(request.from))
@@ -153,15 +171,15 @@ fn read_record(documents: Documents, request: Request) -> Record? {
       fail Refusal { reason: "{name} has been edited since it was saved. Put it back as it was" }
     }
 
-    command = "{record.from} {record.into} {record.matches.map(pair => "{pair}").join(" ")}"
     if name == own_name {
       if record.request() != request {
+        command = record.command()
         fail Refusal { reason: "{name} shows that this cave has a different join: {command}" }
       }
 
       own = record
     } else if not record.is_finished() {
-      fail Refusal { reason: "another join has to be finished first: {command}" }
+      fail in_the_way(name, record)
     }
   }
 

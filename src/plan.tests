@@ -72,7 +72,7 @@ fn other_join(from: Str, into: Str, is_finished: Bool = false) -> Documents {
 test "a cave takes part in one join at a time" {
   (from, into) = each(("mole", "otter"), ("mole", "badger"), ("otter", "mole"), ("otter", "badger"))
   expect refusal(other_join(from, into))
-    == "another join has to be finished first: {from} {into} a=b"
+    == "{from}.join shows a join that has to be finished first: {from} {into} a=b"
   expect refusal(other_join(from, into, is_finished: true)) is none
   expect refusal(other_join("mole", "vole")) is none
 }
@@ -82,6 +82,11 @@ test "a copy of the record isn't taken for another join" {
   expect refusal(adding(documents, "backup.join", documents["badger.join"].utf8_lossy()))
     == "backup.join has aliases that belong in badger.join. If it's a copy, give it a name that "
       + "doesn't end in .join"
+}
+
+test "a copy of a record under another cave's name doesn't show where that cave went" {
+  documents = adding(after_writes(3), "otter.join", after_writes(3)["badger.join"].utf8_lossy())
+  expect successor(documents, "badger") == "otter" and successor(documents, "otter") is none
 }
 
 // The record as the first release saved it.

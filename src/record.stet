@@ -90,6 +90,9 @@ pub fn Record.carries_on(self, earlier: Record) -> Bool {
 
 pub fn Record.request(self) -> Request { Request(@from, @into, @matches) }
 
+// The arguments that carry this join on.
+pub fn Record.command(self) -> Text { "{@from} {@into} {@matches.map(pair => "{pair}").join(" ")}" }
+
 // Whether these bytes are JSON that stands for this record.
 pub spec fn Record.is_in(self, content: [u8]) -> Bool {
   is_utf8(json.unmarked(content)) and json.means(json.unmarked(content), self)
