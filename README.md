@@ -95,7 +95,7 @@ the cave that `into` names.
 
 **Writing**
 - Only the plan's writes are sent, in order and with none skipped. A plan is dropped once a write
-  fails, and a run that has writes to make only succeeds after the last.
+  fails, and a run that has writes to make only exits with 0 after the last.
 - Each write is a PUT of the planned bytes, with `If-Revision` set to the revision that the plan was
   made from, or that the write before it made.
 - A dry run writes nothing.

@@ -6,6 +6,7 @@ import io
 import system
 import web
 import ./archive { Archive, Trouble }
+import ./join as stages
 import ./notes { Name }
 import ./plan { LostAliases, Refusal }
 import ./report
@@ -86,6 +87,12 @@ fn ask_to_restore(lost: LostAliases) -> u8 {
 }
 
 fn main() -> u8 {
+  // A join only exits with 0 once its plan has no write left.
+  claim result != 0
+    or not (any cli.read<Options>(_, _, _, _, _) returned options { not options.dry_run })
+    or last stages.Join.next_write returned none
+    or last plan.make returned :done(_, _)
+
   options = cli.read<Options>("cavejoin") catch e { return cli.report(e) }
   request = Request(options.from, options.into, options.matches)
   server = archive.from_settings() catch e { return complain(:bad_setting, "{e}") }

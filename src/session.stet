@@ -138,6 +138,11 @@ fn Session.attempt(edit self) -> Outcome {
 pub fn Session.run(edit self) -> Outcome {
   claim if old @is_dry_run { Archive.write never called }
 
+  // No failure is passed off as a finished join.
+  claim if succeeds and not old @is_dry_run {
+    last Join.next_write returned none or last plan.make returned :done(_, _)
+  }
+
   loop {
     return @attempt() catch Trouble(trouble) {
       if trouble is :try_again(_) and @retries.wait() { continue }
