@@ -37,7 +37,8 @@ The command prints:
 
 ## How it works
 1. It saves `FROM.join`, which has an alias for each station that will be renamed. From then on the
-   caves are connected, and a station's old and new names mean the same.
+   caves are connected: a station's old name in a trip of FROM means the same as its new name in a
+   trip of INTO.
 2. It rewrites the trips, one at a time. A matched station takes its partner's name. Any other
    station of FROM gets a prefix, as in `badger_A1`, or `badger_A1_2` if that's taken.
 3. It removes the aliases. `FROM.join` stays, as a record of the name changes.
