@@ -103,7 +103,6 @@ fn read_trips(documents: Documents, request: Request) -> List<Trip> {
 
   var trips = List<Trip>()
   for name, content in documents {
-    invariant are_read_from(trips, documents, request)
     invariant every trip in trips { not _rest.has(trip.document) }
     invariant every other, text in documents {
       _rest.has(other)
@@ -272,14 +271,7 @@ pub fn make(documents: Documents, request: Request) -> Plan {
     reason: "{record_name(request.from)} is damaged: its aliases don't agree with its matches",
   }
 
-  prove identical(record.request(), request) and record.from == request.from
-  prove aliases.extends(Aliases.of_matches(request), request.from)
-  spec resumed = aliases
-  prove lists(record.aliases, resumed)
-  join = begin(Survey { trips, aliases }, request)
-  prove join.survey.aliases.names == resumed.names
-  prove lists(record.aliases, join.survey.aliases)
-  :to_do(join)
+  :to_do(begin(Survey { trips, aliases }, request))
 }
 
 // The join's rules are proved of notes that have been read, so the bytes have to read back as

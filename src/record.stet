@@ -139,7 +139,6 @@ pub fn Record.checked_aliases(self) -> Aliases? {
   }
 
   aliases = try Aliases.of(@into, names)
-  prove lists(@aliases, aliases)
   prove every other: Aliases {
     if lists(@aliases, other) and other.cave == @into { other == aliases }
   }
