@@ -8,22 +8,24 @@
 - **Which notes?** SPEC.md names no format either, so README.md defines one, in which each trip says
   which cave it belongs to. All distances are taken to be metres.
 - **What about a trip that's uploaded under the old cave's name after the join?** Its names may be
-  the old stations or new ones, and a wrong guess would break rule 1. For now the command refuses
-  to guess. It does still join a third cave into that trip, and exits with 0, though the rest of the old
-  cave has moved on. Should a cave that's been folded away be refused as INTO, or may its name be reused?
+  the old stations or new ones, and a wrong guess would break rule 1. For now the command refuses to
+  guess. It does still join a third cave into that trip, and exits with 0, though the rest of the
+  old cave has moved on. Should a cave that's been folded away be refused as INTO, or may its name
+  be reused?
 - **Can the archive stop members from removing `FROM.join`?** Midway, it's all that ties the
-  rewritten trips to the others. Its checksum shows an edit, and a run notices if it goes missing. But
-  if it's removed between two runs, or an older copy is put back, the second picks new names such as
-  `badger_A2_2`, parts the passages there, and exits with 0. The command could instead refuse whenever
-  a prefixed name is already taken, but that would also refuse a clash that's mere chance.
+  rewritten trips to the others. Its checksum shows an edit, and a run notices if it goes missing.
+  But if it's removed between two runs, or an older copy is put back, the second may pick new names
+  such as `badger_A2_2`, part the passages there, and exit with 0. The command could instead refuse
+  whenever a prefixed name is already taken, but that would also refuse a clash that's mere chance.
 - **Should a bearing have to be a number from 0 to 360?** Now it may be any word, and a name may be a
   number. So a line that leaves out a station, such as `A1 12.5 045 -5`, is accepted: 12.5 is renamed
   `badger_12.5`, and 45 m are added to the length. A stricter bearing would catch many such lines, but
   refuse `N45E`.
-- **Should a near miss stop the join?** These are left as they are, with no warning: a trip that says
-  `*cave Badger`, one called `DIG.TRIP`, and a `*cave badger` section further down another cave's trip.
-- **How large may a document be?** There's no limit, so an archive that announces an absurd length makes
-  the command run out of memory, and exit with 102.
+- **Should a near miss stop the join?** These are left as they are, with no warning: a trip that
+  says `*cave Badger`, one called `DIG.TRIP`, and a `*cave badger` section further down another
+  cave's trip.
+- **How large may a document be?** There's no limit, so an archive that announces an absurd length
+  makes the command run out of memory, and exit with 102.
 
 ## Rules that must always hold
 1. Two different stations never end up with the same name.
@@ -52,15 +54,17 @@
   caves, even after it has finished. Its layout and order may change. A record with no `checksum`, as
   the first release saved it, is accepted if its aliases agree with its matches.
 - Running a finished join again repeats the name changes and the length, but not the collisions. The
-  length is added up afresh from the trips that name INTO, and isn't given if INTO has been folded away.
+  length is added up afresh from the trips that name INTO, and isn't given if INTO has been folded
+  away.
 - If a trip names the old cave after the join, running it again is refused, and names that trip.
   Convert it by hand from the record, or give it a cave name of its own and join that.
 - A trip of either cave that can't be read stops the join, and so does any `.trip` that names no cave
   or any damaged `.join`. Other documents are never read.
-- The combined length is the exact sum of every measurement, so one that was surveyed twice counts twice.
+- The combined length is the exact sum of every measurement, so one that was surveyed twice counts
+  twice.
 - A copy of an unfinished record stops a join of either of its caves, if its name ends in `.join`.
 - If standard output fails, the collisions go to standard error.
 - An edit to another cave makes a write be tried again, but isn't reported as a collision.
 - The command gives up after ten tries in a row that get nowhere, or four failures of one read. Each
-  call has 60 seconds. If a trip of any cave changes before it's fetched, the read starts again, and that
-  counts as a try.
+  call has 60 seconds. If a trip of any cave changes before it's fetched, the read starts again, and
+  that counts as a try.
