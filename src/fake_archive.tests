@@ -84,6 +84,11 @@ pub fn FakeArchive.save(edit self, name: Str, text: Str) {
   @revision += 1
 }
 
+pub fn FakeArchive.remove(edit self, name: Str) {
+  _ = @documents.swap_remove(name)
+  @revision += 1
+}
+
 pub fn FakeArchive.schedule(edit self, after_writes: Int, name: Str, text: Text?) {
   @edits.push(Edit { after_writes, name, change: :replace(text) })
 }
@@ -128,9 +133,7 @@ fn FakeArchive.make_next_edit(edit self, writing: Str, body: Str) {
     @collisions.push("  {next.name} was edited just before the write to {writing}")
   }
 
-  if now is some(text) { return @save(next.name, text) }
-  _ = @documents.swap_remove(next.name)
-  @revision += 1
+  if now is some(text) { @save(next.name, text) } else { @remove(next.name) }
 }
 
 fn listing(revision: Int, documents: Map<Text, Text>) -> Text {

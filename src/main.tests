@@ -245,6 +245,112 @@ test "an alias that loses its suffix between two runs doesn't merge two stations
   })
 }
 
+// ## Joins that would cut off a passage
+
+// Every station of one cave has a namesake in the other.
+fn with_twin_caves(scene: fn()) {
+  Peers.save("b1.trip", "*cave badger\nA1 A2 10 0\nA2 A3 5 90\n")
+  Peers.save("b2.trip", "*cave badger\nA3 A4 7 45\n")
+  Peers.save("o1.trip", "*cave otter\nA1 A2 1 0\nA2 A3 2 0\nA3 A4 3 0\n")
+  Peers.declare("A4=A3")
+  with_archive(scene)
+}
+
+const twin_join = "badger otter A4=A3"
+
+// The archive fails after this many more writes. With two, a new join stops just before b2.trip.
+fn stop_after(writes: Int, arguments: Str = twin_join) {
+  Peers.limit_writes(Peers.writes.size + writes)
+  expect run_command(arguments).exit_code == 3
+  Peers.limit_writes(none)
+}
+
+// Checks that the command is refused, in a dry run too, and writes nothing. Returns the reason.
+fn refusal_of(arguments: Str) -> Text {
+  writes = copy Peers.writes
+  run = run_command(arguments)
+  expect run.exit_code == 1 and run.stdout == ""
+  expect run_command("--dry-run {arguments}") == run and Peers.writes == writes
+  run.stderr.trim_prefix("cavejoin: ").trim_suffix("\nThis run changed nothing.\n")
+}
+
+fn name_in_use(station: Str, document: Str) -> Text {
+  "badger's {station} needs the name badger_{station}, which {document} already uses. If "
+    + "badger.join was removed or is an older copy, put the record back. If the two are one "
+    + "station and no record stands, add the match {station}=badger_{station}. Otherwise rename "
+    + "one of them by hand"
+}
+
+test "a record that's removed between two runs doesn't part a passage, and a match mends it" {
+  with_twin_caves(() => {
+    stop_after(2)
+    Peers.remove("badger.join")
+    expect refusal_of(twin_join) == name_in_use("A3", "b1.trip")
+
+    Peers.declare("A4=A3 A3=badger_A3")
+    expect run_command("{twin_join} A3=badger_A3").exit_code == 0
+    expect Peers.documents["b2.trip"] == "*cave otter\nbadger_A3 A3 7 45\n"
+  })
+}
+
+test "an older copy of the record doesn't part a passage, and the newer one finishes the join" {
+  with_twin_caves(() => {
+    stop_after(2)
+    older = copy Peers.documents["badger.join"]
+    Peers.save("b3.trip", "*cave badger\nA4 A7 3 0\n")
+    Peers.save("b4.trip", "*cave badger\nA7 A8 2 0\n")
+    stop_after(3)
+    newer = copy Peers.documents["badger.join"]
+
+    Peers.restore(older)
+    expect refusal_of(twin_join) == name_in_use("A7", "b3.trip")
+
+    Peers.restore(newer)
+    expect run_command(twin_join).exit_code == 0
+    expect Peers.documents["b4.trip"] == "*cave otter\nbadger_A7 badger_A8 2 0\n"
+  })
+}
+
+test "a prefixed name that's in use by chance is refused, but only if a station needs it" {
+  with_twin_caves(() => {
+    Peers.save("o2.trip", "*cave otter\nA4 badger_A1 1 0\n")
+    expect refusal_of(twin_join) == name_in_use("A1", "o2.trip")
+
+    Peers.save("o2.trip", "*cave otter\nA4 badger_A9 1 0\n")
+    expect run_command(twin_join).exit_code == 0
+  })
+}
+
+// An earlier release has begun the join, and found that badger_A1 was taken.
+fn begin_with_numbered_name() {
+  Peers.save("o2.trip", "*cave otter\nA4 badger_A1 1 0\n")
+  Peers.save("badger.join", numbered_record)
+}
+
+const numbered_record = `{"from": "badger", "into": "otter", "matches": ["A4=A3"], "aliases": [`
+  + `{"cave": "badger", "name": "A4", "new_name": "A3"}, `
+  + `{"cave": "badger", "name": "A1", "new_name": "badger_A1_2"}, `
+  + `{"cave": "badger", "name": "A2", "new_name": "badger_A2"}, `
+  + `{"cave": "badger", "name": "A3", "new_name": "badger_A3"}], "renamed": [], `
+  + `"checksum": "9520614b2636df74c0cd41aae93d02a5dc75bfdb5e1d97b6445e9cd150d2cafb"}`
+
+test "a join that was begun with a numbered name finishes with it" {
+  with_twin_caves(() => {
+    begin_with_numbered_name()
+    expect run_command(twin_join).exit_code == 0
+    expect Peers.documents["b1.trip"]
+      == "*cave otter\nbadger_A1_2 badger_A2 10 0\nbadger_A2 badger_A3 5 90\n"
+  })
+}
+
+test "a name that only the record uses so far is in use too" {
+  with_twin_caves(() => {
+    begin_with_numbered_name()
+    Peers.save("b3.trip", "*cave badger\nA1 A1_2 3 0\n")
+    expect refusal_of(twin_join) == name_in_use("A1_2", "badger.join")
+  })
+}
+
 // ## Failures and races
 
 test "whatever fails, running it again finishes the join, and no write is made twice" {
