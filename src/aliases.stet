@@ -74,6 +74,10 @@ pub fn Aliases.of_matches(request: Request) -> Aliases {
   aliases
 }
 
+pub spec fn is_prefixed_name(name: Name, station: Station) -> Bool {
+  name.bytes == station.cave.bytes + "_".bytes + station.name.bytes
+}
+
 // Whether `name` is the station's prefixed name, with or without a suffix.
 pub spec fn is_made_from(name: Name, station: Station) -> Bool {
   opaque
@@ -158,6 +162,11 @@ pub fn Aliases.name_all(edit self, stations: [Station]) {
   claim every station, _ in @names {
     (old @names).has(station)
       or (stations.has(station) and station.cave != @cave and @has_own_name(station))
+  }
+
+  // The name depends on the station alone, so a run that has lost the record can't pick another.
+  claim every station, name in @names {
+    (old @names).has(station) or is_prefixed_name(name, station)
   }
 
   var taken = @taken_names(stations)

@@ -606,7 +606,7 @@ test "a record that's changed between two runs is refused, until it's put back" 
     if run_join(matches).exit_code != 3 { return }  // It's refused, or has already finished.
     Peers.limit_writes(none)
 
-    // With no record, it looks like a join that hasn't begun. NOTES.md asks the owner about that.
+    // With no record, it looks like a join that hasn't begun. The next test is about that.
     record = copy Peers.documents["badger.join"]
     Peers.save("badger.join", slip.applied_to(record) else return)
     if slip != :respaced {
@@ -621,6 +621,42 @@ test "a record that's changed between two runs is refused, until it's put back" 
     expect run.exit_code == 0
     model.expect_one_cave(Peers.documents)
     expect_true_report(run.stdout)
+  })
+}
+
+// What can become of the record between two runs, without leaving a sign of an edit.
+type Loss = removed | older_copy(added: Few<Notebook>, later_stop: Turn)
+
+test "a join whose record is lost is refused, or ends with the stations that it would have" (
+  club: Club,
+  stop: Turn,
+  loss: Loss,
+) {
+  with_archive(() => {
+    matches = club.stock()
+    Peers.save("c.trip", "*cave badger\na c 1 0\n")  // The passage in b.trip goes on here.
+    Peers.limit_writes(1 + Int(stop))
+    if run_join(matches).exit_code != 3 { return }
+    older = copy Peers.documents["badger.join"]
+    if loss is :older_copy(added, later_stop) {
+      for at, notebook in added { Peers.save("added{at}.trip", notebook.text()) }
+      Peers.limit_writes(Peers.writes.size + 1 + Int(later_stop))
+      if run_join(matches).exit_code != 3 { return }
+    }
+
+    Peers.limit_writes(none)
+    (intact, writes) = (copy Peers.documents, copy Peers.writes)
+    if loss == :removed { Peers.remove("badger.join") } else { Peers.restore(older) }
+
+    run = run_join(matches)
+    if run.exit_code != 0 {
+      expect run.exit_code == 1 and Peers.writes == writes
+      Peers.restore(intact["badger.join"])
+      expect run_join(matches).exit_code == 0
+    }
+
+    model.expect_one_cave(Peers.documents)
+    model.expect_same_stations(intact, Peers.documents, matches)
   })
 }
 

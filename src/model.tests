@@ -125,7 +125,11 @@ pub fn expect_rules_kept(before: Shelf, after: Shelf, matches: Str) {
   }
 
   expect not joins_both_ends(before, matches)
+  expect_same_stations(before, after, matches)
+}
 
+// Checks that no two ends of legs have been parted, or brought together other than by a match.
+pub fn expect_same_stations(before: Shelf, after: Shelf, matches: Str) {
   was = stations_on(before, matches)
   now = stations_on(after, "")
   for a in 0..was.size {
