@@ -12,11 +12,6 @@
   guess. It does still join a third cave into that trip, and exits with 0, though the rest of the
   old cave has moved on. Should a cave that's been folded away be refused as INTO, or may its name
   be reused?
-- **Can the archive stop members from removing `FROM.join`?** Midway, it's all that ties the
-  rewritten trips to the others. Its checksum shows an edit, and a run notices if it goes missing.
-  But if it's removed between two runs, or an older copy is put back, the second may pick new names
-  such as `badger_A2_2`, part the passages there, and exit with 0. The command could instead refuse
-  whenever a prefixed name is already taken, but that would also refuse a clash that's mere chance.
 - **Should a bearing have to be a number from 0 to 360?** Now it may be any word, and a name may be a
   number. So a line that leaves out a station, such as `A1 12.5 045 -5`, is accepted: 12.5 is renamed
   `badger_12.5`, and 45 m are added to the length. A stricter bearing would catch many such lines, but
@@ -42,6 +37,9 @@
 - A join needs at least one match, and both of a match's stations have to be in some measurement.
 - Matches may chain. `B1=A1 B1=A2` makes A1 and A2 one station, which keeps one of those names, so
   trips of INTO may be rewritten too. The order of the matches makes no difference.
+- A prefixed name is in use if a trip of INTO has it, or an alias gives it or takes it away. One that
+  only a trip of FROM has isn't, since that station gets a prefix too.
+- A record in which an earlier release saved a numbered name, such as `badger_A1_2`, finishes with it.
 - One refused match refuses the whole join. A measurement that was written with the same name at both
   ends is left that way, and refuses nothing.
 - If a member adds a measurement between two matched stations midway, the join stops, with its

@@ -40,7 +40,7 @@ The command prints:
    caves are connected: a station's old name in a trip of FROM means the same as its new name in a
    trip of INTO.
 2. It rewrites the trips, one at a time. A matched station takes its partner's name. Any other
-   station of FROM gets a prefix, as in `badger_A1`, or `badger_A1_2` if that's taken.
+   station of FROM gets a prefix, as in `badger_A1`. If that name is in use, the join is refused.
 3. It removes the aliases. `FROM.join` stays, as a record of the name changes.
 
 If another member saves something meanwhile, the next write is turned away. The command then reads
@@ -48,6 +48,22 @@ their edit, plans again with it, and lists it under Collisions. If they have rem
 `FROM.join`, it stops, and prints the record as it was. Put that back before you run it again.
 
 Don't edit a `.join` document. It has a checksum, and a later run refuses one that's been changed.
+
+## If the record is lost
+If `FROM.join` is removed between two runs, or an older copy is put back, the trips that have been
+rewritten come apart from the rest. The next run finds that a name it needs is in use, and refuses.
+Put the record back if you can. If there's none, repeat your matches, and add one such as
+`A3=badger_A3` for each station that it names, once you've checked that the two really are one.
+
+That name is the only sign of the loss, so a run can still exit with 0 and do harm:
+- If you leave out or change one of the first run's matches, the passage is parted there.
+- A station that an earlier release gave a numbered name is parted, if its plain prefixed name has
+  since become free.
+- If the matches merged two stations of INTO, and someone has reused the name that this freed, their
+  station is merged too.
+- The report and the new record leave out the name changes that only the lost record had.
+
+With no record, nothing stops either cave from being put in another join while it's in two parts.
 
 ## The notes
 Each document whose name ends in `.trip` names its cave, and then has a line for each measurement:
@@ -83,6 +99,7 @@ the cave that `into` names.
 **The plan**
 - In a new join, two stations get the same name exactly when a chain of your matches links them.
   Carrying on with a join that has begun doesn't merge or part any stations, as its record has them.
+- A name that no match or record gives is always the station's prefixed name, with no number.
 - Measurements that meet at a station still meet after every write. When the writes end, every trip
   is in one cave and no alias is left.
 - Rewriting a trip changes no byte but those names, so every distance and bearing stays as written.
@@ -105,7 +122,8 @@ the cave that `into` names.
 all its documents, honors `If-Revision` and stores what it's sent. Given that, no write can overwrite
 an edit that the plan hasn't seen. They don't show that a run ends, or never panics. Nor can they tell
 what a member meant: if a line leaves out a station, as in `A1 12.5 045 -5`, its distance is read as a
-station's name. See NOTES.md for a record that's removed between two runs.
+station's name. They judge each run by the record that it finds, so what follows the loss of one is
+only tested.
 
 **Checked on every run:** a rewritten trip reads back as it was meant to, each document has the hash
 that the archive lists for it, saved aliases agree with their matches, and the record hasn't lost an
@@ -114,6 +132,6 @@ alias since the run last saw it.
 **Only tested:** the documents' URLs, retries, the other refusals, the length and the report, and that
 a second run finishes the job after a crash or a lost reply. The tests' archive checks each write
 against a separate model of the rules. Generated joins have untidy notes, other caves, an earlier
-join, and a member who saves and removes trips or spoils the record. Their reports are compared with
-what the archive saw. A join of 200,000 measurements in 2,000 trips takes about a second against the
-demo archive.
+join, and a member who saves and removes trips, or spoils or loses the record. Their reports are
+compared with what the archive saw. A join of 200,000 measurements in 2,000 trips takes about a second
+against the demo archive.

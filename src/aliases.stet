@@ -8,6 +8,9 @@ pub type Aliases { pub readonly cave: Name, pub readonly names: Map<Station, Nam
   // No alias leads to another, so notes that have been converted mean what they meant before.
   claim every _, name in @names { not @names.has(Station { cave: @cave, name }) }
 
+// The station needs this name in the joined cave, but something there already has it.
+pub data NameTaken { station: Station, name: Name }
+
 pub fn Aliases.empty(cave: Name) -> Aliases { Aliases { cave, names: Map() } }
 
 // Returns none if one alias leads to another.
@@ -78,7 +81,8 @@ pub spec fn is_prefixed_name(name: Name, station: Station) -> Bool {
   name.bytes == station.cave.bytes + "_".bytes + station.name.bytes
 }
 
-// Whether `name` is the station's prefixed name, with or without a suffix.
+// Whether `name` is the station's prefixed name, or that with a suffix. Earlier releases added a
+// number to a name that was taken, and their records are still accepted.
 pub spec fn is_made_from(name: Name, station: Station) -> Bool {
   opaque
 
@@ -95,16 +99,15 @@ fn could_pick(name: Name, station: Station) -> Bool {
 
 // Every incoming station gets its old cave as a prefix, even if its name is free today. If badger's
 // A21 kept its name, the next party to extend otter's series from A20 would use it again.
-fn unused_name(station: Station, taken: Set<Name>) -> Name {
-  claim not taken.has(result) and is_made_from(result, station)
+fn prefixed_name(station: Station) -> Name {
+  claim is_prefixed_name(result, station) and is_made_from(result, station)
 
-  var name = "{station.cave}_{station.name}", number = 1
-  while taken.has(name) {
-    number += 1
-    name = "{station.cave}_{station.name}_{number}"
-  }
+  Name.of("{station.cave}_{station.name}") else panic("names that are joined by _ make a name")
+}
 
-  Name.of(name) else panic("names that are joined by _ make a name")
+// Whether an alias gives this name in the joined cave, or takes it away.
+pub spec fn Aliases.mention(self, name: Name) -> Bool {
+  @names.has(Station { cave: @cave, name }) or any _, given in @names { given == name }
 }
 
 // Returns the names in the joined cave that the aliases or these stations use.
@@ -114,6 +117,9 @@ fn Aliases.taken_names(self, stations: [Station]) -> Set<Name> {
   }
 
   claim every station in stations { station.cave != @cave or result.has(station.name) }
+  claim every name in result {
+    @mention(name) or stations.has(Station { cave: @cave, name })
+  }
 
   var taken = Set<Name>()
   for station, name in @names {
@@ -134,10 +140,21 @@ pub spec fn Aliases.has_own_name(self, station: Station) -> Bool {
   is_made_from(name, station) and every other, used in @names { other == station or used != name }
 }
 
-// Picks a name in the joined cave for each of these stations that has none.
+// Gives its prefixed name to each of these stations that has no name in the joined cave. If that's
+// taken, it may be by the same station, in a trip that was rewritten under a record that's now
+// lost. Any other name would then part the passage, so it fails.
 pub fn Aliases.name_all(edit self, stations: [Station]) {
   claim @cave == old @cave
-  claim every station in stations { @resolve(station).cave == @cave }
+  claim if succeeds {
+    every station in stations { @resolve(station).cave == @cave }
+  }
+
+  claim if fails NameTaken(e) {
+    stations.has(e.station)
+      and @resolve(e.station).cave != @cave
+      and is_prefixed_name(e.name, e.station)
+      and (@mention(e.name) or stations.has(Station { cave: @cave, name: e.name }))
+  }
 
   // A station that has a name there keeps it.
   claim every station: Station {
@@ -198,8 +215,15 @@ pub fn Aliases.name_all(edit self, stations: [Station]) {
       (old @names).has(key) or (stations.has(key) and key.cave != @cave and @has_own_name(key))
     }
 
+    invariant every key, name in @names { (old @names).has(key) or is_prefixed_name(name, key) }
+    invariant every name in taken {
+      @mention(name) or stations.has(Station { cave: @cave, name })
+    }
+
     if @resolve(station).cave == @cave { continue }
-    name = unused_name(station, taken)
+    name = prefixed_name(station)
+    if taken.has(name) { fail NameTaken { station, name } }
+
     taken.add(name)
     @names[station] = name
   }

@@ -30,12 +30,13 @@ test "incoming stations get their cave as a prefix, and the others keep their na
     == ["badger_A1", "A2", "badger_A1", "A1", "A2"]
 }
 
-test "a name that's taken gets a number" {
-  expect new_names("", [badger("A"), badger("A_2"), otter("badger_A")])
-    == ["badger_A_2", "badger_A_2_2", "badger_A"]
+test "a name that's taken is refused" {
+  expect new_names("", [badger("A_2"), badger("A"), otter("badger_A")]) fails NameTaken {
+    name: "badger_A",
+    ..,
+  }
 }
 
 test "the names in an alias are taken, even if no trip uses them any more" {
-  expect new_names("B=badger_X B=badger_Y", [badger("X"), badger("Y")])
-    == ["badger_X_2", "badger_Y_2"]
+  expect new_names("B=badger_X B=badger_Y", [badger(each("X", "Y"))]) fails NameTaken { .. }
 }

@@ -3,8 +3,8 @@
 // 1. Publish an alias for every station that's to be renamed. This connects the caves.
 // 2. Rewrite the trips. An old name and a new one mean the same, so it's safe to stop anywhere.
 // 3. Retire the aliases, now that no trip needs them.
-import ./aliases { Aliases }
-import ./notes { Leg }
+import ./aliases { Aliases, is_prefixed_name }
+import ./notes { Leg, Name }
 import ./request { Request, Station }
 import ./trips { Trip, differ_only_in_names, stations_in }
 
@@ -15,6 +15,9 @@ pub type Write = publish(Aliases) | rewrite(Trip) | retire(Aliases)
 
 // Both ends of this leg would be at `station`.
 pub data Collapse { document: Text, leg: Leg, station: Station }
+
+// `station` needs this name, but a trip of the joined cave uses it, or else only an alias does.
+pub data Clash { station: Station, name: Name, document: Text? }
 
 // ## Terms for the claims
 
@@ -147,8 +150,8 @@ pub fn Join.begin(take survey: Survey, request: Request) -> Join {
     }
   }
 
-  // A new join is refused for no other reason.
-  claim if fails and is_new {
+  // A new join is only refused for such a measurement, or because a name that it needs is in use.
+  claim if fails Collapse(_) and is_new {
     any trip in start.trips {
       any leg in trip.notes.legs {
         leg.from != leg.to and request.says_same(trip.station(leg.from), trip.station(leg.to))
@@ -156,9 +159,24 @@ pub fn Join.begin(take survey: Survey, request: Request) -> Join {
     }
   }
 
+  claim if fails Clash(clash)
+      and is_new
+      and has_two_caves
+      and Aliases.of_matches(request) returns matched {
+    holder = Station { cave: request.into, name: clash.name }
+    is_prefixed_name(clash.name, clash.station)
+      and matched.resolve(clash.station).cave == request.from
+      and (any trip in start.trips { trip.has_station(clash.station) })
+      and (matched.mention(clash.name) or any trip in start.trips { trip.has_station(holder) })
+  }
+
   var planned = copy survey.aliases
   if planned.names.is_empty() { planned = Aliases.of_matches(request) }
-  planned.name_all(stations_in(survey.trips))
+  planned.name_all(stations_in(survey.trips)) catch e {
+    holder = Station { cave: request.into, name: e.name }
+    user: read Trip? = survey.trips.first_where(trip => trip.has_station(holder))
+    fail Clash { station: e.station, name: e.name, document: user?.document }
+  }
 
   for trip in survey.trips {
     for leg in trip.notes.legs {

@@ -130,8 +130,9 @@ test "a name that another member takes first isn't used" {
   with_two_caves(() => {
     Peers.schedule(0, "o2.trip", "*cave otter\nA3 badger_A1 1 000\n")
     run = run_command(join)
-    expect run.stdout.contains("badger A1 -> badger_A1_2\n")
-    expect run.stdout.ends_with(collided("o2.trip", "badger.join"))
+    expect run.exit_code == 1 and Peers.writes.is_empty()
+    expect run.stderr.contains(name_in_use("A1", "o2.trip"))
+    expect run.stdout == collided("o2.trip", "badger.join")
   })
 }
 
@@ -234,14 +235,10 @@ test "an alias that's given a suffix between two runs doesn't part its passage" 
 }
 
 test "an alias that loses its suffix between two runs doesn't merge two stations" {
-  with_two_caves(() => {
-    Peers.save("o2.trip", "*cave otter\nA3 badger_A1 1 000\n")
-    Peers.limit_writes(1)
-    expect run_command(join).exit_code == 3
-
+  with_twin_caves(() => {
+    begin_with_numbered_name()
     Peers.save("badger.join", Peers.documents["badger.join"].replace("badger_A1_2", "badger_A1"))
-    Peers.limit_writes(none)
-    expect run_command(join).exit_code == 1 and Peers.writes == ["badger.join"]
+    expect run_command(twin_join).exit_code == 1 and Peers.writes.is_empty()
   })
 }
 
@@ -472,7 +469,7 @@ fn collision_lines() -> Text {
 test "a join is refused or carried out just as the model says" (club: Club) {
   with_archive(() => {
     matches = club.stock()
-    is_refused = model.joins_both_ends(Peers.documents, matches)
+    is_refused = model.is_refused(Peers.documents, matches)
     preview = run_join("--dry-run {matches}")
     expect Peers.writes.is_empty()
     run = run_join(matches)
@@ -553,11 +550,14 @@ test "every write keeps the rules while other members save and remove trips" (
       return expect_true_report(run.stdout)
     }
 
-    // An edit may have removed a matched station before the join began, or measured between two.
+    // An edit may have removed a matched station before the join began, measured between two, or
+    // taken a name.
     expect run.exit_code == 1
     expect run.stdout == if Peers.collisions.is_empty() { "" } else { collision_lines() }
     expect if run.stderr.contains("has no station") or run.stderr.contains("has no trips") {
       Peers.writes.is_empty() and not model.has_stations(Peers.documents, matches)
+    } else if run.stderr.contains("needs the name") {
+      model.needs_taken_name(Peers.documents, matches)
     } else {
       model.joins_both_ends(Peers.documents, matches)
     }
@@ -584,7 +584,7 @@ test "no write is made once a member's slip has cost the record an alias" (
       run = run_join(matches)
     }
 
-    if model.joins_both_ends(Peers.documents, matches) {
+    if model.is_refused(Peers.documents, matches) {
       expect run.exit_code == 1
       return
     }
@@ -666,7 +666,7 @@ test "a join that's stopped at any write ends as it would have, once it's run ag
 ) {
   with_archive(() => {
     matches = club.stock()
-    if model.joins_both_ends(Peers.documents, matches) { return }
+    if model.is_refused(Peers.documents, matches) { return }
     preview = run_join("--dry-run {matches}")
 
     Peers.limit_writes(Int(stop))

@@ -99,6 +99,21 @@ fn stations_on(shelf: Shelf, matches: Str) -> List<Text> {
   stations
 }
 
+// Whether a station of badger that has no new name yet needs one that's in use.
+pub fn needs_taken_name(shelf: Shelf, matches: Str) -> Bool {
+  var in_use = List<Text>()
+  for leg in legs_on(shelf) { in_use += [leg.from, leg.to] }
+  for old_name, new_name in aliases_on(shelf) { in_use += [old_name, new_name] }
+
+  stations_on(shelf, matches).any(station => {
+    station.strip_prefix("badger ") is some(name) and in_use.has("otter badger_{name}")
+  })
+}
+
+pub fn is_refused(shelf: Shelf, matches: Str) -> Bool {
+  joins_both_ends(shelf, matches) or needs_taken_name(shelf, matches)
+}
+
 pub fn joins_both_ends(shelf: Shelf, matches: Str) -> Bool {
   stations = stations_on(shelf, matches)
   for at, leg in legs_on(shelf) {
@@ -124,7 +139,7 @@ pub fn expect_rules_kept(before: Shelf, after: Shelf, matches: Str) {
     expect without_names(text) == without_names(before[name])
   }
 
-  expect not joins_both_ends(before, matches)
+  expect not is_refused(before, matches)
   expect_same_stations(before, after, matches)
 }
 

@@ -1,6 +1,6 @@
 // Decides from the archive's documents what's left to do, and turns each write into a document.
 import ./aliases { Aliases }
-import ./join { Join, Survey, Write }
+import ./join { Clash, Collapse, Join, Survey, Write }
 import ./layout
 import ./notes { Name }
 import ./record { Record, lists, one_list_has_one_meaning }
@@ -212,14 +212,31 @@ fn check_no_late_trips(trips: [Trip], request: Request) {
   }
 }
 
+fn explain_collapse(collapse: Collapse, request: Request) -> Text {
+  Collapse { document, leg, station } = collapse
+  matched = Aliases.of_matches(request)
+  culprits = request.matches.filter(pair => matched.resolve(request.existing(pair)) == station)
+  "matching {culprits.map(pair => "{pair}").join(" and ")} would join both ends of the "
+    + "measurement from {leg.from} to {leg.to} in {document}, line {leg.line}"
+}
+
+fn explain_clash(clash: Clash, request: Request) -> Text {
+  Clash { station, name, document } = clash
+  record = record_name(request.from)
+  "{station.cave}'s {station.name} needs the name {name}, which {document else record} already "
+    + "uses. If {record} was removed or is an older copy, put the record back. If the two are one "
+    + "station and no record stands, add the match {station.name}={name}. Otherwise rename one of "
+    + "them by hand"
+}
+
 fn begin(take survey: Survey, request: Request) -> Join {
   Join.begin(survey, request) catch e {
-    matched = Aliases.of_matches(request)
-    culprits = request.matches.filter(pair => matched.resolve(request.existing(pair)) == e.station)
-    fail Refusal {
-      reason: "matching {culprits.map(pair => "{pair}").join(" and ")} would join both ends of the "
-        + "measurement from {e.leg.from} to {e.leg.to} in {e.document}, line {e.leg.line}",
+    reason = match e {
+      Collapse(collapse) => explain_collapse(collapse, request)
+      Clash(clash) => explain_clash(clash, request)
     }
+
+    fail Refusal { reason }
   }
 }
 

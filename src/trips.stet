@@ -8,6 +8,10 @@ pub data Trip { document: Text, notes: Notes }
 
 pub fn Trip.station(self, name: Name) -> Station { Station { cave: @notes.cave, name } }
 
+pub fn Trip.has_station(self, station: Station) -> Bool {
+  @notes.legs.any(leg => @station(leg.from) == station or @station(leg.to) == station)
+}
+
 // Lists the station at each end of each leg, as it's written.
 pub fn stations_in(trips: [Trip]) -> List<Station> {
   claim every trip in trips {
@@ -17,7 +21,7 @@ pub fn stations_in(trips: [Trip]) -> List<Station> {
   }
 
   claim every station in result {
-    any trip in trips { station.cave == trip.notes.cave }
+    any trip in trips { trip.has_station(station) }
   }
 
   var stations = List<Station>()
