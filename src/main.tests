@@ -348,6 +348,82 @@ test "a name that only the record uses so far is in use too" {
   })
 }
 
+test "a saved new name in a trip of the old cave means its station, and isn't a name change" {
+  with_twin_caves(() => {
+    stop_after(2)
+    Peers.save("b3.trip", "*cave badger\nbadger_A1 A7 3 0\n")
+    run = run_command(twin_join)
+    expect Peers.documents["b3.trip"] == "*cave otter\nbadger_A1 badger_A7 3 0\n"
+    expect run.exit_code == 0
+    expect run.stdout == """
+      Joined badger into otter.
+      Name changes:
+        badger A4 -> A3
+        badger A1 -> badger_A1
+        badger A2 -> badger_A2
+        badger A3 -> badger_A3
+        badger A7 -> badger_A7
+      Combined length: 31 m (7 measurements in 4 trips)
+      Collisions: none
+
+      """
+  })
+}
+
+test "a prefixed name that the old cave had before the join is a station of its own" {
+  with_twin_caves(() => {
+    Peers.save("b3.trip", "*cave badger\nbadger_A1 A7 3 0\n")
+    if each(false, true) { stop_after(2) }
+    expect run_command(twin_join).exit_code == 0
+    expect Peers.documents["b3.trip"] == "*cave otter\nbadger_badger_A1 badger_A7 3 0\n"
+  })
+}
+
+test "a new name that the record doesn't list yet is a station of its own" {
+  with_twin_caves(() => {
+    stop_after(2)
+    Peers.save("b3.trip", "*cave badger\nA7 badger_A7 3 0\n")
+    if each(false, true) { stop_after(1) }
+    expect run_command(twin_join).exit_code == 0
+    expect Peers.documents["b3.trip"] == "*cave otter\nbadger_A7 badger_badger_A7 3 0\n"
+  })
+}
+
+test "a numbered new name means its station too, and the name that it avoided doesn't" {
+  with_twin_caves(() => {
+    begin_with_numbered_name()
+    Peers.save("b3.trip", "*cave badger\nbadger_A1_2 badger_A1 3 0\n")
+    expect run_command(twin_join).exit_code == 0
+    expect Peers.documents["b3.trip"] == "*cave otter\nbadger_A1_2 badger_badger_A1 3 0\n"
+  })
+}
+
+test "a name that a match gives only means its station if it has the old cave's prefix" {
+  with_twin_caves(() => {
+    (name, converted) =
+      each(("badger_X", "badger_X"), ("X", "badger_X"), ("mole_X", "badger_mole_X"))
+    Peers.save("o2.trip", "*cave otter\nA4 {name} 1 0\n")
+    Peers.declare("A4={name}")
+    stop_after(2, "badger otter A4={name}")
+    Peers.save("b3.trip", "*cave badger\n{name} A7 3 0\n")
+    expect run_command("badger otter A4={name}").exit_code == 0
+    expect Peers.documents["b3.trip"] == "*cave otter\n{converted} badger_A7 3 0\n"
+  })
+}
+
+test "a measurement from a station's old name to its new one stops the join until it's corrected" {
+  with_twin_caves(() => {
+    stop_after(2)
+    Peers.save("b3.trip", "*cave badger\nA1 badger_A1 3 0\n")
+    expect refusal_of(twin_join)
+      == "both ends of the measurement from A1 to badger_A1 in b3.trip, line 2 are one station, as "
+        + "badger.join shows"
+
+    Peers.save("b3.trip", "*cave badger\nA2 badger_A1 3 0\n")
+    expect run_command(twin_join).exit_code == 0
+  })
+}
+
 // ## Failures and races
 
 test "whatever fails, running it again finishes the join, and no write is made twice" {
