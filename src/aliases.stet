@@ -1,5 +1,5 @@
 // The names that stations have in the joined cave. Two stations are one point of the survey exactly
-// when they resolve to the same station.
+// when they have the same meaning.
 import ./notes { Name }
 import ./request { Request, Station }
 
@@ -25,6 +25,23 @@ pub fn Aliases.of(cave: Name, take names: Map<Station, Name>) -> Aliases? {
 pub fn Aliases.resolve(self, station: Station) -> Station {
   name = @names.get(station) else return station
   Station { cave: @cave, name }
+}
+
+// Whether this name has its cave's prefix and is one that an alias gives. If it has an alias of its
+// own, it's an old name that only looks like a new one.
+pub spec fn Aliases.is_new_name(self, station: Station) -> Bool {
+  (station.cave.bytes + "_".bytes).is_prefix_of(station.name.bytes)
+    and not @names.has(station)
+    and any _, name in @names { name == station.name }
+}
+
+// The station that a member means by this name, while these aliases are in force.
+pub spec fn Aliases.meaning(self, written: Station) -> Station {
+  if @is_new_name(written) {
+    Station { cave: @cave, name: written.name }
+  } else {
+    @resolve(written)
+  }
 }
 
 // Gives `station`, and all that are already the same as it, the name that `existing` goes by.

@@ -165,7 +165,7 @@ pub FakeArchive is Peers {
         before = copy @documents
         @save(name, request.body)
         if @matches is some(matches) { model.expect_rules_kept(before, @documents, matches) }
-        if name.ends_with(".trip") { @renames.extend(model.renames(before[name], request.body)) }
+        if name.ends_with(".trip") { @renames.extend(model.renames(before, name, request.body)) }
         @promised = model.promised_renames(before)
         if name == "badger.join" { @saved_record = request.body }
         @writes.push(name)

@@ -34,7 +34,7 @@ pub spec fn Survey.written_at(self, end: End) -> Station? {
 // The station that someone finds at this end, if they read the trips with these aliases.
 pub spec fn Survey.station_at(self, end: End, aliases: Aliases) -> Station? {
   written = @written_at(end) else return none
-  aliases.resolve(written)
+  aliases.meaning(written)
 }
 
 pub spec fn Survey.meet(self, a: End, b: End) -> Bool {

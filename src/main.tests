@@ -640,6 +640,33 @@ test "every write keeps the rules while other members save and remove trips" (
   })
 }
 
+test "whichever names a member uses midway in the old cave, each keeps its meaning" (
+  club: Club,
+  stop: Turn,
+  legs: Few<(Label, Label)>,
+) {
+  with_archive(() => {
+    matches = club.stock()
+    Peers.limit_writes(1 + Int(stop))
+    if run_join(matches).exit_code != 3 { return }
+    Peers.limit_writes(none)
+
+    lines = legs.map(((from, to)) => "{from.text} {to.text} 1 0\n")
+    Peers.save("added.trip", "*cave badger\n{lines.join("")}")
+    (before, writes) = (copy Peers.documents, copy Peers.writes)
+    run = run_join(matches)
+    if model.is_refused(before, matches) {
+      expect run.exit_code == 1 and Peers.writes == writes
+      return
+    }
+
+    expect run.exit_code == 0
+    model.expect_one_cave(Peers.documents)
+    model.expect_same_stations(before, Peers.documents, matches)
+    expect_true_report(run.stdout)
+  })
+}
+
 test "no write is made once a member's slip has cost the record an alias" (
   club: Club,
   added: Notebook?,

@@ -62,6 +62,18 @@ fn aliases_on(shelf: Shelf) -> Map<Text, Text> {
   aliases
 }
 
+// Whether this is one of the record's prefixed new names, and not one of its old names too.
+fn is_saved_new_name(aliases: Map<Text, Text>, written: Str) -> Bool {
+  written.starts_with("badger badger_")
+    and not aliases.has(written)
+    and aliases.values().has("otter {written.trim_prefix("badger ")}")
+}
+
+fn meant_by(aliases: Map<Text, Text>, written: Str) -> Text {
+  if is_saved_new_name(aliases, written) { return "otter {written.trim_prefix("badger ")}" }
+  aliases.get(written) else written
+}
+
 fn legs_on(shelf: Shelf) -> List<Measured> {
   aliases = aliases_on(shelf)
   var legs = List<Measured>()
@@ -71,8 +83,8 @@ fn legs_on(shelf: Shelf) -> List<Measured> {
     for words in lines_of(shelf[document])[1..] {
       (from, to) = ("{cave} {words[0]}", "{cave} {words[1]}")
       legs.push(Measured {
-        from: aliases.get(from) else from,
-        to: aliases.get(to) else to,
+        from: meant_by(aliases, from),
+        to: meant_by(aliases, to),
         has_two_names: from != to,
       })
     }
@@ -164,11 +176,13 @@ pub fn expect_one_cave(shelf: Shelf) {
 // ## The report
 
 // The name changes that one write has made to a trip, worded as in the report.
-pub fn renames(before: Str, after: Str) -> List<Text> {
+pub fn renames(shelf: Shelf, document: Str, after: Str) -> List<Text> {
+  before = shelf[document]
   (was, now) = (lines_of(before), lines_of(after))
   var changes = List<Text>()
   for line in 1..was.size {
     for word in 0..2 {
+      if is_saved_new_name(aliases_on(shelf), "{cave_in(before)} {was[line][word]}") { continue }
       if cave_in(before) != cave_in(after) or was[line][word] != now[line][word] {
         changes.push("  {cave_in(before)} {was[line][word]} -> {now[line][word]}")
       }
