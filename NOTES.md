@@ -42,12 +42,15 @@
 - A record in which an earlier release saved a numbered name, such as `badger_A1_2`, finishes with it.
 - One refused match refuses the whole join. A measurement that was written with the same name at both
   ends is left that way, and refuses nothing.
-- If a member adds a measurement between two matched stations midway, the join stops, with its
-  aliases in force, until that trip is corrected.
+- If a member adds a measurement midway between two matched stations, or from a station's old name to
+  its new one, the join stops, with its aliases in force, until that trip is corrected.
 - Once a join has begun, its matches can't change, and neither cave can be in another join until
   it's finished. There's no undo.
 - Once the aliases are saved, a member who writes one of the new names in a trip of INTO means that
-  station. A trip that still names FROM has to use the old names.
+  station. So does one who writes it in a trip of FROM, if it begins with `FROM_` and the record
+  doesn't also list it as an old name. That goes for a numbered name, and one that a match gave. It
+  stays as written, and isn't reported as a name change. Any other name there is FROM's own, even if
+  it's about to become a new name.
 - The record isn't the place to choose names. An edit to what it says stops any join of either of its
   caves, even after it has finished. Its layout and order may change. A record with no `checksum`, as
   the first release saved it, is accepted if its aliases agree with its matches.

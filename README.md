@@ -38,7 +38,7 @@ The command prints:
 ## How it works
 1. It saves `FROM.join`, which has an alias for each station that will be renamed. From then on the
    caves are connected: a station's old name in a trip of FROM means the same as its new name in a
-   trip of INTO.
+   trip of INTO. A saved new name such as `badger_A1` means that station in a trip of FROM too.
 2. It rewrites the trips, one at a time. A matched station takes its partner's name. Any other
    station of FROM gets a prefix, as in `badger_A1`. If that name is in use, the join is refused.
 3. It removes the aliases. `FROM.join` stays, as a record of the name changes.
@@ -57,6 +57,8 @@ Put the record back if you can. If there's none, repeat your matches, and add on
 
 That name is the only sign of the loss, so a run can still exit with 0 and do harm:
 - If you leave out or change one of the first run's matches, the passage is parted there.
+- A new name that a member wrote in a trip of FROM is cut off, as `badger_badger_A1`, if only the
+  lost record listed it.
 - A station that an earlier release gave a numbered name is parted, if its plain prefixed name has
   since become free.
 - If the matches merged two stations of INTO, and someone has reused the name that this freed, their
@@ -85,7 +87,8 @@ The revision belongs to the whole archive. It has to go up with every change, wh
 
 A program that draws the survey should follow the `aliases` in each `.join` document, which is JSON.
 `{"cave": "badger", "name": "A1", "new_name": "badger_A1"}` means that badger's A1 is badger_A1 in
-the cave that `into` names.
+the cave that `into` names. In a trip of badger, a `new_name` that begins with `badger_` means that
+station too, unless it has an alias of its own.
 
 ## What's proved
 **Reading**
@@ -99,6 +102,8 @@ the cave that `into` names.
 **The plan**
 - In a new join, two stations get the same name exactly when a chain of your matches links them.
   Carrying on with a join that has begun doesn't merge or part any stations, as its record has them.
+- In a trip of FROM, a prefixed new name that the record lists is that station and gets no alias,
+  unless the record lists it as an old name too.
 - A name that no match or record gives is always the station's prefixed name, with no number.
 - Measurements that meet at a station still meet after every write. When the writes end, every trip
   is in one cave and no alias is left.

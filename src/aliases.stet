@@ -27,10 +27,22 @@ pub fn Aliases.resolve(self, station: Station) -> Station {
   Station { cave: @cave, name }
 }
 
+spec fn is_prefixed(station: Station) -> Bool {
+  opaque
+
+  (station.cave.bytes + "_".bytes).is_prefix_of(station.name.bytes)
+}
+
+fn has_prefix(station: Station) -> Bool {
+  claim result == is_prefixed(station)
+
+  station.name.bytes.starts_with("{station.cave}_")
+}
+
 // Whether this name has its cave's prefix and is one that an alias gives. If it has an alias of its
 // own, it's an old name that only looks like a new one.
 pub spec fn Aliases.is_new_name(self, station: Station) -> Bool {
-  (station.cave.bytes + "_".bytes).is_prefix_of(station.name.bytes)
+  is_prefixed(station)
     and not @names.has(station)
     and any _, name in @names { name == station.name }
 }
@@ -42,6 +54,20 @@ pub spec fn Aliases.meaning(self, written: Station) -> Station {
   } else {
     @resolve(written)
   }
+}
+
+// Leaves out the stations that are already written by a new name, which stays as it is.
+pub fn Aliases.without_new_names(self, take stations: List<Station>) -> List<Station> {
+  claim every station: Station {
+    result.has(station) == ((old stations).has(station) and not @is_new_name(station))
+  }
+
+  given = Set.of(@names.values())
+  stations.retain(station => {
+    not (given.has(station.name) and has_prefix(station) and not @names.has(station))
+  })
+
+  stations
 }
 
 // Gives `station`, and all that are already the same as it, the name that `existing` goes by.

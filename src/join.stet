@@ -71,9 +71,9 @@ fn Survey.rewrite(edit self, at: Size) -> Trip {
 
   prove every index, leg in @trips[at].notes.legs {
     @station_at(End { trip: at, leg: index, is_far: false }, @aliases)
-        == @aliases.resolve(@trips[at].station(leg.from))
+        == @aliases.meaning(@trips[at].station(leg.from))
       and @station_at(End { trip: at, leg: index, is_far: true }, @aliases)
-        == @aliases.resolve(@trips[at].station(leg.to))
+        == @aliases.meaning(@trips[at].station(leg.to))
   }
 
   trip = @trips[at].converted(@aliases)
@@ -140,6 +140,11 @@ pub fn Join.begin(take survey: Survey, request: Request) -> Join {
     every station, name in start.aliases.names { result.planned.names.get(station) == name }
   }
 
+  // A new name gets no alias, so it stays as written and isn't among the name changes.
+  claim if succeeds {
+    every station, _ in result.planned.names { not start.aliases.is_new_name(station) }
+  }
+
   spec has_two_caves = every trip in start.trips {
     trip.notes.cave == request.from or trip.notes.cave == request.into
   }
@@ -172,7 +177,10 @@ pub fn Join.begin(take survey: Survey, request: Request) -> Join {
 
   var planned = copy survey.aliases
   if planned.names.is_empty() { planned = Aliases.of_matches(request) }
-  planned.name_all(stations_in(survey.trips)) catch e {
+
+  // Only a name that's been saved can have been meant. Any other is a station of the old cave.
+  stations = survey.aliases.without_new_names(stations_in(survey.trips))
+  planned.name_all(stations) catch e {
     holder = Station { cave: request.into, name: e.name }
     user: read Trip? = survey.trips.first_where(trip => trip.has_station(holder))
     fail Clash { station: e.station, name: e.name, document: user?.document }
@@ -181,7 +189,7 @@ pub fn Join.begin(take survey: Survey, request: Request) -> Join {
   for trip in survey.trips {
     for leg in trip.notes.legs {
       if trip.collapses(leg, planned) {
-        station = planned.resolve(trip.station(leg.from))
+        station = Station { cave: request.into, name: planned.resolve(trip.station(leg.from)).name }
         fail Collapse { document: trip.document, leg, station }
       }
     }

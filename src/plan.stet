@@ -216,8 +216,12 @@ fn explain_collapse(collapse: Collapse, request: Request) -> Text {
   Collapse { document, leg, station } = collapse
   matched = Aliases.of_matches(request)
   culprits = request.matches.filter(pair => matched.resolve(request.existing(pair)) == station)
-  "matching {culprits.map(pair => "{pair}").join(" and ")} would join both ends of the "
-    + "measurement from {leg.from} to {leg.to} in {document}, line {leg.line}"
+  ends = "both ends of the measurement from {leg.from} to {leg.to} in {document}, line {leg.line}"
+  if culprits.is_empty() {
+    return "{ends} are one station, as {record_name(request.from)} shows"
+  }
+
+  "matching {culprits.map(pair => "{pair}").join(" and ")} would join {ends}"
 }
 
 fn explain_clash(clash: Clash, request: Request) -> Text {

@@ -44,10 +44,11 @@ pub fn total_length(trips: [Trip]) -> Length {
   total
 }
 
-// Whether the aliases make one station of a leg's two ends. A leg that was written with the same
-// name at both ends isn't their doing.
+// Whether converting a leg would give its two ends one name. A leg that was written with the same
+// name at both ends isn't the aliases' doing.
 pub fn Trip.collapses(self, leg: Leg, aliases: Aliases) -> Bool {
-  leg.from != leg.to and aliases.resolve(@station(leg.from)) == aliases.resolve(@station(leg.to))
+  leg.from != leg.to
+    and aliases.resolve(@station(leg.from)).name == aliases.resolve(@station(leg.to)).name
 }
 
 // Whether the trip is in the joined cave, and would mean the same without the aliases.
