@@ -424,6 +424,56 @@ test "a measurement from a station's old name to its new one stops the join unti
   })
 }
 
+test "a trip whose cave is only nearly one of the two stops the join, until it's joined too" {
+  with_twin_caves(() => {
+    Peers.save("b3.trip", "*cave Badger\nA1 A7 3 0\n")
+    expect refusal_of(twin_join)
+      == "b3.trip is in a cave called Badger, which differs from badger only in letter case"
+
+    Peers.declare(none)
+    expect run_command("Badger badger A1=A1").exit_code == 0
+    expect run_command(twin_join).exit_code == 0
+    expect Peers.documents["b3.trip"] == "*cave otter\nbadger_A1 badger_Badger_A7 3 0\n"
+  })
+}
+
+test "a section for either cave in another cave's trip stops the join, unless it's a comment" {
+  with_twin_caves(() => {
+    Peers.save("x.trip", "*cave mole\nM1 M2 4 0\n*cave badger\nA1 A7 3 0\n")
+    expect refusal_of(twin_join)
+      == "x.trip, line 3: a section for badger in a trip of mole would be left behind. Give it a "
+        + "trip of its own"
+
+    Peers.save("x.trip", "*cave mole\nM1 M2 4 0\n; *cave badger\nA1 A7 3 0\n")
+    expect run_command(twin_join).exit_code == 0
+  })
+}
+
+test "a document whose name ends in .trip in another letter case stops the join" {
+  with_twin_caves(() => {
+    Peers.save("DIG.TRIP", each("*cave badger\nA1 A7 3 0\n", "*cave mole\n", ""))
+    expect refusal_of(twin_join)
+      == "DIG.TRIP isn't read as a trip unless its name ends in .trip, in lower case. Rename it"
+  })
+}
+
+test "a near miss that turns up midway leaves the aliases in force until it's corrected" {
+  with_twin_caves(() => {
+    (name, notes) = each(
+      ("b3.trip", "*cave OTTER\n"),
+      ("x.trip", "*cave mole\n*cave Otter\n"),
+      ("dig.Trip", "*cave badger\n"),
+    )
+    Peers.schedule(each(1..=3), name, "{notes}")
+    run = run_command(twin_join)
+    expect run.exit_code == 1 and run.stderr.starts_with("cavejoin: {name}")
+    expect not model.is_finished(Peers.documents)
+
+    Peers.remove(name)
+    expect run_command(twin_join).exit_code == 0
+  })
+}
+
 // ## Failures and races
 
 test "whatever fails, running it again finishes the join, and no write is made twice" {
