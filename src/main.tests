@@ -3,7 +3,7 @@ import tasks
 import server/scenarios { CommandResult, Peers, peer_address, run_command, set_peer, wait }
 import ./fake_archive { FakeArchive, Slip }
 import ./model
-import ./notebooks { Few, Label, Notebook, Shot }
+import ./notebooks { Few, Label, Notebook, Scrapbook, Shot }
 
 with scenarios
 with Peers = FakeArchive {}
@@ -615,6 +615,30 @@ test "a join is refused or carried out just as the model says" (club: Club) {
     // Only the headline differs for a dry run, and for a run after the join has finished.
     for other in [preview, run_join(matches)] {
       expect other.exit_code == 0 and other.stdout.lines()[1..] == run.stdout.lines()[1..]
+    }
+  })
+}
+
+test "what looks like a trip of either cave is joined or refused, and never left behind" (
+  scraps: Scrapbook,
+) {
+  with_twin_caves(() => {
+    (name, text) = (scraps.name(), scraps.text())
+    Peers.save(name, text)
+    lines = model.lines_naming_either_cave(text)
+
+    if name.lower_ascii() != "scraps.trip" or (name == "scraps.trip" and lines.is_empty()) {
+      expect run_command(twin_join).exit_code == 0 and Peers.documents[name] == text
+    } else if not model.is_trip_of_either_cave(name, text) {
+      reason = refusal_of(twin_join)
+      is_later = name == "scraps.trip" and model.lines_naming_either_cave(scraps.start()).is_empty()
+      expect reason.starts_with(if is_later { "{name}, line {lines[0]}: " } else { "{name} " })
+    } else if not scraps.pasted.is_empty() {
+      expect refusal_of(twin_join).starts_with("{name}, line ")
+    } else {
+      exit_code = if model.is_refused(Peers.documents, "A4=A3") { 1 } else { 0 }
+      expect run_command(twin_join).exit_code == exit_code
+      if exit_code == 0 { model.expect_one_cave(Peers.documents) }
     }
   })
 }

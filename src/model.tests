@@ -23,6 +23,20 @@ pub fn is_trip_of_either_cave(name: Str, text: Text?) -> Bool {
   name.ends_with(".trip") and text is some(notes) and cave_in(notes) is "badger" | "otter"
 }
 
+// The number of each `*cave` line that a member would take to be for badger or otter.
+pub fn lines_naming_either_cave(text: Str) -> List<Int> {
+  var numbers = List<Int>()
+  for at, line in text.replace("\r\n", "\n").replace("\r", "\n").lines() {
+    for words in lines_of(line) {
+      if words[0] == "*cave" and words[1].lower_ascii() is "badger" | "otter" {
+        numbers.push(at + 1)
+      }
+    }
+  }
+
+  numbers
+}
+
 // The notes with a # for each of the first two words of a line, which is all that may change.
 fn without_names(text: Str) -> Text {
   var kept = "", words = 0, is_in_word = false, is_in_comment = false

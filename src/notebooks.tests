@@ -76,14 +76,47 @@ pub data Notebook {
   last_line: Remark?,
 }
 
-pub fn Notebook.text(self) -> Text {
+pub fn Notebook.text(self) -> Text { @text_in(@cave.name) }
+
+fn Notebook.text_in(self, cave: Str) -> Text {
   var text: Text = if @has_byte_order_mark { "\u{feff}" } else { "" }
-  text.add(@heading.text(["*cave", @cave.name]))
+  text.add(@heading.text(["*cave", cave]))
   for shot in @shots {
     words = [shot.from.text, shot.to.text, shot.distance.text, shot.bearing.text]
     text.add("{shot.layout.line_break.text}{shot.layout.text(words)}")
   }
 
   if @last_line is some(remark) { text.add("{@heading.line_break.text}{remark.text}") }
+  text
+}
+
+pub type Spelling = lower | capitalized | upper | longer
+
+fn Spelling.of(self, word: Str) -> Text {
+  match self {
+    :lower => word
+    :capitalized => word[..1].upper_ascii() + word[1..]
+    :upper => word.upper_ascii()
+    :longer => "{word}s"
+  }
+}
+
+// A document that may be a trip, or only nearly one, with other notes pasted on at its end.
+pub data Scrapbook {
+  extension: Spelling?,
+  first: (Spelling, Notebook),
+  pasted: Few<(LineBreak, Spelling, Notebook)>,
+}
+
+pub fn Scrapbook.name(self) -> Text { "scraps.{(@extension else Spelling.lower).of("trip")}" }
+
+pub fn Scrapbook.start(self) -> Text { @first.1.text_in(@first.0.of(@first.1.cave.name)) }
+
+pub fn Scrapbook.text(self) -> Text {
+  var text = @start()
+  for (line_break, spelling, notebook) in @pasted {
+    text.add(line_break.text + notebook.text_in(spelling.of(notebook.cave.name)))
+  }
+
   text
 }

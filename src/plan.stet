@@ -82,7 +82,8 @@ pub spec fn are_read_from(trips: [Trip], documents: Documents, request: Request)
   }
 }
 
-// Whether each .trip document is either one of these trips, or says that it's in some other cave.
+// Whether each .trip document is either one of these trips, or says that it's in some other cave,
+// whose name differs from theirs by more than letter case.
 pub spec fn leave_none_out(trips: [Trip], documents: Documents, request: Request) -> Bool {
   every name, content in documents {
     not name.ends_with(".trip")
@@ -93,7 +94,9 @@ pub spec fn leave_none_out(trips: [Trip], documents: Documents, request: Request
 
 spec fn is_in_other_cave(content: [u8], request: Request) -> Bool {
   any cave: Name {
-    layout.names_cave(content, cave.bytes) and cave != request.from and cave != request.into
+    layout.names_cave(content, cave.bytes)
+      and not cave.bytes.equals_no_case_ascii(request.from.bytes)
+      and not cave.bytes.equals_no_case_ascii(request.into.bytes)
   }
 }
 
