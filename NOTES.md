@@ -16,9 +16,6 @@
   number. So a line that leaves out a station, such as `A1 12.5 045 -5`, is accepted: 12.5 is renamed
   `badger_12.5`, and 45 m are added to the length. A stricter bearing would catch many such lines, but
   refuse `N45E`.
-- **Should a near miss stop the join?** These are left as they are, with no warning: a trip that
-  says `*cave Badger`, one called `DIG.TRIP`, and a `*cave badger` section further down another
-  cave's trip.
 - **How large may a document be?** There's no limit, so an archive that announces an absurd length
   makes the command run out of memory, and exit with 102.
 
@@ -60,7 +57,9 @@
 - If a trip names the old cave after the join, running it again is refused, and names that trip.
   Convert it by hand from the record, or give it a cave name of its own and join that.
 - A trip of either cave that can't be read stops the join, and so does any `.trip` that names no cave
-  or any damaged `.join`. Other documents are never read.
+  or any damaged `.join`. Other documents are never read, unless they're near misses.
+- A near miss stops a repeat of a finished join too. Only ASCII letter case makes one, and `*cave`
+  itself has to be in lower case. A later `*cave` line counts whatever follows the cave's name.
 - The combined length is the exact sum of every measurement, so one that was surveyed twice counts
   twice.
 - A copy of an unfinished record stops a join of either of its caves, if its name ends in `.join`.

@@ -76,6 +76,12 @@ two stations, the distance in metres, the bearing, and anything else. A comment 
 
 A name is letters and digits, and after its first character it may have any of `_ - . + '`.
 
+A near miss would be left behind, so the join is refused if:
+- a trip's cave differs from FROM or INTO only in letter case, as `Badger` does, and isn't itself one
+  of the two. Correct it, or join it first with `cavejoin Badger badger MATCH...`;
+- another cave's trip has a later `*cave` line for FROM or INTO, in any letter case;
+- a document's name ends in `.trip` in another letter case, as `DIG.TRIP` does.
+
 ## The archive
 | Call | Response |
 |-|-|
@@ -95,7 +101,8 @@ station too, unless it has an alias of its own.
 - A plan is for the caves and matches on the command line. It's made from just the trips and records
   that the archive listed at one revision.
 - It takes in every trip of the two caves, once each and byte for byte. A `.trip` is only left out if
-  it names another cave.
+  it names another cave, which differs from both by more than ASCII letter case. Finding the other
+  near misses is only tested.
 - A trip's cave is the word after `*cave`. Each later line that has any words is a measurement, and
   its first two words are taken as its stations. That all well-formed notes are accepted is only tested.
 

@@ -228,6 +228,31 @@ pub fn cave_of(text: [u8]) -> Name {
   reader.cave().1
 }
 
+// A line that begins with `*cave`, and the word after that.
+pub data Heading { line: Int, cave: List<u8> }
+
+// Finds every such line, whatever the others hold.
+pub fn headings(text: [u8]) -> List<Heading> {
+  var reader = Reader(text), found = List<Heading>()
+  while reader.find_word() {
+    // Notes that were pasted on from another file may have brought their mark along.
+    if text[reader.at..].starts_with(byte_order_mark) {
+      reader.at += byte_order_mark.size
+      continue
+    }
+
+    keyword = reader.word()
+    cave = reader.word()
+    if reader.bytes_of(keyword) == "*cave".bytes {
+      found.push(Heading { line: reader.line, cave: reader.bytes_of(cave) })
+    }
+
+    reader.skip_to(line_breaks)
+  }
+
+  found
+}
+
 pub fn parse(text: [u8]) -> Notes {
   // Reading loses nothing: the notes are written back byte for byte.
   claim if succeeds { result.bytes() == text }

@@ -40,6 +40,12 @@ expect parse("*cave big hole\n") fails Unreadable { line: 1, .. }
 expect parse("*cave c a b 1 0\n") fails Unreadable { line: 1, mistake: :no_cave }
 expect cave_of("*cave c\nnonsense") == "c"
 
+test "a *cave line is found among any others, but not in a comment or later in a line" {
+  text = "*cave a\r\nnonsense *cave b\r; *cave c\n\t*cave d;e\n*caves f\n*cave g h\n*cave\ni"
+  expect headings(text).map(heading => "{heading.line}: {heading.cave.utf8_lossy()}")
+    == ["1: a", "4: d", "6: g", "7: "]
+}
+
 test "damaged notes are refused, or else read without loss" (position: u8, new_byte: u8?) {
   var text = copy sample.bytes
   at = Int(position) % text.size

@@ -21,10 +21,14 @@ pub data LostAliases { name: Text, record: Record }
 
 fn is_trip(name: Str) -> Bool { name.ends_with(".trip") }
 
+fn is_misnamed_trip(name: Str) -> Bool { not is_trip(name) and is_trip(name.lower_ascii()) }
+
 fn is_record(name: Str) -> Bool { name.ends_with(".join") }
 
 // The archive may hold other things, such as photographs.
-pub fn is_survey_document(name: Str) -> Bool { is_trip(name) or is_record(name) }
+pub fn is_survey_document(name: Str) -> Bool {
+  is_trip(name) or is_misnamed_trip(name) or is_record(name)
+}
 
 fn record_name(from: Name) -> Text {
   claim is_record(result)
@@ -100,6 +104,29 @@ spec fn is_in_other_cave(content: [u8], request: Request) -> Bool {
   }
 }
 
+// The one of the two caves that this word would name, if letter case didn't count.
+fn resembled(request: Request, word: [u8]) -> Name? {
+  if word.equals_no_case_ascii(request.from.bytes) { return request.from }
+  if word.equals_no_case_ascii(request.into.bytes) { request.into } else { none }
+}
+
+// A trip is only left out of the join if no part of it seems to be meant for either cave.
+fn check_unrelated(name: Str, content: [u8], cave: Name, request: Request) {
+  if resembled(request, cave.bytes) is some(meant) {
+    fail Refusal {
+      reason: "{name} is in a cave called {cave}, which differs from {meant} only in letter case",
+    }
+  }
+
+  for heading in notes.headings(content) {
+    meant = resembled(request, heading.cave) else continue
+    fail Refusal {
+      reason: "{name}, line {heading.line}: a section for {meant} in a trip of {cave} would be left "
+        + "behind. Give it a trip of its own",
+    }
+  }
+}
+
 fn read_trips(documents: Documents, request: Request) -> List<Trip> {
   claim if succeeds { are_read_from(result, documents, request) }
   claim if succeeds { leave_none_out(result, documents, request) }
@@ -114,12 +141,21 @@ fn read_trips(documents: Documents, request: Request) -> List<Trip> {
         or is_in_other_cave(text, request)
     }
 
+    if is_misnamed_trip(name) {
+      fail Refusal {
+        reason: "{name} isn't read as a trip unless its name ends in .trip, in lower case. Rename it",
+      }
+    }
+
     if not is_trip(name) { continue }
     {
-      if involves(request, notes.cave_of(content)) {
+      cave = notes.cave_of(content)
+      if involves(request, cave) {
         trips.push(Trip { document: name, notes: notes.parse(content) })
+      } else {
+        check_unrelated(name, content, cave, request)
       }
-    } catch e {
+    } catch notes.Unreadable(e) {
       fail Refusal { reason: "{name}, line {e.line}: {e.mistake.message}" }
     }
   }
