@@ -474,6 +474,20 @@ test "a near miss that turns up midway leaves the aliases in force until it's co
   })
 }
 
+test "a line whose bearing is negative is refused, but odd bearings and numbers as names aren't" {
+  with_twin_caves(() => {
+    Peers.save("b3.trip", "*cave badger\nA1 12.5 045 -5\n")
+    expect refusal_of(twin_join)
+      == "b3.trip, line 2: expected FROM TO DISTANCE BEARING, but BEARING is negative, so a station "
+        + "may have been left out"
+
+    Peers.save("b3.trip", "*cave badger\nA1 12.5 4 - -90\n12.5 A9 2 N45E\n")
+    run = run_command(twin_join)
+    expect run.exit_code == 0
+    expect run.stdout.contains("Combined length: 34 m (8 measurements in 4 trips)\n")
+  })
+}
+
 // ## Failures and races
 
 test "whatever fails, running it again finishes the join, and no write is made twice" {
