@@ -38,6 +38,18 @@ pub table Bearing | text: Str {
   quadrant        | "N45E"
   name            | "a"
   more            | "090 -5 a b"
+  plumbed         | "- -90"
+  dashes          | "--5"
+  dash_and_word   | "-V"
+}
+
+// The inclination of a leg that goes down.
+pub table Descent | text: Str {
+  whole           | "-5"
+  padded          | "-07.5"
+  fraction        | "-.5"
+  steep           | "-90"
+  with_unit       | "-12°"
 }
 
 // What may follow the last word of a line, or be a line by itself.
@@ -58,7 +70,7 @@ pub data Layout {
 }
 
 // Starts on a new line, and doesn't end it.
-fn Layout.text(self, words: [Str]) -> Text {
+pub fn Layout.text(self, words: [Str]) -> Text {
   above = if @line_above is some(remark) { "{remark.text}{@line_break.text}" } else { "" }
   "{above}{@indent?.text else ""}{words.join(@gap.text)}{@remark.text}"
 }

@@ -1,4 +1,4 @@
-import ./notebooks { Notebook }
+import ./notebooks { Descent, Layout, Notebook, Shot }
 
 const sample = "\u{feff}; Easter trip\r\n*cave  badger ; top entrance\r\n\r\n"
   + "  A1\tA2  012.50 045 -5 ; muddy\r\nA2 Höhle.3 .5 N45E;tight\r\n; the end"
@@ -62,4 +62,19 @@ test "however notes are laid out, their names and distances are found" (notebook
     expect leg.from == shot.from.text and leg.to == shot.to.text
     expect leg.length == Length.read(shot.distance.text)
   }
+}
+
+test "no reading of a leg that goes down is taken for a name, whichever word is left out" (
+  notebook: Notebook,
+  shot: Shot,
+  descent: Descent,
+  left_out: u8,
+) {
+  var words: List<Str> = [shot.from.text, shot.to.text, shot.distance.text, "045", descent.text]
+  _ = words.remove(Int(left_out) % 4)
+
+  above = "{notebook.text()}\n"
+  line = above.replace("\r\n", "\n").replace("\r", "\n").count("\n") + 1
+  text = above + Layout { ..shot.layout, line_above: none }.text(words)
+  expect parse(text) fails Unreadable(e) and e.line == line
 }
