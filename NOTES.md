@@ -12,10 +12,6 @@
   guess. It does still join a third cave into that trip, and exits with 0, though the rest of the
   old cave has moved on. Should a cave that's been folded away be refused as INTO, or may its name
   be reused?
-- **Should a bearing have to be a number from 0 to 360?** Now it may be any word, and a name may be a
-  number. So a line that leaves out a station, such as `A1 12.5 045 -5`, is accepted: 12.5 is renamed
-  `badger_12.5`, and 45 m are added to the length. A stricter bearing would catch many such lines, but
-  refuse `N45E`.
 - **How large may a document be?** There's no limit, so an archive that announces an absurd length
   makes the command run out of memory, and exit with 102.
 

@@ -74,7 +74,14 @@ two stations, the distance in metres, the bearing, and anything else. A comment 
     *cave badger
     A1 A2 12.50 045 -30  ; from the bolt on the ash tree
 
-A name is letters and digits, and after its first character it may have any of `_ - . + '`.
+A name is letters and digits, and after its first character it may have any of `_ - . + '`. So a number
+is a name. A bearing is any word, such as `N45E` or `-`, unless it begins with `-` and then a digit or
+a point.
+
+That refuses `A1 12.5 045 -5`, which leaves out a station. The same slip still gets through if the
+bearing is a number and the word after it isn't negative: `A1 12.5 045 5`, or the same with `+5`, `0`,
+`-`, `down` or a dash that isn't ASCII. Then 12.5 is renamed as a station, and 45 m are added to the
+length. If it's the distance that's left out of such a line, the bearing is added in its place.
 
 A near miss would be left behind, so the join is refused if:
 - a trip's cave differs from FROM or INTO only in letter case, as `Badger` does, and isn't itself one
@@ -133,7 +140,7 @@ station too, unless it has an alias of its own.
 **Where the proofs stop:** at the calls to Stet's HTTP client. They take it that the archive lists
 all its documents, honors `If-Revision` and stores what it's sent. Given that, no write can overwrite
 an edit that the plan hasn't seen. They don't show that a run ends, or never panics. Nor can they tell
-what a member meant: if a line leaves out a station, as in `A1 12.5 045 -5`, its distance is read as a
+what a member meant: if a line leaves out a station, as in `A1 12.5 045 5`, its distance is read as a
 station's name. They judge each run by the record that it finds, so what follows the loss of one is
 only tested.
 

@@ -36,11 +36,12 @@ pub data Leg {
 
 pub data Notes { preamble: List<u8>, cave: Name, legs: List<Leg>, ending: List<u8> }
 
-pub table Mistake | message: Str {
-  no_cave         | "the notes have to begin with *cave NAME"
-  bad_name        | "expected FROM TO DISTANCE BEARING, but FROM or TO isn't a station's name"
-  bad_distance    | "expected FROM TO DISTANCE BEARING, but DISTANCE isn't a number such as 12.50"
-  no_bearing      | "expected FROM TO DISTANCE BEARING, but there's no BEARING"
+pub table Mistake  | message: Str {
+  no_cave          | "the notes have to begin with *cave NAME"
+  bad_name         | "expected FROM TO DISTANCE BEARING, but FROM or TO isn't a station's name"
+  bad_distance     | "expected FROM TO DISTANCE BEARING, but DISTANCE isn't a number such as 12.50"
+  no_bearing       | "expected FROM TO DISTANCE BEARING, but there's no BEARING"
+  negative_bearing | "expected FROM TO DISTANCE BEARING, but BEARING is negative, so a station may have been left out"
 }
 
 pub data Unreadable { line: Int, mistake: Mistake }
@@ -189,6 +190,10 @@ fn Reader.cave(edit self) -> (Span, Name) {
   (span, @name_at(span) else fail @unreadable(:no_cave))
 }
 
+// No bearing is negative, but an inclination may be. It takes the bearing's place if a station is
+// left out, and the distance would then be renamed.
+fn is_negative(word: [u8]) -> Bool { word is ['-', '0'..='9' | '.', ..] }
+
 // Reads a leg to the end of its line. Its lead is all that has been skipped since `lead_start`.
 fn Reader.leg(edit self, lead_start: Size) -> Leg {
   require lead_start <= @at
@@ -216,6 +221,7 @@ fn Reader.leg(edit self, lead_start: Size) -> Leg {
   }
 
   if bearing.is_empty() { fail @unreadable(:no_bearing) }
+  if is_negative(@bytes_of(bearing)) { fail @unreadable(:negative_bearing) }
 
   leg
 }
