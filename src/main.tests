@@ -488,6 +488,36 @@ test "a line whose bearing is negative is refused, but odd bearings and numbers 
   })
 }
 
+test "no join begins into a cave that's been folded away, even if a late trip names it" {
+  with_twin_caves(() => {
+    Peers.save("m.trip", "*cave mole\nM1 M2 4 0\n")
+    expect run_command(twin_join).exit_code == 0
+
+    Peers.declare(none)
+    if each(true, false) { Peers.save("b3.trip", "*cave badger\nA1 A7 3 0\n") }
+    expect refusal_of(each("mole badger M1=A7", "otter badger badger_A1=A1"))
+      == "badger has been joined into otter, so no cave can be joined into it"
+  })
+}
+
+test "a join that has begun finishes, even if its cave has been folded away" {
+  with_twin_caves(() => {
+    expect run_command(twin_join).exit_code == 0
+
+    // An earlier release could begin this join. Here it can't see badger's record.
+    record = copy Peers.documents["badger.join"]
+    Peers.declare(none)
+    Peers.remove("badger.join")
+    Peers.save("m.trip", "*cave mole\nM1 M2 4 0\n")
+    Peers.save("b3.trip", "*cave badger\nA1 A7 3 0\n")
+    stop_after(1, "mole badger M1=A7")
+    Peers.restore(record)
+
+    expect run_command("mole badger M1=A7").exit_code == 0
+    expect Peers.documents["m.trip"] == "*cave badger\nA7 mole_M2 4 0\n"
+  })
+}
+
 // ## Failures and races
 
 test "whatever fails, running it again finishes the join, and no write is made twice" {
