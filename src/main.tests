@@ -728,6 +728,60 @@ test "whatever happens after a join, any length that it reports is of a cave wit
   })
 }
 
+table Den | metres: Int {
+  badger  | 1
+  otter   | 2
+  mole    | 4
+  stoat   | 8
+}
+
+type Event = join(Den, Den) | late_trip(Den)
+type Chronicle = List<Event> where it.size <= 6
+
+// Each cave starts with one trip, which is named after it.
+fn with_four_caves(scene: fn()) {
+  for den in Den.all {
+    Peers.save("{den.name}.trip", "*cave {den.name}\nhub end {den.metres} 0\n")
+  }
+
+  Peers.declare(none)
+  with_archive(scene)
+}
+
+// The cave that holds this one's first trip now.
+fn Den.home(self) -> Text { model.cave_in(Peers.documents["{@name}.trip"]) }
+
+fn Den.add_late_trip(self) {
+  Peers.save("late{Peers.revision}.trip", "*cave {@name}\nhub late 16 0\n")
+}
+
+fn Den.run_join(self, into: Den) -> CommandResult { run_command("{@name} {into.name} hub=hub") }
+
+test "whatever came before it, a join that succeeds leaves its two surveys in one cave" (
+  events: Chronicle,
+  late_trips: Few<Den>,
+  from: Den,
+  into: Den,
+) {
+  with_four_caves(() => {
+    for event in events {
+      match event {
+        :join(a, b) => _ = a.run_join(b)
+        :late_trip(den) => den.add_late_trip()
+      }
+    }
+
+    for den in late_trips { den.add_late_trip() }
+
+    are_both_there = from != into and from.home() == from.name and into.home() == into.name
+    if from.run_join(into).exit_code == 0 {
+      expect from.home() == into.home()
+    } else {
+      expect not are_both_there
+    }
+  })
+}
+
 test "every write keeps the rules while other members save and remove trips" (
   club: Club,
   edits: Few<(Turn, Slot, Notebook?)>,

@@ -17,7 +17,7 @@ fn lines_of(text: Str) -> List<List<Text>> {
   lines
 }
 
-fn cave_in(text: Str) -> Text { lines_of(text)[0][1] }
+pub fn cave_in(text: Str) -> Text { lines_of(text)[0][1] }
 
 pub fn is_trip_of_either_cave(name: Str, text: Text?) -> Bool {
   name.ends_with(".trip") and text is some(notes) and cave_in(notes) is "badger" | "otter"
