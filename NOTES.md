@@ -9,9 +9,7 @@
   which cave it belongs to. All distances are taken to be metres.
 - **What about a trip that's uploaded under the old cave's name after the join?** Its names may be
   the old stations or new ones, and a wrong guess would break rule 1. For now the command refuses to
-  guess. It does still join a third cave into that trip, and exits with 0, though the rest of the
-  old cave has moved on. Should a cave that's been folded away be refused as INTO, or may its name
-  be reused?
+  guess.
 - **How large may a document be?** There's no limit, so an archive that announces an absurd length
   makes the command run out of memory, and exit with 102.
 
@@ -52,6 +50,8 @@
   away.
 - If a trip names the old cave after the join, running it again is refused, and names that trip.
   Convert it by hand from the record, or give it a cave name of its own and join that.
+- No join begins into a cave that's been folded away, even if a late trip names it. The refusal says
+  which cave it went into. A join that has already begun still finishes.
 - A trip of either cave that can't be read stops the join, and so does any `.trip` that names no cave
   or any damaged `.join`. Other documents are never read, unless they're near misses.
 - A near miss stops a repeat of a finished join too. Only ASCII letter case makes one, and `*cave`

@@ -224,6 +224,12 @@ fn read_record(documents: Documents, request: Request) -> Record? {
   own
 }
 
+// A late trip may still name a cave that's been folded away, but the rest of its survey has gone.
+fn check_not_folded_away(documents: Documents, cave: Name) {
+  next = successor(documents, cave) else return
+  fail Refusal { reason: "{cave} has been joined into {next}, so no cave can be joined into it" }
+}
+
 // A misspelled name would otherwise leave the caves apart.
 fn check_names(trips: [Trip], request: Request) {
   for cave in [request.from, request.into] {
@@ -318,6 +324,7 @@ pub fn make(documents: Documents, request: Request) -> Plan {
 
   trips = read_trips(documents, request)
   record = read_record(documents, request) else {
+    check_not_folded_away(documents, request.into)
     check_names(trips, request)
     return :to_do(begin(Survey { trips, aliases: Aliases.empty(request.into) }, request))
   }

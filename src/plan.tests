@@ -73,7 +73,13 @@ test "a cave takes part in one join at a time" {
   (from, into) = each(("mole", "otter"), ("mole", "badger"), ("otter", "mole"), ("otter", "badger"))
   expect refusal(other_join(from, into))
     == "{from}.join shows a join that has to be finished first: {from} {into} a=b"
-  expect refusal(other_join(from, into, is_finished: true)) is none
+  after_it = refusal(other_join(from, into, is_finished: true))
+  if from == "otter" {
+    expect after_it == "otter has been joined into {into}, so no cave can be joined into it"
+  } else {
+    expect after_it is none
+  }
+
   expect refusal(other_join("mole", "vole")) is none
 }
 
