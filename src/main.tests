@@ -49,14 +49,16 @@ test "it joins two caves, and a second run only repeats the report" {
   })
 }
 
-test "a second run gives no length once the joined cave has been folded into another" {
+test "a second run gives the length of the cave that the joined one has been folded into" {
   with_two_caves(() => {
     Peers.declare(none)
     expect run_command(join).exit_code == 0 and run_command("otter mole A3=A1").exit_code == 0
 
     run = run_command(join)
     expect run.exit_code == 0
-    expect run.stdout.contains("Combined length: not known, as otter has been joined into mole\n")
+    expect run.stdout.contains(
+      "Combined length: 46.85 m (5 measurements in 4 trips), now in mole\n"
+    )
   })
 }
 
@@ -515,6 +517,82 @@ test "a join that has begun finishes, even if its cave has been folded away" {
 
     expect run_command("mole badger M1=A7").exit_code == 0
     expect Peers.documents["m.trip"] == "*cave badger\nA7 mole_M2 4 0\n"
+  })
+}
+
+fn with_badger_in_otter(scene: fn()) {
+  with_twin_caves(() => {
+    Peers.save("m.trip", "*cave mole\nM1 M2 4 0\n")
+    Peers.save("s.trip", "*cave stoat\nS1 S2 0.5 0\n")
+    expect run_command(twin_join).exit_code == 0
+    Peers.declare(none)
+    scene()
+  })
+}
+
+// Runs a finished join again, which has to write nothing, and returns the length that it gives.
+fn repeated_length(arguments: Str = twin_join) -> Text {
+  writes = copy Peers.writes
+  run = run_command(arguments)
+  expect run.exit_code == 0 and Peers.writes == writes
+  expect run_command("--dry-run {arguments}") == run
+  (_, rest) = run.stdout.cut_text("\nCombined length: ")
+  (rest else panic("the report has a length")).trim_suffix("\nCollisions: none\n")
+}
+
+test "a finished join follows its survey from cave to cave, and repeats the length there" {
+  with_badger_in_otter(() => {
+    expect run_command("otter mole A1=M1").exit_code == 0
+    expect repeated_length() == "32 m (7 measurements in 4 trips), now in mole"
+    expect run_command("mole stoat M2=S1").exit_code == 0
+    expect repeated_length() == "32.5 m (8 measurements in 5 trips), now in stoat"
+  })
+}
+
+const not_known = "not known, as otter has been joined into mole"
+
+test "the length isn't known while any of the later joins is unfinished" {
+  with_badger_in_otter(() => {
+    writes = each(1, 2)
+    for later_join in ["otter mole A1=M1", "mole stoat M2=S1"] {
+      stop_after(writes, later_join)
+      expect repeated_length() == not_known
+      expect run_command(later_join).exit_code == 0
+    }
+  })
+}
+
+test "the length isn't known if a later join only looks finished" {
+  with_badger_in_otter(() => {
+    expect run_command("otter mole A1=M1").exit_code == 0
+    stop_after(2, "mole stoat M2=S1")
+    Peers.save("mole.join", Slip.marked_finished.applied_to(Peers.documents["mole.join"]) else "")
+    expect repeated_length() == not_known
+  })
+}
+
+test "the length isn't known if the joins lead in a circle" {
+  with_badger_in_otter(() => {
+    expect run_command("otter mole A1=M1").exit_code == 0
+
+    // An earlier release could join mole back into otter. Here it can't see otter's record.
+    record = copy Peers.documents["otter.join"]
+    Peers.remove("otter.join")
+    Peers.save("late.trip", "*cave otter\nL1 L2 1 0\n")
+    expect run_command("mole otter M2=L1").exit_code == 0
+    Peers.save("otter.join", record)
+
+    expect repeated_length() == not_known
+    expect repeated_length("mole otter M2=L1") == not_known
+  })
+}
+
+test "a trip that can't be read isn't left out of the length in silence" {
+  with_badger_in_otter(() => {
+    expect run_command("otter mole A1=M1").exit_code == 0
+    Peers.save("m2.trip", "*cave mole\nM2 M3 5\n")
+    expect refusal_of(twin_join)
+      == "m2.trip, line 2: expected FROM TO DISTANCE BEARING, but there's no BEARING"
   })
 }
 
