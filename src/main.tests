@@ -781,7 +781,7 @@ fn Sequel.happen(self) {
   }
 }
 
-test "whatever happens after a join, any length that it reports is of a cave with its trips" (
+test "whatever happens after a join, it reports the length of the cave that has its trips" (
   club: Club,
   sequels: Few<Sequel>,
 ) {
@@ -796,12 +796,9 @@ test "whatever happens after a join, any length that it reports is of a cave wit
     for sequel in sequels { sequel.happen() }
 
     run = run_join(matches)
-    expected: Text = if Peers.documents["b.trip"].starts_with("*cave otter") {
-      model.length_line(Peers.documents)
-    } else {
-      "Combined length: not known, as otter has been joined into stoat"
-    }
-
+    home = model.cave_in(Peers.documents["b.trip"])
+    var expected = model.length_line(Peers.documents, home)
+    if home != "otter" { expected.add(", now in {home}") }
     expect run.exit_code == 0 and run.stdout.ends_with("\n{expected}\nCollisions: none\n")
   })
 }

@@ -212,10 +212,10 @@ pub fn promised_renames(shelf: Shelf) -> List<Text> {
 }
 
 // Adds in millimetres, so no distance may have more than three places.
-pub fn length_line(shelf: Shelf) -> Text {
+pub fn length_line(shelf: Shelf, cave: Str = "otter") -> Text {
   var millimetres = 0, places = 0, legs = 0, trips = 0
   for name, text in shelf {
-    if not is_trip_of_either_cave(name, text) { continue }
+    if not name.ends_with(".trip") or cave_in(text) != cave { continue }
     trips += 1
     for words in lines_of(text)[1..] {
       (whole, after_point) = words[2].cut('.')
