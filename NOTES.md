@@ -46,8 +46,11 @@
   caves, even after it has finished. Its layout and order may change. A record with no `checksum`, as
   the first release saved it, is accepted if its aliases agree with its matches.
 - Running a finished join again repeats the name changes and the length, but not the collisions. The
-  length is added up afresh from the trips that name INTO, and isn't given if INTO has been folded
-  away.
+  length is added up afresh from the trips that name INTO.
+- If INTO has been folded away, the length is that of the cave that the finished joins lead to, with
+  `, now in mole` added. A trip of that cave that can't be read is refused. The length is "not known"
+  if one of those joins is unfinished, even INTO's own, or if they lead in a circle, or if a record
+  after INTO's has been edited.
 - If a trip names the old cave after the join, running it again is refused, and names that trip.
   Convert it by hand from the record, or give it a cave name of its own and join that.
 - No join begins into a cave that's been folded away, even if a late trip names it. The refusal says

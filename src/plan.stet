@@ -61,10 +61,26 @@ fn record_of(documents: Documents, cave: Name) -> Record? {
   Record.read(try documents.get(record_name(cave))) catch _ { none }
 }
 
-// The cave that this one has been folded into, if any.
-pub fn successor(documents: Documents, cave: Name) -> Name? {
+// The record of this cave's join into another, if that has begun.
+fn join_of(documents: Documents, cave: Name) -> Record? {
   record = try record_of(documents, cave)
-  if record.from == cave { record.into } else { none }
+  if record.from == cave { record } else { none }
+}
+
+// The cave that this one has been folded into, if any.
+pub fn successor(documents: Documents, cave: Name) -> Name? { join_of(documents, cave)?.into }
+
+// The cave that holds this one's survey now. Returns none if the joins that lead there can't all be
+// trusted to have finished, or go in a circle.
+pub fn home_of(documents: Documents, cave: Name) -> Name? {
+  var home = copy cave, visited = Set<Name>()
+  while join_of(documents, home) is some(record) {
+    if visited.has(home) or not record.is_finished() or record.is_edited() { return none }
+    visited.add(home)
+    home = record.into
+  }
+
+  home
 }
 
 // Only the aliases tie the trips that have been rewritten to those that haven't. A plan that was
@@ -127,6 +143,10 @@ fn check_unrelated(name: Str, content: [u8], cave: Name, request: Request) {
   }
 }
 
+fn unreadable(name: Str, problem: notes.Unreadable) -> Refusal {
+  Refusal { reason: "{name}, line {problem.line}: {problem.mistake.message}" }
+}
+
 fn read_trips(documents: Documents, request: Request) -> List<Trip> {
   claim if succeeds { are_read_from(result, documents, request) }
   claim if succeeds { leave_none_out(result, documents, request) }
@@ -156,7 +176,23 @@ fn read_trips(documents: Documents, request: Request) -> List<Trip> {
         check_unrelated(name, content, cave, request)
       }
     } catch notes.Unreadable(e) {
-      fail Refusal { reason: "{name}, line {e.line}: {e.mistake.message}" }
+      fail unreadable(name, e)
+    }
+  }
+
+  trips
+}
+
+// Reads the trips of a cave that's no part of this join, so that its length can be given.
+pub fn trips_of(documents: Documents, cave: Name) -> List<Trip> {
+  var trips = List<Trip>()
+  for name, content in documents {
+    {
+      if is_trip(name) and notes.cave_of(content) == cave {
+        trips.push(Trip { document: name, notes: notes.parse(content) })
+      }
+    } catch e {
+      fail unreadable(name, e)
     }
   }
 
@@ -178,7 +214,17 @@ fn in_the_way(name: Str, record: Record) -> Refusal {
   }
 }
 
-// Returns this join's record, if it has begun. No other join may be renaming either cave.
+// Whether `name` is the record of a join that's taking the survey on, now that this one has
+// finished.
+fn is_next_join(documents: Documents, name: Str, request: Request) -> Bool {
+  name == record_name(request.into)
+    and join_of(documents, request.into) is not none
+    and join_of(documents, request.from) is some(own)
+    and own.is_finished()
+}
+
+// Returns this join's record, if it has begun. No other join may be renaming either cave, except
+// the next one.
 fn read_record(documents: Documents, request: Request) -> Record? {
   spec content = documents.get(record_name(request.from))
   claim if succeeds and content is none { result is none }
@@ -216,7 +262,7 @@ fn read_record(documents: Documents, request: Request) -> Record? {
       }
 
       own = record
-    } else if not record.is_finished() {
+    } else if not record.is_finished() and not is_next_join(documents, name, request) {
       fail in_the_way(name, record)
     }
   }

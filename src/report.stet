@@ -7,8 +7,10 @@ import ./trips { Trip, total_length }
 
 pub type Ending = joined | already_joined | previewed
 
-// The trips of the joined cave, unless a later join has moved them on to another.
-pub type Extent = trips(List<Trip>) | moved_to(Name)
+pub type Extent =
+  | trips(List<Trip>)         // the joined cave's
+  | now_in(Name, List<Trip>)  // Later joins have moved them on to this cave, which has these trips.
+  | moved_to(Name)            // They went on to this cave, but it isn't known where they are now.
 
 pub data Outcome { ending: Ending, changes: List<NameChange>, extent: Extent }
 
@@ -23,12 +25,15 @@ fn headline(ending: Ending, request: Request) -> Text {
   }
 }
 
+fn length_of(trips: [Trip]) -> Text {
+  legs = trips.sum(trip => trip.notes.legs.size).with_noun("measurement", "measurements")
+  "{total_length(trips)} m ({legs} in {trips.size.with_noun("trip", "trips")})"
+}
+
 fn combined_length(extent: Extent, request: Request) -> Text {
   match extent {
-    :trips(trips) => {
-      legs = trips.sum(trip => trip.notes.legs.size).with_noun("measurement", "measurements")
-      "{total_length(trips)} m ({legs} in {trips.size.with_noun("trip", "trips")})"
-    }
+    :trips(trips) => length_of(trips)
+    :now_in(cave, trips) => "{length_of(trips)}, now in {cave}"
     :moved_to(cave) => "not known, as {request.into} has been joined into {cave}"
   }
 }

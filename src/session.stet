@@ -7,6 +7,7 @@ import ./plan { Document, Documents }
 import ./record { name_changes }
 import ./report { Collision, Ending, Extent, Outcome }
 import ./request { Request }
+import ./trips { Trip }
 
 // How many tries in a row may get nowhere. The waits between them add up to about 20 seconds.
 const max_attempts = 10
@@ -55,6 +56,13 @@ fn Session.catch_up(edit self) -> Int {
   plan.check_aliases_kept(@documents, snapshot.documents, @request)
   @documents = snapshot.documents
   snapshot.revision
+}
+
+// Finds a finished join's survey, given the trips that still name the joined cave.
+fn Session.extent_now(self, take trips: List<Trip>) -> Extent {
+  next = plan.successor(@documents, @request.into) else return :trips(trips)
+  home = plan.home_of(@documents, @request.into) else return :moved_to(next)
+  :now_in(home, plan.trips_of(@documents, home))
 }
 
 fn Session.attempt(edit self) -> Outcome {
@@ -114,9 +122,7 @@ fn Session.attempt(edit self) -> Outcome {
     :to_do(planned) => planned
     :done(record, trips) => {
       ending: Ending = if @has_sent_write { :joined } else { :already_joined }
-      successor = plan.successor(@documents, @request.into)
-      extent: Extent = if successor is some(cave) { :moved_to(cave) } else { :trips(trips) }
-      return Outcome { ending, changes: record.renamed, extent }
+      return Outcome { ending, changes: record.renamed, extent: @extent_now(trips) }
     }
   }
 
