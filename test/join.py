@@ -138,8 +138,33 @@ def test_large_record_is_put_back():
     assert [archive.documents[f"b{n}.trip"] for n in range(1000)] == joined
 
 
+def test_large_survey_moves_on():
+    """Loses the record, uses every new name in the old cave, and folds the result into a third."""
+    badger, otter = long_cave("badger", "S{}".format), long_cave("otter", "S{}".format)
+    archive.documents = {f"b{n}.trip": text for n, text in enumerate(badger)}
+    archive.documents |= {f"o{n}.trip": text for n, text in enumerate(otter)}
+    archive.documents |= {f"m{n}.trip": text for n, text in enumerate(long_cave("mole", str))}
+    removed = []
+    with member_edit(500, lambda documents: removed.append(documents.pop("badger.join"))):
+        run_command("badger", "otter", "S99999=S0")
+    refused = run_command("badger", "otter", "S99999=S0")
+    assert refused.returncode == 1 and "needs the name badger_S" in refused.stderr, refused
+
+    archive.documents["badger.join"] = removed[0]
+    resurvey = long_cave("badger", lambda n: "S99999" if n == 99_999 else f"badger_S{n}")
+    archive.documents |= {f"r{n}.trip": text for n, text in enumerate(resurvey)}
+    join("badger", "otter", "S99999=S0")
+    for n in range(1000):
+        assert archive.documents[f"r{n}.trip"] == archive.documents[f"b{n}.trip"]
+
+    join("otter", "mole", "S0=0")
+    length = "2900000.00 m (400,000 measurements in 4,000 trips), now in mole"
+    assert f"Combined length: {length}\n" in join("badger", "otter", "S99999=S0")
+
+
 test_demo()
 test_lost_output(closed_pipe)
 test_lost_output(full_disk)
 test_large()
 test_large_record_is_put_back()
+test_large_survey_moves_on()
