@@ -108,7 +108,7 @@ pub spec fn Join.will_meet(self, a: End, b: End) -> Bool {
 }
 
 // Plans the join. If it's already under way, its aliases stand, and new stations are added to them.
-pub fn Join.begin(take survey: Survey, request: Request) -> Join {
+pub fn Join.begin(take survey: Survey, request: Request) -> Join fails Collapse | Clash {
   require survey.aliases.cave == request.into
   spec start = old survey
   spec is_new = start.aliases.names.is_empty()
@@ -138,6 +138,15 @@ pub fn Join.begin(take survey: Survey, request: Request) -> Join {
   // The aliases that are in force stand, and the planned ones will pass a later run's check.
   claim if succeeds {
     every station, name in start.aliases.names { result.planned.names.get(station) == name }
+  }
+
+  // Any name that neither they nor the matches give is the station's prefixed name.
+  claim if succeeds and Aliases.of_matches(request) returns matched {
+    every station, name in result.planned.names {
+      start.aliases.names.has(station)
+        or matched.names.get(station) == name
+        or is_prefixed_name(name, station)
+    }
   }
 
   // A new name gets no alias, so it stays as written and isn't among the name changes.
