@@ -27,14 +27,14 @@ pub fn Aliases.resolve(self, station: Station) -> Station {
   Station { cave: @cave, name }
 }
 
-spec fn is_prefixed(station: Station) -> Bool {
+spec fn begins_with_cave(station: Station) -> Bool {
   opaque
 
   (station.cave.bytes + "_".bytes).is_prefix_of(station.name.bytes)
 }
 
 fn has_prefix(station: Station) -> Bool {
-  claim result == is_prefixed(station)
+  claim result == begins_with_cave(station)
 
   station.name.bytes.starts_with("{station.cave}_")
 }
@@ -42,7 +42,7 @@ fn has_prefix(station: Station) -> Bool {
 // Whether this name has its cave's prefix and is one that an alias gives. If it has an alias of its
 // own, it's an old name that only looks like a new one.
 pub spec fn Aliases.is_new_name(self, station: Station) -> Bool {
-  is_prefixed(station)
+  begins_with_cave(station)
     and not @names.has(station)
     and any _, name in @names { name == station.name }
 }

@@ -480,8 +480,8 @@ test "a line whose bearing is negative is refused, but odd bearings and numbers 
   with_twin_caves(() => {
     Peers.save("b3.trip", "*cave badger\nA1 12.5 045 -5\n")
     expect refusal_of(twin_join)
-      == "b3.trip, line 2: expected FROM TO DISTANCE BEARING, but BEARING is negative, so a station "
-        + "may have been left out"
+      == "b3.trip, line 2: expected FROM TO DISTANCE BEARING, but BEARING is negative, so a "
+        + "station may have been left out"
 
     Peers.save("b3.trip", "*cave badger\nA1 12.5 4 - -90\n12.5 A9 2 N45E\n")
     run = run_command(twin_join)

@@ -83,8 +83,8 @@ pub fn home_of(documents: Documents, cave: Name) -> Name? {
   home
 }
 
-// Only the aliases tie the trips that have been rewritten to those that haven't. A plan that was
-// made without one would pick its station a second name, and part the passage for good.
+// Only the aliases tie the trips that have been rewritten to those that haven't. A later run can't
+// always tell that one has been lost, but this one can, and still has the record.
 pub fn check_aliases_kept(before: Documents, after: Documents, request: Request) {
   earlier = record_of(before, request.from) else return
   if record_of(after, request.from) is some(later) and later.carries_on(earlier) { return }
@@ -137,8 +137,8 @@ fn check_unrelated(name: Str, content: [u8], cave: Name, request: Request) {
   for heading in notes.headings(content) {
     meant = resembled(request, heading.cave) else continue
     fail Refusal {
-      reason: "{name}, line {heading.line}: a section for {meant} in a trip of {cave} would be left "
-        + "behind. Give it a trip of its own",
+      reason: "{name}, line {heading.line}: a section for {meant} in a trip of {cave} would be "
+        + "left behind. Give it a trip of its own",
     }
   }
 }
@@ -163,7 +163,8 @@ fn read_trips(documents: Documents, request: Request) -> List<Trip> {
 
     if is_misnamed_trip(name) {
       fail Refusal {
-        reason: "{name} isn't read as a trip unless its name ends in .trip, in lower case. Rename it",
+        reason: "{name} isn't read as a trip unless its name ends in .trip, in lower case. "
+          + "Rename it",
       }
     }
 
