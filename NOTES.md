@@ -1,17 +1,7 @@
 # Notes
 
 ## Open questions
-- **Which archive?** SPEC.md names no protocol, so README.md defines a small one. It asks one unusual
-  thing of the server: a write is refused if *any* document has changed since the archive was read.
-  With a check of just the one document, a member could take a name in another trip at the same
-  moment, and rule 1 would break. Can the club's server do that?
-- **Which notes?** SPEC.md names no format either, so README.md defines one, in which each trip says
-  which cave it belongs to. All distances are taken to be metres.
-- **What about a trip that's uploaded under the old cave's name after the join?** Its names may be
-  the old stations or new ones, and a wrong guess would break rule 1. For now the command refuses to
-  guess.
-- **How large may a document be?** There's no limit, so an archive that announces an absurd length
-  makes the command run out of memory, and exit with 102.
+None.
 
 ## Rules that must always hold
 1. Two different stations never end up with the same name.
@@ -52,9 +42,11 @@
   if one of those joins is unfinished, even INTO's own, or if they lead in a circle, or if a record
   after INTO's has been edited.
 - If a trip names the old cave after the join, running it again is refused, and names that trip.
-  Convert it by hand from the record, or give it a cave name of its own and join that.
+  Its names may be old stations or new ones, and a wrong guess would break rule 1. Convert it by hand
+  from the record, or give it a cave name of its own and join that.
 - No join begins into a cave that's been folded away, even if a late trip names it. The refusal says
-  which cave it went into. A join that has already begun still finishes.
+  which cave it went into. A join that has already begun still finishes. Its trips then name the old
+  cave like any late trip, so the length that a repeat of it gives leaves them out.
 - A trip of either cave that can't be read stops the join, and so does any `.trip` that names no cave
   or any damaged `.join`. Other documents are never read, unless they're near misses.
 - A near miss stops a repeat of a finished join too. Only ASCII letter case makes one, and `*cave`

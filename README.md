@@ -51,12 +51,13 @@ Don't edit a `.join` document. It has a checksum, and a later run refuses one th
 
 ## If the record is lost
 If `FROM.join` is removed between two runs, or an older copy is put back, the trips that have been
-rewritten come apart from the rest. The next run finds that a name it needs is in use, and refuses.
-Put the record back if you can. If there's none, repeat your matches, and add one such as
-`A3=badger_A3` for each station that it names, once you've checked that the two really are one.
+rewritten can come apart from the rest. The next run then finds that a name it needs is in use, and
+refuses. Put the record back if you can. If there's none, repeat the matches whose stations are still
+in a trip of FROM. Add one such as `A3=badger_A3` for each station that a refusal names, once you've
+checked that the two really are one.
 
 That name is the only sign of the loss, so a run can still exit with 0 and do harm:
-- If you leave out or change one of the first run's matches, the passage is parted there.
+- If you leave out or change a match that's still needed, the passage is parted there.
 - A new name that a member wrote in a trip of FROM is cut off, as `badger_badger_A1`, if only the
   lost record listed it.
 - A station that an earlier release gave a numbered name is parted, if its plain prefixed name has
@@ -97,6 +98,9 @@ A near miss would be left behind, so the join is refused if:
 | `PUT /documents/NAME`, with `If-Revision: 7` | `{"revision": 8}`, or 412 if the archive isn't at revision 7 |
 
 The revision belongs to the whole archive. It has to go up with every change, whoever makes it.
+
+Documents have no size limit. The trips and records are held in memory, so an archive that announces
+an absurd length makes the command run out of it, and exit with 102.
 
 A program that draws the survey should follow the `aliases` in each `.join` document, which is JSON.
 `{"cave": "badger", "name": "A1", "new_name": "badger_A1"}` means that badger's A1 is badger_A1 in
@@ -148,7 +152,8 @@ only tested.
 that the archive lists for it, saved aliases agree with their matches, and the record hasn't lost an
 alias since the run last saw it.
 
-**Only tested:** the documents' URLs, retries, the other refusals, the length and the report, and that
+**Only tested:** the documents' URLs, retries, the other refusals (such as a negative bearing, or an
+INTO that's been folded away), the length, which cave holds the survey now, the report, and that
 a second run finishes the job after a crash or a lost reply. The tests' archive checks each write
 against a separate model of the rules. Generated joins have untidy notes, other caves, an earlier
 join, and a member who saves and removes trips, or spoils or loses the record. Their reports are
