@@ -1,15 +1,21 @@
 # Notes
 
 ## Open questions
-None.
+- Should a repeat of a finished undo ever be refused? It now goes by `FROM.join` alone, so it exits
+  with 0 even if there's a near miss, or either cave has since gone into another join.
+- "A station is in two matches" is taken to cover a later join into INTO too, if its matches merged
+  one of this join's stations into another. Undoing would give two of FROM's stations one name, so it's
+  refused. Is that wanted?
 
 ## Rules that must always hold
 1. Two different stations never end up with the same name.
 2. Passages that were connected are still connected after every write, wherever the command stops.
+   An undo parts only what the matches connected, and only with its last write.
 3. Every distance and bearing stays exactly as I wrote it.
 4. A match that would join both ends of one measurement is refused.
-5. An edit that I save during a join is never overwritten.
-6. After any failure, running the same command again finishes the join.
+5. An edit that I save during a join or an undo is never overwritten.
+6. After any failure, running the same command again finishes the join or the undo.
+7. A join and its undo, with no edits between, give every trip back byte for byte.
 
 ## Other rules
 - Names are compared byte for byte, so `a1` isn't `A1`. A character outside ASCII counts as a letter,
@@ -26,7 +32,7 @@ None.
 - If a member adds a measurement midway between two matched stations, or from a station's old name to
   its new one, the join stops, with its aliases in force, until that trip is corrected.
 - Once a join has begun, its matches can't change, and neither cave can be in another join until
-  it's finished. There's no undo.
+  it's finished or undone.
 - Once the aliases are saved, a member who writes one of the new names in a trip of INTO means that
   station. So does one who writes it in a trip of FROM, if it begins with `FROM_` and the record
   doesn't also list it as an old name. That goes for a numbered name, and one that a match gave. It
@@ -39,8 +45,8 @@ None.
   length is added up afresh from the trips that name INTO.
 - If INTO has been folded away, the length is that of the cave that the finished joins lead to, with
   `, now in mole` added. A trip of that cave that can't be read is refused. The length is "not known"
-  if one of those joins is unfinished, even INTO's own, or if they lead in a circle, or if a record
-  after INTO's has been edited.
+  if one of those joins is unfinished or partly undone, even INTO's own, or if they lead in a circle,
+  or if a record after INTO's has been edited.
 - If a trip names the old cave after the join, running it again is refused, and names that trip.
   Its names may be old stations or new ones, and a wrong guess would break rule 1. Convert it by hand
   from the record, or give it a cave name of its own and join that.
@@ -59,3 +65,22 @@ None.
 - The command gives up after ten tries in a row that get nowhere, or four failures of one read. Each
   call has 60 seconds. If a trip of any cave changes before it's fetched, the read starts again, and
   that counts as a try.
+
+## Rules for an undo
+- A trip is known by its document's name. One that's saved under a new name is a later trip, and one
+  that's saved over a trip that the join moved goes back. One that's now in a third cave is left alone.
+- A trip that the join moved goes back, even if it was once INTO's.
+- Every old name that the record lists is needed, even if no trip has that station any more. So is
+  the name of any station in a trip of FROM.
+- While an undo is under way, the join's aliases are in force again, and each new station that goes
+  back has one to its own name. These aren't reported as name changes.
+- A trip that's saved in FROM once the undo has begun isn't a late trip, or a later one. It's read by
+  the aliases. A measurement in it from a station's old name to its new one stops the undo.
+- `Later trips moved` includes those that an earlier run of the same undo moved.
+- A repeat of a finished undo prints just its one line. It's only known as a repeat until FROM is
+  joined again.
+- A run of the join stops with 1 even if the undo has finished by the time it notices. So does a run of
+  the undo, if another has finished it and FROM has been joined again.
+- A record with no `checksum` can't be trusted to say which trips moved, so its join can't be undone.
+- If an earlier release joined a third cave into INTO, its record lists no trips. A trip then counts as
+  brought by it if it measures between two names that it gave, unless INTO's old trips have both.
