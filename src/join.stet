@@ -4,12 +4,14 @@
 // 2. Rewrite the trips. An old name and a new one mean the same, so it's safe to stop anywhere.
 // 3. Retire the aliases, now that no trip needs them.
 import ./aliases { Aliases, is_prefixed_name }
+import ./history { History, is_behind }
 import ./notes { Leg, Name }
 import ./request { Request, Station }
 import ./trips { Trip, differ_only_in_names, stations_in }
 
-// What the archive holds of the two caves: their trips, and the aliases that are in force.
-pub data Survey { trips: List<Trip>, aliases: Aliases }
+// What the archive holds of the two caves: their trips, and the aliases that are in force. A join
+// that an earlier release began has no history.
+pub data Survey { trips: List<Trip>, aliases: Aliases, history: History? = none }
 
 pub type Write = publish(Aliases) | rewrite(Trip) | retire(Aliases)
 
@@ -88,6 +90,7 @@ type Stage = publishing | rewriting | finished
 pub type Join {
   pub readonly survey: Survey,
   pub readonly planned: Aliases,
+  pub readonly history: History?,  // to be saved with the planned aliases
   stage: Stage,
   next_trip: Size,
 }
@@ -204,7 +207,8 @@ pub fn Join.begin(take survey: Survey, request: Request) -> Join fails Collapse 
     }
   }
 
-  Join { survey, planned, stage: :publishing, next_trip: 0 }
+  history = survey.history.map(saved => saved.moving(survey.trips, request))
+  Join { survey, planned, history, stage: :publishing, next_trip: 0 }
 }
 
 // Returns the next write, and counts it as made. Returns none once the join is finished.
@@ -231,8 +235,9 @@ pub fn Join.next_write(edit self) -> Write? {
   if @stage == :finished { return none }
   if @stage == :publishing {
     @stage = :rewriting
-    if @survey.aliases != @planned {
+    if @survey.aliases != @planned or is_behind(@survey.history, @history) {
       @survey.aliases = @planned
+      @survey.history = @history
       return :publish(@planned)
     }
   }

@@ -1,5 +1,6 @@
 // Decides from the archive's documents what's left to do, and turns each write into a document.
 import ./aliases { Aliases }
+import ./history { History }
 import ./join { Clash, Collapse, Join, Survey, Write }
 import ./layout
 import ./notes { Name }
@@ -373,7 +374,8 @@ pub fn make(documents: Documents, request: Request) -> Plan {
   record = read_record(documents, request) else {
     check_not_folded_away(documents, request.into)
     check_names(trips, request)
-    return :to_do(begin(Survey { trips, aliases: Aliases.empty(request.into) }, request))
+    history = History(trips, request)
+    return :to_do(begin(Survey { trips, aliases: Aliases.empty(request.into), history }, request))
   }
 
   if record.is_finished() {
@@ -385,7 +387,7 @@ pub fn make(documents: Documents, request: Request) -> Plan {
     reason: "{record_name(request.from)} is damaged: its aliases don't agree with its matches",
   }
 
-  :to_do(begin(Survey { trips, aliases }, request))
+  :to_do(begin(Survey { trips, aliases, history: record.checked_history() }, request))
 }
 
 // The join's rules are proved of notes that have been read, so the bytes have to read back as
@@ -397,7 +399,7 @@ fn trip_document(trip: Trip) -> Document {
   Document { name: trip.document, content }
 }
 
-pub fn document_for(write: Write, request: Request) -> Document {
+pub fn document_for(write: Write, request: Request, history: History?) -> Document {
   claim if write is :rewrite(trip) {
     result.name == trip.document and result.content == trip.notes.written()
   }
@@ -421,13 +423,13 @@ pub fn document_for(write: Write, request: Request) -> Document {
   // It has a checksum, and a later run won't take it for a record that's been edited.
   claim if write is :publish(_) | :retire(_) {
     saved = Record.read(result.content)
-    saved.checksum is not none and not saved.is_edited()
+    saved.checksum is not none and not saved.is_edited() and saved.history == history
   }
 
   record = match write {
     :rewrite(trip) => return trip_document(trip)
-    :publish(aliases) => Record.under_way(request, aliases)
-    :retire(aliases) => Record.finished(request, aliases)
+    :publish(aliases) => Record.under_way(request, aliases, history)
+    :retire(aliases) => Record.finished(request, aliases, history)
   }
 
   Document { name: record_name(request.from), content: record.written() }
@@ -435,17 +437,22 @@ pub fn document_for(write: Write, request: Request) -> Document {
 
 // If a later run makes a plan, that starts from the aliases that were saved, whatever else has
 // changed in the archive.
-pub proof fn saved_aliases_are_resumed(aliases: Aliases, request: Request, documents: Documents) {
+pub proof fn saved_aliases_are_resumed(
+  aliases: Aliases,
+  request: Request,
+  history: History?,
+  documents: Documents,
+) {
   require not aliases.names.is_empty()
 
-  claim if document_for(:publish(aliases), request) returns saved
+  claim if document_for(:publish(aliases), request, history) returns saved
       and documents.get(saved.name) == saved.content
       and Record.read(saved.content) returns _
       and make(documents, request) returns plan {
     plan is :to_do(join) and join.survey.aliases.names == aliases.names
   }
 
-  if document_for(:publish(aliases), request) returns saved
+  if document_for(:publish(aliases), request, history) returns saved
       and documents.get(saved.name) == saved.content
       and Record.read(saved.content) returns record
       and make(documents, request) returns plan {

@@ -15,14 +15,18 @@ fn adding(take documents: Documents, name: Str, text: Str) -> Documents {
 // The documents after `count` writes of the join that matches A3=A1.
 fn after_writes(count: Int) -> Documents {
   var documents = two_caves()
-  request = request_for("A3=A1")
-  for _ in 0..count {
-    :to_do(planned) = make(documents, request) else panic("there's a write left")
-    var join = planned
-    document = document_for(join.next_write() else panic("there's a write left"), request)
-    documents[document.name] = document.content
-  }
+  for _ in 0..count { documents = after_next_write(documents) }
 
+  documents
+}
+
+fn after_next_write(take documents: Documents) -> Documents {
+  request = request_for("A3=A1")
+  :to_do(planned) = make(documents, request) else panic("there's a write left")
+  var join = planned
+  write = join.next_write() else panic("there's a write left")
+  document = document_for(write, request, join.history)
+  documents[document.name] = document.content
   documents
 }
 
@@ -153,14 +157,39 @@ test "a trip that turns up under the old cave's name after the join isn't guesse
 test "a record may gain aliases or finish between two reads, but can't go missing" {
   request = request_for("A3=A1")
   grown = adding(after_writes(1), "new.trip", "*cave badger\nA3 A4 1 0\n")
-  :to_do(planned) = make(grown, request) else panic("there's a write left")
-  var join = planned
-  document = document_for(join.next_write() else panic("there's a write left"), request)
-  republished = adding(grown, document.name, document.content.utf8_lossy())
+  republished = after_next_write(grown)
 
   expect check_aliases_kept(two_caves(), after_writes(1), request) succeeds
   expect check_aliases_kept(after_writes(1), republished, request) succeeds
   expect check_aliases_kept(after_writes(1), after_writes(3), request) succeeds
   expect check_aliases_kept(republished, after_writes(1), request) fails LostAliases { .. }
   expect check_aliases_kept(after_writes(1), two_caves(), request) fails LostAliases { .. }
+}
+
+fn history_in(documents: Documents) -> History? { Record.read(documents["badger.join"]).history }
+
+test "the record says which trips the join moves, and which were there before" {
+  documents = after_writes(each(1..=3))
+  expect history_in(documents)?.moved == ["b.trip"]
+    and history_in(documents)?.existing == ["o.trip"]
+}
+
+test "a trip that's added midway is listed before it's moved, even if it needs no new alias" {
+  var documents = adding(after_writes(2), "empty.trip", "*cave badger\n")
+  documents = after_next_write(adding(documents, "later.trip", "*cave otter\n"))
+  expect documents["empty.trip"] == "*cave badger\n".bytes
+  expect history_in(documents)?.moved == ["b.trip", "empty.trip"]
+  expect history_in(documents)?.existing == ["o.trip"]
+}
+
+test "a trip that leaves the cave before it's moved isn't listed in the end" {
+  documents = after_next_write(adding(after_writes(1), "b.trip", "*cave mole\n"))
+  expect Record.read(documents["badger.join"]).is_finished()
+  expect history_in(documents)?.moved == []
+}
+
+test "a join that was begun without a checksum gains no history" {
+  documents = after_writes(2)
+  unchecked = adding(documents, "badger.join", without_checksum(documents["badger.join"]))
+  expect history_in(after_next_write(unchecked)) is none
 }

@@ -4,6 +4,7 @@ import codec
 import json { Json }
 import sha256
 import ./aliases { Aliases, equal_aliases_extend_alike }
+import ./history { History }
 import ./notes { Name }
 import ./request { Match, Request, Station }
 
@@ -16,7 +17,8 @@ pub data Record {
   matches: List<Match>,
   aliases: List<NameChange>,
   renamed: List<NameChange>,
-  checksum: Text? = none,  // The first release saved none.
+  history: History? = none,  // Releases that had no undo saved none.
+  checksum: Text? = none,    // The first release saved none.
 }
 
 pub Record is Json { is_saved = true }
@@ -46,32 +48,56 @@ pub spec fn Record.is_of(self, request: Request) -> Bool {
 
 // It covers what the record says, and not its layout or the order of its lists. Records that have
 // been saved depend on every byte of this.
-fn checksum_of(request: Request, aliases: [NameChange], renamed: [NameChange]) -> Text {
+fn checksum_of(
+  request: Request,
+  aliases: [NameChange],
+  renamed: [NameChange],
+  history: History?,
+) -> Text {
   var lines: List<Text> = ["join {request.from} {request.into}"]
   lines += request.matches.map(pair => "match {pair}")
   lines += aliases.map(change => "alias {change.cave} {change.name} {change.new_name}")
   lines += renamed.map(change => "renamed {change.cave} {change.name} {change.new_name}")
+  if history is some(known) { lines += history_lines(known) }
   lines.sort()
   codec.hex(sha256.sha256(lines.join("\n")))
 }
 
-fn Record.new(request: Request, aliases: [NameChange], renamed: [NameChange]) -> Record {
+// A document's name may have a line break in it, so it's quoted.
+fn history_lines(history: History) -> List<Text> {
+  var lines = history.moved.map(document => "moved {json.quote(document)}")
+  lines += history.existing.map(document => "existing {json.quote(document)}")
+  lines
+}
+
+fn Record.new(
+  request: Request,
+  aliases: [NameChange],
+  renamed: [NameChange],
+  history: History?,
+) -> Record {
   Request { from, into, matches } = request
-  Record { from, into, matches, aliases, renamed, checksum: checksum_of(request, aliases, renamed) }
+  checksum = checksum_of(request, aliases, renamed, history)
+  Record { from, into, matches, aliases, renamed, history, checksum }
 }
 
-pub fn Record.under_way(request: Request, aliases: Aliases) -> Record {
-  Record(request, aliases: name_changes(aliases), renamed: [])
+pub fn Record.under_way(request: Request, aliases: Aliases, history: History? = none) -> Record {
+  Record(request, aliases: name_changes(aliases), renamed: [], history: history)
 }
 
-pub fn Record.finished(request: Request, aliases: Aliases) -> Record {
-  Record(request, aliases: [], renamed: name_changes(aliases))
+pub fn Record.finished(request: Request, aliases: Aliases, history: History? = none) -> Record {
+  Record(request, aliases: [], renamed: name_changes(aliases), history: history)
 }
 
 // The trips can't show this, since a name that has been edited may look like any other station's.
 pub fn Record.is_edited(self) -> Bool {
   request = Request { from: @from, into: @into, matches: @matches }
-  @checksum is some(saved) and saved != checksum_of(request, @aliases, @renamed)
+  @checksum is some(saved) and saved != checksum_of(request, @aliases, @renamed, @history)
+}
+
+// Aliases can be checked against the matches, but only the checksum vouches for the history.
+pub fn Record.checked_history(self) -> History? {
+  if @checksum is none { none } else { @history }
 }
 
 pub fn Record.is_finished(self) -> Bool { @aliases.is_empty() }

@@ -63,3 +63,21 @@ test "a record that has lost a match's alias is refused" {
   _ = record.aliases.remove(0)
   expect record.checked_aliases() is none
 }
+
+fn sample_history() -> History {
+  History { moved: ["b1.trip", "b2.trip"], existing: ["o.trip"] }
+}
+
+test "the checksum covers the history, but not its order" {
+  record = Record.finished(request_for("B1=A1"), sample_aliases(), sample_history())
+  reordered = History { ..sample_history(), moved: ["b2.trip", "b1.trip"] }
+  expect not Record { ..record, history: reordered }.is_edited()
+
+  history: History? = each(
+    none,
+    History { ..sample_history(), moved: ["b1.trip"] },
+    History { ..sample_history(), moved: ["b1.trip\nmoved b2.trip"] },
+    History { ..sample_history(), moved: ["b1.trip", "o.trip"], existing: ["b2.trip"] },
+  )
+  expect Record { ..record, history }.is_edited()
+}

@@ -91,7 +91,7 @@ fn Session.attempt(edit self) -> Outcome {
   }
 
   // Every record that's published is one that a later run accepts (see record.is_accepted).
-  claim before plan.document_for(write, request) {
+  claim before plan.document_for(write, request, _) {
     request == old @request
       and request.is_valid()
       and if write is :publish(aliases) and Aliases.of_matches(request) returns matched {
@@ -101,7 +101,7 @@ fn Session.attempt(edit self) -> Outcome {
 
   // Each document that's sent is the one for the join's latest write.
   claim before Archive.write(_, _, document) { last plan.document_for returned document }
-  claim before plan.document_for(write, _) {
+  claim before plan.document_for(write, _, _) {
     last Join.next_write returned some(next) and next == write
   }
 
@@ -127,7 +127,7 @@ fn Session.attempt(edit self) -> Outcome {
   }
 
   while not @is_dry_run and join.next_write() is some(write) {
-    document = plan.document_for(write, @request)
+    document = plan.document_for(write, @request, join.history)
     @has_sent_write = true
     revision = @archive.write(revision, document) catch e {
       @unconfirmed = document

@@ -35,6 +35,10 @@ pub fn stations_in(trips: [Trip]) -> List<Station> {
   stations
 }
 
+pub fn documents_where(trips: [Trip], is_wanted: fn(Trip) -> Bool) -> List<Text> {
+  trips.filter_map(trip => if is_wanted(trip) { copy trip.document } else { none })
+}
+
 pub fn total_length(trips: [Trip]) -> Length {
   var total = Length.zero()
   for trip in trips {

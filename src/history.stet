@@ -1,0 +1,29 @@
+// What a join's record says about the trips. Once they're in one cave, their notes can't show which
+// came from where, and an undo has to know.
+import ./request { Request }
+import ./trips { Trip, documents_where }
+
+// The lists hold the names of documents.
+pub data History {
+  moved: List<Text>,     // Each is listed before the join rewrites it.
+  existing: List<Text>,  // the trips that the joined cave had when the join began
+}
+
+pub fn History.new(trips: [Trip], request: Request) -> History {
+  History { moved: [], existing: documents_where(trips, trip => trip.notes.cave == request.into) }
+}
+
+// Adds the trips that are still to be moved. One that has left both caves is forgotten, since its
+// name may be used again.
+pub fn History.moving(self, trips: [Trip], request: Request) -> History {
+  listed = Set.of(@moved)
+  moved =
+    documents_where(trips, trip => { trip.notes.cave == request.from or listed.has(trip.document) })
+
+  History { ..self, moved }
+}
+
+// Whether the record has to be saved again before the trips that are planned can be moved.
+pub fn is_behind(saved: History?, planned: History?) -> Bool {
+  saved is some(was) and planned is some(now) and not Set.of(was.moved).has_all(Set.of(now.moved))
+}
