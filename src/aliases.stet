@@ -22,6 +22,13 @@ pub fn Aliases.of(cave: Name, take names: Map<Station, Name>) -> Aliases? {
   Aliases { cave, names }
 }
 
+// Gives a station of another cave this name in the joined one.
+pub fn Aliases.add(edit self, station: Station, name: Name) {
+  require station.cave != @cave and not @names.has(Station { cave: @cave, name })
+
+  @names[station] = name
+}
+
 pub fn Aliases.resolve(self, station: Station) -> Station {
   name = @names.get(station) else return station
   Station { cave: @cave, name }
@@ -33,7 +40,7 @@ spec fn begins_with_cave(station: Station) -> Bool {
   (station.cave.bytes + "_".bytes).is_prefix_of(station.name.bytes)
 }
 
-fn has_prefix(station: Station) -> Bool {
+pub fn has_prefix(station: Station) -> Bool {
   claim result == begins_with_cave(station)
 
   station.name.bytes.starts_with("{station.cave}_")

@@ -1,0 +1,84 @@
+// A join's aliases, read backward: what each station of the joined cave is called in the old one.
+import ./aliases { Aliases, has_prefix }
+import ./notes { Leg, Name, Notes }
+import ./request { Station }
+import ./trips { Trip, differ_only_in_names }
+
+pub type Reversal {
+  pub readonly from: Name,
+  pub readonly aliases: Aliases,
+  pub readonly old_names: Map<Name, Name>,
+}
+  claim @from != @aliases.cave
+  claim every station, name in @aliases.names {
+    station.cave == @from and @old_names.get(name) == station.name
+  }
+  claim every name, old_name in @old_names {
+    @aliases.names.get(Station { cave: @from, name: old_name }) == name
+  }
+
+// Returns none if the aliases have merged two stations of one cave.
+pub fn Reversal.of(from: Name, aliases: Aliases) -> Reversal? {
+  require from != aliases.cave
+  claim if result is some(reversal) {
+    reversal.from == from and identical(reversal.aliases, aliases)
+  }
+
+  var old_names = Map<Name, Name>()
+  for station, name in aliases.names {
+    if station.cave != from or old_names.has(name) { return none }
+    old_names[name] = station.name
+  }
+
+  Reversal { from, aliases, old_names }
+}
+
+// A station that's new since the join keeps its name. It needs an alias all the same, while some of
+// its trips are in each cave.
+pub fn Reversal.keep(edit self, name: Name) {
+  require not @old_names.has(name) and not @aliases.names.has(Station { cave: @from, name })
+
+  @aliases.add(Station { cave: @from, name }, name)
+  @old_names[name] = name
+}
+
+pub fn Reversal.meaning(self, written: Station) -> Station {
+  claim result == @aliases.meaning(written)
+
+  if not @aliases.names.has(written) and @old_names.has(written.name) and has_prefix(written) {
+    return Station { cave: @aliases.cave, name: written.name }
+  }
+
+  @aliases.resolve(written)
+}
+
+// The name that this station has once its trip has gone back.
+pub fn Reversal.old_name(self, written: Station) -> Name {
+  meant = @meaning(written)
+  if meant.cave == @from { meant.name } else { @old_names.get(meant.name) else meant.name }
+}
+
+// Whether the trip is in the old cave, and would mean the same without the aliases.
+pub fn Reversal.has_restored(self, trip: Trip) -> Bool {
+  trip.notes.cave == @from and trip.notes.legs.all(leg => {
+    @old_name(trip.station(leg.from)) == leg.from and @old_name(trip.station(leg.to)) == leg.to
+  })
+}
+
+// Moves the trip to the old cave, and writes each station's name as it's known there.
+pub fn Reversal.restore(self, trip: Trip) -> Trip {
+  claim differ_only_in_names(trip, result)
+  claim result.notes.cave == @from
+  claim every at, leg in trip.notes.legs {
+    result.notes.legs[at].from == @old_name(trip.station(leg.from))
+      and result.notes.legs[at].to == @old_name(trip.station(leg.to))
+  }
+
+  legs = trip.notes.legs.map(leg => Leg {
+    ..leg,
+    from: @old_name(trip.station(leg.from)),
+    to: @old_name(trip.station(leg.to)),
+  })
+
+  Trip { document: trip.document, notes: Notes { ..trip.notes, cave: @from, legs } }
+}
