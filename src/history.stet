@@ -5,8 +5,10 @@ import ./trips { Trip, documents_where }
 
 // The lists hold the names of documents.
 pub data History {
-  moved: List<Text>,     // Each is listed before the join rewrites it.
-  existing: List<Text>,  // the trips that the joined cave had when the join began
+  moved: List<Text>,       // Each is listed before the join rewrites it.
+  existing: List<Text>,    // the trips that the joined cave had when the join began
+  is_undo: Bool = false,   // whether the join's undo has begun
+  later: List<Text> = [],  // the trips that the undo takes back, though the join didn't move them
 }
 
 pub fn History.new(trips: [Trip], request: Request) -> History {

@@ -83,7 +83,7 @@ fn Survey.rewrite(edit self, at: Size) -> Trip {
   trip
 }
 
-type Stage = publishing | rewriting | finished
+pub type Stage = publishing | rewriting | finished
 
 // `survey` is what the archive holds once the writes so far have been made. The trips before
 // `next_trip` need no more writes.

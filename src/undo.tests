@@ -1,0 +1,88 @@
+import ./helpers { badger, request_for, trip }
+
+// Plans the undo of A4=A2, with one more trip in the archive for each of these notes.
+fn undo_with(later: [Str]) -> Undo {
+  request = request_for("A4=A2")
+  var aliases = Aliases.of_matches(request)
+  aliases.name_all([badger("A1"), badger("A3")])
+  var trips: List<Trip> = [
+    trip("b", "*cave otter\nbadger_A1 badger_A3 1 0\nbadger_A3 A2 2 0"),
+    trip("o", "*cave otter\nA1 A2 3 0\nA2 O3 4 0"),
+  ]
+  for at, notes in later { trips.push(trip("n{at}", notes)) }
+
+  names = Reversal.of("badger", aliases) else panic("nothing is merged")
+  history = History { moved: ["b"], existing: ["o"] }
+  Undo.begin(Survey { trips, aliases }, names, history, Set.of(history.existing), request)
+}
+
+fn Undo.remaining_writes(edit self) -> List<Text> {
+  var writes = List<Text>()
+  while @next_write() is some(write) {
+    writes.push(match write {
+      :publish(aliases) => "publish {aliases.names.size}"
+      :rewrite(trip) => trip.notes.written().utf8_lossy()
+      :retire(aliases) => "retire {aliases.names.size}"
+    })
+  }
+
+  writes
+}
+
+fn writes_with(later: [Str]) -> List<Text> {
+  var undo = undo_with(later)
+  undo.remaining_writes()
+}
+
+const restored = "*cave badger\nA1 A3 1 0\nA3 A4 2 0"
+
+test "an undo publishes aliases, rewrites the trips that go back, and retires the aliases" {
+  expect writes_with([]) == ["publish 3", restored, "retire 3"]
+}
+
+test "a later trip goes back if it's tied to the old cave, other than at a match" {
+  later: [Str] = [
+    "*cave otter\nX1 A2 1 0",
+    "*cave otter\nbadger_A1 X1 1 0",
+    "*cave otter\nA2 Y1 1 0",
+  ]
+  expect writes_with(later)
+    == ["publish 4", restored, "*cave badger\nX1 A4 1 0", "*cave badger\nA1 X1 1 0", "retire 4"]
+  expect undo_with(later).history.later == ["n0", "n1"]
+}
+
+test "a trip of the old cave is only rewritten if it uses a new name" {
+  later: [Str] = ["*cave badger\nA1 O3 1 0", "*cave badger\nbadger_A1 A7 1 0"]
+  expect writes_with(later) == ["publish 3", restored, "*cave badger\nA1 A7 1 0", "retire 3"]
+  expect undo_with(later).history.later.is_empty()
+}
+
+test "an undo that stops after any write goes on from there" {
+  later: [Str] = ["*cave otter\nbadger_A1 X1 1 0", "*cave otter\nX1 X2 1 0"]
+  count = each(1..5)
+  var undo = undo_with(later)
+  for _ in 0..count { _ = undo.next_write() }
+  var resumed = Undo.begin(undo.survey, undo.planned, undo.history, Set(), request_for("A4=A2"))
+  expect resumed.remaining_writes() == writes_with(later)[count..]
+  expect resumed.history.later == ["n0", "n1"]
+}
+
+test "a trip that has to stay is reported with the trip that would really pull it back" {
+  expect undo_with(["*cave otter\nO3 Y1 1 0", "*cave otter\nbadger_A1 O3 1 0"]) fails Pulled {
+    document: "o",
+    station: "O3",
+    by: some("n1"),
+  }
+}
+
+test "a new station can't take the name of an old one, whether or not that has an alias" {
+  name = each("A3", "A4", "A7")
+  expect undo_with([
+    "*cave otter\nbadger_A1 {name} 1 0",
+    "*cave badger\nA1 A7 1 0",
+  ]) fails NameNeeded { document: "n0", .. }
+}
+
+test "a measurement from a station's old name to its new one is refused" {
+  expect undo_with(["*cave badger\nA1 badger_A1 1 0"]) fails Collapse { document: "n0", .. }
+}
