@@ -62,10 +62,10 @@ fn record_of(documents: Documents, cave: Name) -> Record? {
   Record.read(try documents.get(record_name(cave))) catch _ { none }
 }
 
-// The record of this cave's join into another, if that has begun.
+// The record of this cave's join into another, if that has begun and hasn't been undone.
 fn join_of(documents: Documents, cave: Name) -> Record? {
   record = try record_of(documents, cave)
-  if record.from == cave { record } else { none }
+  if record.from == cave and not record.is_undone() { record } else { none }
 }
 
 // The cave that this one has been folded into, if any.
@@ -87,7 +87,7 @@ pub fn home_of(documents: Documents, cave: Name) -> Name? {
 // Only the aliases tie the trips that have been rewritten to those that haven't. A later run can't
 // always tell that one has been lost, but this one can, and still has the record.
 pub fn check_aliases_kept(before: Documents, after: Documents, request: Request) {
-  earlier = record_of(before, request.from) else return
+  earlier = join_of(before, request.from) else return
   if record_of(after, request.from) is some(later) and later.carries_on(earlier) { return }
   fail LostAliases { name: record_name(request.from), record: earlier }
 }
@@ -201,12 +201,13 @@ pub fn trips_of(documents: Documents, cave: Name) -> List<Trip> {
   trips
 }
 
-// Explains why another record's aliases stop this join. No run could finish one that's misnamed.
+// Explains why a record's aliases stop this run. No run could finish one that's misnamed.
 fn in_the_way(name: Str, record: Record) -> Refusal {
   home = record_name(record.from)
   if name == home {
+    work = if record.is_undo() { "an undo" } else { "a join" }
     return Refusal {
-      reason: "{name} shows a join that has to be finished first: {record.command()}",
+      reason: "{name} shows {work} that has to be finished first: {record.command()}",
     }
   }
 
@@ -225,13 +226,18 @@ fn is_next_join(documents: Documents, name: Str, request: Request) -> Bool {
     and own.is_finished()
 }
 
-// Returns this join's record, if it has begun. No other join may be renaming either cave, except
-// the next one.
+// Returns this join's record, if it has begun and hasn't been undone. No other join or undo may be
+// renaming either cave, except the next one.
 fn read_record(documents: Documents, request: Request) -> Record? {
   spec content = documents.get(record_name(request.from))
   claim if succeeds and content is none { result is none }
   claim if succeeds and content is some(saved) {
-    result is some(record) and record == Record.read(saved) and record.request() == request
+    record = Record.read(saved)
+    if record.is_undone() {
+      result is none
+    } else {
+      result == record and record.request() == request
+    }
   }
 
   claim if succeeds and result is some(record) { not record.is_edited() }
@@ -244,8 +250,11 @@ fn read_record(documents: Documents, request: Request) -> Record? {
         and Record.read(documents[own_name]) == record
         and record.request() == request
         and not record.is_edited()
+        and not record.is_undone()
     } else {
-      not documents.has(own_name) or _rest.has(own_name)
+      not documents.has(own_name)
+        or _rest.has(own_name)
+        or Record.read(documents[own_name]).is_undone()
     }
 
     if not is_record(name) { continue }
@@ -257,6 +266,7 @@ fn read_record(documents: Documents, request: Request) -> Record? {
       fail Refusal { reason: "{name} has been edited since it was saved. Put it back as it was" }
     }
 
+    if record.is_undone() { continue }
     if name == own_name {
       if record.request() != request {
         command = record.command()
@@ -349,15 +359,18 @@ pub fn make(documents: Documents, request: Request) -> Plan {
   claim if succeeds { are_read_from(result.trips(), documents, request) }
   claim if succeeds { leave_none_out(result.trips(), documents, request) }
 
-  // It starts from just the aliases that the record lists, and from none if there's no record.
+  // It starts from just the aliases that the record lists, and from none if there's no record, or
+  // its join has been undone.
   spec content = documents.get(record_name(request.from))
-  claim if succeeds and content is none {
+  claim if succeeds
+      and (content is none or (content is some(saved) and Record.read(saved).is_undone())) {
     result is :to_do(join) and join.survey.aliases.names.is_empty()
   }
 
-  claim if succeeds and content is some(saved) {
+  // No join is carried on or reported as made once its undo has begun.
+  claim if succeeds and content is some(saved) and not Record.read(saved).is_undone() {
     record = Record.read(saved)
-    match result {
+    not record.is_undo() and match result {
       :to_do(join) => not record.is_finished() and lists(record.aliases, join.survey.aliases)
       :done(finished, _) => record.is_finished() and finished == record
     }
@@ -378,6 +391,7 @@ pub fn make(documents: Documents, request: Request) -> Plan {
     return :to_do(begin(Survey { trips, aliases: Aliases.empty(request.into), history }, request))
   }
 
+  if record.is_undo() { fail in_the_way(record_name(request.from), record) }
   if record.is_finished() {
     check_no_late_trips(trips, request)
     return :done(record, trips)

@@ -193,3 +193,37 @@ test "a join that was begun without a checksum gains no history" {
   unchecked = adding(documents, "badger.join", without_checksum(documents["badger.join"]))
   expect history_in(after_next_write(unchecked)) is none
 }
+
+// The record of a cave's join into another, once an undo of it has begun.
+fn with_undo(from: Str, into: Str, is_finished: Bool) -> Documents {
+  request = Request(helpers.name(from), helpers.name(into), request_for("A3=A1").matches)
+  aliases = Aliases.of_matches(request)
+  history = History { moved: [], existing: [], is_undo: true }
+  write: Write = if is_finished { :retire(aliases) } else { :publish(aliases) }
+  document = document_for(write, request, history)
+  adding(two_caves(), document.name, document.content.utf8_lossy())
+}
+
+test "neither cave of an undo can be in a join until it's finished, and then both can" {
+  (from, into) = each(
+    ("badger", "otter"),
+    ("otter", "badger"),
+    ("mole", "otter"),
+    ("mole", "badger"),
+    ("otter", "mole"),
+  )
+  expect refusal(with_undo(from, into, is_finished: false))
+    == "{from}.join shows an undo that has to be finished first: --undo {from} {into} A3=A1"
+  expect make(with_undo(from, into, is_finished: true), request_for(each("A3=A1", "A1=A2")))
+    is :to_do(_)
+}
+
+test "a record can't be passed off as undone, with its checksum or without" {
+  var record = Record.read(after_writes(3)["badger.join"])
+  if edit record.history is some(history) { history.is_undo = true }
+  if each(false, true) { record.checksum = none }
+  documents = adding(after_writes(3), "badger.join", record.written().utf8_lossy())
+  expect refusal(documents)
+    == "badger.join has been edited since it was saved. Put it back as it was"
+  expect successor(documents, "badger") == "otter"
+}

@@ -11,6 +11,7 @@ import ./request { Match, Request, Station }
 pub data NameChange { cave: Name, name: Name, new_name: Name }
 
 // `aliases` are in force. When the join finishes they move to `renamed`, which is only history.
+// An undo goes through the same two states, and its `history` says that it's an undo.
 pub data Record {
   from: Name,
   into: Name,
@@ -67,6 +68,8 @@ fn checksum_of(
 fn history_lines(history: History) -> List<Text> {
   var lines = history.moved.map(document => "moved {json.quote(document)}")
   lines += history.existing.map(document => "existing {json.quote(document)}")
+  lines += history.later.map(document => "later {json.quote(document)}")
+  if history.is_undo { lines.push("undo") }
   lines
 }
 
@@ -92,7 +95,8 @@ pub fn Record.finished(request: Request, aliases: Aliases, history: History? = n
 // The trips can't show this, since a name that has been edited may look like any other station's.
 pub fn Record.is_edited(self) -> Bool {
   request = Request { from: @from, into: @into, matches: @matches }
-  @checksum is some(saved) and saved != checksum_of(request, @aliases, @renamed, @history)
+  saved = @checksum else return @is_undo()  // No release saves an undo without one.
+  saved != checksum_of(request, @aliases, @renamed, @history)
 }
 
 // Aliases can be checked against the matches, but only the checksum vouches for the history.
@@ -101,6 +105,11 @@ pub fn Record.checked_history(self) -> History? {
 }
 
 pub fn Record.is_finished(self) -> Bool { @aliases.is_empty() }
+
+pub fn Record.is_undo(self) -> Bool { @history is some(history) and history.is_undo }
+
+// The archive can't remove a document, so the record stays until the cave is joined again.
+pub fn Record.is_undone(self) -> Bool { @is_undo() and @is_finished() and not @is_edited() }
 
 // The join's name changes, whether or not it has finished.
 pub fn Record.changes(self) -> [NameChange] {
@@ -116,8 +125,11 @@ pub fn Record.carries_on(self, earlier: Record) -> Bool {
 
 pub fn Record.request(self) -> Request { Request(@from, @into, @matches) }
 
-// The arguments that carry this join on.
-pub fn Record.command(self) -> Text { "{@from} {@into} {@matches.map(pair => "{pair}").join(" ")}" }
+// The arguments that carry this join on, or its undo.
+pub fn Record.command(self) -> Text {
+  option = if @is_undo() { "--undo " } else { "" }
+  "{option}{@from} {@into} {@matches.map(pair => "{pair}").join(" ")}"
+}
 
 // Whether these bytes are JSON that stands for this record.
 pub spec fn Record.is_in(self, content: [u8]) -> Bool {

@@ -75,6 +75,8 @@ test "the checksum covers the history, but not its order" {
 
   history: History? = each(
     none,
+    History { ..sample_history(), is_undo: true },
+    History { ..sample_history(), later: ["n.trip"] },
     History { ..sample_history(), moved: ["b1.trip"] },
     History { ..sample_history(), moved: ["b1.trip\nmoved b2.trip"] },
     History { ..sample_history(), moved: ["b1.trip", "o.trip"], existing: ["b2.trip"] },
