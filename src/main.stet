@@ -1,16 +1,15 @@
-// cavejoin FROM INTO MATCH...
+// cavejoin [--undo] [--dry-run] FROM INTO MATCH...
 //
-// Folds one cave's survey into another on the archive at ARCHIVE_URL.
+// Folds one cave's survey into another on the archive at ARCHIVE_URL, or takes it back out.
 import cli
 import io
 import system
 import web
 import ./archive { Archive, Trouble }
-import ./join as stages
 import ./notes { Name }
-import ./plan { LostAliases, Refusal }
+import ./plan { LostAliases, Plan, Refusal }
 import ./report
-import ./request { Match, Request }
+import ./request { Action, Match, Request }
 import ./session { Session }
 
 // Nothing reaches the archive except by the calls that a session's claims describe.
@@ -21,10 +20,12 @@ claim never uses Archive.write except [Session.attempt]
 // Other ways of printing end the program at a closed pipe, before it can say how the join stands.
 claim never uses Stdout except [io.write_stdout, cli.read, cli.report]
 
-// Every plan is for just the caves and the matches on the command line.
-claim before plan.make(_, request) {
+// Every plan is for just the caves and the matches on the command line, and only undoes the join
+// if that says to.
+claim before plan.make_for(_, request, action) {
   any cli.read<Options>(_, _, _, _, _) returned options {
-    request.from == options.from
+    (action == :undo) == options.undo
+      and request.from == options.from
       and request.into == options.into
       and every pair: Match { request.matches.has(pair) == options.matches.has(pair) }
   }
@@ -41,6 +42,7 @@ data Options {
   from: Name,
   into: Name,
   matches: List<Match>,
+  undo: Bool,     // take back the join that has these caves and matches
   dry_run: Bool,  // print the report, but change nothing
 }
   where from != into, "FROM and INTO have to be different caves",
@@ -69,17 +71,20 @@ fn print_collisions(work: Session) {
 fn give_up(work: Session, failure: Failure, reason: Str) -> u8 {
   exit_code = complain(failure, reason)
   if not work.has_sent_write { return io.report(exit_code, "This run changed nothing.") }
-  io.report(
-    exit_code,
-    "The join may be partly done, but no passage has come apart. Run it again to finish it.",
-  )
+  match work.action {
+    :join => io.report(
+      exit_code,
+      "The join may be partly done, but no passage has come apart. Run it again to finish it.",
+    )
+    :undo => io.report(exit_code, "The undo may be partly done. Run it again to finish it.")
+  }
 }
 
 // This run may have the only copy of the record.
-fn ask_to_restore(lost: LostAliases) -> u8 {
+fn ask_to_restore(lost: LostAliases, action: Action) -> u8 {
   exit_code = complain(
     :refused,
-    "{lost.name} was removed or spoiled during the join, so passages may have come apart. "
+    "{lost.name} was removed or spoiled during the {action.name}, so passages may have come apart. "
       + "Don't run the command again until you've put it back as it was:",
   )
   io.print_error(lost.record.written().utf8_lossy().trim_end())
@@ -87,27 +92,27 @@ fn ask_to_restore(lost: LostAliases) -> u8 {
 }
 
 fn main() -> u8 {
-  // A join only exits with 0 once its plan has no write left.
+  // A join or an undo only exits with 0 once its plan has no write left.
   claim result != 0
     or not (any cli.read<Options>(_, _, _, _, _) returned options { not options.dry_run })
-    or last stages.Join.next_write returned none
-    or last plan.make returned :done(_, _)
+    or last Plan.next_write returned none
 
   options = cli.read<Options>("cavejoin") catch e { return cli.report(e) }
   request = Request(options.from, options.into, options.matches)
   server = archive.from_settings() catch e { return complain(:bad_setting, "{e}") }
 
-  var work = Session(server, request, is_dry_run: options.dry_run)
+  action: Action = if options.undo { :undo } else { :join }
+  var work = Session(server, request, action, is_dry_run: options.dry_run)
   outcome = work.run() catch e {
     print_collisions(work)
     return match e {
-      LostAliases(lost) => ask_to_restore(lost)
+      LostAliases(lost) => ask_to_restore(lost, action)
       Refusal(refusal) => give_up(work, :refused, refusal.reason)
       Trouble(:stop(reason) | :try_again(reason)) => give_up(work, :stopped, reason)
     }
   }
 
-  io.write_stdout(report.summary(outcome, request) + report.collisions(work.collisions)) catch e {
+  io.write_stdout(report.summary(outcome, request, work.collisions)) catch e {
     print_collisions(work)
     return complain(:stopped, "the report was lost, so run the command again to see it: {e}")
   }

@@ -1032,3 +1032,189 @@ test "a join that's stopped at any write ends as it would have, once it's run ag
     expect Set.of(Peers.writes).size == Peers.writes.size - 1
   })
 }
+
+// ## Undoing a join
+
+const b1 = "*cave badger\nA1 A2 10 0\nA2 A3 5 90\n"
+const b2 = "*cave badger\nA3 A4 7 45\n"
+const o1 = "*cave otter\nA1 A2 1 0\nA2 A3 2 0\n"
+
+fn with_three_trips(scene: fn()) {
+  for (name, notes) in [("b1.trip", b1), ("b2.trip", b2), ("o1.trip", o1)] {
+    Peers.save(name, notes)
+  }
+
+  Peers.declare(none)
+  with_archive(scene)
+}
+
+const wrong_join = "badger otter A4=A2"
+const undo = "--undo badger otter A4=A2"
+
+// Runs a command that has to succeed, and returns its report.
+fn report_of(arguments: Str) -> Text {
+  run = run_command(arguments)
+  expect run.stderr == "" and run.exit_code == 0
+  run.stdout
+}
+
+fn with_wrong_join(scene: fn()) {
+  with_three_trips(() => {
+    _ = report_of(wrong_join)
+    scene()
+  })
+}
+
+fn expect_as_they_were() {
+  expect Peers.documents["b1.trip"] == b1 and Peers.documents["b2.trip"] == b2
+  expect Peers.documents["o1.trip"] == o1
+  expect model.is_finished(Peers.documents)
+}
+
+const took_back = "Took badger back out of otter.\n"
+const already_taken_back = "badger was already taken back out of otter.\n"
+
+const names_back = """
+  Name changes:
+    otter A2 -> A4
+    otter badger_A1 -> A1
+    otter badger_A2 -> A2
+    otter badger_A3 -> A3
+
+  """
+
+const undo_summary = names_back + """
+  Later trips moved: none
+  Length of badger: 22 m (3 measurements in 2 trips)
+  Length of otter: 3 m (2 measurements in 1 trip)
+  Collisions: none
+
+  """
+
+test "a wrong match is corrected by undoing its join, and joining again" {
+  with_wrong_join(() => {
+    expect report_of("--dry-run {undo}")
+      == "Would take badger back out of otter. Nothing was changed.\n{undo_summary}"
+    expect Peers.writes.size == 4
+    expect report_of(undo) == took_back + undo_summary
+    expect_as_they_were()
+    expect report_of(undo) == already_taken_back
+    expect report_of("--dry-run {undo}") == already_taken_back
+    expect Peers.writes[4..] == ["badger.join", "b1.trip", "b2.trip", "badger.join"]
+
+    _ = report_of("badger otter A4=A3")
+    expect Peers.documents["b2.trip"] == "*cave otter\nbadger_A3 A3 7 45\n"
+    expect refusal_of(undo)
+      == "badger.join shows that this cave has a different join: badger otter A4=A3"
+  })
+}
+
+const n1 = "*cave otter\nbadger_A1 X1 3 0\n"
+const n2 = "*cave otter\nX1 X2 4.5 0\nX2 A2 6 0\n"
+
+test "later edits are kept, and later trips go back with the passages that they extend" {
+  with_wrong_join(() => {
+    Peers.save("b1.trip", Peers.documents["b1.trip"].replace(" 10 ", " 10.20 "))
+    Peers.save("n2.trip", n2)
+    Peers.save("n1.trip", n1)
+    Peers.save("n3.trip", "*cave otter\nA2 Y1 8 0\n")
+    if each(none, 1, 2, 3, 4, 5) is some(writes) { stop_after(writes, undo) }
+
+    expect report_of(undo) == took_back + names_back + """
+      Later trips moved: n1.trip, n2.trip
+      Length of badger: 35.70 m (6 measurements in 4 trips)
+      Length of otter: 11 m (3 measurements in 2 trips)
+      Collisions: none
+
+      """
+    expect Peers.documents["b1.trip"] == b1.replace(" 10 ", " 10.20 ")
+    expect Peers.documents["n1.trip"] == "*cave badger\nA1 X1 3 0\n"
+    expect Peers.documents["n2.trip"] == "*cave badger\nX1 X2 4.5 0\nX2 A4 6 0\n"
+    expect not Peers.writes.has("n3.trip")
+  })
+}
+
+const connected = "which goes back to badger. So more than the matches connect the caves"
+
+test "an undo is refused if more than the matches connect the caves, or a name is needed" {
+  with_wrong_join(() => {
+    Peers.save("n1.trip", "*cave otter\nbadger_A1 A1 3 0\n")
+    expect refusal_of(undo)
+      == "o1.trip was in otter when the join began, but it shares A1 with n1.trip, {connected}"
+
+    Peers.save("n1.trip", "*cave otter\nbadger_A1 A4 3 0\n")
+    expect refusal_of(undo)
+      == "A4 in n1.trip would go back to badger, whose own A4 needs that name. Rename the new "
+        + "station by hand"
+
+    Peers.remove("n1.trip")
+    Peers.remove("b1.trip")
+    Peers.save("o1.trip", "{o1}A3 badger_A1 1 0\n")
+    expect refusal_of(undo)
+      == "o1.trip was in otter when the join began, but it uses badger_A1, {connected}"
+  })
+}
+
+test "trips that read alike, or are empty, each go back to their own cave" {
+  with_three_trips(() => {
+    Peers.save("b3.trip", "*cave badger\nA1 A4 9 10\n")
+    Peers.save("b4.trip", "*cave badger")
+    Peers.save("o2.trip", "*cave otter\nA1 A3 9 10\n")
+    before = copy Peers.documents
+    _ = report_of("badger otter A1=A1 A4=A3")
+    expect Peers.documents["b3.trip"] == Peers.documents["o2.trip"]
+    expect report_of("--undo badger otter A4=A3 A1=A1").contains("\n  otter A1 -> A1\n")
+    expect before.all((name, notes) => Peers.documents[name] == notes)
+  })
+}
+
+test "an unfinished join is undone, with a new name that was written in the old cave" {
+  with_three_trips(() => {
+    stop_after(2, wrong_join)
+    Peers.save("b3.trip", "*cave badger\nbadger_A1 A7 3 0\n")
+    expect report_of(undo)
+      == took_back + undo_summary.replace("22 m (3 measurements in 2", "25 m (4 measurements in 3")
+    expect_as_they_were()
+    expect not Peers.writes.has("b2.trip")
+    expect Peers.documents["b3.trip"] == "*cave badger\nA1 A7 3 0\n"
+  })
+}
+
+test "there has to be a join to undo, whose stations were in one match each" {
+  with_three_trips(() => {
+    expect run_command("--undo badger otter").exit_code == 2
+    expect refusal_of(undo) == "badger has no join to undo"
+
+    (matches, station) = each(("A1=A2 A4=A2", "otter's A2"), ("A4=A1 A4=A3", "badger's A4"))
+    _ = report_of("badger otter {matches}")
+    expect refusal_of("--undo badger otter {matches}")
+      == "this join can't be undone: {station} is in two matches, so the notes no longer say which "
+        + "station was which"
+  })
+}
+
+test "a join that an earlier release began can't be undone, even once this one has finished it" {
+  with_twin_caves(() => {
+    begin_with_numbered_name()
+    for _ in 0..2 {
+      expect refusal_of("--undo {twin_join}")
+        == "this join can't be undone: an earlier release began it, and badger.join doesn't say "
+          + "which trips it moved"
+      _ = report_of(twin_join)
+    }
+  })
+}
+
+test "a document that would stop the join stops its undo" {
+  with_wrong_join(() => {
+    (name, text) = each(
+      ("b3.trip", "*cave badger\nA1 A7 3 0\n"),
+      ("b3.trip", "*cave Badger\n"),
+      ("n1.trip", "*cave otter\nA1\n"),
+      ("mole.join", ""),
+      ("badger.join", Peers.documents["badger.join"].replace("b1.trip", "o1.trip")),
+    )
+    Peers.save(name, text)
+    expect refusal_of(undo) == refusal_of(wrong_join) and refusal_of(undo).contains(name)
+  })
+}

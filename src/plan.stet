@@ -1,18 +1,21 @@
 // Decides from the archive's documents what's left to do, and turns each write into a document.
+part undo_plan
+
 import ./aliases { Aliases }
 import ./history { History }
 import ./join { Clash, Collapse, Join, Survey, Write }
 import ./layout
 import ./notes { Name }
 import ./record { Record, lists, one_list_has_one_meaning }
-import ./request { Request }
+import ./request { Action, Request, Station }
 import ./trips { Trip, stations_in }
+import ./undo { NameNeeded, Pulled, Undo }
 
 pub type Documents = Map<Text, List<u8>>
 
 pub data Document { name: Text, content: List<u8> }
 
-pub type Plan = to_do(Join) | done(Record, List<Trip>)
+pub type Plan = to_do(Join) | done(Record, List<Trip>) | to_undo(Undo) | undone(Record)
 
 // Why the join can't go ahead until someone corrects the command or a document.
 pub data Refusal { reason: Text }
@@ -351,6 +354,26 @@ pub spec fn Plan.trips(self) -> [Trip] {
   match self {
     :to_do(join) => join.survey.trips
     :done(_, trips) => trips
+    :to_undo(undo) => undo.survey.trips
+    :undone(_) => []
+  }
+}
+
+// Returns the next write, and counts it as made. Returns none if there's nothing left to do.
+pub fn Plan.next_write(edit self) -> Write? {
+  match edit self {
+    :to_do(join) => join.next_write()
+    :to_undo(undo) => undo.next_write()
+    :done(_, _) | :undone(_) => none
+  }
+}
+
+// What's to be saved with the aliases.
+pub fn Plan.history(self) -> History? {
+  match self {
+    :to_do(join) => join.history
+    :to_undo(undo) => undo.history
+    :done(record, _) | :undone(record) => record.history
   }
 }
 
@@ -373,6 +396,7 @@ pub fn make(documents: Documents, request: Request) -> Plan {
     not record.is_undo() and match result {
       :to_do(join) => not record.is_finished() and lists(record.aliases, join.survey.aliases)
       :done(finished, _) => record.is_finished() and finished == record
+      :to_undo(_) | :undone(_) => false
     }
   }
 
@@ -402,6 +426,13 @@ pub fn make(documents: Documents, request: Request) -> Plan {
   }
 
   :to_do(begin(Survey { trips, aliases, history: record.checked_history() }, request))
+}
+
+pub fn make_for(documents: Documents, request: Request, action: Action) -> Plan {
+  match action {
+    :join => make(documents, request)
+    :undo => make_undo(documents, request)
+  }
 }
 
 // The join's rules are proved of notes that have been read, so the bytes have to read back as

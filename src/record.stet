@@ -7,6 +7,7 @@ import ./aliases { Aliases, equal_aliases_extend_alike }
 import ./history { History }
 import ./notes { Name }
 import ./request { Match, Request, Station }
+import ./reversal { Reversal }
 
 pub data NameChange { cave: Name, name: Name, new_name: Name }
 
@@ -153,6 +154,36 @@ pub fn Record.read(content: [u8]) -> Record {
 
 pub proof fn reads_back(record: Record) { claim Record.read(record.written()) == record }
 
+// Returns none if a station is listed twice, or one alias leads to another.
+fn aliases_from(changes: [NameChange], cave: Name) -> Aliases? {
+  claim if result is some(aliases) { lists(changes, aliases) and aliases.cave == cave }
+  claim every aliases: Aliases {
+    if lists(changes, aliases) and aliases.cave == cave { result == aliases }
+  }
+
+  var names = Map<Station, Name>()
+  for at, alias in changes {
+    invariant every change in changes[..at] { names.get(change.station()) == change.new_name }
+    invariant every station, _ in names {
+      any change in changes[..at] { change.station() == station }
+    }
+
+    invariant changes[..at].all_distinct(change => change.station())
+
+    if names.has(alias.station()) { return none }
+    names[alias.station()] = alias.new_name
+  }
+
+  Aliases.of(cave, names)
+}
+
+// Returns the name changes for an undo to take back, or none if they've merged two stations.
+pub fn Record.reversal(self) -> Reversal? {
+  require @from != @into
+
+  Reversal.of(@from, try aliases_from(@changes(), @into))
+}
+
 // Returns the aliases that are in force, or none if they aren't the matches' aliases plus a
 // prefixed name of its own for each other station.
 pub fn Record.checked_aliases(self) -> Aliases? {
@@ -163,24 +194,7 @@ pub fn Record.checked_aliases(self) -> Aliases? {
   }
 
   base = Aliases.of_matches(@request())
-  var names = Map<Station, Name>()
-  for at, alias in @aliases {
-    invariant every change in @aliases[..at] { names.get(change.station()) == change.new_name }
-    invariant every station, _ in names {
-      any change in @aliases[..at] { change.station() == station }
-    }
-
-    invariant @aliases[..at].all_distinct(change => change.station())
-
-    if names.has(alias.station()) { return none }
-    names[alias.station()] = alias.new_name
-  }
-
-  aliases = try Aliases.of(@into, names)
-  prove every other: Aliases {
-    if lists(@aliases, other) and other.cave == @into { other == aliases }
-  }
-
+  aliases = try aliases_from(@aliases, @into)
   prove every other: Aliases {
     if other == aliases and other.extends(base, @from) { aliases.extends(base, @from) }
   } by {

@@ -2,7 +2,7 @@
 import printf
 import ./notes { Name }
 import ./record { NameChange }
-import ./request { Request }
+import ./request { Match, Request }
 import ./trips { Trip, total_length }
 
 pub type Ending = joined | already_joined | previewed
@@ -12,7 +12,17 @@ pub type Extent =
   | now_in(Name, List<Trip>)  // Later joins have moved them on to this cave, which has these trips.
   | moved_to(Name)            // They went on to this cave, but it isn't known where they are now.
 
-pub data Outcome { ending: Ending, changes: List<NameChange>, extent: Extent }
+pub data JoinReport { ending: Ending, changes: List<NameChange>, extent: Extent }
+
+pub data UndoReport {
+  is_preview: Bool,
+  changes: List<NameChange>,  // as the record has them
+  later: List<Text>,
+  from_trips: List<Trip>,
+  into_trips: List<Trip>,
+}
+
+pub type Outcome = join(JoinReport) | undo(UndoReport) | already_undone
 
 // A write was turned away because another member had edited a document, which may be the same one.
 pub data Collision { writing: Text, edited: Text }
@@ -38,13 +48,45 @@ fn combined_length(extent: Extent, request: Request) -> Text {
   }
 }
 
-pub fn summary(outcome: Outcome, request: Request) -> Text {
+fn join_summary(outcome: JoinReport, request: Request) -> Text {
   var text = "{headline(outcome.ending, request)}\nName changes:\n"
   for change in outcome.changes {
     text.add("  {change.cave} {change.name} -> {change.new_name}\n")
   }
 
   text + "Combined length: {combined_length(outcome.extent, request)}\n"
+}
+
+fn undo_summary(outcome: UndoReport, request: Request) -> Text {
+  Request { from, into, matches } = request
+  var text = if outcome.is_preview {
+    "Would take {from} back out of {into}. Nothing was changed.\nName changes:\n"
+  } else {
+    "Took {from} back out of {into}.\nName changes:\n"
+  }
+
+  // The undo's own aliases let a new station keep its name. Only a match does that in a join.
+  matched = Set.of(matches)
+  for change in outcome.changes {
+    pair = Match { from: change.name, into: change.new_name }
+    if pair.from != pair.into or matched.has(pair) {
+      text.add("  {into} {change.new_name} -> {change.name}\n")
+    }
+  }
+
+  later = if outcome.later.is_empty() { "none" } else { outcome.later.sorted().join(", ") }
+  text.add("Later trips moved: {printf.replace_control_chars(later)}\n")
+  text.add("Length of {from}: {length_of(outcome.from_trips)}\n")
+  text + "Length of {into}: {length_of(outcome.into_trips)}\n"
+}
+
+// All that a run prints if it succeeds.
+pub fn summary(outcome: Outcome, request: Request, collided: [Collision]) -> Text {
+  match outcome {
+    :join(joined) => join_summary(joined, request) + collisions(collided)
+    :undo(undone) => undo_summary(undone, request) + collisions(collided)
+    :already_undone => "{request.from} was already taken back out of {request.into}.\n"
+  }
 }
 
 pub fn collisions(all: [Collision]) -> Text {

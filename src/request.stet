@@ -33,6 +33,9 @@ pub Match is FromText {
   }
 }
 
+// Whether the join is to be made, or taken back.
+pub type Action = join | undo
+
 pub data Request { from: Name, into: Name, matches: List<Match> }
 
 pub spec fn is_in_order(matches: [Match]) -> Bool {

@@ -1,12 +1,12 @@
-// Carries out a join on the archive, and plans it again whenever a write doesn't go through.
+// Carries out a join or its undo on the archive, and plans it again whenever a write doesn't go
+// through.
 import backoff { Backoff }
 import ./aliases { Aliases }
 import ./archive { Archive, Trouble }
-import ./join { Join }
-import ./plan { Document, Documents }
+import ./plan { Document, Documents, Plan }
 import ./record { name_changes }
-import ./report { Collision, Ending, Extent, Outcome }
-import ./request { Request }
+import ./report { Collision, Ending, Extent, JoinReport, Outcome, UndoReport }
+import ./request { Action, Request }
 import ./trips { Trip }
 
 // How many tries in a row may get nowhere. The waits between them add up to about 20 seconds.
@@ -15,6 +15,7 @@ const max_attempts = 10
 pub type Session {
   archive: Archive,
   request: Request,
+  pub readonly action: Action,
   is_dry_run: Bool,
   // What the archive last held, as far as this run knows.
   documents: Documents = Map(),
@@ -27,10 +28,16 @@ pub type Session {
 }
   claim @request.is_valid()
 
-pub fn Session.new(archive: Archive, request: Request, is_dry_run: Bool) -> Session {
+pub fn Session.new(
+  archive: Archive,
+  request: Request,
+  action: Action,
+  is_dry_run: Bool,
+) -> Session {
   proved require request.is_valid()
 
-  Session { archive, request, is_dry_run, retries: Backoff.new(max_attempts, max_delay: 5s) }
+  retries = Backoff.new(max_attempts, max_delay: 5s)
+  Session { archive, request, action, is_dry_run, retries }
 }
 
 // Saving a document again isn't progress, or a program that kept undoing it could hold us forever.
@@ -65,44 +72,79 @@ fn Session.extent_now(self, take trips: List<Trip>) -> Extent {
   :now_in(home, plan.trips_of(@documents, home))
 }
 
+// What to report, once the plan's writes have been made, or left out in a dry run. A plan may find
+// the work done because this run's last write landed, though its reply was lost.
+fn Session.outcome(self, take finished: Plan) -> Outcome {
+  match take finished {
+    :to_do(join) => {
+      ending: Ending = if @is_dry_run { :previewed } else { :joined }
+      changes = name_changes(join.planned)
+      :join(JoinReport { ending, changes, extent: :trips(join.survey.trips) })
+    }
+    :done(record, trips) => {
+      ending: Ending = if @has_sent_write { :joined } else { :already_joined }
+      :join(JoinReport { ending, changes: record.renamed, extent: @extent_now(trips) })
+    }
+    :to_undo(undo) => {
+      (from_trips, into_trips) = undo.parted()
+      :undo(UndoReport {
+        is_preview: @is_dry_run,
+        changes: name_changes(undo.planned.aliases),
+        later: undo.history.later,
+        from_trips,
+        into_trips,
+      })
+    }
+    :undone(_) if not @has_sent_write => :already_undone
+    :undone(record) => :undo(UndoReport {
+      is_preview: false,
+      changes: record.renamed,
+      later: record.history?.later else panic("an undo has a history"),
+      from_trips: plan.trips_of(@documents, @request.from),
+      into_trips: plan.trips_of(@documents, @request.into),
+    })
+  }
+}
+
 fn Session.attempt(edit self) -> Outcome {
   // There's one read, and one plan, which is made from just the documents that were read.
-  claim Archive.read.calls.size <= 1 and plan.make.calls.size <= 1
-  claim before plan.make(documents, request) {
+  claim Archive.read.calls.size <= 1 and plan.make_for.calls.size <= 1
+  claim before plan.make_for(documents, request, action) {
     request == old @request
+      and action == old @action
       and last Archive.read returned snapshot
       and identical(snapshot.documents, documents)
   }
 
   // The writes are that plan's, in order, and each has been made before the next is asked for.
-  claim before Join.next_write(join) {
-    if Join.next_write called {
-      last Join.next_write(previous) returned _ and identical(previous, join)
+  claim before Plan.next_write(work) {
+    if Plan.next_write called {
+      last Plan.next_write(previous) returned _ and identical(previous, work)
     } else {
-      last plan.make returned :to_do(planned) and identical(planned, join)
+      last plan.make_for returned planned and identical(planned, work)
     }
   }
 
-  claim before Join.next_write(_) { Archive.write.calls.size == Join.next_write.calls.size }
+  claim before Plan.next_write(_) { Archive.write.calls.size == Plan.next_write.calls.size }
 
-  // A join is only reported as made once the plan has no write left.
-  claim if succeeds and not old @is_dry_run {
-    last Join.next_write returned none or last plan.make returned :done(_, _)
-  }
+  // A join or an undo is only reported as made once the plan has no write left.
+  claim if succeeds and not old @is_dry_run { last Plan.next_write returned none }
 
-  // Every record that's published is one that a later run accepts (see record.is_accepted).
+  // Every record that a join publishes is one that a later run accepts (see record.is_accepted).
   claim before plan.document_for(write, request, _) {
     request == old @request
       and request.is_valid()
-      and if write is :publish(aliases) and Aliases.of_matches(request) returns matched {
-        aliases.extends(matched, request.from)
-      }
+      and if old @action == :join
+          and write is :publish(aliases)
+          and Aliases.of_matches(request) returns matched {
+            aliases.extends(matched, request.from)
+          }
   }
 
-  // Each document that's sent is the one for the join's latest write.
+  // Each document that's sent is the one for the plan's latest write.
   claim before Archive.write(_, _, document) { last plan.document_for returned document }
   claim before plan.document_for(write, _, _) {
-    last Join.next_write returned some(next) and next == write
+    last Plan.next_write returned some(next) and next == write
   }
 
   // A plan is dropped as soon as one of its writes is refused or in doubt.
@@ -118,16 +160,9 @@ fn Session.attempt(edit self) -> Outcome {
   }
 
   var revision = @catch_up()
-  var join = match take plan.make(@documents, @request) {
-    :to_do(planned) => planned
-    :done(record, trips) => {
-      ending: Ending = if @has_sent_write { :joined } else { :already_joined }
-      return Outcome { ending, changes: record.renamed, extent: @extent_now(trips) }
-    }
-  }
-
-  while not @is_dry_run and join.next_write() is some(write) {
-    document = plan.document_for(write, @request, join.history)
+  var work = plan.make_for(@documents, @request, @action)
+  while not @is_dry_run and work.next_write() is some(write) {
+    document = plan.document_for(write, @request, work.history())
     @has_sent_write = true
     revision = @archive.write(revision, document) catch e {
       @unconfirmed = document
@@ -137,17 +172,14 @@ fn Session.attempt(edit self) -> Outcome {
     @note_saved(document)
   }
 
-  ending: Ending = if @is_dry_run { :previewed } else { :joined }
-  Outcome { ending, changes: name_changes(join.planned), extent: :trips(join.survey.trips) }
+  @outcome(work)
 }
 
 pub fn Session.run(edit self) -> Outcome {
   claim if old @is_dry_run { Archive.write never called }
 
-  // No failure is passed off as a finished join.
-  claim if succeeds and not old @is_dry_run {
-    last Join.next_write returned none or last plan.make returned :done(_, _)
-  }
+  // No failure is passed off as a finished join or undo.
+  claim if succeeds and not old @is_dry_run { last Plan.next_write returned none }
 
   loop {
     return @attempt() catch Trouble(trouble) {
