@@ -69,7 +69,8 @@
 ## Rules for an undo
 - A trip is known by its document's name. One that's saved under a new name is a later trip, and one
   that's saved over a trip that the join moved goes back. One that's now in a third cave is left alone.
-- A trip that the join moved goes back, even if it was once INTO's.
+- If I change a trip's cave by hand, and two joins have then moved it, it's the later one that counts.
+  A trip that the join moved goes back even if it was once INTO's.
 - Every old name that the record lists is needed, even if no trip has that station any more. So is
   the name of any station in a trip of FROM.
 - While an undo is under way, the join's aliases are in force again, and each new station that goes

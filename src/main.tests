@@ -4,6 +4,7 @@ import server/scenarios { CommandResult, Peers, peer_address, run_command, set_p
 import ./fake_archive { FakeArchive, Slip }
 import ./model
 import ./notebooks { Few, Label, Notebook, Scrapbook, Shot }
+import ./record { Record }
 
 with scenarios
 with Peers = FakeArchive {}
@@ -1216,5 +1217,122 @@ test "a document that would stop the join stops its undo" {
     )
     Peers.save(name, text)
     expect refusal_of(undo) == refusal_of(wrong_join) and refusal_of(undo).contains(name)
+  })
+}
+
+const m = "*cave mole\nM1 M2 4 0\n"
+
+fn with_mole_too(scene: fn()) {
+  Peers.save("m.trip", m)
+  with_wrong_join(scene)
+}
+
+test "a cave that's been folded away has to be taken back out first" {
+  with_mole_too(() => {
+    stop_after(2, "otter mole A1=M1")
+    expect refusal_of(undo)
+      == "otter.join shows a join that has to be finished first: otter mole A1=M1"
+    _ = report_of("otter mole A1=M1")
+    expect refusal_of(undo)
+      == "otter has been joined into mole. Undo that first: --undo otter mole A1=M1"
+    stop_after(2, "--undo otter mole A1=M1")
+    expect refusal_of(undo)
+      == "otter.join shows an undo that has to be finished first: --undo otter mole A1=M1"
+    expect repeated_length(wrong_join) == not_known
+
+    _ = report_of("--undo otter mole A1=M1")
+    expect repeated_length(wrong_join) == "25 m (5 measurements in 3 trips)"
+    expect report_of(undo) == took_back + undo_summary
+    expect_as_they_were()
+    expect Peers.documents["m.trip"] == m
+  })
+}
+
+// Leaves the record as the first release would have saved it.
+fn forget_history(name: Str) {
+  record = Record.read(Peers.documents[name])
+  Peers.save(name, Record { ..record, history: none, checksum: none }.written().utf8_lossy())
+}
+
+test "a trip that another join brought is never pulled back" {
+  with_mole_too(() => {
+    _ = report_of("mole otter M1=badger_A1")
+    if each(false, true) { forget_history("mole.join") }
+    Peers.save("a.trip", n1)
+    expect refusal_of(undo)
+      == "m.trip came into otter from mole, but it shares badger_A1 with b1.trip, {connected}"
+  })
+}
+
+test "a join that's been undone has brought no trips" {
+  with_mole_too(() => {
+    _ = report_of("mole otter M1=badger_A1")
+    _ = report_of("--undo mole otter M1=badger_A1")
+    Peers.save("m.trip", n1)
+    expect report_of(undo).contains("Later trips moved: m.trip\n")
+  })
+}
+
+test "a cave that was joined at one of the remaining cave's stations stays there" {
+  with_mole_too(() => {
+    station = each("A1", "A2")
+    stop_after(1, "mole otter M1={station}")
+    expect refusal_of(undo)
+      == "mole.join shows a join that has to be finished first: mole otter M1={station}"
+
+    _ = report_of("mole otter M1={station}")
+    if each(false, true) { forget_history("mole.join") }
+    expect report_of(undo).contains("Length of otter: 7 m (3 measurements in 2 trips)\n")
+    expect_as_they_were()
+    expect Peers.documents["m.trip"] == "*cave otter\n{station} mole_M2 4 0\n"
+  })
+}
+
+test "a later trip isn't taken for one that an earlier release brought before the join" {
+  with_three_trips(() => {
+    Peers.save("m.trip", m)
+    _ = report_of("mole otter M1=A1")
+    forget_history("mole.join")
+    _ = report_of("badger otter A1=A1 A4=mole_M2")
+    Peers.save("n1.trip", "*cave otter\nbadger_A2 A1 1 0\nA1 mole_M2 4 0\n")
+    _ = report_of("--undo badger otter A1=A1 A4=mole_M2")
+    expect Peers.documents["n1.trip"] == "*cave badger\nA2 A1 1 0\nA1 A4 4 0\n"
+  })
+}
+
+test "a station that a later join has merged with a matched one isn't given that one's old name" {
+  with_three_trips(() => {
+    Peers.save("m.trip", m)
+    Peers.save("z.trip", "*cave otter\nA3 z 1 0\n")
+    _ = report_of("badger otter A4=z")
+    _ = report_of("mole otter M1=badger_A1 M1=z")
+    expect refusal_of("--undo badger otter A4=z")
+      == "this join can't be undone: mole otter M1=badger_A1 M1=z has merged badger_A1 with z, so "
+        + "the notes no longer say which station was which"
+  })
+}
+
+test "a name that an earlier join merged away, and that's in use again, doesn't stop an undo" {
+  with_three_trips(() => {
+    join_mole_into("otter")
+    Peers.declare(none)
+    Peers.save("o2.trip", "*cave otter\na b 1 0\n")
+    _ = report_of("badger otter A4=a")
+    _ = report_of("--undo badger otter A4=a")
+    expect_as_they_were()
+  })
+}
+
+test "a trip that two joins have moved belongs to the later one" {
+  with_mole_too(() => {
+    Peers.save("b2.trip", "*cave mole\nM1 M3 1 0\n")
+    _ = report_of("mole otter M1=A2")
+    _ = report_of(undo)
+    expect Peers.documents["b2.trip"] == "*cave otter\nA2 mole_M3 1 0\n"
+
+    Peers.save("b2.trip", b2)
+    _ = report_of(wrong_join)
+    _ = report_of(undo)
+    expect_as_they_were()
   })
 }

@@ -8,7 +8,8 @@ import ./layout
 import ./notes { Name }
 import ./record { Record, lists, one_list_has_one_meaning }
 import ./request { Action, Request, Station }
-import ./trips { Trip, stations_in }
+import ./reversal { Reversal }
+import ./trips { Trip, documents_where, stations_in }
 import ./undo { NameNeeded, Pulled, Undo }
 
 pub type Documents = Map<Text, List<u8>>

@@ -124,6 +124,13 @@ pub fn Record.carries_on(self, earlier: Record) -> Bool {
     and Set.of(@changes()).has_all(Set.of(earlier.changes()))
 }
 
+// Whether this join found the other's trips in the joined cave, and not the other way round.
+pub fn Record.follows(self, other: History) -> Bool {
+  own = @checked_history() else return false
+  Set.of(own.existing).has_any(Set.of(other.moved))
+    and not Set.of(other.existing).has_any(Set.of(own.moved))
+}
+
 pub fn Record.request(self) -> Request { Request(@from, @into, @matches) }
 
 // The arguments that carry this join on, or its undo.

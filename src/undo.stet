@@ -45,8 +45,7 @@ fn ties_of(trip: Trip, names: Reversal, matched: Set<Name>) -> List<Name> {
   found
 }
 
-// Returns the documents of the trips that belong in the old cave. The join may have moved a trip
-// that's in `staying`, but nothing else can take one back.
+// Returns the documents of the trips that belong in the old cave.
 fn choose_trips(
   trips: [Trip],
   names: Reversal,
@@ -59,7 +58,8 @@ fn choose_trips(
 
   var starts = List<Size>()
   for at, trip in trips {
-    if trip.notes.cave == request.from or moved.has(trip.document) { starts.push(at) }
+    was_moved = moved.has(trip.document) and not staying.has(trip.document)
+    if was_moved or trip.notes.cave == request.from { starts.push(at) }
   }
 
   // A station whose alias gives its own name is new since the join, so it may be either cave's.

@@ -44,11 +44,67 @@ fn survey_to_undo(
   }
 }
 
-fn explain_pull(pulled: Pulled, request: Request) -> Text {
+// The records of the other joins into the same cave, unless they've been undone.
+fn joins_beside(documents: Documents, request: Request) -> List<Record> {
+  documents.filter_map((name, _) => {
+    cave = try Name.of(try name.strip_suffix(".join"))
+    if cave == request.from { return none }
+    other = try join_of(documents, cave)
+    if other.into == request.into { other } else { none }
+  })
+}
+
+// An earlier release listed no trips, so they have to be known by the names that it gave. `own` has
+// the stations of the trips that were there before the join that's being undone.
+fn brought_by(other: Record, trips: [Trip], own: Set<Name>) -> List<Text> {
+  if other.checked_history() is some(history) { return history.moved }
+  given = Set.of(other.changes().map(change => change.new_name))
+  documents_where(trips, trip => trip.notes.legs.any(leg => {
+    given.has(leg.from) and given.has(leg.to) and not (own.has(leg.from) and own.has(leg.to))
+  }))
+}
+
+// The trips that mustn't go back, each with the words for how it came to be in the joined cave.
+fn staying_trips(trips: [Trip], history: History, others: [Record], into: Name) -> Map<Text, Text> {
+  moved = Set.of(history.moved)
+  var staying = Map<Text, Text>()
+  for name in history.existing {
+    if not moved.has(name) { staying[name] = "was in {into} when the join began" }
+  }
+
+  existing = trips.filter(trip => staying.has(trip.document))
+  own = Set.of(stations_in(existing).map(station => station.name))
+  for other in others {
+    // A member may have put a trip in another cave by hand, so it's the latest join that counts.
+    is_later = other.follows(history)
+    for name in brought_by(other, trips, own) {
+      if is_later or not moved.has(name) { staying[name] = "came into {into} from {other.from}" }
+    }
+  }
+
+  staying
+}
+
+// A later join's matches may have given one of these stations the name of another.
+fn check_not_merged_since(names: Reversal, history: History, others: [Record]) {
+  for other in others {
+    if not other.follows(history) { continue }
+    for change in other.changes() {
+      if change.cave == other.into and names.old_names.has(change.name) {
+        fail Refusal {
+          reason: "this join can't be undone: {other.command()} has merged {change.name} with "
+            + "{change.new_name}, so the notes no longer say which station was which",
+        }
+      }
+    }
+  }
+}
+
+fn explain_pull(pulled: Pulled, origin: Str, request: Request) -> Text {
   Pulled { document, station, by } = pulled
   tie = if by is some(other) { "shares {station} with {other}" } else { "uses {station}" }
-  "{document} was in {request.into} when the join began, but it {tie}, which goes back to "
-    + "{request.from}. So more than the matches connect the caves"
+  "{document} {origin}, but it {tie}, which goes back to {request.from}. So more than the matches "
+    + "connect the caves"
 }
 
 fn explain_need(need: NameNeeded, request: Request) -> Text {
@@ -78,9 +134,11 @@ pub fn make_undo(documents: Documents, request: Request) -> Plan {
     else fail Refusal { reason: "{name} is damaged: its aliases don't agree with its matches" }
 
   survey = survey_to_undo(documents, request, record, names.aliases)
-  undo = Undo.begin(survey, names, history, Set.of(history.existing), request) catch e {
+  others = joins_beside(documents, request)
+  staying = staying_trips(survey.trips, history, others, request.into)
+  undo = Undo.begin(survey, names, history, Set.of(staying.keys()), request) catch e {
     reason = match e {
-      Pulled(pulled) => explain_pull(pulled, request)
+      Pulled(pulled) => explain_pull(pulled, staying[pulled.document], request)
       NameNeeded(need) => explain_need(need, request)
       Collapse(collapse) => explain_collapse(collapse, request)
     }
@@ -88,5 +146,6 @@ pub fn make_undo(documents: Documents, request: Request) -> Plan {
     fail Refusal { reason }
   }
 
+  check_not_merged_since(names, history, others)
   :to_undo(undo)
 }
