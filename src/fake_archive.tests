@@ -12,6 +12,9 @@ import ./record { NameChange, Record }
 // made `after_writes` of them.
 pub data Edit { after_writes: Int, name: Text, change: Change }
 
+// Other members' runs bring the archive to this state, just ahead of the command's next write.
+pub data Overtaking { after_writes: Int, documents: Map<Text, Text> }
+
 pub type Change = replace(Text?) | slip(Slip)
 
 // What a member might do to a join's record. Only the first leaves its aliases as they were.
@@ -69,6 +72,7 @@ pub shared type FakeArchive {
   pub writes: List<Text> = [],   // the names of the documents that the command has saved
   pub matches: Text? = "A3=A1",  // the join that the model expects, if it can be known
   pub edits: List<Edit> = [],
+  pub overtaking: Overtaking? = none,
   pub write_limit: Int? = none,  // how many of the command's writes it takes before it forbids them
   pub saved_record: Text? = none,  // the latest that the command has saved
   pub has_lost_aliases: Bool = false,
@@ -95,6 +99,15 @@ pub fn FakeArchive.schedule(edit self, after_writes: Int, name: Str, text: Text?
 
 pub fn FakeArchive.schedule_slip(edit self, after_writes: Int, slip: Slip) {
   @edits.push(Edit { after_writes, name: "badger.join", change: :slip(slip) })
+}
+
+pub fn FakeArchive.overtake(edit self, after_writes: Int, documents: Map<Text, Text>) {
+  @overtaking = Overtaking { after_writes, documents }
+}
+
+pub fn FakeArchive.replace_all(edit self, documents: Map<Text, Text>) {
+  @documents = documents
+  @revision += 1
 }
 
 // Puts the record back, as the command's message says to.
@@ -155,6 +168,10 @@ pub FakeArchive is Peers {
       ["GET", "documents", name] if @documents.has(name) => FakeResponse { body: @documents[name] }
       ["PUT", "documents", _] if @write_limit == @writes.size => FakeResponse { status: 403 }
       ["PUT", "documents", name] => {
+        if @overtaking?.after_writes == @writes.size and @overtaking.take() is some(others) {
+          @replace_all(others.documents)
+        }
+
         @make_next_edit(name, request.body)
         condition = request.header("if-revision") else panic("every write has a condition")
         if condition != "{@revision}" { return FakeResponse { status: 412 } }

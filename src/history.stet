@@ -9,10 +9,12 @@ pub data History {
   existing: List<Text>,    // the trips that the joined cave had when the join began
   is_undo: Bool = false,   // whether the join's undo has begun
   later: List<Text> = [],  // the trips that the undo takes back, though the join didn't move them
+  round: Size = 0,         // how many joins of this cave had been undone when this one began
 }
 
-pub fn History.new(trips: [Trip], request: Request) -> History {
-  History { moved: [], existing: documents_where(trips, trip => trip.notes.cave == request.into) }
+pub fn History.new(trips: [Trip], request: Request, round: Size) -> History {
+  existing = documents_where(trips, trip => trip.notes.cave == request.into)
+  History { moved: [], existing, round }
 }
 
 // Adds the trips that are still to be moved. One that has left both caves is forgotten, since its

@@ -7,7 +7,7 @@ import system
 import web
 import ./archive { Archive, Trouble }
 import ./notes { Name }
-import ./plan { LostAliases, Plan, Refusal }
+import ./plan { LostAliases, Overtaken, Plan, Refusal }
 import ./report
 import ./request { Action, Match, Request }
 import ./session { Session }
@@ -107,6 +107,7 @@ fn main() -> u8 {
     print_collisions(work)
     return match e {
       LostAliases(lost) => ask_to_restore(lost, action)
+      Overtaken(overtaken) => complain(:refused, overtaken.reason)
       Refusal(refusal) => give_up(work, :refused, refusal.reason)
       Trouble(:stop(reason) | :try_again(reason)) => give_up(work, :stopped, reason)
     }

@@ -1336,3 +1336,146 @@ test "a trip that two joins have moved belongs to the later one" {
     expect_as_they_were()
   })
 }
+
+// ## Failures and races in an undo
+
+// Runs the command. After some writes it's held up, while other members run what `others` does.
+fn run_overtaken(arguments: Str, after_writes: Int, others: fn()) -> CommandResult {
+  start = copy Peers.documents
+  stop_after(after_writes, arguments)
+  others()
+  overtaken = copy Peers.documents
+
+  Peers.replace_all(start)
+  Peers.overtake(Peers.writes.size + after_writes, overtaken)
+  run = run_command(arguments)
+  expect Peers.documents == overtaken
+  run
+}
+
+test "a run of the join stops once an undo has begun, however far that has got" {
+  with_three_trips(() => {
+    if each(false, true) {
+      for command in [wrong_join, undo] { _ = report_of(command) }
+    }
+
+    sequel = each("unfinished", "finished", wrong_join, "badger otter A4=A3")
+    writes = each(0..4)
+    run = run_overtaken(wrong_join, writes, () => {
+      if writes == 0 { stop_after(1, wrong_join) }
+      if sequel == "unfinished" { return stop_after(1, undo) }
+      _ = report_of(undo)
+      if sequel != "finished" { _ = report_of(sequel) }
+    })
+
+    expect run.exit_code == 1
+    expect run.stderr == "cavejoin: another member has run --undo on badger's join meanwhile\n"
+  })
+}
+
+test "a run of the undo that another has finished doesn't undo the next join" {
+  with_wrong_join(() => {
+    next_join = each(none, wrong_join, "badger otter A4=A3")
+    run = run_overtaken(undo, each(0..4), () => {
+      _ = report_of(undo)
+      if next_join is some(command) { _ = report_of(command) }
+    })
+
+    if next_join is none {
+      expect run.exit_code == 0 and run.stdout.contains(undo_summary.cut_text("Collisions").0)
+    } else {
+      expect run.exit_code == 1
+      expect run.stderr
+        == "cavejoin: another member has finished this undo meanwhile, and joined badger again\n"
+    }
+  })
+}
+
+test "an undo that fails at any write keeps the join out, and is finished by running it again" {
+  with_wrong_join(() => {
+    joined = copy Peers.documents
+    stop_after(each(1..4), undo)
+    model.expect_same_stations(joined, Peers.documents, "")
+    expect refusal_of(wrong_join)
+      == "badger.join shows an undo that has to be finished first: {undo}"
+    expect report_of(undo) == took_back + undo_summary
+    expect_as_they_were()
+  })
+}
+
+test "a trip that's saved just before any of an undo's writes goes back too, and is reported" {
+  with_wrong_join(() => {
+    (writes, writing) = each((4, "badger.join"), (5, "b1.trip"), (7, "badger.join"))
+    Peers.schedule(writes, "n1.trip", n1)
+    report = report_of(undo)
+    expect report.contains("Later trips moved: n1.trip\n")
+    expect report.ends_with(collided("n1.trip", writing))
+    expect Peers.documents["n1.trip"] == "*cave badger\nA1 X1 3 0\n"
+  })
+}
+
+test "an undo that's refused midway leaves the aliases in force until the trip is corrected" {
+  with_wrong_join(() => {
+    (name, notes) = each(
+      ("n1.trip", "*cave otter\nbadger_A1 A1 3 0\n"),
+      ("n1.trip", "*cave otter\nbadger_A1 A4 3 0\n"),
+      ("n1.trip", "*cave badger\nbadger_A1 A1 3 0\n"),
+      ("n1.trip", "*cave Otter\n"),
+    )
+    joined = copy Peers.documents
+    Peers.schedule(each(5..=7), name, "{notes}")
+    run = run_command(undo)
+    expect run.exit_code == 1 and run.stderr.contains(name)
+    expect run.stderr.ends_with("\nThe undo may be partly done. Run it again to finish it.\n")
+
+    Peers.remove(name)
+    model.expect_same_stations(joined, Peers.documents, "")
+    expect report_of(undo) == took_back + undo_summary
+  })
+}
+
+test "a record that's removed or put back to the join's during an undo is printed" {
+  with_wrong_join(() => {
+    Peers.schedule(6, "badger.join", each(none, copy Peers.documents["badger.join"]))
+    run = run_command(undo)
+    expect run.exit_code == 1
+
+    message = lost_aliases.replace("during the join", "during the undo")
+    Peers.restore(run.stderr.strip_prefix(message) else panic("the record is printed"))
+    expect report_of(undo) == took_back + undo_summary
+  })
+}
+
+test "whatever fails, running it again finishes the undo, and no write is made twice" {
+  with_wrong_join(() => {
+    Peers.save("n1.trip", n1)
+    preview = report_of("--dry-run {undo}")
+    run = simulate(() => run_command(undo))
+    if run.exit_code == 0 {
+      expect run.stdout == took_back + (preview.cut('\n').1 else "")
+    }
+
+    _ = report_of(undo)
+    wait(1m)  // Any write that was held up arrives in this time.
+    expect_as_they_were()
+    expect Peers.writes[4..] == ["badger.join", "b1.trip", "b2.trip", "n1.trip", "badger.join"]
+  })
+}
+
+test "two members can undo a join at once, while a third is still making it" {
+  with_three_trips(() => {
+    stop_after(1, wrong_join)
+    commands = [undo, undo, wrong_join]
+    runs = simulate(only: [], () => tasks.map(commands, command => run_command(command)))
+    expect runs.all(run => run.exit_code <= 1 and not run.stderr.contains("spoiled"))
+
+    // The join may have started so late that it came after the undo.
+    if Record.read(Peers.documents["badger.join"]).round() == 0 {
+      expect runs[0].exit_code == 0 and runs[1].exit_code == 0
+      expect_as_they_were()
+    }
+
+    _ = report_of(undo)
+    expect_as_they_were()
+  })
+}

@@ -24,6 +24,9 @@ pub data Refusal { reason: Text }
 // A member has removed or spoiled the document `name`, which held this record.
 pub data LostAliases { name: Text, record: Record }
 
+// Another member's run has gone the other way, so running this one again would reverse their work.
+pub data Overtaken { reason: Text }
+
 fn is_trip(name: Str) -> Bool { name.ends_with(".trip") }
 
 fn is_misnamed_trip(name: Str) -> Bool { not is_trip(name) and is_trip(name.lower_ascii()) }
@@ -86,6 +89,24 @@ pub fn home_of(documents: Documents, cave: Name) -> Name? {
   }
 
   home
+}
+
+// A run may be held up for so long that the join is undone, or even made again. It mustn't take
+// that for work that's still to be done, or for a record that's been spoiled.
+pub fn check_not_overtaken(before: Documents, after: Documents, request: Request, action: Action) {
+  earlier = record_of(before, request.from)
+  later = record_of(after, request.from) else return
+  if later.is_edited() { return }
+  match action {
+    :join => if later.undos() > (earlier?.undos() else 0) {
+      fail Overtaken { reason: "another member has run --undo on {request.from}'s join meanwhile" }
+    }
+    :undo => if later.round() > (earlier?.round() else 0) {
+      fail Overtaken {
+        reason: "another member has finished this undo meanwhile, and joined {request.from} again",
+      }
+    }
+  }
 }
 
 // Only the aliases tie the trips that have been rewritten to those that haven't. A later run can't
@@ -412,7 +433,7 @@ pub fn make(documents: Documents, request: Request) -> Plan {
   record = read_record(documents, request) else {
     check_not_folded_away(documents, request.into)
     check_names(trips, request)
-    history = History(trips, request)
+    history = History(trips, request, round: record_of(documents, request.from)?.undos() else 0)
     return :to_do(begin(Survey { trips, aliases: Aliases.empty(request.into), history }, request))
   }
 

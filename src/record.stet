@@ -67,7 +67,8 @@ fn checksum_of(
 
 // A document's name may have a line break in it, so it's quoted.
 fn history_lines(history: History) -> List<Text> {
-  var lines = history.moved.map(document => "moved {json.quote(document)}")
+  var lines: List<Text> = ["round {history.round}"]
+  lines += history.moved.map(document => "moved {json.quote(document)}")
   lines += history.existing.map(document => "existing {json.quote(document)}")
   lines += history.later.map(document => "later {json.quote(document)}")
   if history.is_undo { lines.push("undo") }
@@ -112,15 +113,23 @@ pub fn Record.is_undo(self) -> Bool { @history is some(history) and history.is_u
 // The archive can't remove a document, so the record stays until the cave is joined again.
 pub fn Record.is_undone(self) -> Bool { @is_undo() and @is_finished() and not @is_edited() }
 
+pub fn Record.round(self) -> Size { @history?.round else 0 }
+
+// How many undos of this cave's joins have ever begun.
+pub fn Record.undos(self) -> Size {
+  if @is_undo() { @round() + 1 } else { @round() }
+}
+
 // The join's name changes, whether or not it has finished.
 pub fn Record.changes(self) -> [NameChange] {
   if @is_finished() { @renamed } else { @aliases }
 }
 
-// A join only ever adds to its name changes, whichever member's run carries it on.
+// A join and its undo only ever add to the name changes, whichever member's run carries them on.
 pub fn Record.carries_on(self, earlier: Record) -> Bool {
   not @is_edited()
     and @request() == earlier.request()
+    and @undos() >= earlier.undos()
     and Set.of(@changes()).has_all(Set.of(earlier.changes()))
 }
 

@@ -75,6 +75,7 @@ test "the checksum covers the history, but not its order" {
 
   history: History? = each(
     none,
+    History { ..sample_history(), round: 1 },
     History { ..sample_history(), is_undo: true },
     History { ..sample_history(), later: ["n.trip"] },
     History { ..sample_history(), moved: ["b1.trip"] },

@@ -58,6 +58,8 @@ fn Session.catch_up(edit self) -> Int {
         @collisions.push(Collision { writing: write.name, edited })
       }
     }
+
+    plan.check_not_overtaken(@documents, snapshot.documents, @request, @action)
   }
 
   plan.check_aliases_kept(@documents, snapshot.documents, @request)
