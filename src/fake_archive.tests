@@ -69,8 +69,9 @@ pub fn Slip.applied_to(self, text: Str) -> Text? {
 pub shared type FakeArchive {
   pub documents: Map<Text, Text> = Map(),
   pub revision: Int = 1,
-  pub writes: List<Text> = [],   // the names of the documents that the command has saved
-  pub matches: Text? = "A3=A1",  // the join that the model expects, if it can be known
+  pub writes: List<Text> = [],       // the names of the documents that the command has saved
+  pub matches: Text? = "A3=A1",      // the join that the model expects, if it can be known
+  pub undone_matches: Text? = none,  // the same for an undo
   pub edits: List<Edit> = [],
   pub overtaking: Overtaking? = none,
   pub write_limit: Int? = none,  // how many of the command's writes it takes before it forbids them
@@ -118,6 +119,11 @@ pub fn FakeArchive.restore(edit self, record: Str) {
 }
 
 pub fn FakeArchive.declare(edit self, matches: Text?) { @matches = matches }
+
+pub fn FakeArchive.declare_undo(edit self, matches: Str) {
+  @matches = none
+  @undone_matches = matches
+}
 
 pub fn FakeArchive.limit_writes(edit self, limit: Int?) { @write_limit = limit }
 
@@ -182,6 +188,10 @@ pub FakeArchive is Peers {
         before = copy @documents
         @save(name, request.body)
         if @matches is some(matches) { model.expect_rules_kept(before, @documents, matches) }
+        if @undone_matches is some(matches) {
+          model.expect_undo_rules_kept(before, @documents, matches)
+        }
+
         if name.ends_with(".trip") { @renames.extend(model.renames(before, name, request.body)) }
         @promised = model.promised_renames(before)
         if name == "badger.join" { @saved_record = request.body }

@@ -1479,3 +1479,143 @@ test "two members can undo a join at once, while a third is still making it" {
     expect_as_they_were()
   })
 }
+
+// ## Generated undos
+
+fn run_undo(matches: Str) -> CommandResult { run_join("--undo {matches}") }
+
+// Runs the join, to its end or until the archive fails. Returns false if it's refused.
+fn make_join(matches: Str, stop: Turn?) -> Bool {
+  if stop is some(turn) { Peers.limit_writes(Peers.writes.size + 1 + Int(turn)) }
+  exit_code = run_join(matches).exit_code
+  Peers.limit_writes(none)
+  Peers.declare_undo(matches)
+  exit_code != 1
+}
+
+test "a join and its undo give every trip back byte for byte, either way round" (
+  club: Club,
+  stop: Turn?,
+) {
+  with_archive(() => {
+    matches = club.stock()
+    start = copy Peers.documents
+    if not make_join(matches, stop) { return }
+    if model.after_undo(start, Peers.documents, matches) is none {
+      expect run_undo(matches).stderr.contains(" is in two matches")
+      return
+    }
+
+    expect run_undo(matches).exit_code == 0
+    expect start.all((name, text) => Peers.documents[name] == text)
+
+    Peers.start_afresh()
+    Peers.declare(none)
+    for command in ["otter badger b=a", "--undo otter badger b=a"] { _ = report_of(command) }
+    expect start.all((name, text) => Peers.documents[name] == text)
+  })
+}
+
+// The names that a member may use after badger's b is joined to otter's a. Most are new.
+type Spot = x | y | z | w | badger_a | badger_c | badger_x | a | b | c
+
+type Page = b | c | o | n1 | n2 | n3 | n4
+
+// A member adds legs to a trip, or to a new one in either cave.
+data Entry { page: Page, is_in_old_cave: Bool, legs: Few<(Spot, Spot)> }
+
+type Entries = List<Entry> where it.size <= 4
+
+fn Entry.name(self) -> Text { "{@page.name}.trip" }
+
+fn Entry.text(self) -> Text {
+  heading = if @is_in_old_cave { "*cave badger\n" } else { "*cave otter\n" }
+  legs = @legs.map(((from, to)) => "{from.name} {to.name} 1.5 0\n")
+  (Peers.documents.get(@name()) else heading) + legs.join("")
+}
+
+// Joins two small caves, and gives the scene the archive as it was before.
+fn with_small_join(stop: Turn?, scene: fn(model.Shelf)) {
+  Peers.save("b.trip", "*cave badger\na b 1 0\n")
+  Peers.save("c.trip", "*cave badger\na c 2 0\n")
+  Peers.save("o.trip", "*cave otter\na o 4 0\n")
+  Peers.declare("b=a")
+  start = copy Peers.documents
+  with_archive(() => {
+    expect make_join("b=a", stop)
+    scene(start)
+  })
+}
+
+fn expect_true_lengths(stdout: Str) {
+  lines = ["badger", "otter"].map(cave => {
+    model.length_line(Peers.documents, cave).replace("Combined length", "Length of {cave}")
+  })
+
+  expect stdout.contains("\n{lines.join("\n")}\nCollisions")
+}
+
+test "an undo is refused or carried out just as the model says, wherever it stops" (
+  join_stop: Turn?,
+  entries: Entries,
+  undo_stop: Turn,
+) {
+  with_small_join(join_stop, start => {
+    is_finished = model.is_finished(Peers.documents)
+    for entry in entries {
+      // Most late trips would only be refused.
+      is_in_old_cave = entry.is_in_old_cave and (entry.page == :n1 or not is_finished)
+      Peers.save(entry.name(), Entry { ..entry, is_in_old_cave }.text())
+    }
+
+    (before, count) = (copy Peers.documents, Peers.writes.size)
+    expected = model.after_undo(start, before, "b=a") else {
+      _ = refusal_of("--undo badger otter b=a")
+      return
+    }
+
+    preview = run_undo("--dry-run b=a")
+    Peers.limit_writes(count + Int(undo_stop))
+    var run = run_undo("b=a")
+    Peers.limit_writes(none)
+    if run.exit_code == 3 { run = run_undo("b=a") }
+
+    expect run.exit_code == 0 and run.stdout.lines()[1..] == preview.stdout.lines()[1..]
+    expect model.words_on(Peers.documents) == expected and model.is_finished(Peers.documents)
+    expect_true_lengths(run.stdout)
+
+    changed = expected.keys().filter(name => Peers.documents[name] != before[name]).sorted()
+    expect Peers.writes[count..].filter(name => name != "badger.join") == changed
+    later = changed.filter(name => not start.has(name) and model.cave_in(before[name]) == "otter")
+    listed = if later.is_empty() { "none" } else { later.join(", ") }
+    expect run.stdout.contains("\nLater trips moved: {listed}\n")
+  })
+}
+
+test "every write of an undo keeps the rules while other members save and remove trips" (
+  join_stop: Turn?,
+  entries: Few<Entry>,
+  edits: Few<(Turn, Entry)>,
+) {
+  with_small_join(join_stop, _ => {
+    for entry in entries {
+      Peers.save(entry.name(), Entry { ..entry, is_in_old_cave: false }.text())
+    }
+
+    count = Peers.writes.size
+    for (turn, entry) in edits {
+      text: Text? = if entry.legs.is_empty() { none } else { entry.text() }
+      Peers.schedule(count + Int(turn), entry.name(), text)
+    }
+
+    run = run_undo("b=a")
+    if run.exit_code == 0 {
+      expect model.is_finished(Peers.documents) and run.stdout.ends_with(collision_lines())
+      return expect_true_lengths(run.stdout)
+    }
+
+    expect run.exit_code == 1
+    expect run.stdout == if Peers.collisions.is_empty() { "" } else { collision_lines() }
+    expect Peers.writes.size == count or not model.is_finished(Peers.documents)
+  })
+}

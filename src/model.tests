@@ -159,14 +159,17 @@ pub fn has_stations(shelf: Shelf, matches: Str) -> Bool {
 
 // Checks one write of a join of badger into otter.
 pub fn expect_rules_kept(before: Shelf, after: Shelf, matches: Str) {
+  expect_only_names_changed(before, after)
+  expect not is_refused(before, matches)
+  expect_same_stations(before, after, matches)
+}
+
+fn expect_only_names_changed(before: Shelf, after: Shelf) {
   for name, text in after {
     if name == "badger.join" or before.get(name) == text { continue }
     expect is_trip_of_either_cave(name, before.get(name))
     expect without_names(text) == without_names(before[name])
   }
-
-  expect not is_refused(before, matches)
-  expect_same_stations(before, after, matches)
 }
 
 // Checks that no two ends of legs have been parted, or brought together other than by a match.
@@ -185,6 +188,92 @@ pub fn is_finished(shelf: Shelf) -> Bool {
 pub fn expect_one_cave(shelf: Shelf) {
   expect is_finished(shelf)
   expect not shelf.any((name, text) => name.ends_with(".trip") and cave_in(text) == "badger")
+}
+
+// ## Undoing
+
+// Checks one write of an undo of badger's join into otter.
+pub fn expect_undo_rules_kept(before: Shelf, after: Shelf, matches: Str) {
+  expect_only_names_changed(before, after)
+  if not is_finished(after) { return expect_same_stations(before, after, "") }
+
+  (was, now) = (stations_on(before, ""), stations_on(after, ""))
+  matched = matches.words().map(word => "otter {word.cut('=').1 else ""}")
+  for a in 0..was.size {
+    for b in 0..a {
+      is_cut = matched.has(was[a]) and now[a].cut(' ').0 != now[b].cut(' ').0
+      expect (now[a] == now[b]) == (was[a] == was[b] and not is_cut)
+    }
+  }
+}
+
+// The words of each trip of the two caves.
+pub type Words = Map<Text, List<List<Text>>>
+
+pub fn words_on(shelf: Shelf) -> Words {
+  trips = shelf.keys().filter(name => is_trip_of_either_cave(name, shelf[name]))
+  Map.of(trips, name => (name, lines_of(shelf[name])))
+}
+
+fn names_in(lines: [List<Text>]) -> List<Text> {
+  lines[1..].flat_map(words => [copy words[0], copy words[1]])
+}
+
+// What an undo leaves, or none if it's refused. `start` is the archive before the join, and `shelf`
+// is what it has become, through the join and any later edits.
+pub fn after_undo(start: Shelf, shelf: Shelf, matches: Str) -> Words? {
+  (first, trips) = (words_on(start), words_on(shelf))
+  var old_names = Map<Text, Text>()
+  for word in matches.words() {
+    (from, into) = word.cut('=')
+    if old_names.get(into else "") == from { continue }  // It's one match, typed twice.
+    if old_names.has(into else "") or old_names.values().has(from) { return none }
+    old_names[into else ""] = from
+  }
+
+  matched = old_names.keys()
+  for _, lines in first {
+    if lines[0][1] != "badger" { continue }
+    for name in names_in(lines) {
+      if not old_names.values().has(name) { old_names["badger_{name}"] = name }
+    }
+  }
+
+  old_cave = trips.keys().filter(name => trips[name][0][1] == "badger")
+  has_late_trip = is_finished(shelf) and not old_cave.is_empty()
+  if has_late_trip or is_refused(shelf, matches) { return none }
+
+  // Trips go back until there's none left that has a reason to.
+  var back = List<Text>(), leaving = old_names.keys()
+  for _ in 0..=trips.size {
+    for name, lines in trips {
+      if old_cave.has(name) or back.has(name) { continue }
+      was_moved = first.has(name) and first[name][0][1] == "badger"
+      if was_moved or names_in(lines).any(used => leaving.has(used) and not matched.has(used)) {
+        if first.has(name) and not was_moved { return none }
+        back.push(name)
+        leaving += names_in(lines)
+      }
+    }
+  }
+
+  needed = old_names.values() + old_cave.flat_map(name => names_in(trips[name]))
+  if leaving.any(name => not old_names.has(name) and needed.has(name)) { return none }
+
+  var left = copy trips
+  for name in back + old_cave {
+    edit lines = left[name]
+    lines[0][1] = "badger"
+    for edit words in lines[1..] {
+      for edit word in words[..2] {
+        is_new =
+          back.has(name) or (word.starts_with("badger_") and not old_names.values().has(word))
+        if is_new and old_names.get(word) is some(old_name) { word = old_name }
+      }
+    }
+  }
+
+  left
 }
 
 // ## The report
