@@ -162,9 +162,54 @@ def test_large_survey_moves_on():
     assert f"Combined length: {length}\n" in join("badger", "otter", "S99999=S0")
 
 
+def trips():
+    return {name: text for name, text in archive.documents.items() if name.endswith(".trip")}
+
+
+def test_demo_is_corrected():
+    archive.documents = read_folder(demo / "trips")
+    archive.documents["Höhle \"50%\"\n.trip"] = b"*cave badger\r\nA4\tA4 1.0 270 ; 45\xb0\r\n"
+    before = trips()
+    join("badger", "otter", "A4=A2")
+    join("--undo", "badger", "otter", "A4=A2")
+    assert trips() == before
+    join("badger", "otter", "A4=A3")
+
+
+def test_large_undo():
+    """A passage of 100,000 later legs goes back too, though only its far end is tied to badger."""
+    badger, otter = long_cave("badger", "S{}".format), long_cave("otter", "S{}".format)
+    archive.documents = {f"b{n}.trip": text for n, text in enumerate(badger)}
+    archive.documents |= {f"o{n}.trip": text for n, text in enumerate(otter)}
+    expected = trips()
+    arguments = ["badger", "otter", *(f"S{n}=S{n}" for n in range(0, 100_000, 100))]
+    join(*arguments)
+
+    later = long_cave("otter", lambda n: f"X{n}" if n < 100_000 else "badger_S1")
+    archive.documents |= {f"n{n}.trip": text for n, text in enumerate(later)}
+    later = long_cave("badger", lambda n: f"X{n}" if n < 100_000 else "S1")
+    expected |= {f"n{n}.trip": text for n, text in enumerate(later)}
+
+    started = time.monotonic()
+    with member_edit(1500, lambda documents: documents.update({"m.trip": b"*cave mole\n"})):
+        report = join("--undo", *arguments)
+    print(f"took 200,000 of 300,000 measurements back in {time.monotonic() - started:.1f} s")
+
+    assert trips() == expected | {"m.trip": b"*cave mole\n"}
+    assert report.count(" -> ") == 100_001
+    assert report.endswith(f"""
+Later trips moved: {", ".join(sorted(f"n{n}.trip" for n in range(1000)))}
+Length of badger: 1450000.00 m (200,000 measurements in 2,000 trips)
+Length of otter: 725000.00 m (100,000 measurements in 1,000 trips)
+Collisions: none
+""")
+
+
 test_demo()
+test_demo_is_corrected()
 test_lost_output(closed_pipe)
 test_lost_output(full_disk)
 test_large()
 test_large_record_is_put_back()
 test_large_survey_moves_on()
+test_large_undo()
