@@ -110,6 +110,17 @@ pub spec fn Join.will_meet(self, a: End, b: End) -> Bool {
   @survey.station_at(a, @planned) == @survey.station_at(b, @planned)
 }
 
+proof fn ends_stay_apart(survey: Survey, aliases: Aliases, near: End) {
+  require every trip in survey.trips {
+    every leg in trip.notes.legs { not trip.collapses(leg, aliases) }
+  }
+
+  spec far = End { ..near, is_far: true }
+  claim if survey.station_at(near, aliases) == survey.station_at(far, aliases) {
+    survey.written_at(near) == survey.written_at(far)
+  }
+}
+
 // Plans the join. If it's already under way, its aliases stand, and new stations are added to them.
 pub fn Join.begin(take survey: Survey, request: Request) -> Join fails Collapse | Clash {
   require survey.aliases.cave == request.into
@@ -198,6 +209,18 @@ pub fn Join.begin(take survey: Survey, request: Request) -> Join fails Collapse 
     fail Clash { station: e.station, name: e.name, document: user?.document }
   }
 
+  prove if not is_new {
+    every end: End {
+      if start.written_at(end) is some(written) {
+        if start.aliases.is_new_name(written) {
+          planned.is_new_name(written)
+        } else {
+          stations.has(written) and planned.meaning(written) == planned.resolve(written)
+        }
+      }
+    }
+  }
+
   for trip in survey.trips {
     for leg in trip.notes.legs {
       if trip.collapses(leg, planned) {
@@ -205,6 +228,15 @@ pub fn Join.begin(take survey: Survey, request: Request) -> Join fails Collapse 
         fail Collapse { document: trip.document, leg, station }
       }
     }
+  }
+
+  prove every near: End {
+    far = End { ..near, is_far: true }
+    if survey.station_at(near, planned) == survey.station_at(far, planned) {
+      survey.written_at(near) == survey.written_at(far)
+    }
+  } by {
+    ends_stay_apart(survey, planned, near)
   }
 
   history = survey.history.map(saved => saved.moving(survey.trips, request))

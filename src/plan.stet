@@ -332,6 +332,10 @@ fn check_names(trips: [Trip], request: Request) {
 }
 
 fn check_no_late_trips(trips: [Trip], request: Request) {
+  claim if succeeds {
+    every trip in trips { trip.notes.cave != request.from }
+  }
+
   late = trips.filter(trip => trip.notes.cave == request.from).map(trip => trip.document)
   if late.is_empty() { return }
   fail Refusal {
@@ -383,6 +387,25 @@ pub spec fn Plan.trips(self) -> [Trip] {
 
 // Returns the next write, and counts it as made. Returns none if there's nothing left to do.
 pub fn Plan.next_write(edit self) -> Write? {
+  // It takes one step of its own join or undo, and passes that write on.
+  claim Join.next_write.calls.size + Undo.next_write.calls.size <= 1
+  claim before Join.next_write(join) { old self is :to_do(own) and identical(own, join) }
+  claim before Undo.next_write(undo) { old self is :to_undo(own) and identical(own, undo) }
+  claim match old self {
+    :to_do(_) => last Join.next_write returned result
+    :to_undo(_) => last Undo.next_write returned result
+    :done(_, _) | :undone(_) => result is none
+  }
+
+  claim every Join.next_write(join) returned _ { self is :to_do(own) and identical(own, join) }
+  claim every Undo.next_write(undo) returned _ { self is :to_undo(own) and identical(own, undo) }
+
+  claim if result is some(write) and old self is :to_do(was) {
+    self is :to_do(join)
+      and identical(join.planned, was.planned)
+      and if write is :publish(aliases) { identical(aliases, was.planned) }
+  }
+
   match edit self {
     :to_do(join) => join.next_write()
     :to_undo(undo) => undo.next_write()
@@ -422,6 +445,11 @@ pub fn make(documents: Documents, request: Request) -> Plan {
     }
   }
 
+  claim if succeeds { result is :to_do(_) | :done(_, _) }
+  claim if succeeds and result is :done(_, trips) {
+    every trip in trips { trip.notes.cave == request.into }
+  }
+
   // It never relies on a record whose checksum shows an edit.
   claim if succeeds and content is some(saved) { not Record.read(saved).is_edited() }
 
@@ -451,6 +479,11 @@ pub fn make(documents: Documents, request: Request) -> Plan {
 }
 
 pub fn make_for(documents: Documents, request: Request, action: Action) -> Plan {
+  claim before make(read, asked) { identical(read, documents) and asked == request }
+  claim before make_undo(read, asked) { identical(read, documents) and asked == request }
+  claim if succeeds and action == :join { last make returned plan and identical(plan, result) }
+  claim if succeeds and action == :undo { last make_undo returned plan and identical(plan, result) }
+
   match action {
     :join => make(documents, request)
     :undo => make_undo(documents, request)

@@ -196,6 +196,9 @@ fn aliases_from(changes: [NameChange], cave: Name) -> Aliases? {
 // Returns the name changes for an undo to take back, or none if they've merged two stations.
 pub fn Record.reversal(self) -> Reversal? {
   require @from != @into
+  claim if result is some(names) {
+    names.from == @from and names.aliases.cave == @into and lists(@changes(), names.aliases)
+  }
 
   Reversal.of(@from, try aliases_from(@changes(), @into))
 }

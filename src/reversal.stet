@@ -26,6 +26,14 @@ pub fn Reversal.of(from: Name, aliases: Aliases) -> Reversal? {
 
   var old_names = Map<Name, Name>()
   for station, name in aliases.names {
+    invariant every key, value in aliases.names {
+      _rest.has(key) or (key.cave == from and old_names.get(value) == key.name)
+    }
+
+    invariant every value, old_name in old_names {
+      aliases.names.get(Station { cave: from, name: old_name }) == value
+    }
+
     if station.cave != from or old_names.has(name) { return none }
     old_names[name] = station.name
   }
@@ -37,6 +45,16 @@ pub fn Reversal.of(from: Name, aliases: Aliases) -> Reversal? {
 // its trips are in each cave.
 pub fn Reversal.keep(edit self, name: Name) {
   require not @old_names.has(name) and not @aliases.names.has(Station { cave: @from, name })
+  claim @from == old @from and @aliases.cave == old @aliases.cave
+  claim every other: Name {
+    @old_names.has(other) == (other == name or (old @old_names).has(other))
+  }
+
+  claim every written: Station {
+    if written.cave == @aliases.cave or (written.cave == @from and written.name != name) {
+      @aliases.meaning(written) == (old @aliases).meaning(written)
+    }
+  }
 
   @aliases.add(Station { cave: @from, name }, name)
   @old_names[name] = name
@@ -52,14 +70,36 @@ pub fn Reversal.meaning(self, written: Station) -> Station {
   @aliases.resolve(written)
 }
 
+// Whether the station is in the old cave, or has an alias there.
+pub spec fn Reversal.covers(self, written: Station) -> Bool {
+  written.cave == @from or (written.cave == @aliases.cave and @old_names.has(written.name))
+}
+
 // The name that this station has once its trip has gone back.
 pub fn Reversal.old_name(self, written: Station) -> Name {
+  claim if @covers(written) {
+    restored = Station { cave: @from, name: result }
+    @aliases.meaning(restored) == @aliases.meaning(written) and not @aliases.is_new_name(restored)
+  }
+
+  // An old name is left as it is.
+  claim if written.cave == @from and not @aliases.is_new_name(written) { result == written.name }
+
   meant = @meaning(written)
   if meant.cave == @from { meant.name } else { @old_names.get(meant.name) else meant.name }
 }
 
 // Whether the trip is in the old cave, and would mean the same without the aliases.
+pub spec fn Reversal.is_restored(self, trip: Trip) -> Bool {
+  trip.notes.cave == @from and every leg in trip.notes.legs {
+    not @aliases.is_new_name(trip.station(leg.from))
+      and not @aliases.is_new_name(trip.station(leg.to))
+  }
+}
+
 pub fn Reversal.has_restored(self, trip: Trip) -> Bool {
+  claim result == @is_restored(trip)
+
   trip.notes.cave == @from and trip.notes.legs.all(leg => {
     @old_name(trip.station(leg.from)) == leg.from and @old_name(trip.station(leg.to)) == leg.to
   })
@@ -81,4 +121,24 @@ pub fn Reversal.restore(self, trip: Trip) -> Trip {
   })
 
   Trip { document: trip.document, notes: Notes { ..trip.notes, cave: @from, legs } }
+}
+
+pub proof fn old_names_are_distinct(names: Reversal, a: Station, b: Station) {
+  claim if a.cave == names.from
+      and b.cave == names.from
+      and not names.aliases.is_new_name(a)
+      and not names.aliases.is_new_name(b) {
+    (names.aliases.meaning(a) == names.aliases.meaning(b)) == (a == b)
+  }
+}
+
+// So a trip that the join has rewritten is restored byte for byte, unless it had a new name in it.
+pub proof fn conversion_is_reversed(names: Reversal, trip: Trip) {
+  require trip.notes.cave == names.from
+  require every leg in trip.notes.legs {
+    names.aliases.names.has(trip.station(leg.from))
+      and names.aliases.names.has(trip.station(leg.to))
+  }
+
+  claim names.restore(trip.converted(names.aliases)) == trip
 }

@@ -164,6 +164,10 @@ fn Session.attempt(edit self) -> Outcome {
   var revision = @catch_up()
   var work = plan.make_for(@documents, @request, @action)
   while not @is_dry_run and work.next_write() is some(write) {
+    invariant if @action == :join and Aliases.of_matches(@request) returns matched {
+      work is :done(_, _) or (work is :to_do(join) and join.planned.extends(matched, @request.from))
+    }
+
     document = plan.document_for(write, @request, work.history())
     @has_sent_write = true
     revision = @archive.write(revision, document) catch e {

@@ -12,6 +12,12 @@ pub fn Trip.has_station(self, station: Station) -> Bool {
   @notes.legs.any(leg => @station(leg.from) == station or @station(leg.to) == station)
 }
 
+pub fn Trip.stations(self) -> List<Station> {
+  claim every station: Station { result.has(station) == @has_station(station) }
+
+  @notes.legs.flat_map(leg => [@station(leg.from), @station(leg.to)])
+}
+
 // Lists the station at each end of each leg, as it's written.
 pub fn stations_in(trips: [Trip]) -> List<Station> {
   claim every trip in trips {

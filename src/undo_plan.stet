@@ -33,6 +33,17 @@ fn survey_to_undo(
   record: Record,
   aliases: Aliases,
 ) -> Survey {
+  claim if succeeds {
+    are_read_from(result.trips, documents, request)
+      and leave_none_out(result.trips, documents, request)
+  }
+
+  claim if succeeds {
+    identical(result.aliases, aliases)
+      or (result.aliases == Aliases.empty(request.into)
+        and every trip in result.trips { trip.notes.cave == request.into })
+  }
+
   if record.is_undo() {
     return Survey { trips: read_trips(documents, request), aliases }
   }
@@ -113,6 +124,28 @@ fn explain_need(need: NameNeeded, request: Request) -> Text {
 }
 
 pub fn make_undo(documents: Documents, request: Request) -> Plan {
+  // It's only this join that's undone, and only if a checksum vouches for its record.
+  spec content = documents.get(record_name(request.from))
+  claim if succeeds {
+    content is some(saved)
+      and Record.read(saved).request() == request
+      and Record.read(saved).checksum is not none
+      and not Record.read(saved).is_edited()
+      and if Record.read(saved).is_undone() { result is :undone(_) } else { result is :to_undo(_) }
+  }
+
+  // The plan takes in every trip of the two caves, just as it's written, and nothing else.
+  claim if succeeds and result is :to_undo(undo) {
+    are_read_from(undo.survey.trips, documents, request)
+      and leave_none_out(undo.survey.trips, documents, request)
+  }
+
+  // It starts from the aliases that the record lists, unless every trip is in the joined cave.
+  claim if succeeds and result is :to_undo(undo) and content is some(saved) {
+    lists(Record.read(saved).changes(), undo.survey.aliases)
+      or every trip in undo.survey.trips { trip.notes.cave == request.into }
+  }
+
   name = record_name(request.from)
   if record_of(documents, request.from) is some(own)
       and own.is_undone()
