@@ -30,10 +30,6 @@ pub fn Reversal.of(from: Name, aliases: Aliases) -> Reversal? {
       _rest.has(key) or (key.cave == from and old_names.get(value) == key.name)
     }
 
-    invariant every value, old_name in old_names {
-      aliases.names.get(Station { cave: from, name: old_name }) == value
-    }
-
     if station.cave != from or old_names.has(name) { return none }
     old_names[name] = station.name
   }

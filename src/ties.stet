@@ -66,7 +66,6 @@ pub fn pull(ties: [List<Name>], starts: [Size], stations: [Name]) -> Map<Size, N
 
   var pulled = Map<Size, Name?>(), queue = copy stations
   for count, at in starts {
-    invariant is_queued(ties, pulled, queue) and every name in stations { queue.has(name) }
     invariant every start in starts[..count] { pulled.has(start) }
     invariant every trip, reason in pulled { reason is none and starts.has(trip) }
 
@@ -77,12 +76,7 @@ pub fn pull(ties: [List<Name>], starts: [Size], stations: [Name]) -> Map<Size, N
   var users = users_of(ties), next = 0
   while next < queue.size {
     invariant is_queued(ties, pulled, queue) and every name in stations { queue.has(name) }
-    invariant every start in starts { pulled.has(start) and pulled[start] is none }
-    invariant every trip, reason in pulled { reason is not none or starts.has(trip) }
     invariant next <= queue.size and every name in queue[..next] { not users.has(name) }
-    invariant every name: Name, user: Size {
-      if lists(users, name, user) { user < ties.size }
-    }
 
     invariant every trip, names in ties {
       pulled.has(trip) or every name in names { lists(users, name, trip) }
@@ -93,9 +87,6 @@ pub fn pull(ties: [List<Name>], starts: [Size], stations: [Name]) -> Map<Size, N
     sharers = users.swap_remove(station) else continue
     for count, at in sharers {
       invariant is_queued(ties, pulled, queue) and every name in stations { queue.has(name) }
-      invariant every start in starts { pulled.has(start) and pulled[start] is none }
-      invariant every trip, reason in pulled { reason is not none or starts.has(trip) }
-      invariant next <= queue.size and every name in queue[..next] { not users.has(name) }
       invariant every trip, names in ties {
         pulled.has(trip)
           or sharers[count..].has(trip)

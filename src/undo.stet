@@ -344,11 +344,8 @@ proof fn parts_as_planned(undo: Undo, a: End, b: End) {
   require undo.stage == :finished
   claim undo.survey.meet(a, b) == undo.will_meet(a, b)
 
-  prove undo.survey.meet(a, b) == (undo.survey.written_at(a) == undo.survey.written_at(b))
-
+  // The old cave has only old names by now, and each stands for one station.
   if undo.survey.written_at(a) is some(x) and undo.survey.written_at(b) is some(y) {
-    prove undo.takes_back(a) == (x.cave == undo.planned.from)
-    prove undo.takes_back(b) == (y.cave == undo.planned.from)
     reversal.old_names_are_distinct(undo.planned, x, y)
   }
 }
