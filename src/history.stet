@@ -22,8 +22,7 @@ pub fn History.new(trips: [Trip], request: Request, round: Size) -> History {
 pub fn History.moving(self, trips: [Trip], request: Request) -> History {
   listed = Set.of(@moved)
   moved =
-    documents_where(trips, trip => { trip.notes.cave == request.from or listed.has(trip.document) })
-
+    documents_where(trips, trip => trip.notes.cave == request.from or listed.has(trip.document))
   History { ..self, moved }
 }
 

@@ -94,6 +94,7 @@ pub fn home_of(documents: Documents, cave: Name) -> Name? {
 // A run may be held up for so long that the join is undone, or even made again. It mustn't take
 // that for work that's still to be done, or for a record that's been spoiled.
 pub fn check_not_overtaken(before: Documents, after: Documents, request: Request, action: Action) {
+  if before.get(record_name(request.from)) == after.get(record_name(request.from)) { return }
   earlier = record_of(before, request.from)
   later = record_of(after, request.from) else return
   if later.is_edited() { return }
@@ -475,6 +476,8 @@ pub fn make(documents: Documents, request: Request) -> Plan {
     reason: "{record_name(request.from)} is damaged: its aliases don't agree with its matches",
   }
 
+  // The record's matches are the request's, so its aliases have been checked against those.
+  prove if Aliases.of_matches(request) returns matched { aliases.extends(matched, request.from) }
   :to_do(begin(Survey { trips, aliases, history: record.checked_history() }, request))
 }
 

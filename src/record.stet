@@ -113,7 +113,7 @@ pub fn Record.is_undo(self) -> Bool { @history is some(history) and history.is_u
 // The archive can't remove a document, so the record stays until the cave is joined again.
 pub fn Record.is_undone(self) -> Bool { @is_undo() and @is_finished() and not @is_edited() }
 
-pub fn Record.round(self) -> Size { @history?.round else 0 }
+pub fn Record.round(self) -> Size { @checked_history()?.round else 0 }
 
 // How many undos of this cave's joins have ever begun.
 pub fn Record.undos(self) -> Size {

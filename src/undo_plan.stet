@@ -119,8 +119,8 @@ fn explain_pull(pulled: Pulled, origin: Str, request: Request) -> Text {
 }
 
 fn explain_need(need: NameNeeded, request: Request) -> Text {
-  "{need.name} in {need.document} would go back to {request.from}, whose own {need.name} needs that "
-    + "name. Rename the new station by hand"
+  "{need.name} in {need.document} would go back to {request.from}, whose own {need.name} needs "
+    + "that name. Rename the new station by hand"
 }
 
 pub fn make_undo(documents: Documents, request: Request) -> Plan {
