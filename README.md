@@ -4,6 +4,7 @@ Folds one cave's survey into another on a club's HTTP archive, once the two cave
 connect. You say which stations are the same, and it renames the rest so that nothing clashes.
 
     cavejoin [--dry-run] FROM INTO MATCH...
+    cavejoin --undo [--dry-run] FROM INTO MATCH...
 
 A match such as `A4=A3` says that A4 in the cave FROM is the same station as A3 in the cave INTO.
 `ARCHIVE_URL` says where the archive is. If `ARCHIVE_TOKEN` is set, it's sent as a bearer token.
@@ -30,7 +31,7 @@ The command prints:
 
 | Exit code | Meaning |
 |-|-|
-| 0 | The caves are joined, or with `--dry-run` they could be. |
+| 0 | The caves are joined, or the join is undone. With `--dry-run`, that could be done. |
 | 1 | It's refused until a match or a document is corrected. The message says which. |
 | 2 | The command line or a setting is wrong. |
 | 3 | The archive failed or kept changing. Run the same command again, from any machine. |
@@ -41,13 +42,65 @@ The command prints:
    trip of INTO. A saved new name such as `badger_A1` means that station in a trip of FROM too.
 2. It rewrites the trips, one at a time. A matched station takes its partner's name. Any other
    station of FROM gets a prefix, as in `badger_A1`. If that name is in use, the join is refused.
-3. It removes the aliases. `FROM.join` stays, as a record of the name changes.
+3. It removes the aliases. `FROM.join` stays, as a record of the name changes, the trips that were
+   moved and the trips that INTO already had.
 
 If another member saves something meanwhile, the next write is turned away. The command then reads
 their edit, plans again with it, and lists it under Collisions. If they have removed or spoiled
 `FROM.join`, it stops, and prints the record as it was. Put that back before you run it again.
 
 Don't edit a `.join` document. It has a checksum, and a later run refuses one that's been changed.
+
+Every member has to upgrade. The last release takes this one's records for edited ones, and refuses
+any join of their caves. Don't remove the record to get past that.
+
+## Correcting a wrong match
+If you typed `A4=A2` for `A4=A3`, undo the join with the same caves and matches, and then join again:
+
+    cavejoin --undo badger otter A4=A2
+    cavejoin badger otter A4=A3
+
+On the demo archive, the undo prints:
+
+    Took badger back out of otter.
+    Name changes:
+      otter A2 -> A4
+      otter badger_A3 -> A3
+      otter badger_A1 -> A1
+      otter badger_A2 -> A2
+    Later trips moved: none
+    Length of badger: 23.65 m (3 measurements in 2 trips)
+    Length of otter: 34.25 m (2 measurements in 1 trip)
+    Collisions: none
+
+The join may be finished or not. Later edits are kept, and these go back to FROM:
+- each trip that the join moved, with its stations' old names;
+- each later trip of INTO that uses an unmatched station's new name, or shares a station, other than a
+  matched one, with a trip that goes back. A matched station takes its name in FROM, and a station
+  that's new since the join keeps its name. These are listed under `Later trips moved`.
+
+A new name such as `badger_A1` that was written midway in a trip of FROM gets its old name too.
+
+An undo has the same stages as a join, and treats other members' edits the same way. It saves the
+aliases in `FROM.join` again, rewrites the trips, and removes the aliases, which parts the caves. If it
+fails or is refused midway, run the same command again. Until it's finished, neither cave can be in a
+join. Afterward both are free, and the next join of FROM replaces the record.
+
+**These joins can never be undone:**
+- one that has a station in two matches, as in `A1=A2 A4=A2`, since the notes no longer say which was
+  which;
+- one whose station has been merged with another by a later join's matches, for the same reason;
+- one that an earlier release began, whose record doesn't say which trips it moved. It still finishes
+  and repeats.
+
+**These can be undone once you've dealt with what the refusal names:**
+- More than the matches connect the caves, so a trip would go back that INTO had when the join began,
+  or that another join brought. Correct the trip that ties them, or undo that other join.
+- A new station that would go back has a name that one of FROM's needs. Rename it.
+- INTO has been folded away. Undo that join first.
+- Either cave is in another unfinished join or undo. Finish it.
+- A document would stop the join if it were run again, such as a late trip, a near miss or an edited
+  record.
 
 ## If the record is lost
 If `FROM.join` is removed between two runs, or an older copy is put back, the trips that have been
@@ -67,6 +120,10 @@ That name is the only sign of the loss, so a run can still exit with 0 and do ha
 - The report and the new record leave out the name changes that only the lost record had.
 
 With no record, nothing stops either cave from being put in another join while it's in two parts.
+
+An undo needs the record too. With none it's refused. An older copy may not list a trip that was moved
+since, or a new station that has begun to go back. The undo can then leave a trip behind in INTO, and
+still exit with 0.
 
 ## The notes
 Each document whose name ends in `.trip` names its cave, and then has a line for each measurement:
@@ -105,19 +162,20 @@ an absurd length makes the command run out of it, and exit with 102.
 A program that draws the survey should follow the `aliases` in each `.join` document, which is JSON.
 `{"cave": "badger", "name": "A1", "new_name": "badger_A1"}` means that badger's A1 is badger_A1 in
 the cave that `into` names. In a trip of badger, a `new_name` that begins with `badger_` means that
-station too, unless it has an alias of its own.
+station too, unless it has an alias of its own. An undo's aliases have the same form and direction,
+and one may give a station its own name.
 
 ## What's proved
 **Reading**
-- A plan is for the caves and matches on the command line. It's made from just the trips and records
-  that the archive listed at one revision.
-- It takes in every trip of the two caves, once each and byte for byte. A `.trip` is only left out if
-  it names another cave, which differs from both by more than ASCII letter case. Finding the other
-  near misses is only tested.
+- A plan is for the caves and matches on the command line, and is an undo just if that says `--undo`.
+  It's made from just the trips and records that the archive listed at one revision.
+- It takes in every trip of the two caves, once each and byte for byte, unless it finds the undo
+  finished. A `.trip` is only left out if it names another cave, which differs from both by more than
+  ASCII letter case. Finding the other near misses is only tested.
 - A trip's cave is the word after `*cave`. Each later line that has any words is a measurement, and
   its first two words are taken as its stations. That all well-formed notes are accepted is only tested.
 
-**The plan**
+**The plan of a join**
 - In a new join, two stations get the same name exactly when a chain of your matches links them.
   Carrying on with a join that has begun doesn't merge or part any stations, as its record has them.
 - In a trip of FROM, a prefixed new name that the record lists is that station and gets no alias,
@@ -127,11 +185,20 @@ station too, unless it has an alias of its own.
   is in one cave and no alias is left.
 - Rewriting a trip changes no byte but those names, so every distance and bearing stays as written.
 - No plan joins both ends of a measurement that had two different names.
+- No join is carried on, or reported as made, from a record whose undo has begun.
+
+**The plan of an undo**
+- It's only made from a record that has these caves and matches, and a checksum that's right.
+- No write brings two different stations together, and none but the last parts two measurements.
+- The last parts them only at a matched station, with one in each cave, and leaves no alias.
+- Rewriting a trip changes no byte but the names of its cave and stations.
+- If a trip's stations all have aliases, converting it and restoring it by those aliases gives the
+  same notes. That a whole join and its undo give every trip back is only tested.
 
 **The record**
 - The JSON that's saved lists just the plan's aliases.
-- While nobody edits it, that record passes a later run's checks of it, and any plan which that run
-  makes starts from the same aliases.
+- While nobody edits it, a join's record passes a later run's checks of it, and any plan which that run
+  makes starts from the same aliases. For an undo's record, passing the checks is only tested.
 - No plan is made from a record whose checksum is wrong. That an edit makes it wrong is only tested.
 
 **Writing**
@@ -149,13 +216,16 @@ station's name. They judge each run by the record that it finds, so what follows
 only tested.
 
 **Checked on every run:** a rewritten trip reads back as it was meant to, each document has the hash
-that the archive lists for it, saved aliases agree with their matches, and the record hasn't lost an
+that the archive lists for it, a join's saved aliases agree with their matches, and the record hasn't lost an
 alias since the run last saw it.
 
-**Only tested:** the documents' URLs, retries, the other refusals (such as a negative bearing, or an
-INTO that's been folded away), the length, which cave holds the survey now, the report, and that
-a second run finishes the job after a crash or a lost reply. The tests' archive checks each write
-against a separate model of the rules. Generated joins have untidy notes, other caves, an earlier
-join, and a member who saves and removes trips, or spoils or loses the record. Their reports are
-compared with what the archive saw. A join of 200,000 measurements in 2,000 trips takes about a second
-against the demo archive.
+**Only tested:** which trips a record lists, which later trips an undo takes back and which have to
+stay, that a run stops once an undo overtakes it, the documents' URLs, retries, the other refusals
+(such as a negative bearing, or an INTO that's been folded away), the length, which cave holds the
+survey now, the report, and that a second run finishes the job after a crash or a lost reply. The
+tests' archive checks each write against a separate model of the rules. Generated joins have untidy
+notes, other caves, an earlier join, and a member who saves and removes trips, or spoils or loses the
+record. Their reports are compared with what the archive saw. Generated undos follow later surveying,
+stop at any of their first writes, and are compared with the model too. Against the demo archive, a
+join of 200,000 measurements in 2,000 trips takes a second or two, and an undo that takes that many
+back about five.
