@@ -1,11 +1,10 @@
 # Notes
 
 ## Open questions
-- Should a repeat of a finished undo ever be refused? It now goes by `FROM.join` alone, so it exits
-  with 0 even if there's a near miss, or either cave has since gone into another join.
-- "A station is in two matches" is taken to cover a later join into INTO too, if its matches merged
-  one of this join's stations into another. Undoing would give two of FROM's stations one name, so it's
-  refused. Is that wanted?
+- What should an undo do if dropping a prefix would give two stations one name, as with a new
+  `badger_A4` when badger has an A4, or a new `badger_A5` that goes back with a new `A5`? Rule 1 comes
+  first, and the same trips are to go back, so that station keeps its prefix and isn't listed. The next
+  join makes it `badger_badger_A4`. Would you rather the undo were refused?
 
 ## Rules that must always hold
 1. Two different stations never end up with the same name.
@@ -16,6 +15,7 @@
 5. An edit that I save during a join or an undo is never overwritten.
 6. After any failure, running the same command again finishes the join or the undo.
 7. A join and its undo, with no edits between, give every trip back byte for byte.
+8. A station that loses its prefix in an undo loses it in every trip that goes back.
 
 ## Other rules
 - Names are compared byte for byte, so `a1` isn't `A1`. A character outside ASCII counts as a letter,
@@ -74,7 +74,18 @@
 - Every old name that the record lists is needed, even if no trip has that station any more. So is
   the name of any station in a trip of FROM.
 - While an undo is under way, the join's aliases are in force again, and each new station that goes
-  back has one to its own name. These aren't reported as name changes.
+  back has one from the name that it will have in FROM. A saved alias stands, whichever release saved
+  it, so its name in FROM is needed too.
+- A new station that goes back loses one `FROM_`, in that letter case, unless what's left isn't a name,
+  is needed, or is kept by another new station that goes back. So `badger_A7` and `badger_badger_A7`
+  each lose one, but neither does if a new `A7` goes back too.
+- That goes for a station that's added during an undo too, even one that the last release began.
+- A name that's FROM's own in a trip of FROM, such as a `badger_A9` that no alias gives, keeps its
+  prefix. Until the record lists it, a new `badger_A9` that would go back refuses the undo, since its
+  alias would make the two one station.
+- A new station is only reported as a name change if it loses its prefix and goes back. They come after
+  the join's own, in the order that the trips first use them, and any that were added midway come last.
+- A new station only takes a trip back while a trip that goes back has it, even once it has an alias.
 - A trip that's saved in FROM once the undo has begun isn't a late trip, or a later one. It's read by
   the aliases. A measurement in it from a station's old name to its new one stops the undo.
 - `Later trips moved` includes those that an earlier run of the same undo moved.
