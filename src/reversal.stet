@@ -37,23 +37,27 @@ pub fn Reversal.of(from: Name, aliases: Aliases) -> Reversal? {
   Reversal { from, aliases, old_names }
 }
 
-// A station that's new since the join keeps its name. It needs an alias all the same, while some of
-// its trips are in each cave.
-pub fn Reversal.keep(edit self, name: Name) {
-  require not @old_names.has(name) and not @aliases.names.has(Station { cave: @from, name })
+// Gives a station that's new since the join a name in the old cave. Even if that's the name it has,
+// it needs an alias while some of its trips are in each cave.
+pub fn Reversal.add(edit self, name: Name, old_name: Name) {
+  require not @old_names.has(name)
+  require not @aliases.names.has(Station { cave: @from, name: old_name })
   claim @from == old @from and @aliases.cave == old @aliases.cave
   claim every other: Name {
-    @old_names.has(other) == (other == name or (old @old_names).has(other))
+    @old_names.get(other) == if other == name { old_name } else { (old @old_names).get(other) }
   }
 
+  // In the old cave, either name may now mean this station, unless it has an alias of its own.
   claim every written: Station {
-    if written.cave == @aliases.cave or (written.cave == @from and written.name != name) {
+    is_apart =
+      (old @aliases).names.has(written) or (written.name != name and written.name != old_name)
+    if written.cave == @aliases.cave or (written.cave == @from and is_apart) {
       @aliases.meaning(written) == (old @aliases).meaning(written)
     }
   }
 
-  @aliases.add(Station { cave: @from, name }, name)
-  @old_names[name] = name
+  @aliases.add(Station { cave: @from, name: old_name }, name)
+  @old_names[name] = old_name
 }
 
 pub fn Reversal.meaning(self, written: Station) -> Station {

@@ -32,8 +32,16 @@ test "a trip of the old cave only has to be restored if it uses a new name" {
 test "a new station that keeps its name is the same in both caves" {
   var reversal = sample()
   expect reversal.meaning(badger("X1")) == badger("X1")
-  reversal.keep("X1")
+  reversal.add("X1", old_name: "X1")
   expect reversal.meaning(badger("X1")) == helpers.otter("X1")
+}
+
+test "a new station that gets another name is known by both in the old cave" {
+  var reversal = sample()
+  reversal.add("badger_A9", old_name: "A9")
+  written = each(badger("A9"), badger("badger_A9"), helpers.otter("badger_A9"))
+  expect reversal.meaning(written) == helpers.otter("badger_A9")
+  expect reversal.old_name(written) == "A9"
 }
 
 test "aliases that merge two stations of one cave can't be reversed" {

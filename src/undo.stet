@@ -234,7 +234,7 @@ fn name_new_stations(edit names: Reversal, trips: [Trip], going_back: Set<Text>)
         fail NameNeeded { document: trip.document, name: station.name }
       }
 
-      names.keep(station.name)
+      names.add(station.name, old_name: station.name)
     }
   }
 }
