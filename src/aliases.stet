@@ -155,6 +155,9 @@ fn prefixed_name(station: Station) -> Name {
   Name.of("{station.cave}_{station.name}") else panic("names that are joined by _ make a name")
 }
 
+// Takes one of this cave's prefixes off. Returns none if there's none, or what's left isn't a name.
+pub fn without_prefix(name: Name, cave: Name) -> Name? { Name.of(try name.strip_prefix("{cave}_")) }
+
 // Whether an alias gives this name in the joined cave, or takes it away.
 pub spec fn Aliases.mention(self, name: Name) -> Bool {
   @names.has(Station { cave: @cave, name }) or any _, given in @names { given == name }

@@ -219,6 +219,15 @@ fn names_in(lines: [List<Text>]) -> List<Text> {
   lines[1..].flat_map(words => [copy words[0], copy words[1]])
 }
 
+// The name that a new station goes back with, given all the new ones that do.
+fn name_back(name: Str, new_names: [Text], needed: [Text]) -> Text {
+  short = name.strip_prefix("badger_") else return name
+  is_name = not short.is_empty() and not "_-.+'".has(short[0])
+  is_taken =
+    needed.has(short) or (new_names.has(short) and name_back(short, new_names, needed) == short)
+  if is_name and not is_taken { short } else { name }
+}
+
 // What an undo leaves, or none if it's refused. `start` is the archive before the join, and `shelf`
 // is what it has become, through the join and any later edits.
 pub fn after_undo(start: Shelf, shelf: Shelf, matches: Str) -> Words? {
@@ -258,7 +267,12 @@ pub fn after_undo(start: Shelf, shelf: Shelf, matches: Str) -> Words? {
   }
 
   needed = old_names.values() + old_cave.flat_map(name => names_in(trips[name]))
-  if leaving.any(name => not old_names.has(name) and needed.has(name)) { return none }
+  unlisted = needed.filter(name => not old_names.values().has(name))
+  new_names = leaving.filter(name => not old_names.has(name))
+  for name in new_names {
+    old_names[name] = name_back(name, new_names, needed)
+    if needed.has(old_names[name]) or unlisted.has(name) { return none }
+  }
 
   var left = copy trips
   for name in back + old_cave {

@@ -3,7 +3,7 @@
 // 1. Publish the join's aliases again, and one for each new station that goes back.
 // 2. Rewrite the trips. An old name and a new one mean the same, so it's safe to stop anywhere.
 // 3. Retire the aliases. This parts the caves.
-import ./aliases { Aliases }
+import ./aliases { Aliases, without_prefix }
 import ./history { History }
 import ./join { Collapse, End, Stage, Survey, Write }
 import ./notes { Name }
@@ -193,7 +193,37 @@ spec fn mean_the_same(a: Reversal, b: Reversal, stations: Set<Station>) -> Bool 
     and every station in stations { a.aliases.meaning(station) == b.aliases.meaning(station) }
 }
 
-// Gives an alias to each station that's new since the join, and goes back under its own name.
+// The stations that go back and have no alias yet, which are new since the join.
+fn new_stations(names: Reversal, trips: [Trip], going_back: Set<Text>) -> Set<Name> {
+  var found = Set<Name>()
+  for trip in trips {
+    if trip.notes.cave == names.from or not going_back.has(trip.document) { continue }
+    for station in trip.stations() {
+      if not names.old_names.has(station.name) { found.add(station.name) }
+    }
+  }
+
+  found
+}
+
+// Picks each new station's name in the old cave. It loses its prefix, unless another station there
+// would then have the same name.
+fn pick_old_names(stations: Set<Name>, names: Reversal, written: Set<Station>) -> Map<Name, Name> {
+  var picked = Map<Name, Name>()
+
+  // The shortest come first, since badger_A7 is only free for badger_badger_A7 once it's become A7.
+  for name in stations.keys().sorted_by(name => name.size) {
+    picked[name] = name
+    short = without_prefix(name, names.from) else continue
+    namesake = Station { cave: names.from, name: short }
+    is_needed = names.aliases.names.has(namesake) or written.has(namesake)
+    if not is_needed and picked.get(short) != short { picked[name] = short }
+  }
+
+  picked
+}
+
+// Gives an alias to each station that's new since the join, and goes back.
 fn name_new_stations(edit names: Reversal, trips: [Trip], going_back: Set<Text>) {
   proved require are_in_two_caves(trips, names)
   claim names.from == (old names).from and names.aliases.cave == (old names).aliases.cave
@@ -212,6 +242,7 @@ fn name_new_stations(edit names: Reversal, trips: [Trip], going_back: Set<Text>)
   }
 
   written = Set.of(stations_in(trips))
+  picked = pick_old_names(new_stations(names, trips, going_back), names, written)
   for at, trip in trips {
     invariant mean_the_same(names, old names, written)
     invariant every done in trips[..at] {
@@ -229,12 +260,16 @@ fn name_new_stations(edit names: Reversal, trips: [Trip], going_back: Set<Text>)
       invariant every done in stations[..count] { names.covers(done) }
 
       if names.old_names.has(station.name) { continue }
+      restored = Station { cave: names.from, name: picked[station.name] }
+      is_needed = names.aliases.names.has(restored) or written.has(restored)
+
+      // Once it has an alias, its prefixed name means this station in the old cave too.
       namesake = Station { cave: names.from, name: station.name }
-      if names.aliases.names.has(namesake) or written.has(namesake) {
+      if is_needed or (written.has(namesake) and not names.aliases.names.has(namesake)) {
         fail NameNeeded { document: trip.document, name: station.name }
       }
 
-      names.add(station.name, old_name: station.name)
+      names.add(station.name, old_name: restored.name)
     }
   }
 }

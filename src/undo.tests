@@ -86,3 +86,24 @@ test "a new station can't take the name of an old one, whether or not that has a
 test "a measurement from a station's old name to its new one is refused" {
   expect undo_with(["*cave badger\nA1 badger_A1 1 0"]) fails Collapse { document: "n0", .. }
 }
+
+// The names that these new stations go back with, if a trip of the old cave has `own`.
+fn names_back(stations: Str, own: Str) -> Text {
+  legs = stations.words().map(name => "\nbadger_A1 {name} 1 0").join("")
+  undo = undo_with(["*cave otter{legs}", "*cave badger\nA3 {own} 1 0"])
+  stations.words().map(name => "{undo.planned.old_name(helpers.otter(name))}").join(" ")
+}
+
+test "a prefix only comes off if the name that's left will be free" {
+  expect names_back("badger_A7 badger_O3", own: "A8") == "A7 O3"
+  expect names_back("badger_A7 badger_A4", own: "A7") == "badger_A7 badger_A4"
+  expect names_back("badger_A7 badger_badger_A7", own: "A8") == "A7 badger_A7"
+  expect names_back("badger_badger_A7 badger_A7", own: "A8") == "badger_A7 A7"
+  expect names_back("badger_badger_A7 badger_A7 A7", own: "A8") == "badger_badger_A7 badger_A7 A7"
+  expect names_back("badger_badger_A1", own: "A8") == "badger_A1"
+  expect names_back("badger_badger_A1", own: "badger_A1") == "badger_badger_A1"
+}
+
+test "a new station isn't merged with one that has the same prefixed name in the old cave" {
+  expect names_back("badger_A7", own: "badger_A7") fails NameNeeded { name: "badger_A7", .. }
+}
