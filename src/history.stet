@@ -1,15 +1,18 @@
 // What a join's record says about the trips. Once they're in one cave, their notes can't show which
 // came from where, and an undo has to know.
+import ./notes { Name }
 import ./request { Request }
 import ./trips { Trip, documents_where }
 
-// The lists hold the names of documents.
+// The lists of Text hold the names of documents.
 pub data History {
   moved: List<Text>,       // Each is listed before the join rewrites it.
   existing: List<Text>,    // the trips that the joined cave had when the join began
   is_undo: Bool = false,   // whether the join's undo has begun
   later: List<Text> = [],  // the trips that the undo takes back, though the join didn't move them
   round: Size = 0,         // how many joins of this cave had been undone when this one began
+  // The new stations that lose their prefix in the undo. Their aliases look just like the join's.
+  unprefixed: List<Name> = [],
 }
 
 pub fn History.new(trips: [Trip], request: Request, round: Size) -> History {

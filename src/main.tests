@@ -1649,6 +1649,16 @@ test "a station that's added midway can't have the name that another has been gi
   })
 }
 
+test "a new station's alias doesn't take back a trip that's no longer tied to the old cave" {
+  with_bolt(() => {
+    stop_after(each(1..=4), undo)
+    Peers.remove("n1.trip")
+    if each(false, true) { Peers.save("o1.trip", "{o1}A3 badger_A5 1 0\n") }
+    expect report_of(undo).contains("Later trips moved: none\n")
+    expect not Peers.writes.has("n2.trip")
+  })
+}
+
 // ## Generated undos
 
 fn run_undo(matches: Str) -> CommandResult { run_join("--undo {matches}") }

@@ -71,6 +71,7 @@ fn history_lines(history: History) -> List<Text> {
   lines += history.moved.map(document => "moved {json.quote(document)}")
   lines += history.existing.map(document => "existing {json.quote(document)}")
   lines += history.later.map(document => "later {json.quote(document)}")
+  lines += history.unprefixed.map(name => "unprefixed {name}")
   if history.is_undo { lines.push("undo") }
   lines
 }

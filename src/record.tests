@@ -78,6 +78,7 @@ test "the checksum covers the history, but not its order" {
     History { ..sample_history(), round: 1 },
     History { ..sample_history(), is_undo: true },
     History { ..sample_history(), later: ["n.trip"] },
+    History { ..sample_history(), unprefixed: ["badger_B2"] },
     History { ..sample_history(), moved: ["b1.trip"] },
     History { ..sample_history(), moved: ["b1.trip\nmoved b2.trip"] },
     History { ..sample_history(), moved: ["b1.trip", "o.trip"], existing: ["b2.trip"] },

@@ -60,6 +60,14 @@ pub fn Reversal.add(edit self, name: Name, old_name: Name) {
   @old_names[name] = old_name
 }
 
+// The names in the joined cave that will change, apart from these.
+pub fn Reversal.changing_except(self, left_out: [Name]) -> List<Name> {
+  skipped = Set.of(left_out)
+  @old_names.filter_map((name, old_name) => {
+    if name == old_name or skipped.has(name) { none } else { copy name }
+  })
+}
+
 pub fn Reversal.meaning(self, written: Station) -> Station {
   claim result == @aliases.meaning(written)
 

@@ -101,10 +101,11 @@ spec fn share_only_matches(a: Trip, b: Trip, names: Reversal, request: Request) 
   }
 }
 
-// Returns the documents of the trips that belong in the old cave.
+// Returns the documents of the trips that belong in the old cave. The join gave `new_names`.
 fn choose_trips(
   trips: [Trip],
   names: Reversal,
+  new_names: [Name],
   moved: Set<Text>,
   staying: Set<Text>,
   request: Request,
@@ -147,11 +148,6 @@ fn choose_trips(
     was_moved = moved.has(trip.document) and not staying.has(trip.document)
     if was_moved or trip.notes.cave == request.from { starts.push(at) }
   }
-
-  // A station whose alias gives its own name is new since the join, so it may be either cave's.
-  new_names = names.old_names.filter_map((name, old_name) => {
-    if name == old_name { none } else { copy name }
-  })
 
   pulled = ties.pull(shared, starts, new_names)
   prove every name in matched {
@@ -341,8 +337,10 @@ pub fn Undo.begin(
     }
   }
 
+  // A station that's new since the join may be either cave's, even once it has an alias.
+  new_names = names.changing_except(saved.unprefixed)
   moved = Set.of(saved.moved)
-  going_back = choose_trips(survey.trips, names, moved, staying, request)
+  going_back = choose_trips(survey.trips, names, new_names, moved, staying, request)
   name_new_stations(edit names, survey.trips, going_back)
   check_ends_apart(survey.trips, names)
 
@@ -352,7 +350,8 @@ pub fn Undo.begin(
     going_back.has(trip.document) and not moved.has(trip.document)
   })
 
-  history = History { ..saved, is_undo: true, later: later.sorted() }
+  unprefixed = names.changing_except(new_names)
+  history = History { ..saved, is_undo: true, later: later.sorted(), unprefixed }
   is_published = history == saved and names.aliases == survey.aliases
   stage: Stage = if is_published { :rewriting } else { :publishing }
   Undo { survey, planned: names, history, going_back, stage, next_trip: 0 }
