@@ -1654,8 +1654,45 @@ test "a new station's alias doesn't take back a trip that's no longer tied to th
     stop_after(each(1..=4), undo)
     Peers.remove("n1.trip")
     if each(false, true) { Peers.save("o1.trip", "{o1}A3 badger_A5 1 0\n") }
-    expect report_of(undo).contains("Later trips moved: none\n")
+    for command in ["--dry-run {undo}", "{undo}"] {
+      expect report_of(command).contains("{names_back}Later trips moved: none\n")
+    }
+
     expect not Peers.writes.has("n2.trip")
+  })
+}
+
+test "new stations are listed as the trips first use them, and then any that were added midway" {
+  with_later_trip("*cave otter\nbadger_A10 badger_A9 1 0\nbadger_A9 badger_A5 1 0\n", () => {
+    Peers.save("b2.trip", "{Peers.documents["b2.trip"]}badger_A3 badger_A9 1 0\n")
+    Peers.schedule(each(5..=8), "a.trip", "*cave otter\nbadger_A0 badger_A5 1 0\n")
+    expect further_changes(report_of(undo))
+      == ["badger_A9 -> A9", "badger_A10 -> A10", "badger_A5 -> A5", "badger_A0 -> A0"]
+  })
+}
+
+test "new stations are listed after the join's own, even if the record has been reordered" {
+  with_bolt(() => {
+    stop_after(1, undo)
+    var record = Record.read(Peers.documents["badger.join"])
+    record.aliases.sort_by(alias => alias.name != "A5")
+    Peers.save("badger.join", record.written().utf8_lossy())
+    expect further_changes(report_of(undo)) == ["badger_A5 -> A5"]
+  })
+}
+
+test "a run that finds its undo finished by another still lists the new stations" {
+  with_bolt(() => {
+    run = run_overtaken(undo, each(0..6), () => { _ = report_of(undo) })
+    expect run.exit_code == 0 and further_changes(run.stdout) == ["badger_A5 -> A5"]
+  })
+}
+
+test "a member may use either of a new station's names midway in the old cave" {
+  with_bolt(() => {
+    Peers.schedule(each(5..=9), "b3.trip", "*cave badger\nA5 A8 1 0\nbadger_A5 badger_A9 1 0\n")
+    expect further_changes(report_of(undo)) == ["badger_A5 -> A5"]
+    expect Peers.documents["b3.trip"] == "*cave badger\nA5 A8 1 0\nA5 badger_A9 1 0\n"
   })
 }
 
@@ -1782,6 +1819,16 @@ test "an undo is refused or carried out just as the model says, wherever it stop
     later = changed.filter(name => not start.has(name) and model.cave_in(before[name]) == "otter")
     listed = if later.is_empty() { "none" } else { later.join(", ") }
     expect run.stdout.contains("\nLater trips moved: {listed}\n")
+
+    var renames: List<Text> = ["  otter a -> b", "  otter badger_a -> a", "  otter badger_c -> c"]
+    for name in changed {
+      for line in model.renames(before, name, Peers.documents[name]) {
+        words = line.words().list()
+        if words[0] == "otter" and words[1] != words[3] { renames.push_unique(line) }
+      }
+    }
+
+    expect run.stdout.contains("\nName changes:\n{renames.join("\n")}\nLater trips")
   })
 }
 

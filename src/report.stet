@@ -1,9 +1,10 @@
 // What the command prints.
 import printf
+import ./history { History }
 import ./notes { Name }
 import ./record { NameChange }
 import ./request { Match, Request }
-import ./trips { Trip, total_length }
+import ./trips { Trip, stations_in, total_length }
 
 pub type Ending = joined | already_joined | previewed
 
@@ -17,8 +18,8 @@ pub data JoinReport { ending: Ending, changes: List<NameChange>, extent: Extent 
 pub data UndoReport {
   is_preview: Bool,
   changes: List<NameChange>,  // as the record has them
-  later: List<Text>,
-  from_trips: List<Trip>,
+  history: History,
+  from_trips: List<Trip>,  // as the undo leaves them
   into_trips: List<Trip>,
 }
 
@@ -57,24 +58,38 @@ fn join_summary(outcome: JoinReport, request: Request) -> Text {
   text + "Combined length: {combined_length(outcome.extent, request)}\n"
 }
 
+// The join's name changes, and then those of the new stations that lose their prefix.
+fn changes_undone(outcome: UndoReport, request: Request) -> List<NameChange> {
+  unprefixed = Set.of(outcome.history.unprefixed)
+
+  // The undo's other aliases let a new station keep its name. Only a match does that in a join.
+  matched = Set.of(request.matches)
+  of_join = outcome.changes.filter(change => {
+    pair = Match { from: change.name, into: change.new_name }
+    not unprefixed.has(pair.into) and (pair.from != pair.into or matched.has(pair))
+  })
+
+  // After an edit midway, a station that has an alias may not go back after all.
+  gone_back = Set.of(stations_in(outcome.from_trips).map(station => station.name))
+  of_join + outcome.changes.filter(change => {
+    unprefixed.has(change.new_name) and gone_back.has(change.name)
+  })
+}
+
 fn undo_summary(outcome: UndoReport, request: Request) -> Text {
-  Request { from, into, matches } = request
+  Request { from, into, .. } = request
   var text = if outcome.is_preview {
     "Would take {from} back out of {into}. Nothing was changed.\nName changes:\n"
   } else {
     "Took {from} back out of {into}.\nName changes:\n"
   }
 
-  // The undo's own aliases let a new station keep its name. Only a match does that in a join.
-  matched = Set.of(matches)
-  for change in outcome.changes {
-    pair = Match { from: change.name, into: change.new_name }
-    if pair.from != pair.into or matched.has(pair) {
-      text.add("  {into} {change.new_name} -> {change.name}\n")
-    }
+  for change in changes_undone(outcome, request) {
+    text.add("  {into} {change.new_name} -> {change.name}\n")
   }
 
-  later = if outcome.later.is_empty() { "none" } else { outcome.later.sorted().join(", ") }
+  moved = outcome.history.later
+  later = if moved.is_empty() { "none" } else { moved.sorted().join(", ") }
   text.add("Later trips moved: {printf.replace_control_chars(later)}\n")
   text.add("Length of {from}: {length_of(outcome.from_trips)}\n")
   text + "Length of {into}: {length_of(outcome.into_trips)}\n"

@@ -92,7 +92,7 @@ fn Session.outcome(self, take finished: Plan) -> Outcome {
       :undo(UndoReport {
         is_preview: @is_dry_run,
         changes: name_changes(undo.planned.aliases),
-        later: undo.history.later,
+        history: undo.history,
         from_trips,
         into_trips,
       })
@@ -101,7 +101,7 @@ fn Session.outcome(self, take finished: Plan) -> Outcome {
     :undone(record) => :undo(UndoReport {
       is_preview: false,
       changes: record.renamed,
-      later: record.history?.later else panic("an undo has a history"),
+      history: record.history else panic("an undo has a history"),
       from_trips: plan.trips_of(@documents, @request.from),
       into_trips: plan.trips_of(@documents, @request.into),
     })

@@ -440,8 +440,11 @@ pub fn Undo.next_write(edit self) -> Write? {
   :retire(@planned.aliases)
 }
 
-// The trips that go back, and those that stay.
+// The trips that go back and those that stay, as they'll be once the undo is finished.
 pub fn Undo.parted(self) -> (List<Trip>, List<Trip>) {
-  back = @survey.trips.filter(trip => @going_back.has(trip.document))
+  back = @survey.trips.filter_map(trip => {
+    if @going_back.has(trip.document) { @planned.restore(trip) } else { none }
+  })
+
   (back, @survey.trips.filter(trip => not @going_back.has(trip.document)))
 }
