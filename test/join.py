@@ -176,7 +176,7 @@ def test_demo_is_corrected():
     join("badger", "otter", "A4=A3")
 
 
-def test_large_undo():
+def test_large_undo(prefix):
     """A passage of 100,000 later legs goes back too, though only its far end is tied to badger."""
     badger, otter = long_cave("badger", "S{}".format), long_cave("otter", "S{}".format)
     archive.documents = {f"b{n}.trip": text for n, text in enumerate(badger)}
@@ -185,7 +185,7 @@ def test_large_undo():
     arguments = ["badger", "otter", *(f"S{n}=S{n}" for n in range(0, 100_000, 100))]
     join(*arguments)
 
-    later = long_cave("otter", lambda n: f"X{n}" if n < 100_000 else "badger_S1")
+    later = long_cave("otter", lambda n: f"{prefix}X{n}" if n < 100_000 else "badger_S1")
     archive.documents |= {f"n{n}.trip": text for n, text in enumerate(later)}
     later = long_cave("badger", lambda n: f"X{n}" if n < 100_000 else "S1")
     expected |= {f"n{n}.trip": text for n, text in enumerate(later)}
@@ -196,7 +196,7 @@ def test_large_undo():
     print(f"took 200,000 of 300,000 measurements back in {time.monotonic() - started:.1f} s")
 
     assert trips() == expected | {"m.trip": b"*cave mole\n"}
-    assert report.count(" -> ") == 100_001
+    assert report.count(" -> ") == (200_001 if prefix else 100_001)
     assert report.endswith(f"""
 Later trips moved: {", ".join(sorted(f"n{n}.trip" for n in range(1000)))}
 Length of badger: 1450000.00 m (200,000 measurements in 2,000 trips)
@@ -212,4 +212,5 @@ test_lost_output(full_disk)
 test_large()
 test_large_record_is_put_back()
 test_large_survey_moves_on()
-test_large_undo()
+test_large_undo(prefix="")
+test_large_undo(prefix="badger_")
