@@ -156,7 +156,13 @@ fn prefixed_name(station: Station) -> Name {
 }
 
 // Takes one of this cave's prefixes off. Returns none if there's none, or what's left isn't a name.
-pub fn without_prefix(name: Name, cave: Name) -> Name? { Name.of(try name.strip_prefix("{cave}_")) }
+pub fn without_prefix(name: Name, cave: Name) -> Name? {
+  claim every short: Name {
+    (result == short) == is_prefixed_name(name, Station { cave, name: short })
+  }
+
+  Name.of(try name.strip_prefix("{cave}_"))
+}
 
 // Whether an alias gives this name in the joined cave, or takes it away.
 pub spec fn Aliases.mention(self, name: Name) -> Bool {

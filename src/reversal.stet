@@ -1,5 +1,5 @@
 // A join's aliases, read backward: what each station of the joined cave is called in the old one.
-import ./aliases { Aliases, has_prefix }
+import ./aliases { Aliases, has_prefix, is_prefixed_name }
 import ./notes { Leg, Name, Notes }
 import ./request { Station }
 import ./trips { Trip, differ_only_in_names }
@@ -58,6 +58,20 @@ pub fn Reversal.add(edit self, name: Name, old_name: Name) {
 
   @aliases.add(Station { cave: @from, name: old_name }, name)
   @old_names[name] = old_name
+}
+
+// Whether a new station could go back under `old_name`, which is its name with at most one prefix
+// off.
+pub spec fn Reversal.may_give(self, name: Name, old_name: Name) -> Bool {
+  name == old_name or is_prefixed_name(name, Station { cave: @from, name: old_name })
+}
+
+// Whether the earlier aliases all stand, and each other is one that a new station may have.
+pub spec fn Reversal.extends(self, earlier: Reversal) -> Bool {
+  every name, old_name in earlier.old_names { @old_names.get(name) == old_name }
+    and every name, old_name in @old_names {
+      earlier.old_names.has(name) or @may_give(name, old_name)
+    }
 }
 
 // The names in the joined cave that will change, apart from these.

@@ -205,6 +205,8 @@ fn new_stations(names: Reversal, trips: [Trip], going_back: Set<Text>) -> Set<Na
 // Picks each new station's name in the old cave. It loses its prefix, unless another station there
 // would then have the same name.
 fn pick_old_names(stations: Set<Name>, names: Reversal, written: Set<Station>) -> Map<Name, Name> {
+  claim every name, old_name in result { names.may_give(name, old_name) }
+
   var picked = Map<Name, Name>()
 
   // The shortest come first, since badger_A7 is only free for badger_badger_A7 once it's become A7.
@@ -223,6 +225,7 @@ fn pick_old_names(stations: Set<Name>, names: Reversal, written: Set<Station>) -
 fn name_new_stations(edit names: Reversal, trips: [Trip], going_back: Set<Text>) {
   proved require are_in_two_caves(trips, names)
   claim names.from == (old names).from and names.aliases.cave == (old names).aliases.cave
+  claim names.extends(old names)
   claim every trip in trips {
     every station: Station {
       if trip.has_station(station) {
@@ -240,7 +243,7 @@ fn name_new_stations(edit names: Reversal, trips: [Trip], going_back: Set<Text>)
   written = Set.of(stations_in(trips))
   picked = pick_old_names(new_stations(names, trips, going_back), names, written)
   for at, trip in trips {
-    invariant mean_the_same(names, old names, written)
+    invariant mean_the_same(names, old names, written) and names.extends(old names)
     invariant every done in trips[..at] {
       if going_back.has(done.document) { is_covered(done, names) }
     }
@@ -248,7 +251,7 @@ fn name_new_stations(edit names: Reversal, trips: [Trip], going_back: Set<Text>)
     if trip.notes.cave == names.from or not going_back.has(trip.document) { continue }
     stations = trip.stations()
     for count, station in stations {
-      invariant mean_the_same(names, old names, written)
+      invariant mean_the_same(names, old names, written) and names.extends(old names)
       invariant every done in trips[..at] {
         if going_back.has(done.document) { is_covered(done, names) }
       }
@@ -304,6 +307,9 @@ pub fn Undo.begin(
   claim if succeeds {
     result.survey == start and result.planned.from == request.from
   }
+
+  // The record's aliases stand, and any other station loses one prefix at most.
+  claim if succeeds { result.planned.extends(old names) }
 
   // The trips that the join moved go back, and none that has to stay does.
   claim if succeeds {
