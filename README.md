@@ -51,8 +51,9 @@ their edit, plans again with it, and lists it under Collisions. If they have rem
 
 Don't edit a `.join` document. It has a checksum, and a later run refuses one that's been changed.
 
-Every member has to upgrade. The last release takes this one's records for edited ones, and refuses
-any join of their caves. Don't remove the record to get past that.
+Every member has to upgrade. The last release takes the record of an undo that drops a prefix for an
+edited one, and releases with no `--undo` do that with all of this one's records. They then refuse any
+join of those caves. Don't remove the record to get past that.
 
 ## Correcting a wrong match
 If you typed `A4=A2` for `A4=A3`, undo the join with the same caves and matches, and then join again:
@@ -76,10 +77,24 @@ On the demo archive, the undo prints:
 The join may be finished or not. Later edits are kept, and these go back to FROM:
 - each trip that the join moved, with its stations' old names;
 - each later trip of INTO that uses an unmatched station's new name, or shares a station, other than a
-  matched one, with a trip that goes back. A matched station takes its name in FROM, and a station
-  that's new since the join keeps its name. These are listed under `Later trips moved`.
+  matched one, with a trip that goes back. A matched station takes its name in FROM. These trips are
+  listed under `Later trips moved`.
 
 A new name such as `badger_A1` that was written midway in a trip of FROM gets its old name too.
+
+A station that's new since the join loses one `FROM_` prefix as it goes back. Say that a party carried
+on badger's series with `badger_A1 badger_A5 3 0`. The undo makes that `A1 A5 3 0`, and lists the new
+station after the join's own name changes:
+
+      otter badger_A2 -> A2
+      otter badger_A5 -> A5
+
+The right join then makes it `badger_A5` again. A new station keeps the name that it has if:
+- it doesn't begin with `FROM_`, in that letter case, or what's left isn't a name;
+- another station in FROM would have the same name. So `badger_A4` stays as it is if badger has an A4,
+  and so does `badger_A5` if a new `A5` goes back too. Rename one of them before you join again, or
+  you'll get `badger_badger_A4`;
+- the last release began the undo, and saved an alias that keeps its name.
 
 An undo has the same stages as a join, and treats other members' edits the same way. It saves the
 aliases in `FROM.join` again, rewrites the trips, and removes the aliases, which parts the caves. If it
@@ -122,8 +137,8 @@ That name is the only sign of the loss, so a run can still exit with 0 and do ha
 With no record, nothing stops either cave from being put in another join while it's in two parts.
 
 An undo needs the record too. With none it's refused. An older copy may not list a trip that was moved
-since, or a new station that has begun to go back. The undo can then leave a trip behind in INTO, and
-still exit with 0.
+since, or a new station that has begun to go back. The undo can then leave a trip behind in INTO, or
+part that station into `A5` and `badger_A5`, and still exit with 0.
 
 ## The notes
 Each document whose name ends in `.trip` names its cave, and then has a line for each measurement:
@@ -190,7 +205,10 @@ and one may give a station its own name.
 **The plan of an undo**
 - It's only made from a record that has these caves and matches, and a checksum that's right.
 - No write brings two different stations together, and none but the last parts two measurements.
-- The last parts them only at a matched station, with one in each cave, and leaves no alias.
+- The last parts them only at a matched station, with one in each cave, and leaves no alias. So a
+  station that loses its prefix loses it in every trip that goes back.
+- The record's aliases stand. Any other station that goes back keeps its name, or loses just one
+  `FROM_`. Which of those it does is only tested.
 - Rewriting a trip changes no byte but the names of its cave and stations.
 - If a trip's stations all have aliases, converting it and restoring it by those aliases gives the
   same notes. That a whole join and its undo give every trip back is only tested.
@@ -228,4 +246,4 @@ notes, other caves, an earlier join, and a member who saves and removes trips, o
 record. Their reports are compared with what the archive saw. Generated undos follow later surveying,
 stop at any of their first writes, and are compared with the model too. Against the demo archive, a
 join of 200,000 measurements in 2,000 trips takes a second or two, and an undo that takes that many
-back about five.
+back about six.
