@@ -181,6 +181,8 @@ station too, unless it has an alias of its own. An undo's aliases have the same 
 and one may give a station its own name.
 
 ## What's proved
+Each run reads the archive, works out a *plan*, which is the list of writes to make, and sends them.
+
 **Reading**
 - A plan is for the caves and matches on the command line, and is an undo just if that says `--undo`.
   It's made from just the trips and records that the archive listed at one revision.
@@ -192,32 +194,38 @@ and one may give a station its own name.
 
 **The plan of a join**
 - In a new join, two stations get the same name exactly when a chain of your matches links them.
-  Carrying on with a join that has begun doesn't merge or part any stations, as its record has them.
-- In a trip of FROM, a prefixed new name that the record lists is that station and gets no alias,
-  unless the record lists it as an old name too.
-- A name that no match or record gives is always the station's prefixed name, with no number.
+  A run that finishes an earlier one's join follows the record, and merges or parts no stations.
+- Once the record lists a new name such as `badger_A1`, it means that station in a trip of FROM too,
+  and isn't renamed again, unless the record also lists it as an old name.
+- Unless a match or the record names it, a station of FROM gets just the prefix, as in `badger_A1`.
 - Measurements that meet at a station still meet after every write. When the writes end, every trip
   is in one cave and no alias is left.
-- Rewriting a trip changes no byte but those names, so every distance and bearing stays as written.
+- Rewriting a trip changes no byte but the names of its cave and stations, so every distance and
+  bearing stays as written.
 - No plan joins both ends of a measurement that had two different names.
 - No join is carried on, or reported as made, from a record whose undo has begun.
 
 **The plan of an undo**
 - It's only made from a record that has these caves and matches, and a checksum that's right.
-- No write brings two different stations together, and none but the last parts two measurements.
-- The last parts them only at a matched station, with one in each cave, and leaves no alias. So a
-  station that loses its prefix loses it in every trip that goes back.
-- The record's aliases stand. Any other station that goes back keeps its name, or loses just one
-  `FROM_`. Which of those it does is only tested.
+- No write merges two stations. That doesn't cover two that a later join has already merged. Refusing
+  such an undo is only tested, and REVIEWS.md has cases where it wrongly goes ahead.
+- Only the last write parts a passage, and only at a matched station, between a trip that goes back
+  and one that stays. It leaves no alias. So a station that loses its prefix loses it in every trip
+  that goes back.
+- A station that goes back gets the old name that the record lists for it. That's proved while the
+  record's aliases are in force. Taking the old names from a finished join's record is only tested.
+- Any other station that goes back keeps its name, or loses just one `FROM_`. Which of those it does
+  is only tested.
 - Rewriting a trip changes no byte but the names of its cave and stations.
-- If a trip's stations all have aliases, converting it and restoring it by those aliases gives the
-  same notes. That a whole join and its undo give every trip back is only tested.
+- A trip whose stations all have aliases is unchanged if it's renamed by them and then renamed back.
+  That a whole join and its undo give every trip back is only tested.
 
 **The record**
 - The JSON that's saved lists just the plan's aliases.
 - While nobody edits it, a join's record passes a later run's checks of it, and any plan which that run
   makes starts from the same aliases. For an undo's record, passing the checks is only tested.
-- No plan is made from a record whose checksum is wrong. That an edit makes it wrong is only tested.
+- No plan is made if the checksum in `FROM.join` is wrong. That an edit makes it wrong is only tested.
+  A join accepts a record with no checksum, so an edit that also removes it can get through.
 
 **Writing**
 - Only the plan's writes are sent, in order and with none skipped. A plan is dropped once a write
@@ -228,20 +236,21 @@ and one may give a station its own name.
 
 **Where the proofs stop:** at the calls to Stet's HTTP client. They take it that the archive lists
 all its documents, honors `If-Revision` and stores what it's sent. Given that, no write can overwrite
-an edit that the plan hasn't seen. They don't show that a run ends, or never panics. Nor can they tell
-what a member meant: if a line leaves out a station, as in `A1 12.5 045 5`, its distance is read as a
-station's name. They judge each run by the record that it finds, so what follows the loss of one is
-only tested.
+an edit that the plan hasn't seen. They don't show that a run ends, never panics, or goes ahead
+whenever it should. Nor can they tell what a member meant: if a line leaves out a station, as in
+`A1 12.5 045 5`, its distance is read as a station's name. They judge each run by the record that it
+finds, so what follows the loss of one is only tested.
 
 **Checked on every run:** a rewritten trip reads back as it was meant to, each document has the hash
-that the archive lists for it, a join's saved aliases agree with their matches, and the record hasn't lost an
-alias since the run last saw it.
+that the archive lists for it, an unfinished join's aliases agree with its matches, and the record
+hasn't lost an alias since the run last saw it.
 
 **Only tested:** which trips a record lists, which later trips an undo takes back and which have to
 stay, that a run stops once an undo overtakes it, the documents' URLs, retries, the other refusals
 (such as a negative bearing, or an INTO that's been folded away), the length, which cave holds the
-survey now, the report, and that a second run finishes the job after a crash or a lost reply. The
-tests' archive checks each write against a separate model of the rules. Generated joins have untidy
+survey now, the report, and that a second run finishes the job after a crash or a lost reply.
+
+The tests' archive checks each write against a separate model of the rules. Generated joins have untidy
 notes, other caves, an earlier join, and a member who saves and removes trips, or spoils or loses the
 record. Their reports are compared with what the archive saw. Generated undos follow later surveying,
 stop at any of their first writes, and are compared with the model too. Against the demo archive, a
