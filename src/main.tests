@@ -1859,3 +1859,51 @@ test "every write of an undo keeps the rules while other members save and remove
     expect Peers.writes.size == count or not model.is_finished(Peers.documents)
   })
 }
+
+// ## Undoing a join when another has merged stations
+
+// Runs some commands, each of which has to succeed.
+fn run_all(commands: [Str]) {
+  for command in commands { _ = report_of(command) }
+}
+
+fn with_three_caves(scene: fn()) {
+  Peers.save("m1.trip", m)
+  with_three_trips(scene)
+}
+
+// Mole's join frees the name s1, and a new station that goes back has it.
+fn with_reused_name(scene: fn()) {
+  with_three_caves(() => {
+    Peers.save("o1.trip", "*cave otter\ns1 s2 1 0\ns2 s3 2 0\n")
+    run_all(["badger otter A4=s2", "mole otter M1=s1 M1=s3"])
+    Peers.save("n1.trip", "*cave otter\nbadger_A1 s1 3 0\n")
+    scene()
+  })
+}
+
+test "an interrupted undo finishes, though a new station has a name that a later join merged away" {
+  with_reused_name(() => {
+    command = "--undo badger otter A4=s2"
+    if each(none, 0, 1, 2, 3, 4) is some(writes) {
+      stop_after(writes, command)
+    } else {
+      Peers.schedule(Peers.writes.size + 2, "v.trip", "*cave vole\nV1 V2 1 0\n")
+    }
+
+    expect report_of(command) == """
+      Took badger back out of otter.
+      Name changes:
+        otter s2 -> A4
+        otter badger_A1 -> A1
+        otter badger_A2 -> A2
+        otter badger_A3 -> A3
+      Later trips moved: n1.trip
+      Length of badger: 25 m (4 measurements in 3 trips)
+      Length of otter: 7 m (3 measurements in 2 trips)
+      Collisions: none
+
+      """
+    expect Peers.documents["n1.trip"] == "*cave badger\nA1 s1 3 0\n"
+  })
+}
