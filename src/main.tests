@@ -1907,3 +1907,59 @@ test "an interrupted undo finishes, though a new station has a name that a later
     expect Peers.documents["n1.trip"] == "*cave badger\nA1 s1 3 0\n"
   })
 }
+
+// The stations that other caves may be joined at. Badger's join matches p and q, and gives the name
+// badger_a. The rest are otter's own.
+type Peg = r | badger_x | s | p | q | badger_a
+
+type Guest = mole | stoat
+
+// What the club may do before badger's join, or after it.
+type Deed = merge(Guest, Peg, Peg, is_name_reused: Bool) | survey(Peg, Peg)
+
+const peg_join = "badger otter b=p c=q"
+const peg_undo = "--undo badger otter b=p c=q"
+
+fn with_pegs(scene: fn()) {
+  Peers.save("badger1.trip", "*cave badger\na b 1 0\n")
+  Peers.save("badger2.trip", "*cave badger\na c 2 0\n")
+  Peers.save("otter.trip", "*cave otter\no p 1 0\no q 1 0\no r 1 0\no s 1 0\no badger_x 1 0\n")
+  for guest in Guest.all {
+    Peers.save("{guest.name}.trip", "*cave {guest.name}\ng h 4 0\n")
+  }
+
+  Peers.declare(none)
+  with_archive(scene)
+}
+
+fn Deed.happen(self) {
+  // A command that's refused changes nothing, which is as good a deed as any.
+  match self {
+    :merge(guest, a, b, is_name_reused) => {
+      run = run_command("{guest.name} otter g={a.name} g={b.name}")
+      dropped = if a.name < b.name { a } else { b }
+      if run.exit_code == 0 and is_name_reused { Deed.survey(:badger_a, dropped).happen() }
+    }
+    :survey(from, to) => {
+      Peers.save("later{Peers.revision}.trip", "*cave otter\n{from.name} {to.name} 8 0\n")
+    }
+  }
+}
+
+test "whatever followed the join, an undo that would have finished does so after a failure" (
+  deeds: Few<Deed>,
+) {
+  with_pegs(() => {
+    _ = report_of(peg_join)
+    for deed in deeds { deed.happen() }
+
+    (start, count) = (copy Peers.documents, Peers.writes.size)
+    unbroken = run_command(peg_undo)
+    (end, writes) = (copy Peers.documents, Peers.writes.size - count)
+    for stop in 0..writes {
+      Peers.replace_all(start)
+      stop_after(stop, peg_undo)
+      expect run_command(peg_undo) == unbroken and Peers.documents == end
+    }
+  })
+}
