@@ -96,12 +96,18 @@ fn staying_trips(trips: [Trip], history: History, others: [Record], into: Name) 
   staying
 }
 
+// The stations that the join matched or renamed, by their names in the joined cave. Once its undo
+// has begun, the record has aliases for new stations too.
+fn joined_stations(names: Reversal, history: History, request: Request) -> Set<Name> {
+  Set.of(names.changing_except(history.unprefixed) + request.matches.map(pair => pair.into))
+}
+
 // A later join's matches may have given one of these stations the name of another.
-fn check_not_merged_since(names: Reversal, history: History, others: [Record]) {
+fn check_not_merged_since(stations: Set<Name>, history: History, others: [Record]) {
   for other in others {
     if not other.follows(history) { continue }
     for change in other.changes() {
-      if change.cave == other.into and names.old_names.has(change.name) {
+      if change.cave == other.into and stations.has(change.name) {
         fail Refusal {
           reason: "this join can't be undone: {other.command()} has merged {change.name} with "
             + "{change.new_name}, so the notes no longer say which station was which",
@@ -179,6 +185,6 @@ pub fn make_undo(documents: Documents, request: Request) -> Plan {
     fail Refusal { reason }
   }
 
-  check_not_merged_since(names, history, others)
+  check_not_merged_since(joined_stations(names, history, request), history, others)
   :to_undo(undo)
 }
