@@ -1908,6 +1908,89 @@ test "an interrupted undo finishes, though a new station has a name that a later
   })
 }
 
+fn rename(name: Str, new_name: Str) {
+  Peers.save(new_name, Peers.documents[name])
+  Peers.remove(name)
+}
+
+fn rename_badgers_trips() {
+  rename("b1.trip", "b8.trip")
+  rename("b2.trip", "b9.trip")
+}
+
+fn merged(command: Str, dropped: Str, kept: Str) -> Text {
+  "this join can't be undone: {command} has merged {dropped} with {kept}, so the notes no longer "
+    + "say which station was which"
+}
+
+const double_join = "badger otter A1=A1 A4=A3"
+const merging_join = "mole otter M1=A1 M1=A3"
+
+test "a later merge stops an undo, though its cave had been joined and undone before" {
+  with_three_caves(() => {
+    run_all(["mole otter M1=A2", double_join, "--undo mole otter M1=A2"])
+    if each(false, true) { rename_badgers_trips() }
+    if each(false, true) { Peers.remove("mole.join") }
+    _ = report_of(merging_join)
+    expect refusal_of("--undo {double_join}") == merged(merging_join, "A1", "A3")
+  })
+}
+
+test "a later merge stops an undo, though the trips were renamed or the first release made it" {
+  with_three_caves(() => {
+    is_first_release = each(false, true)
+    _ = report_of(double_join)
+    if not is_first_release { rename_badgers_trips() }
+    _ = report_of(merging_join)
+    if is_first_release { forget_history("mole.join") }
+    expect refusal_of("--undo {double_join}") == merged(merging_join, "A1", "A3")
+  })
+}
+
+test "a later merge stops an undo, though it kept the matched station's name" {
+  with_three_caves(() => {
+    _ = report_of(twin_join)
+    if each(true, false) { Peers.save("n1.trip", "*cave otter\nbadger_A1 A1 3 0\n") }
+    _ = report_of(merging_join)
+    expect refusal_of("--undo {twin_join}") == merged(merging_join, "A1", "A3")
+  })
+}
+
+test "a later merge is named, whichever station it merged with one of the join's" {
+  with_three_caves(() => {
+    Peers.save("o1.trip", "*cave otter\ns1 s2 1 0\n")
+    _ = report_of("badger otter A4=s2")
+    Peers.save("n1.trip", "*cave otter\nbadger_A1 badger_A5 3 0\n")
+    (dropped, kept) =
+      each(("badger_A5", "s2"), ("badger_A1", "badger_A3"), ("badger_A2", "badger_A5"))
+    command = "mole otter M1={dropped} M1={kept}"
+    _ = report_of(command)
+    expect refusal_of("--undo badger otter A4=s2") == merged(command, dropped, kept)
+  })
+}
+
+test "a later merge stops an undo, though the same command was run before the join too" {
+  with_three_caves(() => {
+    run_all([merging_join, twin_join])
+    Peers.remove("mole.join")
+    Peers.save("m2.trip", "*cave mole\nM1 M3 1 0\n")
+    Peers.save("n1.trip", "*cave otter\nbadger_A1 A1 3 0\n")
+    _ = report_of(merging_join)
+    expect refusal_of("--undo {twin_join}") == merged(merging_join, "A1", "A3")
+  })
+}
+
+test "a merge that was made before the join doesn't stop its undo" {
+  with_three_caves(() => {
+    _ = report_of(merging_join)
+    if each(false, true) { forget_history("mole.join") }
+    if each(false, true) { rename("m1.trip", "m9.trip") }
+    before = copy Peers.documents
+    run_all([twin_join, "--undo {twin_join}"])
+    expect before.all((name, notes) => Peers.documents[name] == notes)
+  })
+}
+
 // The stations that other caves may be joined at. Badger's join matches p and q, and gives the name
 // badger_a. The rest are otter's own.
 type Peg = r | badger_x | s | p | q | badger_a
