@@ -1998,7 +1998,11 @@ type Peg = r | badger_x | s | p | q | badger_a
 type Guest = mole | stoat
 
 // What the club may do before badger's join, or after it.
-type Deed = merge(Guest, Peg, Peg, is_name_reused: Bool) | survey(Peg, Peg)
+type Deed =
+  | merge(Guest, Peg, Peg, is_name_reused: Bool, is_first_release: Bool)
+  | join_or_undo(Guest)
+  | survey(Peg, Peg)
+  | rename_trips(Den)
 
 const peg_join = "badger otter b=p c=q"
 const peg_undo = "--undo badger otter b=p c=q"
@@ -2015,18 +2019,36 @@ fn with_pegs(scene: fn()) {
   with_archive(scene)
 }
 
-fn Deed.happen(self) {
-  // A command that's refused changes nothing, which is as good a deed as any.
+// Returns the command, if it has merged a station that badger's join matches or renames. One that's
+// refused changes nothing, which is as good a deed as any.
+fn Deed.happen(self) -> Text? {
   match self {
-    :merge(guest, a, b, is_name_reused) => {
-      run = run_command("{guest.name} otter g={a.name} g={b.name}")
-      dropped = if a.name < b.name { a } else { b }
-      if run.exit_code == 0 and is_name_reused { Deed.survey(:badger_a, dropped).happen() }
+    :merge(guest, a, b, is_name_reused, is_first_release) => {
+      command = "{guest.name} otter g={a.name} g={b.name}"
+      if not run_command(command).stdout.starts_with("Joined") { return none }
+      if is_first_release { forget_history("{guest.name}.join") }
+
+      (dropped, kept) = if a.name < b.name { (a, b) } else { (b, a) }
+      if is_name_reused { _ = Deed.survey(:badger_a, dropped).happen() }
+      if a != b and [a, b].any(peg => peg is :p | :q | :badger_a) {
+        return "{guest.name} otter g={dropped.name} g={kept.name}"
+      }
+    }
+    :join_or_undo(guest) => {
+      command = "{guest.name} otter g=o"
+      if not run_command(command).stdout.starts_with("Joined") {
+        _ = run_command("--undo {command}")
+      }
     }
     :survey(from, to) => {
       Peers.save("later{Peers.revision}.trip", "*cave otter\n{from.name} {to.name} 8 0\n")
     }
+    :rename_trips(den) => for name in Peers.documents.keys() {
+      if name.starts_with(den.name) and name.ends_with(".trip") { rename(name, "{name}.trip") }
+    }
   }
+
+  none
 }
 
 test "whatever followed the join, an undo that would have finished does so after a failure" (
@@ -2034,7 +2056,7 @@ test "whatever followed the join, an undo that would have finished does so after
 ) {
   with_pegs(() => {
     _ = report_of(peg_join)
-    for deed in deeds { deed.happen() }
+    for deed in deeds { _ = deed.happen() }
 
     (start, count) = (copy Peers.documents, Peers.writes.size)
     unbroken = run_command(peg_undo)
@@ -2043,6 +2065,38 @@ test "whatever followed the join, an undo that would have finished does so after
       Peers.replace_all(start)
       stop_after(stop, peg_undo)
       expect run_command(peg_undo) == unbroken and Peers.documents == end
+    }
+  })
+}
+
+test "whatever the club has done, an undo is refused just for the merges that followed its join" (
+  before: Few<Deed>,
+  after: Few<Deed>,
+) {
+  with_pegs(() => {
+    own = ["badger1.trip", "badger2.trip"].map(name => copy Peers.documents[name])
+    for deed in before { _ = deed.happen() }
+
+    // The join needs the name badger_a, and stations called p and q.
+    for name in Peers.documents.keys().filter(name => name.starts_with("later")) {
+      Peers.save(name, Peers.documents[name].replace("badger_a", "o"))
+    }
+
+    Peers.save("otter2.trip", "*cave otter\no p 1 0\no q 1 0\n")
+    _ = report_of(peg_join)
+
+    merges = after.filter_map(deed => deed.happen())
+    if not merges.is_empty() {
+      reason = refusal_of(peg_undo)
+      expect merges.any(command => reason.starts_with("this join can't be undone: {command} has"))
+      return
+    }
+
+    run = run_command(peg_undo)
+    if run.exit_code == 0 {
+      expect own.all(notes => Peers.documents.values().has(notes))
+    } else {
+      expect run.exit_code == 1 and run.stderr.contains(connected)
     }
   })
 }
