@@ -1,10 +1,10 @@
 // What a join's record says about the trips. Once they're in one cave, their notes can't show which
-// came from where, and an undo has to know.
+// came from where, or when, and an undo has to know.
 import ./notes { Name }
 import ./request { Request }
 import ./trips { Trip, documents_where }
 
-// The lists of Text hold the names of documents.
+// A trip is listed by its document's name.
 pub data History {
   moved: List<Text>,       // Each is listed before the join rewrites it.
   existing: List<Text>,    // the trips that the joined cave had when the join began
@@ -13,11 +13,14 @@ pub data History {
   round: Size = 0,         // how many joins of this cave had been undone when this one began
   // The new stations that lose their prefix in the undo. Their aliases look just like the join's.
   unprefixed: List<Name> = [],
+  // The fingerprints of the other joins into the same cave that stood when this one began. Earlier
+  // releases saved none.
+  earlier_joins: List<Text>? = none,
 }
 
-pub fn History.new(trips: [Trip], request: Request, round: Size) -> History {
+pub fn History.new(trips: [Trip], request: Request, round: Size, earlier_joins: [Text]) -> History {
   existing = documents_where(trips, trip => trip.notes.cave == request.into)
-  History { moved: [], existing, round }
+  History { moved: [], existing, round, earlier_joins }
 }
 
 // Adds the trips that are still to be moved. One that has left both caves is forgotten, since its

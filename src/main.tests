@@ -1926,6 +1926,18 @@ fn merged(command: Str, dropped: Str, kept: Str) -> Text {
 const double_join = "badger otter A1=A1 A4=A3"
 const merging_join = "mole otter M1=A1 M1=A3"
 
+test "a join's record lists the joins that it found, and still does once it's resumed" {
+  with_three_caves(() => {
+    _ = report_of(merging_join)
+    stop_after(2)
+    _ = report_of(twin_join)
+    mole = Record.read(Peers.documents["mole.join"])
+    badger = Record.read(Peers.documents["badger.join"])
+    expect mole.history?.earlier_joins == []
+    expect badger.history?.earlier_joins == [mole.fingerprint()]
+  })
+}
+
 test "a later merge stops an undo, though its cave had been joined and undone before" {
   with_three_caves(() => {
     run_all(["mole otter M1=A2", double_join, "--undo mole otter M1=A2"])

@@ -75,6 +75,16 @@ fn join_of(documents: Documents, cave: Name) -> Record? {
   if record.from == cave and not record.is_undone() { record } else { none }
 }
 
+// The records of the other joins into the same cave, unless they've been undone.
+fn joins_beside(documents: Documents, request: Request) -> List<Record> {
+  documents.filter_map((name, _) => {
+    cave = try Name.of(try name.strip_suffix(".join"))
+    if cave == request.from { return none }
+    other = try join_of(documents, cave)
+    if other.into == request.into { other } else { none }
+  })
+}
+
 // The cave that this one has been folded into, if any.
 pub fn successor(documents: Documents, cave: Name) -> Name? { join_of(documents, cave)?.into }
 
@@ -462,7 +472,9 @@ pub fn make(documents: Documents, request: Request) -> Plan {
   record = read_record(documents, request) else {
     check_not_folded_away(documents, request.into)
     check_names(trips, request)
-    history = History(trips, request, round: record_of(documents, request.from)?.undos() else 0)
+    round = record_of(documents, request.from)?.undos() else 0
+    earlier_joins = joins_beside(documents, request).map(other => other.fingerprint())
+    history = History(trips, request, round, earlier_joins)
     return :to_do(begin(Survey { trips, aliases: Aliases.empty(request.into), history }, request))
   }
 

@@ -72,6 +72,7 @@ fn history_lines(history: History) -> List<Text> {
   lines += history.existing.map(document => "existing {json.quote(document)}")
   lines += history.later.map(document => "later {json.quote(document)}")
   lines += history.unprefixed.map(name => "unprefixed {name}")
+  if history.earlier_joins is some(joins) { lines += joins.map(join => "after {json.quote(join)}") }
   if history.is_undo { lines.push("undo") }
   lines
 }
@@ -100,6 +101,11 @@ pub fn Record.is_edited(self) -> Bool {
   request = Request { from: @from, into: @into, matches: @matches }
   saved = @checksum else return @is_undo()  // No release saves an undo without one.
   saved != checksum_of(request, @aliases, @renamed, @history)
+}
+
+// Tells a finished join from any other, even a later one that has the same caves and matches.
+pub fn Record.fingerprint(self) -> Text {
+  @checksum else checksum_of(@request(), @aliases, @renamed, none)
 }
 
 // Aliases can be checked against the matches, but only the checksum vouches for the history.

@@ -79,9 +79,17 @@ test "the checksum covers the history, but not its order" {
     History { ..sample_history(), is_undo: true },
     History { ..sample_history(), later: ["n.trip"] },
     History { ..sample_history(), unprefixed: ["badger_B2"] },
+    History { ..sample_history(), earlier_joins: [sample().fingerprint()] },
     History { ..sample_history(), moved: ["b1.trip"] },
     History { ..sample_history(), moved: ["b1.trip\nmoved b2.trip"] },
     History { ..sample_history(), moved: ["b1.trip", "o.trip"], existing: ["b2.trip"] },
   )
   expect Record { ..record, history }.is_edited()
+}
+
+test "a record's fingerprint doesn't depend on its order, even if it has no checksum" {
+  var record = Record { ..sample(), checksum: none }
+  record.matches.reverse()
+  record.aliases.reverse()
+  expect record.fingerprint() == sample().fingerprint()
 }

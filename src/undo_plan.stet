@@ -55,16 +55,6 @@ fn survey_to_undo(
   }
 }
 
-// The records of the other joins into the same cave, unless they've been undone.
-fn joins_beside(documents: Documents, request: Request) -> List<Record> {
-  documents.filter_map((name, _) => {
-    cave = try Name.of(try name.strip_suffix(".join"))
-    if cave == request.from { return none }
-    other = try join_of(documents, cave)
-    if other.into == request.into { other } else { none }
-  })
-}
-
 // An earlier release listed no trips, so they have to be known by the names that it gave. `own` has
 // the stations of the trips that were there before the join that's being undone.
 fn brought_by(other: Record, trips: [Trip], own: Set<Name>) -> List<Text> {
