@@ -93,6 +93,8 @@
   joined again.
 - A run of the join stops with 1 even if the undo has finished by the time it notices. So does a run of
   the undo, if another has finished it and FROM has been joined again.
+- Another join only counts as earlier if its record was on the archive when this one began, and still
+  says the same. A merge of one of the join's stations is reported ahead of a tie or a needed name.
 - A record with no `checksum` can't be trusted to say which trips moved, so its join can't be undone.
 - If an earlier release joined a third cave into INTO, its record lists no trips. A trip then counts as
   brought by it if it measures between two names that it gave, unless INTO's old trips have both.

@@ -43,7 +43,7 @@ The command prints:
 2. It rewrites the trips, one at a time. A matched station takes its partner's name. Any other
    station of FROM gets a prefix, as in `badger_A1`. If that name is in use, the join is refused.
 3. It removes the aliases. `FROM.join` stays, as a record of the name changes, the trips that were
-   moved and the trips that INTO already had.
+   moved, and the trips and joins that INTO already had.
 
 If another member saves something meanwhile, the next write is turned away. The command then reads
 their edit, plans again with it, and lists it under Collisions. If they have removed or spoiled
@@ -51,9 +51,14 @@ their edit, plans again with it, and lists it under Collisions. If they have rem
 
 Don't edit a `.join` document. It has a checksum, and a later run refuses one that's been changed.
 
-Every member has to upgrade. The last release takes the record of an undo that drops a prefix for an
-edited one, and releases with no `--undo` do that with all of this one's records. They then refuse any
-join of those caves. Don't remove the record to get past that.
+Every member has to upgrade. The last release takes a record for an edited one if it lists an earlier
+join into the same cave, and older releases do that with more of this one's records, or all of them.
+They then refuse any join of those caves. Don't remove the record to get past that.
+
+The first release is the exception. It reads no checksum, so a finished record doesn't stop it from
+joining other caves, even with matches that leave your join impossible to undo. It takes an unfinished
+undo for an unfinished join. So it refuses other joins of those caves, but given that one, it joins the
+caves again, and leaves a record that can never be undone.
 
 ## Correcting a wrong match
 If you typed `A4=A2` for `A4=A3`, undo the join with the same caves and matches, and then join again:
@@ -104,9 +109,14 @@ join. Afterward both are free, and the next join of FROM replaces the record.
 **These joins can never be undone:**
 - one that has a station in two matches, as in `A1=A2 A4=A2`, since the notes no longer say which was
   which;
-- one whose station has been merged with another by a later join's matches, for the same reason;
-- one that an earlier release began, whose record doesn't say which trips it moved. It still finishes
-  and repeats.
+- one that matched or renamed a station which a later join's matches have merged with another,
+  whichever name was kept, for the same reason. A merge that was made before the join doesn't count;
+- one that an earlier release began, if there's such a merge and the records can't show which came
+  first. Those records don't list earlier joins, so the undo goes by the names of the trips that each
+  join found and moved. They show nothing if the merge was made by a release with no `--undo`, and may
+  not if trips were renamed or removed between the two joins;
+- one that a release with no `--undo` began, whose record doesn't say which trips it moved. It still
+  finishes and repeats.
 
 **These can be undone once you've dealt with what the refusal names:**
 - More than the matches connect the caves, so a trip would go back that INTO had when the join began,
@@ -139,6 +149,8 @@ With no record, nothing stops either cave from being put in another join while i
 An undo needs the record too. With none it's refused. An older copy may not list a trip that was moved
 since, or a new station that has begun to go back. The undo can then leave a trip behind in INTO, or
 part that station into `A5` and `badger_A5`, and still exit with 0.
+
+Keep the other joins' records too. Only they show an undo that a station has been merged.
 
 ## The notes
 Each document whose name ends in `.trip` names its cave, and then has a line for each measurement:

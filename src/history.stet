@@ -32,6 +32,22 @@ pub fn History.moving(self, trips: [Trip], request: Request) -> History {
   History { ..self, moved }
 }
 
+// Whether the names of the documents show that this join came before the other. If it came after,
+// it found the other's trips in the joined cave, though perhaps under new names.
+pub fn History.is_plainly_before(self, other: History, trips: [Trip]) -> Bool {
+  (found, other_found) = (Set.of(@existing), Set.of(other.existing))
+  if found.has_any(Set.of(other.moved)) { return false }
+
+  strangers = found.difference(other_found)
+  if strangers.is_empty() { return found != other_found }
+
+  // Those have to be gone, and the other has to have found this join's trips. That shows nothing if
+  // a join that has since been undone could have brought them.
+  not trips.any(trip => strangers.has(trip.document))
+    and other_found.has_any(Set.of(@moved))
+    and @round == 0
+}
+
 // Whether the record has to be saved again before the trips that are planned can be moved.
 pub fn is_behind(saved: History?, planned: History?) -> Bool {
   saved is some(was) and planned is some(now) and not Set.of(was.moved).has_all(Set.of(now.moved))

@@ -2,6 +2,7 @@
 import tasks
 import server/scenarios { CommandResult, Peers, peer_address, run_command, set_peer, wait }
 import ./fake_archive { FakeArchive, Slip }
+import ./history
 import ./model
 import ./notebooks { Few, Label, Notebook, Scrapbook, Shot }
 import ./record { Record }
@@ -2003,6 +2004,66 @@ test "a merge that was made before the join doesn't stop its undo" {
   })
 }
 
+// Leaves every record as the last release would have saved it.
+fn forget_earlier_joins() {
+  for name in Peers.documents.keys().filter(name => name.ends_with(".join")) {
+    record = Record.read(Peers.documents[name])
+    saved = record.history else continue
+    older = history.History { ..saved, earlier_joins: none }
+    remade = Record(record.request(), record.aliases, record.renamed, older)
+    Peers.save(name, remade.written().utf8_lossy())
+  }
+}
+
+const order_unknown = ". An earlier release's records don't show which of the two joins came first"
+
+test "the last release's join is undone if its trips show that the merge came first" {
+  with_three_caves(() => {
+    change = each("none", "undone before", "m1.trip", "o1.trip")
+    if change == "undone before" { run_all(["mole otter M1=A2", "--undo mole otter M1=A2"]) }
+    _ = report_of(merging_join)
+    if change.ends_with(".trip") { rename(change, "renamed.trip") }
+    before = model.words_on(Peers.documents)
+    _ = report_of(twin_join)
+    forget_earlier_joins()
+
+    if each(false, true) { stop_after(2, "--undo {twin_join}") }
+    _ = report_of("--undo {twin_join}")
+    expect model.words_on(Peers.documents) == before
+  })
+}
+
+test "the last release's join isn't undone if the merge may have come later" {
+  with_three_caves(() => {
+    was_undone = each(false, true)
+    if was_undone { _ = report_of("mole otter M1=A2") }
+    _ = report_of(double_join)
+    if was_undone { _ = report_of("--undo mole otter M1=A2") }
+
+    disguise = each("none", "record removed", "renamed back", "first release")
+    rename_badgers_trips()
+    if disguise == "record removed" { Peers.remove("mole.join") }
+    _ = report_of(merging_join)
+    if disguise == "first release" { forget_history("mole.join") }
+    if disguise == "renamed back" {
+      rename("b8.trip", "b1.trip")
+      rename("b9.trip", "b2.trip")
+    }
+
+    forget_earlier_joins()
+    expect refusal_of("--undo {double_join}") == merged(merging_join, "A1", "A3") + order_unknown
+  })
+}
+
+test "nothing shows that the first release's merge came before the last release's join" {
+  with_three_caves(() => {
+    run_all([merging_join, twin_join])
+    forget_history("mole.join")
+    forget_earlier_joins()
+    expect refusal_of("--undo {twin_join}") == merged(merging_join, "A1", "A3") + order_unknown
+  })
+}
+
 // The stations that other caves may be joined at. Badger's join matches p and q, and gives the name
 // badger_a. The rest are otter's own.
 type Peg = r | badger_x | s | p | q | badger_a
@@ -2101,6 +2162,10 @@ test "whatever the club has done, an undo is refused just for the merges that fo
     if not merges.is_empty() {
       reason = refusal_of(peg_undo)
       expect merges.any(command => reason.starts_with("this join can't be undone: {command} has"))
+
+      // With less to go on, it may name an earlier merge, but it still mustn't go ahead.
+      forget_earlier_joins()
+      expect refusal_of(peg_undo).contains(" has merged ")
       return
     }
 

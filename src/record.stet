@@ -8,6 +8,7 @@ import ./history { History }
 import ./notes { Name }
 import ./request { Match, Request, Station }
 import ./reversal { Reversal }
+import ./trips { Trip }
 
 pub data NameChange { cave: Name, name: Name, new_name: Name }
 
@@ -77,7 +78,7 @@ fn history_lines(history: History) -> List<Text> {
   lines
 }
 
-fn Record.new(
+pub fn Record.new(
   request: Request,
   aliases: [NameChange],
   renamed: [NameChange],
@@ -138,6 +139,12 @@ pub fn Record.carries_on(self, earlier: Record) -> Bool {
     and @request() == earlier.request()
     and @undos() >= earlier.undos()
     and Set.of(@changes()).has_all(Set.of(earlier.changes()))
+}
+
+// Whether this join is known to have come before the other. The two caves have `trips` now.
+pub fn Record.precedes(self, other: History, trips: [Trip]) -> Bool {
+  if other.earlier_joins is some(joins) { return joins.has(@fingerprint()) }
+  @checked_history() is some(own) and own.is_plainly_before(other, trips)
 }
 
 // Whether this join found the other's trips in the joined cave, and not the other way round.

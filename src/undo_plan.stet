@@ -92,18 +92,22 @@ fn joined_stations(names: Reversal, history: History, request: Request) -> Set<N
   Set.of(names.changing_except(history.unprefixed) + request.matches.map(pair => pair.into))
 }
 
-// A later join's matches may have given one of these stations the name of another.
-fn check_not_merged_since(stations: Set<Name>, history: History, others: [Record]) {
+// A later join's matches may have merged one of these stations with another, under either name. A
+// join that may have come later counts too, since a wrong guess would give two stations one name.
+fn check_not_merged_since(stations: Set<Name>, trips: [Trip], history: History, others: [Record]) {
   for other in others {
-    if not other.follows(history) { continue }
-    for change in other.changes() {
-      if change.cave == other.into and stations.has(change.name) {
-        fail Refusal {
-          reason: "this join can't be undone: {other.command()} has merged {change.name} with "
-            + "{change.new_name}, so the notes no longer say which station was which",
-        }
-      }
+    merge = other.changes().first_where(change => {
+      change.cave == other.into and (stations.has(change.name) or stations.has(change.new_name))
+    }) else continue
+
+    if other.precedes(history, trips) { continue }
+    var reason = "this join can't be undone: {other.command()} has merged {merge.name} with "
+      + "{merge.new_name}, so the notes no longer say which station was which"
+    if history.earlier_joins is none and not other.follows(history) {
+      reason.add(". An earlier release's records don't show which of the two joins came first")
     }
+
+    fail Refusal { reason }
   }
 }
 
@@ -164,6 +168,7 @@ pub fn make_undo(documents: Documents, request: Request) -> Plan {
 
   survey = survey_to_undo(documents, request, record, names.aliases)
   others = joins_beside(documents, request)
+  check_not_merged_since(joined_stations(names, history, request), survey.trips, history, others)
   staying = staying_trips(survey.trips, history, others, request.into)
   undo = Undo.begin(survey, names, history, Set.of(staying.keys()), request) catch e {
     reason = match e {
@@ -175,6 +180,5 @@ pub fn make_undo(documents: Documents, request: Request) -> Plan {
     fail Refusal { reason }
   }
 
-  check_not_merged_since(joined_stations(names, history, request), history, others)
   :to_undo(undo)
 }
