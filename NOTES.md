@@ -5,6 +5,11 @@
   `badger_A4` when badger has an A4, or a new `badger_A5` that goes back with a new `A5`? Rule 1 comes
   first, and the same trips are to go back, so that station keeps its prefix and isn't listed. The next
   join makes it `badger_badger_A4`. Would you rather the undo were refused?
+- What should become of an undo that an earlier release began, and that a merge would now refuse? Rules
+  1 and 6 clash there. It's refused if the merge dropped the name of one of the join's stations, or if a
+  later trip has the merged station, and README.md gives the way out. Otherwise it finishes, though a
+  line that was added to a moved trip before the merge could have meant the other station. Would you
+  rather it were always refused?
 
 ## Rules that must always hold
 1. Two different stations never end up with the same name.

@@ -118,6 +118,11 @@ join. Afterward both are free, and the next join of FROM replaces the record.
 - one that a release with no `--undo` began, whose record doesn't say which trips it moved. It still
   finishes and repeats.
 
+If an earlier release has begun an undo in spite of such a merge, it finishes so long as the join's
+station kept its name, and no later trip has that station. Otherwise it's refused, and both caves stay
+out of every join. To free them, take the other join's record off the archive, finish the undo, put the
+record back, and correct the merged station by hand in the trips that went back.
+
 **These can be undone once you've dealt with what the refusal names:**
 - More than the matches connect the caves, so a trip would go back that INTO had when the join began,
   or that another join brought. Correct the trip that ties them, or undo that other join.

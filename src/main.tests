@@ -2064,6 +2064,36 @@ test "nothing shows that the first release's merge came before the last release'
   })
 }
 
+// The last release overlooked some merges. Here it can't see mole's record.
+fn begin_undo_despite_merge(command: Str, writes: Int) {
+  record = copy Peers.documents["mole.join"]
+  Peers.remove("mole.join")
+  stop_after(writes, "--undo {command}")
+  Peers.save("mole.join", record)
+  forget_earlier_joins()
+}
+
+test "an undo that the last release began finishes, if a merge has changed none of its trips" {
+  with_three_caves(() => {
+    run_all(each([twin_join, merging_join], [merging_join, twin_join]))
+    if each(false, true) { forget_history("mole.join") }
+    begin_undo_despite_merge(twin_join, each(1..4))
+    _ = report_of("--undo {twin_join}")
+    expect Peers.documents["b1.trip"] == b1 and Peers.documents["b2.trip"] == b2
+  })
+}
+
+test "an undo that the last release began is refused, if it may give two stations one name" {
+  with_three_caves(() => {
+    command = each(double_join, twin_join)
+    _ = report_of(command)
+    if command == twin_join { Peers.save("n1.trip", "*cave otter\nbadger_A1 A1 3 0\n") }
+    _ = report_of(merging_join)
+    begin_undo_despite_merge(command, each(1..4))
+    expect refusal_of("--undo {command}") == merged(merging_join, "A1", "A3")
+  })
+}
+
 // The stations that other caves may be joined at. Badger's join matches p and q, and gives the name
 // badger_a. The rest are otter's own.
 type Peg = r | badger_x | s | p | q | badger_a

@@ -92,15 +92,41 @@ fn joined_stations(names: Reversal, history: History, request: Request) -> Set<N
   Set.of(names.changing_except(history.unprefixed) + request.matches.map(pair => pair.into))
 }
 
-// A later join's matches may have merged one of these stations with another, under either name. A
-// join that may have come later counts too, since a wrong guess would give two stations one name.
-fn check_not_merged_since(stations: Set<Name>, trips: [Trip], history: History, others: [Record]) {
-  for other in others {
+// The stations of the trips that no join has listed, by their names in the joined cave.
+fn resurveyed_stations(trips: [Trip], names: Reversal, listed: Set<Text>) -> Set<Name> {
+  later = trips.filter(trip => not listed.has(trip.document))
+  Set.of(stations_in(later).map(written => names.meaning(written).name))
+}
+
+// A later join's matches may have merged one of the join's stations with another, under either
+// name. A join that may have come later counts too, since a wrong guess would give two stations one
+// name.
+fn check_not_merged_since(
+  trips: [Trip],
+  names: Reversal,
+  history: History,
+  others: [Record],
+  staying: [Text],
+  request: Request,
+) {
+  suspects = others.filter(other => not other.precedes(history, trips))
+  if suspects.is_empty() { return }
+
+  stations = joined_stations(names, history, request)
+  var kept = copy stations
+
+  // An earlier release may have begun the undo in spite of a merge, and to refuse it now would
+  // leave it stuck. If the station kept its name, only a later trip is taken to have meant the
+  // other one.
+  if history.is_undo {
+    kept = kept.intersection(resurveyed_stations(trips, names, Set.of(history.moved + staying)))
+  }
+
+  for other in suspects {
     merge = other.changes().first_where(change => {
-      change.cave == other.into and (stations.has(change.name) or stations.has(change.new_name))
+      change.cave == other.into and (stations.has(change.name) or kept.has(change.new_name))
     }) else continue
 
-    if other.precedes(history, trips) { continue }
     var reason = "this join can't be undone: {other.command()} has merged {merge.name} with "
       + "{merge.new_name}, so the notes no longer say which station was which"
     if history.earlier_joins is none and not other.follows(history) {
@@ -168,8 +194,8 @@ pub fn make_undo(documents: Documents, request: Request) -> Plan {
 
   survey = survey_to_undo(documents, request, record, names.aliases)
   others = joins_beside(documents, request)
-  check_not_merged_since(joined_stations(names, history, request), survey.trips, history, others)
   staying = staying_trips(survey.trips, history, others, request.into)
+  check_not_merged_since(survey.trips, names, history, others, staying.keys(), request)
   undo = Undo.begin(survey, names, history, Set.of(staying.keys()), request) catch e {
     reason = match e {
       Pulled(pulled) => explain_pull(pulled, staying[pulled.document], request)
