@@ -1338,6 +1338,16 @@ test "a trip that two joins have moved belongs to the later one" {
   })
 }
 
+test "a trip belongs to the later of two joins, even if the earlier one's were renamed" {
+  with_mole_too(() => {
+    rename_badgers_trips()
+    Peers.save("b2.trip", "*cave mole\nM1 M3 1 0\n")
+    run_all(["mole otter M1=A2", undo])
+    expect Peers.documents["b2.trip"] == "*cave otter\nA2 mole_M3 1 0\n"
+    expect Peers.documents["b8.trip"] == b1 and Peers.documents["b9.trip"] == b2
+  })
+}
+
 // ## Failures and races in an undo
 
 // Runs the command. After some writes it's held up, while other members run what `others` does.
