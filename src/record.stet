@@ -147,9 +147,11 @@ pub fn Record.precedes(self, other: History, trips: [Trip]) -> Bool {
   @checked_history() is some(own) and own.is_plainly_before(other, trips)
 }
 
-// Whether this join found the other's trips in the joined cave, and not the other way round.
+// Whether this join lists its trips, and came after the other. If the other lists no earlier joins,
+// this one has to have found its trips in the joined cave, and not the other way round.
 pub fn Record.follows(self, other: History) -> Bool {
   own = @checked_history() else return false
+  if other.earlier_joins is some(joins) { return not joins.has(@fingerprint()) }
   Set.of(own.existing).has_any(Set.of(other.moved))
     and not Set.of(other.existing).has_any(Set.of(own.moved))
 }
