@@ -1348,6 +1348,46 @@ test "a trip belongs to the later of two joins, even if the earlier one's were r
   })
 }
 
+// Otter's only trip has been renamed since the join.
+fn with_renamed_otter(scene: fn()) {
+  with_three_caves(() => {
+    Peers.save("o1.trip", "*cave otter\nO1 A2 1 0\nA2 O3 2 0\n")
+    _ = report_of(wrong_join)
+    rename("o1.trip", "o9.trip")
+    scene()
+  })
+}
+
+test "an undo doesn't begin if it would take a later trip back and leave the joined cave empty" {
+  with_renamed_otter(() => {
+    Peers.save("n1.trip", "*cave otter\nbadger_A1 O1 3 0\n")
+    expect refusal_of(undo)
+      == "otter would be left with no trips, since these later ones would go back to badger: "
+        + "n1.trip, o9.trip. If one is otter's own under a new name, correct the trip that ties it "
+        + "to badger"
+
+    Peers.save("n1.trip", n1)
+    _ = report_of(undo)
+    expect Peers.documents["n1.trip"] == "*cave badger\nA1 X1 3 0\n"
+    expect not Peers.writes.has("o9.trip")
+  })
+}
+
+test "an undo that has begun finishes, even if that leaves the joined cave empty" {
+  with_renamed_otter(() => {
+    stop_after(each(1..4), undo)
+    Peers.save("n1.trip", "*cave otter\nbadger_A1 O1 3 0\n")
+    expect report_of(undo).contains("Later trips moved: n1.trip, o9.trip\n")
+  })
+}
+
+test "an undo may leave the joined cave empty if no later trip goes back" {
+  with_wrong_join(() => {
+    Peers.remove("o1.trip")
+    expect report_of(undo).contains("Length of otter: 0 m (0 measurements in 0 trips)\n")
+  })
+}
+
 // ## Failures and races in an undo
 
 // Runs the command. After some writes it's held up, while other members run what `others` does.
