@@ -1836,9 +1836,13 @@ fn expect_true_lengths(stdout: Str) {
   expect stdout.contains("\n{lines.join("\n")}\nCollisions")
 }
 
+// What becomes of the trip that otter had.
+type Fate = kept | renamed | removed
+
 test "an undo is refused or carried out just as the model says, wherever it stops" (
   join_stop: Turn?,
   entries: Entries,
+  fate: Fate,
   undo_stop: Turn,
 ) {
   with_small_join(join_stop, start => {
@@ -1847,6 +1851,12 @@ test "an undo is refused or carried out just as the model says, wherever it stop
       // Most late trips would only be refused.
       is_in_old_cave = entry.is_in_old_cave and (entry.page == :n1 or not is_finished)
       Peers.save(entry.name(), Entry { ..entry, is_in_old_cave }.text())
+    }
+
+    match fate {
+      :kept => {}
+      :renamed => rename("o.trip", "renamed.trip")
+      :removed => Peers.remove("o.trip")
     }
 
     (before, count) = (copy Peers.documents, Peers.writes.size)

@@ -266,6 +266,9 @@ pub fn after_undo(start: Shelf, shelf: Shelf, matches: Str) -> Words? {
     }
   }
 
+  takes_later_trip = back.any(name => not first.has(name))
+  if takes_later_trip and back.size + old_cave.size == trips.size { return none }
+
   needed = old_names.values() + old_cave.flat_map(name => names_in(trips[name]))
   unlisted = needed.filter(name => not old_names.values().has(name))
   new_names = leaving.filter(name => not old_names.has(name))

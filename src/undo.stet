@@ -325,6 +325,14 @@ pub fn Undo.begin(
     }
   }
 
+  // It only begins if a trip stays in the joined cave, or the join moved all that are there.
+  claim if succeeds and not saved.is_undo {
+    (any trip in start.trips { not result.going_back.has(trip.document) })
+      or every trip in start.trips {
+        trip.notes.cave == request.from or saved.moved.has(trip.document)
+      }
+  }
+
   // Two ends will only share a name if they're at one station now.
   claim if succeeds {
     every a: End, b: End {
