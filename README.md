@@ -126,11 +126,21 @@ record back, and correct the merged station by hand in the trips that went back.
 **These can be undone once you've dealt with what the refusal names:**
 - More than the matches connect the caves, so a trip would go back that INTO had when the join began,
   or that another join brought. Correct the trip that ties them, or undo that other join.
+- The undo hasn't begun, and would take back a later trip and leave INTO with no trips. One of them may
+  be INTO's own, under a new name. Correct the trip that ties it to FROM.
 - A new station that would go back has a name that one of FROM's needs. Rename it.
 - INTO has been folded away. Undo that join first.
 - Either cave is in another unfinished join or undo. Finish it.
 - A document would stop the join if it were run again, such as a late trip, a near miss or an edited
   record.
+
+**A renamed trip counts as a later one,** since a trip is known by its document's name. So an undo can
+still exit with 0 and leave it in the wrong cave:
+- One of INTO's own, or one that another join brought, goes to FROM if more than the matches tie it
+  there. That's only refused if INTO would have no trips left, and not even then once the undo has
+  begun. Look for it under `Later trips moved` in a dry run.
+- One that the join moved stays in INTO, unmentioned, if only matched stations tie it to FROM.
+  Any trip that's saved in INTO under its old name goes back.
 
 ## If the record is lost
 If `FROM.join` is removed between two runs, or an older copy is put back, the trips that have been

@@ -2263,7 +2263,8 @@ test "whatever the club has done, an undo is refused just for the merges that fo
     if run.exit_code == 0 {
       expect own.all(notes => Peers.documents.values().has(notes))
     } else {
-      expect run.exit_code == 1 and run.stderr.contains(connected)
+      is_emptied = not Peers.documents.has("otter.trip") and run.stderr.contains("with no trips")
+      expect run.exit_code == 1 and (is_emptied or run.stderr.contains(connected))
     }
   })
 }

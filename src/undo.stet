@@ -19,6 +19,9 @@ pub data Pulled { document: Text, station: Name, by: Text? }
 // A new station in this trip would go back under a name that a station of the old cave needs.
 pub data NameNeeded { document: Text, name: Name }
 
+// These later trips would go back, and the joined cave would have no trips left.
+pub data Emptied { later: List<Text> }
+
 // ## Terms for the claims
 
 pub spec fn are_in_two_caves(trips: [Trip], names: Reversal) -> Bool {
@@ -293,7 +296,7 @@ pub fn Undo.begin(
   saved: History,
   staying: Set<Text>,
   request: Request,
-) -> Undo fails Pulled | NameNeeded | Collapse {
+) -> Undo fails Pulled | Emptied | NameNeeded | Collapse {
   require names.from == request.from and names.aliases.cave == request.into
   proved require are_in_two_caves(survey.trips, names)
   proved require survey.trips.all_distinct(trip => trip.document)
@@ -355,14 +358,18 @@ pub fn Undo.begin(
   new_names = names.changing_except(saved.unprefixed)
   moved = Set.of(saved.moved)
   going_back = choose_trips(survey.trips, names, new_names, moved, staying, request)
-  name_new_stations(edit names, survey.trips, going_back)
-  check_ends_apart(survey.trips, names)
-
   listed = Set.of(saved.later)
   later = documents_where(survey.trips, trip => {
     if trip.notes.cave == request.from { return listed.has(trip.document) }
     going_back.has(trip.document) and not moved.has(trip.document)
   })
+
+  // One of the joined cave's own trips looks like a later one, once it's been renamed.
+  takes_all = survey.trips.all(trip => going_back.has(trip.document))
+  if takes_all and not later.is_empty() and not saved.is_undo { fail Emptied { later } }
+
+  name_new_stations(edit names, survey.trips, going_back)
+  check_ends_apart(survey.trips, names)
 
   unprefixed = names.changing_except(new_names)
   history = History { ..saved, is_undo: true, later: later.sorted(), unprefixed }

@@ -144,6 +144,13 @@ fn explain_pull(pulled: Pulled, origin: Str, request: Request) -> Text {
     + "connect the caves"
 }
 
+fn explain_emptying(emptied: Emptied, request: Request) -> Text {
+  Request { from, into, .. } = request
+  "{into} would be left with no trips, since these later ones would go back to {from}: "
+    + "{emptied.later.join(", ")}. If one is {into}'s own under a new name, correct the trip that "
+    + "ties it to {from}"
+}
+
 fn explain_need(need: NameNeeded, request: Request) -> Text {
   "{need.name} in {need.document} would go back to {request.from}, whose own {need.name} needs "
     + "that name. Rename the new station by hand"
@@ -199,6 +206,7 @@ pub fn make_undo(documents: Documents, request: Request) -> Plan {
   undo = Undo.begin(survey, names, history, Set.of(staying.keys()), request) catch e {
     reason = match e {
       Pulled(pulled) => explain_pull(pulled, staying[pulled.document], request)
+      Emptied(emptied) => explain_emptying(emptied, request)
       NameNeeded(need) => explain_need(need, request)
       Collapse(collapse) => explain_collapse(collapse, request)
     }
