@@ -1747,6 +1747,31 @@ test "a member may use either of a new station's names midway in the old cave" {
   })
 }
 
+test "an older copy of the undo's record doesn't part a new station, and the newer one finishes" {
+  with_wrong_join(() => {
+    stop_after(1, undo)
+    older = copy Peers.documents["badger.join"]
+
+    // By the older record, a badger_A3 in badger would be its A3.
+    short = each("A5", "badger_A3")
+    Peers.save("n1.trip", "*cave otter\nbadger_A1 badger_{short} 3 0\n")
+    Peers.save("n2.trip", "*cave otter\nbadger_{short} badger_A2 4 0\n")
+    stop_after(4, undo)
+    newer = copy Peers.documents["badger.join"]
+
+    Peers.restore(older)
+    expect refusal_of(undo)
+      == "badger_{short} in n2.trip would go back to badger, where {short} in n1.trip may be the "
+        + "same station. If badger.join is an older copy, put the record back. Otherwise rename "
+        + "the station by hand"
+
+    Peers.restore(newer)
+    _ = report_of(undo)
+    expect Peers.documents["n1.trip"] == "*cave badger\nA1 {short} 3 0\n"
+    expect Peers.documents["n2.trip"] == "*cave badger\n{short} A2 4 0\n"
+  })
+}
+
 // ## Generated undos
 
 fn run_undo(matches: Str) -> CommandResult { run_join("--undo {matches}") }
