@@ -1946,6 +1946,46 @@ test "every write of an undo keeps the rules while other members save and remove
   })
 }
 
+// Saves two trips that meet at this station, and go back whatever the record says of it.
+fn save_two_legs_to(spot: Spot, name: Str) {
+  for end in ["a", "c"] {
+    Peers.save("{name}{end}.trip", "*cave otter\nbadger_{end} {spot.name} 1 0\n")
+  }
+}
+
+test "an undo whose record is an older copy is refused, or parts no station that goes back" (
+  first: Few<Spot>,
+  added: Few<Spot>,
+) {
+  with_small_join(none, _ => {
+    for at, spot in first { save_two_legs_to(spot, "first{at}") }
+    Peers.limit_writes(Peers.writes.size + 1)
+    if run_undo("b=a").exit_code != 3 { return }
+    older = copy Peers.documents["badger.join"]
+
+    for at, spot in added { save_two_legs_to(spot, "added{at}") }
+    loop {
+      Peers.limit_writes(Peers.writes.size + 1)
+      if run_undo("b=a").exit_code != 3 { return }
+      Peers.limit_writes(none)
+
+      (intact, writes) = (copy Peers.documents, copy Peers.writes)
+      Peers.restore(older)
+      exit_code = run_undo("b=a").exit_code
+      if exit_code == 0 {
+        words = model.words_on(Peers.documents)
+        for at in 0..added.size {
+          expect words["added{at}a.trip"][1][1] == words["added{at}c.trip"][1][1]
+        }
+      } else {
+        expect exit_code == 1 and Peers.writes == writes
+      }
+
+      Peers.replace_all(intact)
+    }
+  })
+}
+
 // ## Undoing a join when another has merged stations
 
 // Runs some commands, each of which has to succeed.
