@@ -1,15 +1,14 @@
 # Notes
 
 ## Open questions
-- What should an undo do if dropping a prefix would give two stations one name, as with a new
-  `badger_A4` when badger has an A4, or a new `badger_A5` that goes back with a new `A5`? Rule 1 comes
-  first, and the same trips are to go back, so that station keeps its prefix and isn't listed. The next
-  join makes it `badger_badger_A4`. Would you rather the undo were refused?
 - What should become of an undo that an earlier release began, and that a merge would now refuse? Rules
   1 and 6 clash there. It's refused if the merge dropped the name of one of the join's stations, or if a
   later trip has the merged station, and README.md gives the way out. Otherwise it finishes, though a
   line that was added to a moved trip before the merge could have meant the other station. Would you
   rather it were always refused?
+- Should a new `badger_badger_A1` keep its prefix if the join gave the name `badger_A1`? It loses one
+  today. If an older record is put back once all its trips have gone back, it's taken for A1, and nothing
+  tells that from a `badger_A1` that a member wrote midway.
 
 ## Rules that must always hold
 1. Two different stations never end up with the same name.
@@ -18,7 +17,8 @@
 3. Every distance and bearing stays exactly as I wrote it.
 4. A match that would join both ends of one measurement is refused.
 5. An edit that I save during a join or an undo is never overwritten.
-6. After any failure, running the same command again finishes the join or the undo.
+6. After any failure, running the same command again finishes the join or the undo, with the same
+   trips and names.
 7. A join and its undo, with no edits between, give every trip back byte for byte.
 8. A station that loses its prefix in an undo loses it in every trip that goes back.
 
@@ -83,11 +83,15 @@
   it, so its name in FROM is needed too.
 - A new station that goes back loses one `FROM_`, in that letter case, unless what's left isn't a name,
   is needed, or is kept by another new station that goes back. So `badger_A7` and `badger_badger_A7`
-  each lose one, but neither does if a new `A7` goes back too.
-- That goes for a station that's added during an undo too, even one that the last release began.
+  each lose one, but neither does if a new `A7` goes back too. The report doesn't mention one that
+  keeps its prefix.
+- That goes for a station that's added during an undo too, even one that an earlier release began.
 - A name that's FROM's own in a trip of FROM, such as a `badger_A9` that no alias gives, keeps its
   prefix. Until the record lists it, a new `badger_A9` that would go back refuses the undo, since its
   alias would make the two one station.
+- Once an undo has begun, a new `badger_badger_A1` with no alias refuses it while a trip of FROM has
+  `badger_A1`, though the record lists that as a new name. Under a newer record it may have been this
+  station, and rules 1 and 8 come first. Before the undo has begun, it just keeps its prefix.
 - A new station is only reported as a name change if it loses its prefix and goes back. They come after
   the join's own, in the order that the trips first use them, and any that were added midway come last.
 - A new station only takes a trip back while a trip that goes back has it, even once it has an alias.

@@ -96,10 +96,10 @@ station after the join's own name changes:
 
 The right join then makes it `badger_A5` again. A new station keeps the name that it has if:
 - it doesn't begin with `FROM_`, in that letter case, or what's left isn't a name;
-- another station in FROM would have the same name. So `badger_A4` stays as it is if badger has an A4,
-  and so does `badger_A5` if a new `A5` goes back too. Rename one of them before you join again, or
-  you'll get `badger_badger_A4`;
-- the last release began the undo, and saved an alias that keeps its name.
+- another station in FROM would have the same name. So `badger_A4` stays as it is if the record lists
+  badger's A4, and so does `badger_A5` if a new `A5` goes back too. Rename one of them before you join
+  again, or you'll get `badger_badger_A4`;
+- an earlier release began the undo, and saved an alias that keeps its name.
 
 An undo has the same stages as a join, and treats other members' edits the same way. It saves the
 aliases in `FROM.join` again, rewrites the trips, and removes the aliases, which parts the caves. If it
@@ -129,6 +129,8 @@ record back, and correct the merged station by hand in the trips that went back.
 - The undo hasn't begun, and would take back a later trip and leave INTO with no trips. One of them may
   be INTO's own, under a new name. Correct the trip that ties it to FROM.
 - A new station that would go back has a name that one of FROM's needs. Rename it.
+- A new `badger_A5` with no alias would go back, while a trip of FROM has an `A5` that the record
+  doesn't list. They may be one station, so put the newer record back, or rename the station.
 - INTO has been folded away. Undo that join first.
 - Either cave is in another unfinished join or undo. Finish it.
 - A document would stop the join if it were run again, such as a late trip, a near miss or an edited
@@ -162,8 +164,10 @@ That name is the only sign of the loss, so a run can still exit with 0 and do ha
 With no record, nothing stops either cave from being put in another join while it's in two parts.
 
 An undo needs the record too. With none it's refused. An older copy may not list a trip that was moved
-since, or a new station that has begun to go back. The undo can then leave a trip behind in INTO, or
-part that station into `A5` and `badger_A5`, and still exit with 0.
+since, or a new station that has begun to go back. The undo is refused if it would take more of that
+station back. But it can still exit with 0 and do harm:
+- A trip is left behind in INTO, if only the newer record tied it to FROM.
+- A new `badger_badger_A1` that has become `badger_A1` in all its trips is taken for badger's A1.
 
 Keep the other joins' records too. Only they show an undo that a station has been merged.
 

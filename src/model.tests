@@ -271,10 +271,12 @@ pub fn after_undo(start: Shelf, shelf: Shelf, matches: Str) -> Words? {
 
   needed = old_names.values() + old_cave.flat_map(name => names_in(trips[name]))
   unlisted = needed.filter(name => not old_names.values().has(name))
+  unknown = unlisted.filter(name => not (name.starts_with("badger_") and old_names.has(name)))
   new_names = leaving.filter(name => not old_names.has(name))
   for name in new_names {
     old_names[name] = name_back(name, new_names, needed)
     if needed.has(old_names[name]) or unlisted.has(name) { return none }
+    if name.strip_prefix("badger_") is some(short) and unknown.has(short) { return none }
   }
 
   var left = copy trips

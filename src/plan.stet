@@ -10,7 +10,7 @@ import ./record { Record, lists, one_list_has_one_meaning }
 import ./request { Action, Request, Station }
 import ./reversal { Reversal }
 import ./trips { Trip, documents_where, stations_in }
-import ./undo { Emptied, NameNeeded, Pulled, Undo }
+import ./undo { Emptied, HalfBack, NameNeeded, Pulled, Undo }
 
 pub type Documents = Map<Text, List<u8>>
 

@@ -19,6 +19,9 @@ pub data Pulled { document: Text, station: Name, by: Text? }
 // A new station in this trip would go back under a name that a station of the old cave needs.
 pub data NameNeeded { document: Text, name: Name }
 
+// A new station in this trip may have gone back already, as `short` in the trip `other`.
+pub data HalfBack { document: Text, name: Name, other: Text, short: Name }
+
 // These later trips would go back, and the joined cave would have no trips left.
 pub data Emptied { later: List<Text> }
 
@@ -205,6 +208,31 @@ fn new_stations(names: Reversal, trips: [Trip], going_back: Set<Text>) -> Set<Na
   found
 }
 
+fn document_with(station: Station, trips: [Trip]) -> Text {
+  trips.first_where(trip => trip.has_station(station))?.document else panic("a trip has it")
+}
+
+// A new station may have lost its prefix in some of its trips, under a record that has since been
+// replaced by an older copy. To keep the prefix in the rest would part it.
+fn check_none_half_back(
+  stations: Set<Name>,
+  names: Reversal,
+  written: Set<Station>,
+  trips: [Trip],
+  has_begun: Bool,
+) {
+  for name in stations {
+    short = without_prefix(name, names.from) else continue
+    namesake = Station { cave: names.from, name: short }
+    if not written.has(namesake) or names.aliases.names.has(namesake) { continue }
+
+    // One of the record's new names is a member's work, unless an undo could have written it.
+    if not has_begun and names.meaning(namesake) != namesake { continue }
+    document = document_with(Station { cave: names.aliases.cave, name }, trips)
+    fail HalfBack { document, name, other: document_with(namesake, trips), short }
+  }
+}
+
 // Picks each new station's name in the old cave. It loses its prefix, unless another station there
 // would then have the same name.
 fn pick_old_names(stations: Set<Name>, names: Reversal, written: Set<Station>) -> Map<Name, Name> {
@@ -225,7 +253,7 @@ fn pick_old_names(stations: Set<Name>, names: Reversal, written: Set<Station>) -
 }
 
 // Gives an alias to each station that's new since the join, and goes back.
-fn name_new_stations(edit names: Reversal, trips: [Trip], going_back: Set<Text>) {
+fn name_new_stations(edit names: Reversal, trips: [Trip], going_back: Set<Text>, has_begun: Bool) {
   proved require are_in_two_caves(trips, names)
   claim names.from == (old names).from and names.aliases.cave == (old names).aliases.cave
   claim names.extends(old names)
@@ -244,7 +272,9 @@ fn name_new_stations(edit names: Reversal, trips: [Trip], going_back: Set<Text>)
   }
 
   written = Set.of(stations_in(trips))
-  picked = pick_old_names(new_stations(names, trips, going_back), names, written)
+  unnamed = new_stations(names, trips, going_back)
+  check_none_half_back(unnamed, names, written, trips, has_begun)
+  picked = pick_old_names(unnamed, names, written)
   for at, trip in trips {
     invariant mean_the_same(names, old names, written) and names.extends(old names)
     invariant every done in trips[..at] {
@@ -296,7 +326,7 @@ pub fn Undo.begin(
   saved: History,
   staying: Set<Text>,
   request: Request,
-) -> Undo fails Pulled | Emptied | NameNeeded | Collapse {
+) -> Undo fails Pulled | Emptied | HalfBack | NameNeeded | Collapse {
   require names.from == request.from and names.aliases.cave == request.into
   proved require are_in_two_caves(survey.trips, names)
   proved require survey.trips.all_distinct(trip => trip.document)
@@ -368,7 +398,7 @@ pub fn Undo.begin(
   takes_all = survey.trips.all(trip => going_back.has(trip.document))
   if takes_all and not later.is_empty() and not saved.is_undo { fail Emptied { later } }
 
-  name_new_stations(edit names, survey.trips, going_back)
+  name_new_stations(edit names, survey.trips, going_back, has_begun: saved.is_undo)
   check_ends_apart(survey.trips, names)
 
   unprefixed = names.changing_except(new_names)

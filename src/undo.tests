@@ -96,12 +96,24 @@ fn names_back(stations: Str, own: Str) -> Text {
 
 test "a prefix only comes off if the name that's left will be free" {
   expect names_back("badger_A7 badger_O3", own: "A8") == "A7 O3"
-  expect names_back("badger_A7 badger_A4", own: "A7") == "badger_A7 badger_A4"
+  expect names_back("badger_A7 badger_A4", own: each("A4", "A8")) == "A7 badger_A4"
   expect names_back("badger_A7 badger_badger_A7", own: "A8") == "A7 badger_A7"
   expect names_back("badger_badger_A7 badger_A7", own: "A8") == "badger_A7 A7"
   expect names_back("badger_badger_A7 badger_A7 A7", own: "A8") == "badger_badger_A7 badger_A7 A7"
   expect names_back("badger_badger_A1", own: "A8") == "badger_A1"
   expect names_back("badger_badger_A1", own: "badger_A1") == "badger_badger_A1"
+}
+
+test "a new station is refused if the old cave has its shorter name, and no alias explains that" {
+  expect names_back(each("badger_A7 badger_A4", "A7 badger_A7"), own: "A7") fails HalfBack {
+    document: "n0",
+    name: "badger_A7",
+    other: "n1",
+    short: "A7",
+  }
+
+  // A2 is a new name too, but only a prefixed one means its station in the old cave.
+  expect names_back("badger_A2", own: "A2") fails HalfBack { name: "badger_A2", .. }
 }
 
 test "a new station isn't merged with one that has the same prefixed name in the old cave" {

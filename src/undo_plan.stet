@@ -151,6 +151,13 @@ fn explain_emptying(emptied: Emptied, request: Request) -> Text {
     + "ties it to {from}"
 }
 
+fn explain_half_back(station: HalfBack, request: Request) -> Text {
+  HalfBack { document, name, other, short } = station
+  "{name} in {document} would go back to {request.from}, where {short} in {other} may be the same "
+    + "station. If {record_name(request.from)} is an older copy, put the record back. Otherwise "
+    + "rename the station by hand"
+}
+
 fn explain_need(need: NameNeeded, request: Request) -> Text {
   "{need.name} in {need.document} would go back to {request.from}, whose own {need.name} needs "
     + "that name. Rename the new station by hand"
@@ -207,6 +214,7 @@ pub fn make_undo(documents: Documents, request: Request) -> Plan {
     reason = match e {
       Pulled(pulled) => explain_pull(pulled, staying[pulled.document], request)
       Emptied(emptied) => explain_emptying(emptied, request)
+      HalfBack(station) => explain_half_back(station, request)
       NameNeeded(need) => explain_need(need, request)
       Collapse(collapse) => explain_collapse(collapse, request)
     }
