@@ -1497,6 +1497,32 @@ test "a record that's removed or put back to the join's during an undo is printe
   })
 }
 
+// Gives b2.trip this name. The record is removed during the join, and again during its undo, and is
+// put back each time just as it was printed.
+fn expect_printed_record_works(name: Str) {
+  with_three_trips(() => {
+    rename("b2.trip", name)
+    start = copy Peers.documents
+    for command in [wrong_join, undo] {
+      Peers.schedule_slip(Peers.writes.size + 2, :removed)
+      run = run_command(command)
+      printed = run.stderr.cut('\n').1 else panic("the record is printed")
+      expect run.exit_code == 1
+      expect printed.chars.all(char => char == '\n' or not char.is_unsafe_to_print())
+
+      Peers.restore(printed)
+      _ = report_of(command)
+    }
+
+    expect start.all((document, notes) => Peers.documents[document] == notes)
+  })
+}
+
+test "a printed record can be put back, though a trip's name has a mark that can't be printed" {
+  mark = each("\u{200e}", "\u{200f}", "\u{202e}", "\u{2028}", "\u{85}", "\u{7f}")
+  expect_printed_record_works("b2{mark}.trip")
+}
+
 test "whatever fails, running it again finishes the undo, and no write is made twice" {
   with_wrong_join(() => {
     Peers.save("n1.trip", n1)
