@@ -1,6 +1,7 @@
 #!/usr/bin/env python3
 """Runs the built program against the demo archive: on the demo's caves, and on very large ones."""
 import contextlib
+import json
 import os
 import pathlib
 import subprocess
@@ -176,6 +177,29 @@ def test_demo_is_corrected():
     join("badger", "otter", "A4=A3")
 
 
+def test_any_name_is_put_back():
+    """The trips' names have every character that a document's can, and some text like an escape."""
+    characters = "".join(chr(n) for n in range(1, 0x110000) if not 0xD800 <= n < 0xE000)
+    characters = characters.replace("/", "")
+    names = [characters[at : at + 500] for at in range(0, len(characters), 500)]
+    names += ["\\u200e", "\\xe2", "\\\u200e", "\x1b[31m"]
+    archive.documents = read_folder(demo / "trips")
+    archive.documents |= {f"{name}.trip": b"*cave otter\n" for name in names}
+    before = trips()
+
+    for arguments in [("badger", "otter", "A4=A3"), ("--undo", "badger", "otter", "A4=A3")]:
+        removed = []
+        with member_edit(2, lambda documents: removed.append(documents.pop("badger.join"))):
+            stopped = run_command(*arguments)
+        record = stopped.stderr.partition("\n")[2].encode()
+        assert stopped.returncode == 1, stopped.stderr[:500]
+        assert json.loads(record) == json.loads(removed[0])
+
+        archive.documents["badger.join"] = record
+        join(*arguments)
+    assert trips() == before
+
+
 def test_large_undo(prefix):
     """A passage of 100,000 later legs goes back too, though only its far end is tied to badger."""
     badger, otter = long_cave("badger", "S{}".format), long_cave("otter", "S{}".format)
@@ -207,6 +231,7 @@ Collisions: none
 
 test_demo()
 test_demo_is_corrected()
+test_any_name_is_put_back()
 test_lost_output(closed_pipe)
 test_lost_output(full_disk)
 test_large()
