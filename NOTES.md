@@ -21,6 +21,7 @@
    trips and names.
 7. A join and its undo, with no edits between, give every trip back byte for byte.
 8. A station that loses its prefix in an undo loses it in every trip that goes back.
+9. A record that I put back as it was printed lets the run finish.
 
 ## Other rules
 - Names are compared byte for byte, so `a1` isn't `A1`. A character outside ASCII counts as a letter,

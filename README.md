@@ -47,7 +47,8 @@ The command prints:
 
 If another member saves something meanwhile, the next write is turned away. The command then reads
 their edit, plans again with it, and lists it under Collisions. If they have removed or spoiled
-`FROM.join`, it stops, and prints the record as it was. Put that back before you run it again.
+`FROM.join`, it stops, and prints the record as it was. Put that back, just as it's printed, before you
+run it again. A character that's unsafe to print, such as a direction mark, is written as a JSON escape.
 
 Don't edit a `.join` document. It has a checksum, and a later run refuses one that's been changed.
 

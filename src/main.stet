@@ -87,7 +87,7 @@ fn ask_to_restore(lost: LostAliases, action: Action) -> u8 {
     "{lost.name} was removed or spoiled during the {action.name}, so passages may have come apart. "
       + "Don't run the command again until you've put it back as it was:",
   )
-  io.print_error(lost.record.written().utf8_lossy().trim_end())
+  io.print_error(lost.record.printable().trim_end())
   exit_code
 }
 

@@ -175,6 +175,21 @@ pub fn Record.written(self) -> List<u8> {
   "{json.pretty(json.encode(self))}\n".into_bytes()
 }
 
+// The same JSON, for standard error, whose own escapes for what's unsafe to print aren't JSON's.
+// Apart from the line breaks, those characters can only be inside strings.
+pub fn Record.printable(self) -> Text {
+  var text = ""
+  for char in @written().utf8_lossy().chars {
+    if char == '\n' or not char.is_unsafe_to_print() {
+      text.push_char(char)
+    } else {
+      for unit in "{char}".to_utf16() { text.add("\\u{unit.hex(4)}") }
+    }
+  }
+
+  text
+}
+
 pub fn Record.read(content: [u8]) -> Record {
   claim if succeeds { result.is_in(content) }
   claim every record: Record {
