@@ -240,7 +240,9 @@ Each run reads the archive, works out a *plan*, which is the list of writes to m
 **The plan of an undo**
 - It's only made from a record that has these caves and matches, and a checksum that's right.
 - No write merges two stations. That doesn't cover two that a later join has already merged. Refusing
-  such an undo is only tested, and REVIEWS.md has cases where it wrongly goes ahead.
+  such an undo is only tested, and so is telling which join came first.
+- It only begins if some trip stays in INTO, or the record lists every trip there as one that the join
+  moved.
 - Only the last write parts a passage, and only at a matched station, between a trip that goes back
   and one that stays. It leaves no alias. So a station that loses its prefix loses it in every trip
   that goes back.
@@ -253,7 +255,8 @@ Each run reads the archive, works out a *plan*, which is the list of writes to m
   That a whole join and its undo give every trip back is only tested.
 
 **The record**
-- The JSON that's saved lists just the plan's aliases.
+- The JSON that's saved lists just the plan's aliases. That a printed copy reads the same is only
+  tested, with every character that a document's name can have.
 - While nobody edits it, a join's record passes a later run's checks of it, and any plan which that run
   makes starts from the same aliases. For an undo's record, passing the checks is only tested.
 - No plan is made if the checksum in `FROM.join` is wrong. That an edit makes it wrong is only tested.
@@ -285,6 +288,7 @@ survey now, the report, and that a second run finishes the job after a crash or 
 The tests' archive checks each write against a separate model of the rules. Generated joins have untidy
 notes, other caves, an earlier join, and a member who saves and removes trips, or spoils or loses the
 record. Their reports are compared with what the archive saw. Generated undos follow later surveying,
-stop at any of their first writes, and are compared with the model too. Against the demo archive, a
-join of 200,000 measurements in 2,000 trips takes a second or two, and an undo that takes that many
-back about six.
+stop at any of their first writes, and are compared with the model too. Others follow merges, undone
+joins and renamed trips, and are stopped at every write, or have an older record put back. Against the
+demo archive, a join of 200,000 measurements in 2,000 trips takes a second or two, and an undo that
+takes that many back about six.

@@ -1,4 +1,6 @@
 # Reviews
+Each describes the program as it was then. Bugs 1 to 5 have since been fixed, and README.md has today's
+limits.
 
 ## 2027-01-07, at 06d7c92
 There are two bugs. In both, an undo exits with 0 after a later join has merged two stations. None was

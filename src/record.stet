@@ -66,7 +66,8 @@ fn checksum_of(
   codec.hex(sha256.sha256(lines.join("\n")))
 }
 
-// A document's name may have a line break in it, so it's quoted.
+// A document's name may have a line break in it, so it's quoted. An empty list adds no line, so a
+// release that doesn't know of that list still accepts the record.
 fn history_lines(history: History) -> List<Text> {
   var lines: List<Text> = ["round {history.round}"]
   lines += history.moved.map(document => "moved {json.quote(document)}")
