@@ -2332,7 +2332,7 @@ test "whatever the club has done, an undo is refused just for the merges that fo
     for deed in before { _ = deed.happen() }
 
     // The join needs the name badger_a, and stations called p and q.
-    for name in Peers.documents.keys().filter(name => name.starts_with("later")) {
+    for name in Peers.documents.keys().filter(name => name.ends_with(".trip")) {
       Peers.save(name, Peers.documents[name].replace("badger_a", "o"))
     }
 
