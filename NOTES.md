@@ -1,15 +1,5 @@
 # Notes
 
-## Open questions
-- What should become of an undo that an earlier release began, and that a merge would now refuse? Rules
-  1 and 6 clash there. It's refused if the merge dropped the name of one of the join's stations, or if a
-  later trip has the merged station, and README.md gives the way out. Otherwise it finishes, though a
-  line that was added to a moved trip before the merge could have meant the other station. Would you
-  rather it were always refused?
-- Should a new `badger_badger_A1` keep its prefix if the join gave the name `badger_A1`? It loses one
-  today. If an older record is put back once all its trips have gone back, it's taken for A1, and nothing
-  tells that from a `badger_A1` that a member wrote midway.
-
 ## Rules that must always hold
 1. Two different stations never end up with the same name.
 2. Passages that were connected are still connected after every write, wherever the command stops.
