@@ -1,4 +1,4 @@
-// An archive for the tests, which checks each of the command's writes against the model.
+// An archive for the tests, which can check each of the command's writes against the model.
 import codec
 import json
 import sha256
@@ -66,12 +66,15 @@ pub fn Slip.applied_to(self, text: Str) -> Text? {
   json.encode(record)
 }
 
+// What the model takes each of the command's writes to be a part of, with the matches. It only
+// knows of badger and otter, so a test that joins other caves has to turn it off.
+pub type Check = off | join(Text) | undo(Text)
+
 pub shared type FakeArchive {
   pub documents: Map<Text, Text> = Map(),
   pub revision: Int = 1,
-  pub writes: List<Text> = [],       // the names of the documents that the command has saved
-  pub matches: Text? = "A3=A1",      // the join that the model expects, if it can be known
-  pub undone_matches: Text? = none,  // the same for an undo
+  pub writes: List<Text> = [],  // the names of the documents that the command has saved
+  pub checked_as: Check = :off,
   pub edits: List<Edit> = [],
   pub overtaking: Overtaking? = none,
   pub write_limit: Int? = none,  // how many of the command's writes it takes before it forbids them
@@ -118,16 +121,15 @@ pub fn FakeArchive.restore(edit self, record: Str) {
   @collisions.clear()  // The next run doesn't repeat them.
 }
 
-pub fn FakeArchive.declare(edit self, matches: Text?) { @matches = matches }
+pub fn FakeArchive.check_writes_as_join(edit self, matches: Str) { @checked_as = :join(matches) }
 
-pub fn FakeArchive.declare_undo(edit self, matches: Str) {
-  @matches = none
-  @undone_matches = matches
-}
+pub fn FakeArchive.check_writes_as_undo(edit self, matches: Str) { @checked_as = :undo(matches) }
+
+pub fn FakeArchive.turn_model_off(edit self) { @checked_as = :off }
 
 pub fn FakeArchive.limit_writes(edit self, limit: Int?) { @write_limit = limit }
 
-// Keeps the documents, and forgets how they came to be there.
+// Keeps the documents, forgets how they came to be there, and turns the model off.
 pub fn FakeArchive.start_afresh(edit self) {
   self = FakeArchive { documents: @documents, revision: @revision }
 }
@@ -187,9 +189,10 @@ pub FakeArchive is Peers {
 
         before = copy @documents
         @save(name, request.body)
-        if @matches is some(matches) { model.expect_rules_kept(before, @documents, matches) }
-        if @undone_matches is some(matches) {
-          model.expect_undo_rules_kept(before, @documents, matches)
+        match @checked_as {
+          :off => {}
+          :join(matches) => model.expect_rules_kept(before, @documents, matches)
+          :undo(matches) => model.expect_undo_rules_kept(before, @documents, matches)
         }
 
         if name.ends_with(".trip") { @renames.extend(model.renames(before, name, request.body)) }

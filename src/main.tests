@@ -20,6 +20,7 @@ fn with_two_caves(scene: fn()) {
   Peers.save("b2.trip", "*cave badger\nA2 A3 003.1 N45E\n")
   Peers.save("o1.trip", "*cave otter\nA1 A2 20 180\nA2 A3 4.25 090\n")
   Peers.save("m1.trip", "*cave mole\nA1 A2 7 000\n")
+  Peers.check_writes_as_join("A3=A1")
   with_archive(scene)
 }
 
@@ -53,7 +54,7 @@ test "it joins two caves, and a second run only repeats the report" {
 
 test "a second run gives the length of the cave that the joined one has been folded into" {
   with_two_caves(() => {
-    Peers.declare(none)
+    Peers.turn_model_off()
     expect run_command(join).exit_code == 0 and run_command("otter mole A3=A1").exit_code == 0
 
     run = run_command(join)
@@ -167,7 +168,7 @@ test "an edit to another cave isn't a collision" {
 
 test "a new measurement between two matched stations stops the join until it's corrected" {
   with_two_caves(() => {
-    Peers.declare("A1=A1 A3=A1")
+    Peers.check_writes_as_join("A1=A1 A3=A1")
     Peers.schedule(2, "b3.trip", "*cave badger\nA1 A3 9 000\n")
     run = run_command("badger otter A1=A1 A3=A1")
     expect run.exit_code == 1 and run.stdout == collided("b3.trip", "b2.trip")
@@ -253,7 +254,7 @@ fn with_twin_caves(scene: fn()) {
   Peers.save("b1.trip", "*cave badger\nA1 A2 10 0\nA2 A3 5 90\n")
   Peers.save("b2.trip", "*cave badger\nA3 A4 7 45\n")
   Peers.save("o1.trip", "*cave otter\nA1 A2 1 0\nA2 A3 2 0\nA3 A4 3 0\n")
-  Peers.declare("A4=A3")
+  Peers.check_writes_as_join("A4=A3")
   with_archive(scene)
 }
 
@@ -288,7 +289,7 @@ test "a record that's removed between two runs doesn't part a passage, and a mat
     Peers.remove("badger.join")
     expect refusal_of(twin_join) == name_in_use("A3", "b1.trip")
 
-    Peers.declare("A4=A3 A3=badger_A3")
+    Peers.check_writes_as_join("A4=A3 A3=badger_A3")
     expect run_command("{twin_join} A3=badger_A3").exit_code == 0
     expect Peers.documents["b2.trip"] == "*cave otter\nbadger_A3 A3 7 45\n"
   })
@@ -407,7 +408,7 @@ test "a name that a match gives only means its station if it has the old cave's 
     (name, converted) =
       each(("badger_X", "badger_X"), ("X", "badger_X"), ("mole_X", "badger_mole_X"))
     Peers.save("o2.trip", "*cave otter\nA4 {name} 1 0\n")
-    Peers.declare("A4={name}")
+    Peers.check_writes_as_join("A4={name}")
     stop_after(2, "badger otter A4={name}")
     Peers.save("b3.trip", "*cave badger\n{name} A7 3 0\n")
     expect run_command("badger otter A4={name}").exit_code == 0
@@ -434,7 +435,7 @@ test "a trip whose cave is only nearly one of the two stops the join, until it's
     expect refusal_of(twin_join)
       == "b3.trip is in a cave called Badger, which differs from badger only in letter case"
 
-    Peers.declare(none)
+    Peers.turn_model_off()
     expect run_command("Badger badger A1=A1").exit_code == 0
     expect run_command(twin_join).exit_code == 0
     expect Peers.documents["b3.trip"] == "*cave otter\nbadger_A1 badger_Badger_A7 3 0\n"
@@ -497,7 +498,7 @@ test "no join begins into a cave that's been folded away, even if a late trip na
     Peers.save("m.trip", "*cave mole\nM1 M2 4 0\n")
     expect run_command(twin_join).exit_code == 0
 
-    Peers.declare(none)
+    Peers.turn_model_off()
     if each(true, false) { Peers.save("b3.trip", "*cave badger\nA1 A7 3 0\n") }
     expect refusal_of(each("mole badger M1=A7", "otter badger badger_A1=A1"))
       == "badger has been joined into otter, so no cave can be joined into it"
@@ -510,7 +511,7 @@ test "a join that has begun finishes, even if its cave has been folded away" {
 
     // An earlier release could begin this join. Here it can't see badger's record.
     record = copy Peers.documents["badger.join"]
-    Peers.declare(none)
+    Peers.turn_model_off()
     Peers.remove("badger.join")
     Peers.save("m.trip", "*cave mole\nM1 M2 4 0\n")
     Peers.save("b3.trip", "*cave badger\nA1 A7 3 0\n")
@@ -527,7 +528,7 @@ fn with_badger_in_otter(scene: fn()) {
     Peers.save("m.trip", "*cave mole\nM1 M2 4 0\n")
     Peers.save("s.trip", "*cave stoat\nS1 S2 0.5 0\n")
     expect run_command(twin_join).exit_code == 0
-    Peers.declare(none)
+    Peers.turn_model_off()
     scene()
   })
 }
@@ -638,7 +639,7 @@ test "two members can run the same join at once, on a poor connection" {
 
 test "of two joins that disagree, just one goes ahead" {
   with_two_caves(() => {
-    Peers.declare(none)
+    Peers.turn_model_off()
     commands = [join, each("badger otter A1=A3", "otter badger A1=A3")]
     runs = simulate(only: [], () => tasks.map(commands, command => run_command(command)))
     expect runs.map(run => run.exit_code).sorted() == [0, 1]
@@ -663,7 +664,6 @@ fn run_join(matches: Str) -> CommandResult {
 // This merges the cave's own `a` into its `b`, so a later trip's `a` is a new station, whatever the
 // finished record lists.
 fn join_mole_into(cave: Str) {
-  Peers.declare(none)
   Peers.save("m.trip", "*cave mole\na b 1 0\n")
   Peers.save("early.trip", "*cave {cave}\na c 1 0\nc b 1 0\n")
   expect run_command("mole {cave} a=a a=b").exit_code == 0
@@ -693,7 +693,7 @@ fn Club.stock(self) -> Text {
     if model.has_stations(Peers.documents, pair) { matches.add(" {pair}") }
   }
 
-  Peers.declare(matches)
+  Peers.check_writes_as_join(matches)
   matches
 }
 
@@ -794,7 +794,7 @@ test "whatever happens after a join, it reports the length of the cave that has 
     Peers.save("weasel.trip", "*cave weasel\nw x 4 0\n")
     if run_join(matches).exit_code != 0 { return }
 
-    Peers.declare(none)
+    Peers.turn_model_off()
     for sequel in sequels { sequel.happen() }
 
     run = run_join(matches)
@@ -821,7 +821,6 @@ fn with_four_caves(scene: fn()) {
     Peers.save("{den.name}.trip", "*cave {den.name}\nhub end {den.metres} 0\n")
   }
 
-  Peers.declare(none)
   with_archive(scene)
 }
 
@@ -1046,7 +1045,6 @@ fn with_three_trips(scene: fn()) {
     Peers.save(name, notes)
   }
 
-  Peers.declare(none)
   with_archive(scene)
 }
 
@@ -1316,7 +1314,6 @@ test "a station that a later join has merged with a matched one isn't given that
 test "a name that an earlier join merged away, and that's in use again, doesn't stop an undo" {
   with_three_trips(() => {
     join_mole_into("otter")
-    Peers.declare(none)
     Peers.save("o2.trip", "*cave otter\na b 1 0\n")
     _ = report_of("badger otter A4=a")
     _ = report_of("--undo badger otter A4=a")
@@ -1569,7 +1566,7 @@ fn further_changes(report: Str) -> List<Text> {
 fn with_later_trip(notes: Str, scene: fn()) {
   with_wrong_join(() => {
     Peers.save("n1.trip", notes)
-    Peers.declare_undo("A4=A2")
+    Peers.check_writes_as_undo("A4=A2")
     scene()
   })
 }
@@ -1592,7 +1589,6 @@ test "a series that was carried on loses its prefix, and the right join puts it 
     expect Peers.documents["n1.trip"] == "*cave badger\nA1 A5 3 0\nA5 A6 2.5 90\n"
 
     Peers.start_afresh()
-    Peers.declare(none)
     _ = report_of("badger otter A4=A3")
     expect Peers.documents["n1.trip"] == notes
   })
@@ -1711,7 +1707,7 @@ test "a new station may have the prefixed name that an old one is going back to"
     Peers.save("b3.trip", notes)
     if each(false, true) { stop_after(2, wrong_join) } else { _ = report_of(wrong_join) }
     Peers.save("n1.trip", "*cave otter\nbadger_badger_B1 badger_B1 1 0\n")
-    Peers.declare_undo("A4=A2")
+    Peers.check_writes_as_undo("A4=A2")
     _ = report_of(undo)
     expect Peers.documents["b3.trip"] == notes
     expect Peers.documents["n1.trip"] == "*cave badger\nbadger_B1 B1 1 0\n"
@@ -1807,7 +1803,7 @@ fn make_join(matches: Str, stop: Turn?) -> Bool {
   if stop is some(turn) { Peers.limit_writes(Peers.writes.size + 1 + Int(turn)) }
   exit_code = run_join(matches).exit_code
   Peers.limit_writes(none)
-  Peers.declare_undo(matches)
+  Peers.check_writes_as_undo(matches)
   exit_code != 1
 }
 
@@ -1828,7 +1824,6 @@ test "a join and its undo give every trip back byte for byte, either way round" 
     expect start.all((name, text) => Peers.documents[name] == text)
 
     Peers.start_afresh()
-    Peers.declare(none)
     for command in ["otter badger b=a", "--undo otter badger b=a"] { _ = report_of(command) }
     expect start.all((name, text) => Peers.documents[name] == text)
   })
@@ -1871,7 +1866,7 @@ fn with_small_join(stop: Turn?, scene: fn(model.Shelf)) {
   Peers.save("b.trip", "*cave badger\na b 1 0\n")
   Peers.save("c.trip", "*cave badger\na c 2 0\n")
   Peers.save("o.trip", "*cave otter\na o 4 0\n")
-  Peers.declare("b=a")
+  Peers.check_writes_as_join("b=a")
   start = copy Peers.documents
   with_archive(() => {
     expect make_join("b=a", stop)
@@ -2269,7 +2264,6 @@ fn with_pegs(scene: fn()) {
     Peers.save("{guest.name}.trip", "*cave {guest.name}\ng h 4 0\n")
   }
 
-  Peers.declare(none)
   with_archive(scene)
 }
 
