@@ -1,6 +1,10 @@
 // These tests run the real main against a fake archive, on a simulated network.
 import tasks
 import server/scenarios { CommandResult, Peers, peer_address, run_command, set_peer, wait }
+import ./caves {
+  b1, b2, expect_as_they_were, expect_joined, join, m1, n1, o1, right_join, summary, undo,
+  with_three_caves, with_twin_caves, with_odd_readings, with_wrong_join, wrong_join,
+}
 import ./fake_archive { FakeArchive, Slip }
 import ./history
 import ./model
@@ -10,41 +14,13 @@ import ./record { Record }
 with scenarios
 with Peers = FakeArchive {}
 
-fn with_archive(scene: fn()) {
+pub fn with_archive(scene: fn()) {
   settings: [Str] = ["ARCHIVE_URL={peer_address("archive")}", "ARCHIVE_TOKEN=placeholder-token"]
   scenarios.run(main, autostart: false, settings: settings, scene)
 }
 
-fn with_two_caves(scene: fn()) {
-  Peers.save("b1.trip", "*cave badger\nA1 A2 12.50 045 -5 ; muddy\n")
-  Peers.save("b2.trip", "*cave badger\nA2 A3 003.1 N45E\n")
-  Peers.save("o1.trip", "*cave otter\nA1 A2 20 180\nA2 A3 4.25 090\n")
-  Peers.save("m1.trip", "*cave mole\nA1 A2 7 000\n")
-  Peers.check_writes_as_join("A3=A1")
-  with_archive(scene)
-}
-
-const join = "badger otter A3=A1"
-
-const summary = """
-  Name changes:
-    badger A3 -> A1
-    badger A1 -> badger_A1
-    badger A2 -> badger_A2
-  Combined length: 39.85 m (4 measurements in 3 trips)
-  Collisions: none
-
-  """
-
-fn expect_joined() {
-  expect Peers.documents["b1.trip"] == "*cave otter\nbadger_A1 badger_A2 12.50 045 -5 ; muddy\n"
-  expect Peers.documents["b2.trip"] == "*cave otter\nbadger_A2 A1 003.1 N45E\n"
-  expect Peers.documents["badger.join"].contains(`"aliases": []`)
-  expect Peers.writes == ["badger.join", "b1.trip", "b2.trip", "badger.join"]
-}
-
 test "it joins two caves, and a second run only repeats the report" {
-  with_two_caves(() => {
+  with_odd_readings(() => {
     expect run_command(join) == CommandResult { stdout: "Joined badger into otter.\n{summary}" }
     expect run_command(join)
       == CommandResult { stdout: "badger was already joined into otter.\n{summary}" }
@@ -53,7 +29,7 @@ test "it joins two caves, and a second run only repeats the report" {
 }
 
 test "a second run gives the length of the cave that the joined one has been folded into" {
-  with_two_caves(() => {
+  with_odd_readings(() => {
     Peers.turn_model_off()
     expect run_command(join).exit_code == 0 and run_command("otter mole A3=A1").exit_code == 0
 
@@ -66,7 +42,7 @@ test "a second run gives the length of the cave that the joined one has been fol
 }
 
 test "a match that would join both ends of a measurement is refused before any write" {
-  with_two_caves(() => {
+  with_odd_readings(() => {
     run = run_command("badger otter A3=A1 A3=A2")
     expect run.exit_code == 1 and Peers.writes.is_empty()
     expect run.stderr
@@ -76,7 +52,7 @@ test "a match that would join both ends of a measurement is refused before any w
 }
 
 test "a dry run reports or refuses as a real one would, and writes nothing" {
-  with_two_caves(() => {
+  with_odd_readings(() => {
     expect run_command("--dry-run {join}")
       == CommandResult { stdout: "Would join badger into otter. Nothing was changed.\n{summary}" }
     expect run_command("--dry-run {join} A2=A1").exit_code == 1
@@ -85,7 +61,7 @@ test "a dry run reports or refuses as a real one would, and writes nothing" {
 }
 
 test "a wrong command line or setting exits with 2" {
-  with_two_caves(() => {
+  with_odd_readings(() => {
     for arguments in [
       "",
       "badger otter",
@@ -104,7 +80,7 @@ test "a wrong command line or setting exits with 2" {
 }
 
 test "an archive that refuses or fails exits with 3" {
-  with_two_caves(() => {
+  with_odd_readings(() => {
     status = each(401, 404, 500)
     set_peer("archive", :status(status))
     run = run_command(join)
@@ -121,7 +97,7 @@ fn collided(edited: Str, writing: Str) -> Text {
 }
 
 test "an edit to the trip that's being rewritten is kept, converted and reported" {
-  with_two_caves(() => {
+  with_odd_readings(() => {
     Peers.schedule(2, "b2.trip", "*cave badger\nA2 A3 3.15 N45E\nA1 A4 1 000\n")
     run = run_command(join)
     expect run.exit_code == 0 and run.stdout.ends_with(collided("b2.trip", "b2.trip"))
@@ -132,7 +108,7 @@ test "an edit to the trip that's being rewritten is kept, converted and reported
 }
 
 test "a name that another member takes first isn't used" {
-  with_two_caves(() => {
+  with_odd_readings(() => {
     Peers.schedule(0, "o2.trip", "*cave otter\nA3 badger_A1 1 000\n")
     run = run_command(join)
     expect run.exit_code == 1 and Peers.writes.is_empty()
@@ -142,7 +118,7 @@ test "a name that another member takes first isn't used" {
 }
 
 test "the aliases stay until a trip that's added or put back at the last moment is converted" {
-  with_two_caves(() => {
+  with_odd_readings(() => {
     name = each("b1.trip", "b3.trip")
     Peers.schedule(3, name, "*cave badger\nA1 A2 12.55 045\n")
     expect run_command(join).stdout.ends_with(collided(name, "badger.join"))
@@ -151,7 +127,7 @@ test "the aliases stay until a trip that's added or put back at the last moment 
 }
 
 test "a trip that another member removes stays removed" {
-  with_two_caves(() => {
+  with_odd_readings(() => {
     Peers.schedule(1, "b1.trip", none)
     expect run_command(join).stdout.ends_with(collided("b1.trip", "b1.trip"))
     expect not Peers.documents.has("b1.trip")
@@ -159,7 +135,7 @@ test "a trip that another member removes stays removed" {
 }
 
 test "an edit to another cave isn't a collision" {
-  with_two_caves(() => {
+  with_odd_readings(() => {
     Peers.schedule(each(0..4), "m1.trip", "*cave mole\n")
     expect run_command(join) == CommandResult { stdout: "Joined badger into otter.\n{summary}" }
     expect_joined()
@@ -167,7 +143,7 @@ test "an edit to another cave isn't a collision" {
 }
 
 test "a new measurement between two matched stations stops the join until it's corrected" {
-  with_two_caves(() => {
+  with_odd_readings(() => {
     Peers.check_writes_as_join("A1=A1 A3=A1")
     Peers.schedule(2, "b3.trip", "*cave badger\nA1 A3 9 000\n")
     run = run_command("badger otter A1=A1 A3=A1")
@@ -180,7 +156,7 @@ test "a new measurement between two matched stations stops the join until it's c
 }
 
 test "it gives up on an archive that never holds still, and can be run again" {
-  with_two_caves(() => {
+  with_odd_readings(() => {
     for count in 0..12 { Peers.schedule(2, "m1.trip", "*cave mole ; {count}") }
     run = run_command(join)
     expect run.exit_code == 3 and run.stderr.contains("other members keep changing the archive")
@@ -190,7 +166,7 @@ test "it gives up on an archive that never holds still, and can be run again" {
 }
 
 test "it gives up on a member who keeps putting a trip back" {
-  with_two_caves(() => {
+  with_odd_readings(() => {
     for count in 2..40 {
       Peers.schedule(count, "b1.trip", "*cave badger\nA1 A2 1 0\n")
     }
@@ -203,7 +179,7 @@ const lost_aliases = "cavejoin: badger.join was removed or spoiled during the jo
   + "may have come apart. Don't run the command again until you've put it back as it was:\n"
 
 test "a record that's removed midway stops the join, and is printed so that it can be put back" {
-  with_two_caves(() => {
+  with_odd_readings(() => {
     Peers.schedule_slip(2, :removed)
     run = run_command(join)
     expect run.exit_code == 1 and run.stdout == collided("badger.join", "b2.trip")
@@ -215,7 +191,7 @@ test "a record that's removed midway stops the join, and is printed so that it c
 }
 
 test "an alias that's edited between two runs to name another station is refused" {
-  with_two_caves(() => {
+  with_odd_readings(() => {
     Peers.limit_writes(1)
     expect run_command(join).exit_code == 3
 
@@ -227,7 +203,7 @@ test "an alias that's edited between two runs to name another station is refused
 }
 
 test "an alias that's given a suffix between two runs doesn't part its passage" {
-  with_two_caves(() => {
+  with_odd_readings(() => {
     Peers.limit_writes(2)
     expect run_command(join).exit_code == 3
 
@@ -243,25 +219,14 @@ test "an alias that loses its suffix between two runs doesn't merge two stations
   with_twin_caves(() => {
     begin_with_numbered_name()
     Peers.save("badger.join", Peers.documents["badger.join"].replace("badger_A1_2", "badger_A1"))
-    expect run_command(twin_join).exit_code == 1 and Peers.writes.is_empty()
+    expect run_command(right_join).exit_code == 1 and Peers.writes.is_empty()
   })
 }
 
 // ## Joins that would cut off a passage
 
-// Every station of one cave has a namesake in the other.
-fn with_twin_caves(scene: fn()) {
-  Peers.save("b1.trip", "*cave badger\nA1 A2 10 0\nA2 A3 5 90\n")
-  Peers.save("b2.trip", "*cave badger\nA3 A4 7 45\n")
-  Peers.save("o1.trip", "*cave otter\nA1 A2 1 0\nA2 A3 2 0\nA3 A4 3 0\n")
-  Peers.check_writes_as_join("A4=A3")
-  with_archive(scene)
-}
-
-const twin_join = "badger otter A4=A3"
-
 // The archive fails after this many more writes. With two, a new join stops just before b2.trip.
-fn stop_after(writes: Int, arguments: Str = twin_join) {
+fn stop_after(writes: Int, arguments: Str = right_join) {
   Peers.limit_writes(Peers.writes.size + writes)
   expect run_command(arguments).exit_code == 3
   Peers.limit_writes(none)
@@ -287,10 +252,10 @@ test "a record that's removed between two runs doesn't part a passage, and a mat
   with_twin_caves(() => {
     stop_after(2)
     Peers.remove("badger.join")
-    expect refusal_of(twin_join) == name_in_use("A3", "b1.trip")
+    expect refusal_of(right_join) == name_in_use("A3", "b1.trip")
 
     Peers.check_writes_as_join("A4=A3 A3=badger_A3")
-    expect run_command("{twin_join} A3=badger_A3").exit_code == 0
+    expect run_command("{right_join} A3=badger_A3").exit_code == 0
     expect Peers.documents["b2.trip"] == "*cave otter\nbadger_A3 A3 7 45\n"
   })
 }
@@ -305,10 +270,10 @@ test "an older copy of the record doesn't part a passage, and the newer one fini
     newer = copy Peers.documents["badger.join"]
 
     Peers.restore(older)
-    expect refusal_of(twin_join) == name_in_use("A7", "b3.trip")
+    expect refusal_of(right_join) == name_in_use("A7", "b3.trip")
 
     Peers.restore(newer)
-    expect run_command(twin_join).exit_code == 0
+    expect run_command(right_join).exit_code == 0
     expect Peers.documents["b4.trip"] == "*cave otter\nbadger_A7 badger_A8 2 0\n"
   })
 }
@@ -316,10 +281,10 @@ test "an older copy of the record doesn't part a passage, and the newer one fini
 test "a prefixed name that's in use by chance is refused, but only if a station needs it" {
   with_twin_caves(() => {
     Peers.save("o2.trip", "*cave otter\nA4 badger_A1 1 0\n")
-    expect refusal_of(twin_join) == name_in_use("A1", "o2.trip")
+    expect refusal_of(right_join) == name_in_use("A1", "o2.trip")
 
     Peers.save("o2.trip", "*cave otter\nA4 badger_A9 1 0\n")
-    expect run_command(twin_join).exit_code == 0
+    expect run_command(right_join).exit_code == 0
   })
 }
 
@@ -339,7 +304,7 @@ const numbered_record = `{"from": "badger", "into": "otter", "matches": ["A4=A3"
 test "a join that was begun with a numbered name finishes with it" {
   with_twin_caves(() => {
     begin_with_numbered_name()
-    expect run_command(twin_join).exit_code == 0
+    expect run_command(right_join).exit_code == 0
     expect Peers.documents["b1.trip"]
       == "*cave otter\nbadger_A1_2 badger_A2 10 0\nbadger_A2 badger_A3 5 90\n"
   })
@@ -349,7 +314,7 @@ test "a name that only the record uses so far is in use too" {
   with_twin_caves(() => {
     begin_with_numbered_name()
     Peers.save("b3.trip", "*cave badger\nA1 A1_2 3 0\n")
-    expect refusal_of(twin_join) == name_in_use("A1_2", "badger.join")
+    expect refusal_of(right_join) == name_in_use("A1_2", "badger.join")
   })
 }
 
@@ -357,7 +322,7 @@ test "a saved new name in a trip of the old cave means its station, and isn't a 
   with_twin_caves(() => {
     stop_after(2)
     Peers.save("b3.trip", "*cave badger\nbadger_A1 A7 3 0\n")
-    run = run_command(twin_join)
+    run = run_command(right_join)
     expect Peers.documents["b3.trip"] == "*cave otter\nbadger_A1 badger_A7 3 0\n"
     expect run.exit_code == 0
     expect run.stdout == """
@@ -379,7 +344,7 @@ test "a prefixed name that the old cave had before the join is a station of its 
   with_twin_caves(() => {
     Peers.save("b3.trip", "*cave badger\nbadger_A1 A7 3 0\n")
     if each(false, true) { stop_after(2) }
-    expect run_command(twin_join).exit_code == 0
+    expect run_command(right_join).exit_code == 0
     expect Peers.documents["b3.trip"] == "*cave otter\nbadger_badger_A1 badger_A7 3 0\n"
   })
 }
@@ -389,7 +354,7 @@ test "a new name that the record doesn't list yet is a station of its own" {
     stop_after(2)
     Peers.save("b3.trip", "*cave badger\nA7 badger_A7 3 0\n")
     if each(false, true) { stop_after(1) }
-    expect run_command(twin_join).exit_code == 0
+    expect run_command(right_join).exit_code == 0
     expect Peers.documents["b3.trip"] == "*cave otter\nbadger_A7 badger_badger_A7 3 0\n"
   })
 }
@@ -398,7 +363,7 @@ test "a numbered new name means its station too, and the name that it avoided do
   with_twin_caves(() => {
     begin_with_numbered_name()
     Peers.save("b3.trip", "*cave badger\nbadger_A1_2 badger_A1 3 0\n")
-    expect run_command(twin_join).exit_code == 0
+    expect run_command(right_join).exit_code == 0
     expect Peers.documents["b3.trip"] == "*cave otter\nbadger_A1_2 badger_badger_A1 3 0\n"
   })
 }
@@ -420,24 +385,24 @@ test "a measurement from a station's old name to its new one stops the join unti
   with_twin_caves(() => {
     stop_after(2)
     Peers.save("b3.trip", "*cave badger\nA1 badger_A1 3 0\n")
-    expect refusal_of(twin_join)
+    expect refusal_of(right_join)
       == "both ends of the measurement from A1 to badger_A1 in b3.trip, line 2 are one station, as "
         + "badger.join shows"
 
     Peers.save("b3.trip", "*cave badger\nA2 badger_A1 3 0\n")
-    expect run_command(twin_join).exit_code == 0
+    expect run_command(right_join).exit_code == 0
   })
 }
 
 test "a trip whose cave is only nearly one of the two stops the join, until it's joined too" {
   with_twin_caves(() => {
     Peers.save("b3.trip", "*cave Badger\nA1 A7 3 0\n")
-    expect refusal_of(twin_join)
+    expect refusal_of(right_join)
       == "b3.trip is in a cave called Badger, which differs from badger only in letter case"
 
     Peers.turn_model_off()
     expect run_command("Badger badger A1=A1").exit_code == 0
-    expect run_command(twin_join).exit_code == 0
+    expect run_command(right_join).exit_code == 0
     expect Peers.documents["b3.trip"] == "*cave otter\nbadger_A1 badger_Badger_A7 3 0\n"
   })
 }
@@ -445,19 +410,19 @@ test "a trip whose cave is only nearly one of the two stops the join, until it's
 test "a section for either cave in another cave's trip stops the join, unless it's a comment" {
   with_twin_caves(() => {
     Peers.save("x.trip", "*cave mole\nM1 M2 4 0\n*cave badger\nA1 A7 3 0\n")
-    expect refusal_of(twin_join)
+    expect refusal_of(right_join)
       == "x.trip, line 3: a section for badger in a trip of mole would be left behind. Give it a "
         + "trip of its own"
 
     Peers.save("x.trip", "*cave mole\nM1 M2 4 0\n; *cave badger\nA1 A7 3 0\n")
-    expect run_command(twin_join).exit_code == 0
+    expect run_command(right_join).exit_code == 0
   })
 }
 
 test "a document whose name ends in .trip in another letter case stops the join" {
   with_twin_caves(() => {
     Peers.save("DIG.TRIP", each("*cave badger\nA1 A7 3 0\n", "*cave mole\n", ""))
-    expect refusal_of(twin_join)
+    expect refusal_of(right_join)
       == "DIG.TRIP isn't read as a trip unless its name ends in .trip, in lower case. Rename it"
   })
 }
@@ -470,24 +435,24 @@ test "a near miss that turns up midway leaves the aliases in force until it's co
       ("dig.Trip", "*cave badger\n"),
     )
     Peers.schedule(each(1..=3), name, "{notes}")
-    run = run_command(twin_join)
+    run = run_command(right_join)
     expect run.exit_code == 1 and run.stderr.starts_with("cavejoin: {name}")
     expect not model.is_finished(Peers.documents)
 
     Peers.remove(name)
-    expect run_command(twin_join).exit_code == 0
+    expect run_command(right_join).exit_code == 0
   })
 }
 
 test "a line whose bearing is negative is refused, but odd bearings and numbers as names aren't" {
   with_twin_caves(() => {
     Peers.save("b3.trip", "*cave badger\nA1 12.5 045 -5\n")
-    expect refusal_of(twin_join)
+    expect refusal_of(right_join)
       == "b3.trip, line 2: expected FROM TO DISTANCE BEARING, but BEARING is negative, so a "
         + "station may have been left out"
 
     Peers.save("b3.trip", "*cave badger\nA1 12.5 4 - -90\n12.5 A9 2 N45E\n")
-    run = run_command(twin_join)
+    run = run_command(right_join)
     expect run.exit_code == 0
     expect run.stdout.contains("Combined length: 34 m (8 measurements in 4 trips)\n")
   })
@@ -495,8 +460,7 @@ test "a line whose bearing is negative is refused, but odd bearings and numbers 
 
 test "no join begins into a cave that's been folded away, even if a late trip names it" {
   with_twin_caves(() => {
-    Peers.save("m.trip", "*cave mole\nM1 M2 4 0\n")
-    expect run_command(twin_join).exit_code == 0
+    expect run_command(right_join).exit_code == 0
 
     Peers.turn_model_off()
     if each(true, false) { Peers.save("b3.trip", "*cave badger\nA1 A7 3 0\n") }
@@ -507,34 +471,32 @@ test "no join begins into a cave that's been folded away, even if a late trip na
 
 test "a join that has begun finishes, even if its cave has been folded away" {
   with_twin_caves(() => {
-    expect run_command(twin_join).exit_code == 0
+    expect run_command(right_join).exit_code == 0
 
     // An earlier release could begin this join. Here it can't see badger's record.
     record = copy Peers.documents["badger.join"]
     Peers.turn_model_off()
     Peers.remove("badger.join")
-    Peers.save("m.trip", "*cave mole\nM1 M2 4 0\n")
     Peers.save("b3.trip", "*cave badger\nA1 A7 3 0\n")
     stop_after(1, "mole badger M1=A7")
     Peers.restore(record)
 
     expect run_command("mole badger M1=A7").exit_code == 0
-    expect Peers.documents["m.trip"] == "*cave badger\nA7 mole_M2 4 0\n"
+    expect Peers.documents["m1.trip"] == "*cave badger\nA7 mole_M2 4 0\n"
   })
 }
 
 fn with_badger_in_otter(scene: fn()) {
   with_twin_caves(() => {
-    Peers.save("m.trip", "*cave mole\nM1 M2 4 0\n")
     Peers.save("s.trip", "*cave stoat\nS1 S2 0.5 0\n")
-    expect run_command(twin_join).exit_code == 0
+    expect run_command(right_join).exit_code == 0
     Peers.turn_model_off()
     scene()
   })
 }
 
 // Runs a finished join again, which has to write nothing, and returns the length that it gives.
-fn repeated_length(arguments: Str = twin_join) -> Text {
+fn repeated_length(arguments: Str = right_join) -> Text {
   writes = copy Peers.writes
   run = run_command(arguments)
   expect run.exit_code == 0 and Peers.writes == writes
@@ -594,7 +556,7 @@ test "a trip that can't be read isn't left out of the length in silence" {
   with_badger_in_otter(() => {
     expect run_command("otter mole A1=M1").exit_code == 0
     Peers.save("m2.trip", "*cave mole\nM2 M3 5\n")
-    expect refusal_of(twin_join)
+    expect refusal_of(right_join)
       == "m2.trip, line 2: expected FROM TO DISTANCE BEARING, but there's no BEARING"
   })
 }
@@ -602,7 +564,7 @@ test "a trip that can't be read isn't left out of the length in silence" {
 // ## Failures and races
 
 test "whatever fails, running it again finishes the join, and no write is made twice" {
-  with_two_caves(() => {
+  with_odd_readings(() => {
     run = simulate(() => run_command(join))
     if run.exit_code == 0 {
       expect run.stdout == "Joined badger into otter.\n{summary}"
@@ -616,7 +578,7 @@ test "whatever fails, running it again finishes the join, and no write is made t
 }
 
 test "whatever fails, another member's edit isn't lost" {
-  with_two_caves(() => {
+  with_odd_readings(() => {
     Peers.schedule(2, "b2.trip", "*cave badger\nA2 A3 3.15 N45E\n")
     _ = simulate(() => run_command(join))
     expect run_command(join).exit_code == 0
@@ -626,7 +588,7 @@ test "whatever fails, another member's edit isn't lost" {
 }
 
 test "two members can run the same join at once, on a poor connection" {
-  with_two_caves(() => {
+  with_odd_readings(() => {
     set_peer("archive", :flaky(30))
     _ = simulate(only: [], () => tasks.map_index(2, _ => run_command(join)))
 
@@ -638,7 +600,7 @@ test "two members can run the same join at once, on a poor connection" {
 }
 
 test "of two joins that disagree, just one goes ahead" {
-  with_two_caves(() => {
+  with_odd_readings(() => {
     Peers.turn_model_off()
     commands = [join, each("badger otter A1=A3", "otter badger A1=A3")]
     runs = simulate(only: [], () => tasks.map(commands, command => run_command(command)))
@@ -752,16 +714,16 @@ test "what looks like a trip of either cave is joined or refused, and never left
     lines = model.lines_naming_either_cave(text)
 
     if name.lower_ascii() != "scraps.trip" or (name == "scraps.trip" and lines.is_empty()) {
-      expect run_command(twin_join).exit_code == 0 and Peers.documents[name] == text
+      expect run_command(right_join).exit_code == 0 and Peers.documents[name] == text
     } else if not model.is_trip_of_either_cave(name, text) {
-      reason = refusal_of(twin_join)
+      reason = refusal_of(right_join)
       is_later = name == "scraps.trip" and model.lines_naming_either_cave(scraps.start()).is_empty()
       expect reason.starts_with(if is_later { "{name}, line {lines[0]}: " } else { "{name} " })
     } else if not scraps.pasted.is_empty() {
-      expect refusal_of(twin_join).starts_with("{name}, line ")
+      expect refusal_of(right_join).starts_with("{name}, line ")
     } else {
       exit_code = if model.is_refused(Peers.documents, "A4=A3") { 1 } else { 0 }
-      expect run_command(twin_join).exit_code == exit_code
+      expect run_command(right_join).exit_code == exit_code
       if exit_code == 0 { model.expect_one_cave(Peers.documents) }
     }
   })
@@ -1036,39 +998,11 @@ test "a join that's stopped at any write ends as it would have, once it's run ag
 
 // ## Undoing a join
 
-const b1 = "*cave badger\nA1 A2 10 0\nA2 A3 5 90\n"
-const b2 = "*cave badger\nA3 A4 7 45\n"
-const o1 = "*cave otter\nA1 A2 1 0\nA2 A3 2 0\n"
-
-fn with_three_trips(scene: fn()) {
-  for (name, notes) in [("b1.trip", b1), ("b2.trip", b2), ("o1.trip", o1)] {
-    Peers.save(name, notes)
-  }
-
-  with_archive(scene)
-}
-
-const wrong_join = "badger otter A4=A2"
-const undo = "--undo badger otter A4=A2"
-
 // Runs a command that has to succeed, and returns its report.
-fn report_of(arguments: Str) -> Text {
+pub fn report_of(arguments: Str) -> Text {
   run = run_command(arguments)
   expect run.stderr == "" and run.exit_code == 0
   run.stdout
-}
-
-fn with_wrong_join(scene: fn()) {
-  with_three_trips(() => {
-    _ = report_of(wrong_join)
-    scene()
-  })
-}
-
-fn expect_as_they_were() {
-  expect Peers.documents["b1.trip"] == b1 and Peers.documents["b2.trip"] == b2
-  expect Peers.documents["o1.trip"] == o1
-  expect model.is_finished(Peers.documents)
 }
 
 const took_back = "Took badger back out of otter.\n"
@@ -1109,7 +1043,6 @@ test "a wrong match is corrected by undoing its join, and joining again" {
   })
 }
 
-const n1 = "*cave otter\nbadger_A1 X1 3 0\n"
 const n2 = "*cave otter\nX1 X2 4.5 0\nX2 A2 6 0\n"
 
 test "later edits are kept, and later trips go back with the passages that they extend" {
@@ -1156,7 +1089,7 @@ test "an undo is refused if more than the matches connect the caves, or a name i
 }
 
 test "trips that read alike, or are empty, each go back to their own cave" {
-  with_three_trips(() => {
+  with_three_caves(() => {
     Peers.save("b3.trip", "*cave badger\nA1 A4 9 10\n")
     Peers.save("b4.trip", "*cave badger")
     Peers.save("o2.trip", "*cave otter\nA1 A3 9 10\n")
@@ -1169,7 +1102,7 @@ test "trips that read alike, or are empty, each go back to their own cave" {
 }
 
 test "an unfinished join is undone, with a new name that was written in the old cave" {
-  with_three_trips(() => {
+  with_three_caves(() => {
     stop_after(2, wrong_join)
     Peers.save("b3.trip", "*cave badger\nbadger_A1 A7 3 0\n")
     expect report_of(undo)
@@ -1181,7 +1114,7 @@ test "an unfinished join is undone, with a new name that was written in the old 
 }
 
 test "there has to be a join to undo, whose stations were in one match each" {
-  with_three_trips(() => {
+  with_three_caves(() => {
     expect run_command("--undo badger otter").exit_code == 2
     expect refusal_of(undo) == "badger has no join to undo"
 
@@ -1197,10 +1130,10 @@ test "a join that an earlier release began can't be undone, even once this one h
   with_twin_caves(() => {
     begin_with_numbered_name()
     for _ in 0..2 {
-      expect refusal_of("--undo {twin_join}")
+      expect refusal_of("--undo {right_join}")
         == "this join can't be undone: an earlier release began it, and badger.join doesn't say "
           + "which trips it moved"
-      _ = report_of(twin_join)
+      _ = report_of(right_join)
     }
   })
 }
@@ -1219,15 +1152,8 @@ test "a document that would stop the join stops its undo" {
   })
 }
 
-const m = "*cave mole\nM1 M2 4 0\n"
-
-fn with_mole_too(scene: fn()) {
-  Peers.save("m.trip", m)
-  with_wrong_join(scene)
-}
-
 test "a cave that's been folded away has to be taken back out first" {
-  with_mole_too(() => {
+  with_wrong_join(() => {
     stop_after(2, "otter mole A1=M1")
     expect refusal_of(undo)
       == "otter.join shows a join that has to be finished first: otter mole A1=M1"
@@ -1243,7 +1169,7 @@ test "a cave that's been folded away has to be taken back out first" {
     expect repeated_length(wrong_join) == "25 m (5 measurements in 3 trips)"
     expect report_of(undo) == took_back + undo_summary
     expect_as_they_were()
-    expect Peers.documents["m.trip"] == m
+    expect Peers.documents["m1.trip"] == m1
   })
 }
 
@@ -1254,26 +1180,26 @@ fn forget_history(name: Str) {
 }
 
 test "a trip that another join brought is never pulled back" {
-  with_mole_too(() => {
+  with_wrong_join(() => {
     _ = report_of("mole otter M1=badger_A1")
     if each(false, true) { forget_history("mole.join") }
     Peers.save("a.trip", n1)
     expect refusal_of(undo)
-      == "m.trip came into otter from mole, but it shares badger_A1 with b1.trip, {connected}"
+      == "m1.trip came into otter from mole, but it shares badger_A1 with b1.trip, {connected}"
   })
 }
 
 test "a join that's been undone has brought no trips" {
-  with_mole_too(() => {
+  with_wrong_join(() => {
     _ = report_of("mole otter M1=badger_A1")
     _ = report_of("--undo mole otter M1=badger_A1")
-    Peers.save("m.trip", n1)
-    expect report_of(undo).contains("Later trips moved: m.trip\n")
+    Peers.save("m1.trip", n1)
+    expect report_of(undo).contains("Later trips moved: m1.trip\n")
   })
 }
 
 test "a cave that was joined at one of the remaining cave's stations stays there" {
-  with_mole_too(() => {
+  with_wrong_join(() => {
     station = each("A1", "A2")
     stop_after(1, "mole otter M1={station}")
     expect refusal_of(undo)
@@ -1283,13 +1209,12 @@ test "a cave that was joined at one of the remaining cave's stations stays there
     if each(false, true) { forget_history("mole.join") }
     expect report_of(undo).contains("Length of otter: 7 m (3 measurements in 2 trips)\n")
     expect_as_they_were()
-    expect Peers.documents["m.trip"] == "*cave otter\n{station} mole_M2 4 0\n"
+    expect Peers.documents["m1.trip"] == "*cave otter\n{station} mole_M2 4 0\n"
   })
 }
 
 test "a later trip isn't taken for one that an earlier release brought before the join" {
-  with_three_trips(() => {
-    Peers.save("m.trip", m)
+  with_three_caves(() => {
     _ = report_of("mole otter M1=A1")
     forget_history("mole.join")
     _ = report_of("badger otter A1=A1 A4=mole_M2")
@@ -1300,8 +1225,7 @@ test "a later trip isn't taken for one that an earlier release brought before th
 }
 
 test "a station that a later join has merged with a matched one isn't given that one's old name" {
-  with_three_trips(() => {
-    Peers.save("m.trip", m)
+  with_three_caves(() => {
     Peers.save("z.trip", "*cave otter\nA3 z 1 0\n")
     _ = report_of("badger otter A4=z")
     _ = report_of("mole otter M1=badger_A1 M1=z")
@@ -1312,7 +1236,7 @@ test "a station that a later join has merged with a matched one isn't given that
 }
 
 test "a name that an earlier join merged away, and that's in use again, doesn't stop an undo" {
-  with_three_trips(() => {
+  with_three_caves(() => {
     join_mole_into("otter")
     Peers.save("o2.trip", "*cave otter\na b 1 0\n")
     _ = report_of("badger otter A4=a")
@@ -1322,7 +1246,7 @@ test "a name that an earlier join merged away, and that's in use again, doesn't 
 }
 
 test "a trip that two joins have moved belongs to the later one" {
-  with_mole_too(() => {
+  with_wrong_join(() => {
     Peers.save("b2.trip", "*cave mole\nM1 M3 1 0\n")
     _ = report_of("mole otter M1=A2")
     _ = report_of(undo)
@@ -1336,7 +1260,7 @@ test "a trip that two joins have moved belongs to the later one" {
 }
 
 test "a trip belongs to the later of two joins, even if the earlier one's were renamed" {
-  with_mole_too(() => {
+  with_wrong_join(() => {
     rename_badgers_trips()
     Peers.save("b2.trip", "*cave mole\nM1 M3 1 0\n")
     run_all(["mole otter M1=A2", undo])
@@ -1402,7 +1326,7 @@ fn run_overtaken(arguments: Str, after_writes: Int, others: fn()) -> CommandResu
 }
 
 test "a run of the join stops once an undo has begun, however far that has got" {
-  with_three_trips(() => {
+  with_three_caves(() => {
     if each(false, true) {
       for command in [wrong_join, undo] { _ = report_of(command) }
     }
@@ -1497,7 +1421,7 @@ test "a record that's removed or put back to the join's during an undo is printe
 // Gives b2.trip this name. The record is removed during the join, and again during its undo, and is
 // put back each time just as it was printed.
 fn expect_printed_record_works(name: Str) {
-  with_three_trips(() => {
+  with_three_caves(() => {
     rename("b2.trip", name)
     start = copy Peers.documents
     for command in [wrong_join, undo] {
@@ -1537,7 +1461,7 @@ test "whatever fails, running it again finishes the undo, and no write is made t
 }
 
 test "two members can undo a join at once, while a third is still making it" {
-  with_three_trips(() => {
+  with_three_caves(() => {
     stop_after(1, wrong_join)
     commands = [undo, undo, wrong_join]
     runs = simulate(only: [], () => tasks.map(commands, command => run_command(command)))
@@ -1680,7 +1604,7 @@ test "a prefix doesn't take a trip back" {
 }
 
 test "a station that had a prefix before the join keeps it" {
-  with_three_trips(() => {
+  with_three_caves(() => {
     notes = "*cave badger\nA1 badger_B1 2 0\n"
     Peers.save("b3.trip", notes)
     for command in [wrong_join, undo] { _ = report_of(command) }
@@ -1702,7 +1626,7 @@ test "a station keeps its prefix if another would have the same name" {
 }
 
 test "a new station may have the prefixed name that an old one is going back to" {
-  with_three_trips(() => {
+  with_three_caves(() => {
     notes = "*cave badger\nA1 badger_B1 2 0\n"
     Peers.save("b3.trip", notes)
     if each(false, true) { stop_after(2, wrong_join) } else { _ = report_of(wrong_join) }
@@ -2014,11 +1938,6 @@ fn run_all(commands: [Str]) {
   for command in commands { _ = report_of(command) }
 }
 
-fn with_three_caves(scene: fn()) {
-  Peers.save("m1.trip", m)
-  with_three_trips(scene)
-}
-
 // Mole's join frees the name s1, and a new station that goes back has it.
 fn with_reused_name(scene: fn()) {
   with_three_caves(() => {
@@ -2077,7 +1996,7 @@ test "a join's record lists the joins that it found, and still does once it's re
   with_three_caves(() => {
     _ = report_of(merging_join)
     stop_after(2)
-    _ = report_of(twin_join)
+    _ = report_of(right_join)
     mole = Record.read(Peers.documents["mole.join"])
     badger = Record.read(Peers.documents["badger.join"])
     expect mole.history?.earlier_joins == []
@@ -2108,10 +2027,10 @@ test "a later merge stops an undo, though the trips were renamed or the first re
 
 test "a later merge stops an undo, though it kept the matched station's name" {
   with_three_caves(() => {
-    _ = report_of(twin_join)
+    _ = report_of(right_join)
     if each(true, false) { Peers.save("n1.trip", "*cave otter\nbadger_A1 A1 3 0\n") }
     _ = report_of(merging_join)
-    expect refusal_of("--undo {twin_join}") == merged(merging_join, "A1", "A3")
+    expect refusal_of("--undo {right_join}") == merged(merging_join, "A1", "A3")
   })
 }
 
@@ -2130,12 +2049,12 @@ test "a later merge is named, whichever station it merged with one of the join's
 
 test "a later merge stops an undo, though the same command was run before the join too" {
   with_three_caves(() => {
-    run_all([merging_join, twin_join])
+    run_all([merging_join, right_join])
     Peers.remove("mole.join")
     Peers.save("m2.trip", "*cave mole\nM1 M3 1 0\n")
     Peers.save("n1.trip", "*cave otter\nbadger_A1 A1 3 0\n")
     _ = report_of(merging_join)
-    expect refusal_of("--undo {twin_join}") == merged(merging_join, "A1", "A3")
+    expect refusal_of("--undo {right_join}") == merged(merging_join, "A1", "A3")
   })
 }
 
@@ -2145,7 +2064,7 @@ test "a merge that was made before the join doesn't stop its undo" {
     if each(false, true) { forget_history("mole.join") }
     if each(false, true) { rename("m1.trip", "m9.trip") }
     before = copy Peers.documents
-    run_all([twin_join, "--undo {twin_join}"])
+    run_all([right_join, "--undo {right_join}"])
     expect before.all((name, notes) => Peers.documents[name] == notes)
   })
 }
@@ -2170,11 +2089,11 @@ test "the last release's join is undone if its trips show that the merge came fi
     _ = report_of(merging_join)
     if change.ends_with(".trip") { rename(change, "renamed.trip") }
     before = model.words_on(Peers.documents)
-    _ = report_of(twin_join)
+    _ = report_of(right_join)
     forget_earlier_joins()
 
-    if each(false, true) { stop_after(2, "--undo {twin_join}") }
-    _ = report_of("--undo {twin_join}")
+    if each(false, true) { stop_after(2, "--undo {right_join}") }
+    _ = report_of("--undo {right_join}")
     expect model.words_on(Peers.documents) == before
   })
 }
@@ -2203,10 +2122,10 @@ test "the last release's join isn't undone if the merge may have come later" {
 
 test "nothing shows that the first release's merge came before the last release's join" {
   with_three_caves(() => {
-    run_all([merging_join, twin_join])
+    run_all([merging_join, right_join])
     forget_history("mole.join")
     forget_earlier_joins()
-    expect refusal_of("--undo {twin_join}") == merged(merging_join, "A1", "A3") + order_unknown
+    expect refusal_of("--undo {right_join}") == merged(merging_join, "A1", "A3") + order_unknown
   })
 }
 
@@ -2221,19 +2140,19 @@ fn begin_undo_despite_merge(command: Str, writes: Int) {
 
 test "an undo that the last release began finishes, if a merge has changed none of its trips" {
   with_three_caves(() => {
-    run_all(each([twin_join, merging_join], [merging_join, twin_join]))
+    run_all(each([right_join, merging_join], [merging_join, right_join]))
     if each(false, true) { forget_history("mole.join") }
-    begin_undo_despite_merge(twin_join, each(1..4))
-    _ = report_of("--undo {twin_join}")
+    begin_undo_despite_merge(right_join, each(1..4))
+    _ = report_of("--undo {right_join}")
     expect Peers.documents["b1.trip"] == b1 and Peers.documents["b2.trip"] == b2
   })
 }
 
 test "an undo that the last release began is refused, if it may give two stations one name" {
   with_three_caves(() => {
-    command = each(double_join, twin_join)
+    command = each(double_join, right_join)
     _ = report_of(command)
-    if command == twin_join { Peers.save("n1.trip", "*cave otter\nbadger_A1 A1 3 0\n") }
+    if command == right_join { Peers.save("n1.trip", "*cave otter\nbadger_A1 A1 3 0\n") }
     _ = report_of(merging_join)
     begin_undo_despite_merge(command, each(1..4))
     expect refusal_of("--undo {command}") == merged(merging_join, "A1", "A3")
