@@ -1,7 +1,8 @@
 // The archives that the scenes start from, and the commands that suit them.
 import server/scenarios { Peers }
+import ./commands { report_of }
 import ./fake_archive { FakeArchive }
-import ./main { report_of, with_archive }
+import ./main { with_archive }
 import ./model
 
 with scenarios

@@ -97,6 +97,11 @@ pub fn FakeArchive.remove(edit self, name: Str) {
   @revision += 1
 }
 
+pub fn FakeArchive.rename(edit self, name: Str, new_name: Str) {
+  @save(new_name, @documents[name])
+  @remove(name)
+}
+
 pub fn FakeArchive.schedule(edit self, after_writes: Int, name: Str, text: Text?) {
   @edits.push(Edit { after_writes, name, change: :replace(text) })
 }

@@ -3,7 +3,11 @@ import tasks
 import server/scenarios { CommandResult, Peers, peer_address, run_command, set_peer, wait }
 import ./caves {
   b1, b2, expect_as_they_were, expect_joined, join, m1, n1, o1, right_join, summary, undo,
-  with_three_caves, with_twin_caves, with_odd_readings, with_wrong_join, wrong_join,
+  with_odd_readings, with_three_caves, with_twin_caves, with_wrong_join, wrong_join,
+}
+import ./commands {
+  expect_unchanged, failing_after, overlooking, refusal_of, repeated_length, report_of, run_all,
+  run_overtaken, stop_after,
 }
 import ./fake_archive { FakeArchive, Slip }
 import ./history
@@ -192,25 +196,21 @@ test "a record that's removed midway stops the join, and is printed so that it c
 
 test "an alias that's edited between two runs to name another station is refused" {
   with_odd_readings(() => {
-    Peers.limit_writes(1)
-    expect run_command(join).exit_code == 3
+    stop_after(1, join)
 
     // Otter has an A2 of its own.
     Peers.save("badger.join", Peers.documents["badger.join"].replace("badger_A2", "A2"))
-    Peers.limit_writes(none)
     expect run_command(join).exit_code == 1 and Peers.writes == ["badger.join"]
   })
 }
 
 test "an alias that's given a suffix between two runs doesn't part its passage" {
   with_odd_readings(() => {
-    Peers.limit_writes(2)
-    expect run_command(join).exit_code == 3
+    stop_after(2, join)
 
     // b1.trip says badger_A2 by now, and b2.trip still says A2.
     new_name = each("badger_A2_sump", "badger_A2_2")
     Peers.save("badger.join", Peers.documents["badger.join"].replace("badger_A2", new_name))
-    Peers.limit_writes(none)
     expect run_command(join).exit_code == 1 and Peers.writes == ["badger.join", "b1.trip"]
   })
 }
@@ -225,22 +225,6 @@ test "an alias that loses its suffix between two runs doesn't merge two stations
 
 // ## Joins that would cut off a passage
 
-// The archive fails after this many more writes. With two, a new join stops just before b2.trip.
-fn stop_after(writes: Int, arguments: Str = right_join) {
-  Peers.limit_writes(Peers.writes.size + writes)
-  expect run_command(arguments).exit_code == 3
-  Peers.limit_writes(none)
-}
-
-// Checks that the command is refused, in a dry run too, and writes nothing. Returns the reason.
-fn refusal_of(arguments: Str) -> Text {
-  writes = copy Peers.writes
-  run = run_command(arguments)
-  expect run.exit_code == 1 and run.stdout == ""
-  expect run_command("--dry-run {arguments}") == run and Peers.writes == writes
-  run.stderr.trim_prefix("cavejoin: ").trim_suffix("\nThis run changed nothing.\n")
-}
-
 fn name_in_use(station: Str, document: Str) -> Text {
   "badger's {station} needs the name badger_{station}, which {document} already uses. If "
     + "badger.join was removed or is an older copy, put the record back. If the two are one "
@@ -250,7 +234,7 @@ fn name_in_use(station: Str, document: Str) -> Text {
 
 test "a record that's removed between two runs doesn't part a passage, and a match mends it" {
   with_twin_caves(() => {
-    stop_after(2)
+    stop_after(2, right_join)
     Peers.remove("badger.join")
     expect refusal_of(right_join) == name_in_use("A3", "b1.trip")
 
@@ -262,11 +246,11 @@ test "a record that's removed between two runs doesn't part a passage, and a mat
 
 test "an older copy of the record doesn't part a passage, and the newer one finishes the join" {
   with_twin_caves(() => {
-    stop_after(2)
+    stop_after(2, right_join)
     older = copy Peers.documents["badger.join"]
     Peers.save("b3.trip", "*cave badger\nA4 A7 3 0\n")
     Peers.save("b4.trip", "*cave badger\nA7 A8 2 0\n")
-    stop_after(3)
+    stop_after(3, right_join)
     newer = copy Peers.documents["badger.join"]
 
     Peers.restore(older)
@@ -320,7 +304,7 @@ test "a name that only the record uses so far is in use too" {
 
 test "a saved new name in a trip of the old cave means its station, and isn't a name change" {
   with_twin_caves(() => {
-    stop_after(2)
+    stop_after(2, right_join)
     Peers.save("b3.trip", "*cave badger\nbadger_A1 A7 3 0\n")
     run = run_command(right_join)
     expect Peers.documents["b3.trip"] == "*cave otter\nbadger_A1 badger_A7 3 0\n"
@@ -343,7 +327,7 @@ test "a saved new name in a trip of the old cave means its station, and isn't a 
 test "a prefixed name that the old cave had before the join is a station of its own" {
   with_twin_caves(() => {
     Peers.save("b3.trip", "*cave badger\nbadger_A1 A7 3 0\n")
-    if each(false, true) { stop_after(2) }
+    if each(false, true) { stop_after(2, right_join) }
     expect run_command(right_join).exit_code == 0
     expect Peers.documents["b3.trip"] == "*cave otter\nbadger_badger_A1 badger_A7 3 0\n"
   })
@@ -351,9 +335,9 @@ test "a prefixed name that the old cave had before the join is a station of its 
 
 test "a new name that the record doesn't list yet is a station of its own" {
   with_twin_caves(() => {
-    stop_after(2)
+    stop_after(2, right_join)
     Peers.save("b3.trip", "*cave badger\nA7 badger_A7 3 0\n")
-    if each(false, true) { stop_after(1) }
+    if each(false, true) { stop_after(1, right_join) }
     expect run_command(right_join).exit_code == 0
     expect Peers.documents["b3.trip"] == "*cave otter\nbadger_A7 badger_badger_A7 3 0\n"
   })
@@ -383,7 +367,7 @@ test "a name that a match gives only means its station if it has the old cave's 
 
 test "a measurement from a station's old name to its new one stops the join until it's corrected" {
   with_twin_caves(() => {
-    stop_after(2)
+    stop_after(2, right_join)
     Peers.save("b3.trip", "*cave badger\nA1 badger_A1 3 0\n")
     expect refusal_of(right_join)
       == "both ends of the measurement from A1 to badger_A1 in b3.trip, line 2 are one station, as "
@@ -473,13 +457,9 @@ test "a join that has begun finishes, even if its cave has been folded away" {
   with_twin_caves(() => {
     expect run_command(right_join).exit_code == 0
 
-    // An earlier release could begin this join. Here it can't see badger's record.
-    record = copy Peers.documents["badger.join"]
     Peers.turn_model_off()
-    Peers.remove("badger.join")
     Peers.save("b3.trip", "*cave badger\nA1 A7 3 0\n")
-    stop_after(1, "mole badger M1=A7")
-    Peers.restore(record)
+    overlooking("badger.join", () => stop_after(1, "mole badger M1=A7"))
 
     expect run_command("mole badger M1=A7").exit_code == 0
     expect Peers.documents["m1.trip"] == "*cave badger\nA7 mole_M2 4 0\n"
@@ -495,22 +475,12 @@ fn with_badger_in_otter(scene: fn()) {
   })
 }
 
-// Runs a finished join again, which has to write nothing, and returns the length that it gives.
-fn repeated_length(arguments: Str = right_join) -> Text {
-  writes = copy Peers.writes
-  run = run_command(arguments)
-  expect run.exit_code == 0 and Peers.writes == writes
-  expect run_command("--dry-run {arguments}") == run
-  (_, rest) = run.stdout.cut_text("\nCombined length: ")
-  (rest else panic("the report has a length")).trim_suffix("\nCollisions: none\n")
-}
-
 test "a finished join follows its survey from cave to cave, and repeats the length there" {
   with_badger_in_otter(() => {
     expect run_command("otter mole A1=M1").exit_code == 0
-    expect repeated_length() == "32 m (7 measurements in 4 trips), now in mole"
+    expect repeated_length(right_join) == "32 m (7 measurements in 4 trips), now in mole"
     expect run_command("mole stoat M2=S1").exit_code == 0
-    expect repeated_length() == "32.5 m (8 measurements in 5 trips), now in stoat"
+    expect repeated_length(right_join) == "32.5 m (8 measurements in 5 trips), now in stoat"
   })
 }
 
@@ -521,7 +491,7 @@ test "the length isn't known while any of the later joins is unfinished" {
     writes = each(1, 2)
     for later_join in ["otter mole A1=M1", "mole stoat M2=S1"] {
       stop_after(writes, later_join)
-      expect repeated_length() == not_known
+      expect repeated_length(right_join) == not_known
       expect run_command(later_join).exit_code == 0
     }
   })
@@ -532,7 +502,7 @@ test "the length isn't known if a later join only looks finished" {
     expect run_command("otter mole A1=M1").exit_code == 0
     stop_after(2, "mole stoat M2=S1")
     Peers.save("mole.join", Slip.marked_finished.applied_to(Peers.documents["mole.join"]) else "")
-    expect repeated_length() == not_known
+    expect repeated_length(right_join) == not_known
   })
 }
 
@@ -540,14 +510,10 @@ test "the length isn't known if the joins lead in a circle" {
   with_badger_in_otter(() => {
     expect run_command("otter mole A1=M1").exit_code == 0
 
-    // An earlier release could join mole back into otter. Here it can't see otter's record.
-    record = copy Peers.documents["otter.join"]
-    Peers.remove("otter.join")
     Peers.save("late.trip", "*cave otter\nL1 L2 1 0\n")
-    expect run_command("mole otter M2=L1").exit_code == 0
-    Peers.save("otter.join", record)
+    overlooking("otter.join", () => run_all(["mole otter M2=L1"]))
 
-    expect repeated_length() == not_known
+    expect repeated_length(right_join) == not_known
     expect repeated_length("mole otter M2=L1") == not_known
   })
 }
@@ -621,6 +587,12 @@ data Club { history: History, books: Few<Notebook>, pairs: Few<(Label, Label)> }
 
 fn run_join(matches: Str) -> CommandResult {
   run_command("badger otter {matches.replace("'", `\'`)}")
+}
+
+// Runs the join until the archive fails, after its first write or a later one. Returns false if it
+// was refused, or had finished by then.
+fn is_stopped(stop: Turn, matches: Str) -> Bool {
+  failing_after(1 + Int(stop), () => run_join(matches)).exit_code == 3
 }
 
 // This merges the cave's own `a` into its `b`, so a later trip's `a` is a new station, whatever the
@@ -857,9 +829,7 @@ test "whichever names a member uses midway in the old cave, each keeps its meani
 ) {
   with_archive(() => {
     matches = club.stock()
-    Peers.limit_writes(1 + Int(stop))
-    if run_join(matches).exit_code != 3 { return }
-    Peers.limit_writes(none)
+    if not is_stopped(stop, matches) { return }
 
     lines = legs.map(((from, to)) => "{from.text} {to.text} 1 0\n")
     Peers.save("added.trip", "*cave badger\n{lines.join("")}")
@@ -915,9 +885,7 @@ test "a record that's changed between two runs is refused, until it's put back" 
 ) {
   with_archive(() => {
     matches = club.stock()
-    Peers.limit_writes(1 + Int(stop))
-    if run_join(matches).exit_code != 3 { return }  // It's refused, or has already finished.
-    Peers.limit_writes(none)
+    if not is_stopped(stop, matches) { return }
 
     // With no record, it looks like a join that hasn't begun. The next test is about that.
     record = copy Peers.documents["badger.join"]
@@ -948,16 +916,13 @@ test "a join whose record is lost is refused, or ends with the stations that it 
   with_archive(() => {
     matches = club.stock()
     Peers.save("c.trip", "*cave badger\na c 1 0\n")  // The passage in b.trip goes on here.
-    Peers.limit_writes(1 + Int(stop))
-    if run_join(matches).exit_code != 3 { return }
+    if not is_stopped(stop, matches) { return }
     older = copy Peers.documents["badger.join"]
     if loss is :older_copy(added, later_stop) {
       for at, notebook in added { Peers.save("added{at}.trip", notebook.text()) }
-      Peers.limit_writes(Peers.writes.size + 1 + Int(later_stop))
-      if run_join(matches).exit_code != 3 { return }
+      if not is_stopped(later_stop, matches) { return }
     }
 
-    Peers.limit_writes(none)
     (intact, writes) = (copy Peers.documents, copy Peers.writes)
     if loss == :removed { Peers.remove("badger.join") } else { Peers.restore(older) }
 
@@ -982,11 +947,9 @@ test "a join that's stopped at any write ends as it would have, once it's run ag
     if model.is_refused(Peers.documents, matches) { return }
     preview = run_join("--dry-run {matches}")
 
-    Peers.limit_writes(Int(stop))
-    stopped = run_join(matches)
+    stopped = failing_after(Int(stop), () => run_join(matches))
     expect stopped.exit_code == if model.is_finished(Peers.documents) { 0 } else { 3 }
 
-    Peers.limit_writes(none)
     run = run_join(matches)
     expect run.exit_code == 0 and run.stdout.lines()[1..] == preview.stdout.lines()[1..]
     model.expect_one_cave(Peers.documents)
@@ -997,13 +960,6 @@ test "a join that's stopped at any write ends as it would have, once it's run ag
 }
 
 // ## Undoing a join
-
-// Runs a command that has to succeed, and returns its report.
-pub fn report_of(arguments: Str) -> Text {
-  run = run_command(arguments)
-  expect run.stderr == "" and run.exit_code == 0
-  run.stdout
-}
 
 const took_back = "Took badger back out of otter.\n"
 const already_taken_back = "badger was already taken back out of otter.\n"
@@ -1097,7 +1053,7 @@ test "trips that read alike, or are empty, each go back to their own cave" {
     _ = report_of("badger otter A1=A1 A4=A3")
     expect Peers.documents["b3.trip"] == Peers.documents["o2.trip"]
     expect report_of("--undo badger otter A4=A3 A1=A1").contains("\n  otter A1 -> A1\n")
-    expect before.all((name, notes) => Peers.documents[name] == notes)
+    expect_unchanged(before)
   })
 }
 
@@ -1274,7 +1230,7 @@ fn with_renamed_otter(scene: fn()) {
   with_three_caves(() => {
     Peers.save("o1.trip", "*cave otter\nO1 A2 1 0\nA2 O3 2 0\n")
     _ = report_of(wrong_join)
-    rename("o1.trip", "o9.trip")
+    Peers.rename("o1.trip", "o9.trip")
     scene()
   })
 }
@@ -1311,25 +1267,9 @@ test "an undo may leave the joined cave empty if no later trip goes back" {
 
 // ## Failures and races in an undo
 
-// Runs the command. After some writes it's held up, while other members run what `others` does.
-fn run_overtaken(arguments: Str, after_writes: Int, others: fn()) -> CommandResult {
-  start = copy Peers.documents
-  stop_after(after_writes, arguments)
-  others()
-  overtaken = copy Peers.documents
-
-  Peers.replace_all(start)
-  Peers.overtake(Peers.writes.size + after_writes, overtaken)
-  run = run_command(arguments)
-  expect Peers.documents == overtaken
-  run
-}
-
 test "a run of the join stops once an undo has begun, however far that has got" {
   with_three_caves(() => {
-    if each(false, true) {
-      for command in [wrong_join, undo] { _ = report_of(command) }
-    }
+    if each(false, true) { run_all([wrong_join, undo]) }
 
     sequel = each("unfinished", "finished", wrong_join, "badger otter A4=A3")
     writes = each(0..4)
@@ -1422,7 +1362,7 @@ test "a record that's removed or put back to the join's during an undo is printe
 // put back each time just as it was printed.
 fn expect_printed_record_works(name: Str) {
   with_three_caves(() => {
-    rename("b2.trip", name)
+    Peers.rename("b2.trip", name)
     start = copy Peers.documents
     for command in [wrong_join, undo] {
       Peers.schedule_slip(Peers.writes.size + 2, :removed)
@@ -1435,7 +1375,7 @@ fn expect_printed_record_works(name: Str) {
       _ = report_of(command)
     }
 
-    expect start.all((document, notes) => Peers.documents[document] == notes)
+    expect_unchanged(start)
   })
 }
 
@@ -1607,7 +1547,7 @@ test "a station that had a prefix before the join keeps it" {
   with_three_caves(() => {
     notes = "*cave badger\nA1 badger_B1 2 0\n"
     Peers.save("b3.trip", notes)
-    for command in [wrong_join, undo] { _ = report_of(command) }
+    run_all([wrong_join, undo])
     expect_as_they_were()
     expect Peers.documents["b3.trip"] == notes
   })
@@ -1724,9 +1664,7 @@ fn run_undo(matches: Str) -> CommandResult { run_join("--undo {matches}") }
 
 // Runs the join, to its end or until the archive fails. Returns false if it's refused.
 fn make_join(matches: Str, stop: Turn?) -> Bool {
-  if stop is some(turn) { Peers.limit_writes(Peers.writes.size + 1 + Int(turn)) }
-  exit_code = run_join(matches).exit_code
-  Peers.limit_writes(none)
+  exit_code = failing_after(stop.map(turn => 1 + Int(turn)), () => run_join(matches)).exit_code
   Peers.check_writes_as_undo(matches)
   exit_code != 1
 }
@@ -1745,11 +1683,11 @@ test "a join and its undo give every trip back byte for byte, either way round" 
     }
 
     expect run_undo(matches).exit_code == 0
-    expect start.all((name, text) => Peers.documents[name] == text)
+    expect_unchanged(start)
 
     Peers.start_afresh()
-    for command in ["otter badger b=a", "--undo otter badger b=a"] { _ = report_of(command) }
-    expect start.all((name, text) => Peers.documents[name] == text)
+    run_all(["otter badger b=a", "--undo otter badger b=a"])
+    expect_unchanged(start)
   })
 }
 
@@ -1825,7 +1763,7 @@ test "an undo is refused or carried out just as the model says, wherever it stop
 
     match fate {
       :kept => {}
-      :renamed => rename("o.trip", "renamed.trip")
+      :renamed => Peers.rename("o.trip", "renamed.trip")
       :removed => Peers.remove("o.trip")
     }
 
@@ -1836,9 +1774,7 @@ test "an undo is refused or carried out just as the model says, wherever it stop
     }
 
     preview = run_undo("--dry-run b=a")
-    Peers.limit_writes(count + Int(undo_stop))
-    var run = run_undo("b=a")
-    Peers.limit_writes(none)
+    var run = failing_after(Int(undo_stop), () => run_undo("b=a"))
     if run.exit_code == 3 { run = run_undo("b=a") }
 
     expect run.exit_code == 0 and run.stdout.lines()[1..] == preview.stdout.lines()[1..]
@@ -1904,15 +1840,12 @@ test "an undo whose record is an older copy is refused, or parts no station that
 ) {
   with_small_join(none, _ => {
     for at, spot in first { save_two_legs_to(spot, "first{at}") }
-    Peers.limit_writes(Peers.writes.size + 1)
-    if run_undo("b=a").exit_code != 3 { return }
+    if failing_after(1, () => run_undo("b=a")).exit_code != 3 { return }
     older = copy Peers.documents["badger.join"]
 
     for at, spot in added { save_two_legs_to(spot, "added{at}") }
     loop {
-      Peers.limit_writes(Peers.writes.size + 1)
-      if run_undo("b=a").exit_code != 3 { return }
-      Peers.limit_writes(none)
+      if failing_after(1, () => run_undo("b=a")).exit_code != 3 { return }
 
       (intact, writes) = (copy Peers.documents, copy Peers.writes)
       Peers.restore(older)
@@ -1932,11 +1865,6 @@ test "an undo whose record is an older copy is refused, or parts no station that
 }
 
 // ## Undoing a join when another has merged stations
-
-// Runs some commands, each of which has to succeed.
-fn run_all(commands: [Str]) {
-  for command in commands { _ = report_of(command) }
-}
 
 // Mole's join frees the name s1, and a new station that goes back has it.
 fn with_reused_name(scene: fn()) {
@@ -1974,14 +1902,9 @@ test "an interrupted undo finishes, though a new station has a name that a later
   })
 }
 
-fn rename(name: Str, new_name: Str) {
-  Peers.save(new_name, Peers.documents[name])
-  Peers.remove(name)
-}
-
 fn rename_badgers_trips() {
-  rename("b1.trip", "b8.trip")
-  rename("b2.trip", "b9.trip")
+  Peers.rename("b1.trip", "b8.trip")
+  Peers.rename("b2.trip", "b9.trip")
 }
 
 fn merged(command: Str, dropped: Str, kept: Str) -> Text {
@@ -1995,7 +1918,7 @@ const merging_join = "mole otter M1=A1 M1=A3"
 test "a join's record lists the joins that it found, and still does once it's resumed" {
   with_three_caves(() => {
     _ = report_of(merging_join)
-    stop_after(2)
+    stop_after(2, right_join)
     _ = report_of(right_join)
     mole = Record.read(Peers.documents["mole.join"])
     badger = Record.read(Peers.documents["badger.join"])
@@ -2062,10 +1985,10 @@ test "a merge that was made before the join doesn't stop its undo" {
   with_three_caves(() => {
     _ = report_of(merging_join)
     if each(false, true) { forget_history("mole.join") }
-    if each(false, true) { rename("m1.trip", "m9.trip") }
+    if each(false, true) { Peers.rename("m1.trip", "m9.trip") }
     before = copy Peers.documents
     run_all([right_join, "--undo {right_join}"])
-    expect before.all((name, notes) => Peers.documents[name] == notes)
+    expect_unchanged(before)
   })
 }
 
@@ -2087,7 +2010,7 @@ test "the last release's join is undone if its trips show that the merge came fi
     change = each("none", "undone before", "m1.trip", "o1.trip")
     if change == "undone before" { run_all(["mole otter M1=A2", "--undo mole otter M1=A2"]) }
     _ = report_of(merging_join)
-    if change.ends_with(".trip") { rename(change, "renamed.trip") }
+    if change.ends_with(".trip") { Peers.rename(change, "renamed.trip") }
     before = model.words_on(Peers.documents)
     _ = report_of(right_join)
     forget_earlier_joins()
@@ -2111,8 +2034,8 @@ test "the last release's join isn't undone if the merge may have come later" {
     _ = report_of(merging_join)
     if disguise == "first release" { forget_history("mole.join") }
     if disguise == "renamed back" {
-      rename("b8.trip", "b1.trip")
-      rename("b9.trip", "b2.trip")
+      Peers.rename("b8.trip", "b1.trip")
+      Peers.rename("b9.trip", "b2.trip")
     }
 
     forget_earlier_joins()
@@ -2129,12 +2052,8 @@ test "nothing shows that the first release's merge came before the last release'
   })
 }
 
-// The last release overlooked some merges. Here it can't see mole's record.
 fn begin_undo_despite_merge(command: Str, writes: Int) {
-  record = copy Peers.documents["mole.join"]
-  Peers.remove("mole.join")
-  stop_after(writes, "--undo {command}")
-  Peers.save("mole.join", record)
+  overlooking("mole.join", () => stop_after(writes, "--undo {command}"))
   forget_earlier_joins()
 }
 
@@ -2211,7 +2130,9 @@ fn Deed.happen(self) -> Text? {
       Peers.save("later{Peers.revision}.trip", "*cave otter\n{from.name} {to.name} 8 0\n")
     }
     :rename_trips(den) => for name in Peers.documents.keys() {
-      if name.starts_with(den.name) and name.ends_with(".trip") { rename(name, "{name}.trip") }
+      if name.starts_with(den.name) and name.ends_with(".trip") {
+        Peers.rename(name, "{name}.trip")
+      }
     }
   }
 
