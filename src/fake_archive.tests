@@ -3,7 +3,7 @@ import codec
 import json
 import sha256
 import server/scenarios { FakeResponse, PeerRequest, Peers }
-import ./helpers
+import ./helpers { Field, record_without }
 import ./model
 import ./notebooks { Label }
 import ./record { NameChange, Record }
@@ -100,6 +100,17 @@ pub fn FakeArchive.remove(edit self, name: Str) {
 pub fn FakeArchive.rename(edit self, name: Str, new_name: Str) {
   @save(new_name, @documents[name])
   @remove(name)
+}
+
+// Leaves a record as a release that didn't have these fields would have saved it.
+pub fn FakeArchive.strip_record(edit self, name: Str, fields: [Field]) fails json.Error {
+  @save(name, record_without(fields, @documents[name]))
+}
+
+pub fn FakeArchive.strip_every_record(edit self, fields: [Field]) fails json.Error {
+  for name in @documents.keys().filter(name => name.ends_with(".join")) {
+    @strip_record(name, fields)
+  }
 }
 
 pub fn FakeArchive.schedule(edit self, after_writes: Int, name: Str, text: Text?) {

@@ -1,4 +1,4 @@
-import ./helpers { badger, otter, request_for, trip }
+import ./helpers { badger, otter, remaining_writes, request_for, trip }
 
 fn two_caves() -> Survey {
   trips = [
@@ -9,22 +9,9 @@ fn two_caves() -> Survey {
   Survey { trips, aliases: Aliases.empty("otter") }
 }
 
-fn Join.remaining_writes(edit self) -> List<Text> {
-  var writes = List<Text>()
-  while @next_write() is some(write) {
-    writes.push(match write {
-      :publish(aliases) => "publish {aliases.names.size}"
-      :rewrite(trip) => trip.notes.written().utf8_lossy()
-      :retire(aliases) => "retire {aliases.names.size}"
-    })
-  }
-
-  writes
-}
-
 fn writes_for(survey: Survey, matches: Str) -> List<Text> {
   var join = Join.begin(survey, request_for(matches))
-  join.remaining_writes()
+  remaining_writes(() => join.next_write())
 }
 
 test "a join publishes aliases, rewrites the trips that need it, and retires the aliases" {

@@ -10,7 +10,6 @@ import ./commands {
   run_overtaken, stop_after,
 }
 import ./fake_archive { FakeArchive, Slip }
-import ./history
 import ./model
 import ./notebooks { Few, Label, Notebook, Scrapbook, Shot }
 import ./record { Record }
@@ -1129,16 +1128,10 @@ test "a cave that's been folded away has to be taken back out first" {
   })
 }
 
-// Leaves the record as the first release would have saved it.
-fn forget_history(name: Str) {
-  record = Record.read(Peers.documents[name])
-  Peers.save(name, Record { ..record, history: none, checksum: none }.written().utf8_lossy())
-}
-
 test "a trip that another join brought is never pulled back" {
   with_wrong_join(() => {
     _ = report_of("mole otter M1=badger_A1")
-    if each(false, true) { forget_history("mole.join") }
+    if each(false, true) { Peers.strip_record("mole.join", [:history, :checksum]) }
     Peers.save("a.trip", n1)
     expect refusal_of(undo)
       == "m1.trip came into otter from mole, but it shares badger_A1 with b1.trip, {connected}"
@@ -1162,7 +1155,7 @@ test "a cave that was joined at one of the remaining cave's stations stays there
       == "mole.join shows a join that has to be finished first: mole otter M1={station}"
 
     _ = report_of("mole otter M1={station}")
-    if each(false, true) { forget_history("mole.join") }
+    if each(false, true) { Peers.strip_record("mole.join", [:history, :checksum]) }
     expect report_of(undo).contains("Length of otter: 7 m (3 measurements in 2 trips)\n")
     expect_as_they_were()
     expect Peers.documents["m1.trip"] == "*cave otter\n{station} mole_M2 4 0\n"
@@ -1172,7 +1165,7 @@ test "a cave that was joined at one of the remaining cave's stations stays there
 test "a later trip isn't taken for one that an earlier release brought before the join" {
   with_three_caves(() => {
     _ = report_of("mole otter M1=A1")
-    forget_history("mole.join")
+    Peers.strip_record("mole.join", [:history, :checksum])
     _ = report_of("badger otter A1=A1 A4=mole_M2")
     Peers.save("n1.trip", "*cave otter\nbadger_A2 A1 1 0\nA1 mole_M2 4 0\n")
     _ = report_of("--undo badger otter A1=A1 A4=mole_M2")
@@ -1943,7 +1936,7 @@ test "a later merge stops an undo, though the trips were renamed or the first re
     _ = report_of(double_join)
     if not is_first_release { rename_badgers_trips() }
     _ = report_of(merging_join)
-    if is_first_release { forget_history("mole.join") }
+    if is_first_release { Peers.strip_record("mole.join", [:history, :checksum]) }
     expect refusal_of("--undo {double_join}") == merged(merging_join, "A1", "A3")
   })
 }
@@ -1984,23 +1977,12 @@ test "a later merge stops an undo, though the same command was run before the jo
 test "a merge that was made before the join doesn't stop its undo" {
   with_three_caves(() => {
     _ = report_of(merging_join)
-    if each(false, true) { forget_history("mole.join") }
+    if each(false, true) { Peers.strip_record("mole.join", [:history, :checksum]) }
     if each(false, true) { Peers.rename("m1.trip", "m9.trip") }
     before = copy Peers.documents
     run_all([right_join, "--undo {right_join}"])
     expect_unchanged(before)
   })
-}
-
-// Leaves every record as the last release would have saved it.
-fn forget_earlier_joins() {
-  for name in Peers.documents.keys().filter(name => name.ends_with(".join")) {
-    record = Record.read(Peers.documents[name])
-    saved = record.history else continue
-    older = history.History { ..saved, earlier_joins: none }
-    remade = Record(record.request(), record.aliases, record.renamed, older)
-    Peers.save(name, remade.written().utf8_lossy())
-  }
 }
 
 const order_unknown = ". An earlier release's records don't show which of the two joins came first"
@@ -2013,7 +1995,7 @@ test "the last release's join is undone if its trips show that the merge came fi
     if change.ends_with(".trip") { Peers.rename(change, "renamed.trip") }
     before = model.words_on(Peers.documents)
     _ = report_of(right_join)
-    forget_earlier_joins()
+    Peers.strip_every_record([:earlier_joins])
 
     if each(false, true) { stop_after(2, "--undo {right_join}") }
     _ = report_of("--undo {right_join}")
@@ -2032,13 +2014,13 @@ test "the last release's join isn't undone if the merge may have come later" {
     rename_badgers_trips()
     if disguise == "record removed" { Peers.remove("mole.join") }
     _ = report_of(merging_join)
-    if disguise == "first release" { forget_history("mole.join") }
+    if disguise == "first release" { Peers.strip_record("mole.join", [:history, :checksum]) }
     if disguise == "renamed back" {
       Peers.rename("b8.trip", "b1.trip")
       Peers.rename("b9.trip", "b2.trip")
     }
 
-    forget_earlier_joins()
+    Peers.strip_every_record([:earlier_joins])
     expect refusal_of("--undo {double_join}") == merged(merging_join, "A1", "A3") + order_unknown
   })
 }
@@ -2046,21 +2028,21 @@ test "the last release's join isn't undone if the merge may have come later" {
 test "nothing shows that the first release's merge came before the last release's join" {
   with_three_caves(() => {
     run_all([merging_join, right_join])
-    forget_history("mole.join")
-    forget_earlier_joins()
+    Peers.strip_record("mole.join", [:history, :checksum])
+    Peers.strip_every_record([:earlier_joins])
     expect refusal_of("--undo {right_join}") == merged(merging_join, "A1", "A3") + order_unknown
   })
 }
 
 fn begin_undo_despite_merge(command: Str, writes: Int) {
   overlooking("mole.join", () => stop_after(writes, "--undo {command}"))
-  forget_earlier_joins()
+  Peers.strip_every_record([:earlier_joins])
 }
 
 test "an undo that the last release began finishes, if a merge has changed none of its trips" {
   with_three_caves(() => {
     run_all(each([right_join, merging_join], [merging_join, right_join]))
-    if each(false, true) { forget_history("mole.join") }
+    if each(false, true) { Peers.strip_record("mole.join", [:history, :checksum]) }
     begin_undo_despite_merge(right_join, each(1..4))
     _ = report_of("--undo {right_join}")
     expect Peers.documents["b1.trip"] == b1 and Peers.documents["b2.trip"] == b2
@@ -2112,7 +2094,9 @@ fn Deed.happen(self) -> Text? {
     :merge(guest, a, b, is_name_reused, is_first_release) => {
       command = "{guest.name} otter g={a.name} g={b.name}"
       if not run_command(command).stdout.starts_with("Joined") { return none }
-      if is_first_release { forget_history("{guest.name}.join") }
+      if is_first_release {
+        Peers.strip_record("{guest.name}.join", [:history, :checksum])
+      }
 
       (dropped, kept) = if a.name < b.name { (a, b) } else { (b, a) }
       if is_name_reused { _ = Deed.survey(:badger_a, dropped).happen() }
@@ -2179,7 +2163,7 @@ test "whatever the club has done, an undo is refused just for the merges that fo
       expect merges.any(command => reason.starts_with("this join can't be undone: {command} has"))
 
       // With less to go on, it may name an earlier merge, but it still mustn't go ahead.
-      forget_earlier_joins()
+      Peers.strip_every_record([:earlier_joins])
       expect refusal_of(peg_undo).contains(" has merged ")
       return
     }

@@ -1,4 +1,4 @@
-import ./helpers { request_for }
+import ./helpers { Field, record_without, request_for }
 
 fn two_caves() -> Documents {
   Map.of_pairs([
@@ -99,14 +99,10 @@ test "a copy of a record under another cave's name doesn't show where that cave 
   expect successor(documents, "badger") == "otter" and successor(documents, "otter") is none
 }
 
-// The record as the first release saved it.
-fn without_checksum(content: [u8]) -> Text {
-  Record { ..Record.read(content), checksum: none }.written().utf8_lossy()
-}
-
 test "a join that was begun without a checksum is carried on" {
   documents = after_writes(each(1..=3))
-  expect refusal(adding(documents, "badger.join", without_checksum(documents["badger.join"])))
+  fields: List<Field> = each([:checksum], [:history, :checksum])
+  expect refusal(adding(documents, "badger.join", record_without(fields, documents["badger.join"])))
     is none
 }
 
@@ -124,7 +120,7 @@ test "another join's record that's been edited stops the join, if it's about eit
 }
 
 test "a damaged record stops the join, even if it has no checksum" {
-  record = without_checksum(after_writes(1)["badger.join"])
+  record = record_without([:checksum], after_writes(1)["badger.join"])
   expect refusal(adding(two_caves(), "badger.join", record.replace("badger_A2", "badger_A1")))
     == "badger.join is damaged: its aliases don't agree with its matches"
   expect refusal(adding(two_caves(), "badger.join", record[..40])) is some(reason)
@@ -188,9 +184,10 @@ test "a trip that leaves the cave before it's moved isn't listed in the end" {
   expect history_in(documents)?.moved == []
 }
 
-test "a join that was begun without a checksum gains no history" {
+test "a history that no checksum vouches for isn't saved again" {
   documents = after_writes(2)
-  unchecked = adding(documents, "badger.join", without_checksum(documents["badger.join"]))
+  unchecked =
+    adding(documents, "badger.join", record_without([:checksum], documents["badger.join"]))
   expect history_in(after_next_write(unchecked)) is none
 }
 

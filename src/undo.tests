@@ -1,4 +1,4 @@
-import ./helpers { badger, request_for, trip }
+import ./helpers { badger, remaining_writes, request_for, trip }
 
 // Plans the undo of A4=A2, with one more trip in the archive for each of these notes.
 fn undo_with(later: [Str]) -> Undo {
@@ -16,22 +16,9 @@ fn undo_with(later: [Str]) -> Undo {
   Undo.begin(Survey { trips, aliases }, names, history, Set.of(history.existing), request)
 }
 
-fn Undo.remaining_writes(edit self) -> List<Text> {
-  var writes = List<Text>()
-  while @next_write() is some(write) {
-    writes.push(match write {
-      :publish(aliases) => "publish {aliases.names.size}"
-      :rewrite(trip) => trip.notes.written().utf8_lossy()
-      :retire(aliases) => "retire {aliases.names.size}"
-    })
-  }
-
-  writes
-}
-
 fn writes_with(later: [Str]) -> List<Text> {
   var undo = undo_with(later)
-  undo.remaining_writes()
+  remaining_writes(() => undo.next_write())
 }
 
 const restored = "*cave badger\nA1 A3 1 0\nA3 A4 2 0"
@@ -63,7 +50,7 @@ test "an undo that stops after any write goes on from there" {
   var undo = undo_with(later)
   for _ in 0..count { _ = undo.next_write() }
   var resumed = Undo.begin(undo.survey, undo.planned, undo.history, Set(), request_for("A4=A2"))
-  expect resumed.remaining_writes() == writes_with(later)[count..]
+  expect remaining_writes(() => resumed.next_write()) == writes_with(later)[count..]
   expect resumed.history.later == ["n0", "n1"]
 }
 
