@@ -48,6 +48,11 @@ pub fn with_wrong_join(scene: fn()) {
   })
 }
 
+pub fn rename_badgers_trips() {
+  Peers.rename("b1.trip", "b8.trip")
+  Peers.rename("b2.trip", "b9.trip")
+}
+
 pub fn expect_as_they_were() {
   expect Peers.documents["b1.trip"] == b1 and Peers.documents["b2.trip"] == b2
   expect Peers.documents["o1.trip"] == o1

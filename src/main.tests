@@ -2,8 +2,12 @@
 import tasks
 import server/scenarios { CommandResult, Peers, peer_address, run_command, set_peer, wait }
 import ./caves {
-  b1, b2, expect_as_they_were, expect_joined, join, m1, n1, o1, right_join, summary, undo,
-  with_odd_readings, with_three_caves, with_twin_caves, with_wrong_join, wrong_join,
+  b1, b2, expect_as_they_were, expect_joined, join, m1, n1, o1, rename_badgers_trips, right_join,
+  summary, undo, with_odd_readings, with_three_caves, with_twin_caves, with_wrong_join, wrong_join,
+}
+import ./clubs {
+  Club, Den, Entries, Entry, Slot, Spot, Turn, is_stopped, join_mole_into, make_join, run_join,
+  run_undo, with_small_join,
 }
 import ./commands {
   expect_unchanged, failing_after, overlooking, refusal_of, repeated_length, report_of, run_all,
@@ -13,6 +17,10 @@ import ./fake_archive { FakeArchive, Slip }
 import ./model
 import ./notebooks { Few, Label, Notebook, Scrapbook, Shot }
 import ./record { Record }
+import ./wording {
+  already_taken_back, collided, collision_lines, connected, expect_true_lengths, expect_true_report,
+  name_in_use, names_back, took_back, undo_summary,
+}
 
 with scenarios
 with Peers = FakeArchive {}
@@ -93,11 +101,6 @@ test "an archive that refuses or fails exits with 3" {
 }
 
 // ## Other members
-
-fn collided(edited: Str, writing: Str) -> Text {
-  "Collisions (the other member's edit was kept each time):\n"
-    + "  {edited} was edited just before the write to {writing}\n"
-}
 
 test "an edit to the trip that's being rewritten is kept, converted and reported" {
   with_odd_readings(() => {
@@ -223,13 +226,6 @@ test "an alias that loses its suffix between two runs doesn't merge two stations
 }
 
 // ## Joins that would cut off a passage
-
-fn name_in_use(station: Str, document: Str) -> Text {
-  "badger's {station} needs the name badger_{station}, which {document} already uses. If "
-    + "badger.join was removed or is an older copy, put the record back. If the two are one "
-    + "station and no record stands, add the match {station}=badger_{station}. Otherwise rename "
-    + "one of them by hand"
-}
 
 test "a record that's removed between two runs doesn't part a passage, and a match mends it" {
   with_twin_caves(() => {
@@ -576,79 +572,6 @@ test "of two joins that disagree, just one goes ahead" {
 
 // ## Generated surveys
 
-type Turn = first | second | third | fourth
-type Slot = b | o | x | y | z
-
-// Where the cave called mole was folded in, if it was.
-type History = no_join | into_badger | into_otter
-
-data Club { history: History, books: Few<Notebook>, pairs: Few<(Label, Label)> }
-
-fn run_join(matches: Str) -> CommandResult {
-  run_command("badger otter {matches.replace("'", `\'`)}")
-}
-
-// Runs the join until the archive fails, after its first write or a later one. Returns false if it
-// was refused, or had finished by then.
-fn is_stopped(stop: Turn, matches: Str) -> Bool {
-  failing_after(1 + Int(stop), () => run_join(matches)).exit_code == 3
-}
-
-// This merges the cave's own `a` into its `b`, so a later trip's `a` is a new station, whatever the
-// finished record lists.
-fn join_mole_into(cave: Str) {
-  Peers.save("m.trip", "*cave mole\na b 1 0\n")
-  Peers.save("early.trip", "*cave {cave}\na c 1 0\nc b 1 0\n")
-  expect run_command("mole {cave} a=a a=b").exit_code == 0
-  Peers.start_afresh()
-}
-
-// Stocks the archive, and returns matches between stations that it has.
-fn Club.stock(self) -> Text {
-  match @history {
-    :no_join => {}
-    :into_badger => join_mole_into("badger")
-    :into_otter => join_mole_into("otter")
-  }
-
-  Peers.save("b.trip", "*cave badger\na b 1 0\n")
-  Peers.save("o.trip", "*cave otter\na b 1 0\n")
-  for at, notebook in @books { Peers.save("{Slot.all[2 + at].name}.trip", notebook.text()) }
-
-  // None of these is the join's business.
-  Peers.save("vole.trip", "*cave vole\nnot yet typed up\n")
-  Peers.save("b.trip.bak", "*cave badger\na b 1 0\n")
-  Peers.save("shrew.join", shrew_record)
-
-  var matches = "b=a"
-  for (from, into) in @pairs {
-    pair = "{from.text}={into.text}"
-    if model.has_stations(Peers.documents, pair) { matches.add(" {pair}") }
-  }
-
-  Peers.check_writes_as_join(matches)
-  matches
-}
-
-const shrew_record = `{"from": "shrew", "into": "vole", "matches": ["a=b"], "renamed": [], `
-  + `"aliases": [{"cave": "shrew", "name": "a", "new_name": "b"}]}`
-
-// Checks all that a finished join prints against what the archive saw.
-fn expect_true_report(stdout: Str) {
-  lines = stdout.lines().map(line => "{line}")
-  count = Peers.promised.size
-  expect lines[..2] == ["Joined badger into otter.", "Name changes:"]
-  expect lines[2..2 + count].sorted() == Peers.promised.sorted()
-  expect Set.of(Peers.promised).has_all(Peers.renames)
-  expect lines[2 + count] == model.length_line(Peers.documents)
-  expect lines[3 + count..].join("\n") == collision_lines().trim_end()
-}
-
-fn collision_lines() -> Text {
-  if Peers.collisions.is_empty() { return "Collisions: none\n" }
-  "Collisions (the other member's edit was kept each time):\n{Peers.collisions.join("\n")}\n"
-}
-
 test "a join is refused or carried out just as the model says" (club: Club) {
   with_archive(() => {
     matches = club.stock()
@@ -736,13 +659,6 @@ test "whatever happens after a join, it reports the length of the cave that has 
     if home != "otter" { expected.add(", now in {home}") }
     expect run.exit_code == 0 and run.stdout.ends_with("\n{expected}\nCollisions: none\n")
   })
-}
-
-table Den | metres: Int {
-  badger  | 1
-  otter   | 2
-  mole    | 4
-  stoat   | 8
 }
 
 type Event = join(Den, Den) | late_trip(Den)
@@ -960,26 +876,6 @@ test "a join that's stopped at any write ends as it would have, once it's run ag
 
 // ## Undoing a join
 
-const took_back = "Took badger back out of otter.\n"
-const already_taken_back = "badger was already taken back out of otter.\n"
-
-const names_back = """
-  Name changes:
-    otter A2 -> A4
-    otter badger_A1 -> A1
-    otter badger_A2 -> A2
-    otter badger_A3 -> A3
-
-  """
-
-const undo_summary = names_back + """
-  Later trips moved: none
-  Length of badger: 22 m (3 measurements in 2 trips)
-  Length of otter: 3 m (2 measurements in 1 trip)
-  Collisions: none
-
-  """
-
 test "a wrong match is corrected by undoing its join, and joining again" {
   with_wrong_join(() => {
     expect report_of("--dry-run {undo}")
@@ -1021,8 +917,6 @@ test "later edits are kept, and later trips go back with the passages that they 
     expect not Peers.writes.has("n3.trip")
   })
 }
-
-const connected = "which goes back to badger. So more than the matches connect the caves"
 
 test "an undo is refused if more than the matches connect the caves, or a name is needed" {
   with_wrong_join(() => {
@@ -1653,15 +1547,6 @@ test "an older copy of the undo's record doesn't part a new station, and the new
 
 // ## Generated undos
 
-fn run_undo(matches: Str) -> CommandResult { run_join("--undo {matches}") }
-
-// Runs the join, to its end or until the archive fails. Returns false if it's refused.
-fn make_join(matches: Str, stop: Turn?) -> Bool {
-  exit_code = failing_after(stop.map(turn => 1 + Int(turn)), () => run_join(matches)).exit_code
-  Peers.check_writes_as_undo(matches)
-  exit_code != 1
-}
-
 test "a join and its undo give every trip back byte for byte, either way round" (
   club: Club,
   stop: Turn?,
@@ -1682,59 +1567,6 @@ test "a join and its undo give every trip back byte for byte, either way round" 
     run_all(["otter badger b=a", "--undo otter badger b=a"])
     expect_unchanged(start)
   })
-}
-
-// The names that a member may use after badger's b is joined to otter's a. Most are new.
-type Spot =
-  | x
-  | y
-  | z
-  | w
-  | badger_a
-  | badger_c
-  | badger_x
-  | a
-  | b
-  | c
-  | badger_y
-  | badger_b
-  | badger_badger_x
-  | badger_badger_a
-
-type Page = b | c | o | n1 | n2 | n3 | n4
-
-// A member adds legs to a trip, or to a new one in either cave.
-data Entry { page: Page, is_in_old_cave: Bool, legs: Few<(Spot, Spot)> }
-
-type Entries = List<Entry> where it.size <= 4
-
-fn Entry.name(self) -> Text { "{@page.name}.trip" }
-
-fn Entry.text(self) -> Text {
-  heading = if @is_in_old_cave { "*cave badger\n" } else { "*cave otter\n" }
-  legs = @legs.map(((from, to)) => "{from.name} {to.name} 1.5 0\n")
-  (Peers.documents.get(@name()) else heading) + legs.join("")
-}
-
-// Joins two small caves, and gives the scene the archive as it was before.
-fn with_small_join(stop: Turn?, scene: fn(model.Shelf)) {
-  Peers.save("b.trip", "*cave badger\na b 1 0\n")
-  Peers.save("c.trip", "*cave badger\na c 2 0\n")
-  Peers.save("o.trip", "*cave otter\na o 4 0\n")
-  Peers.check_writes_as_join("b=a")
-  start = copy Peers.documents
-  with_archive(() => {
-    expect make_join("b=a", stop)
-    scene(start)
-  })
-}
-
-fn expect_true_lengths(stdout: Str) {
-  lines = ["badger", "otter"].map(cave => {
-    model.length_line(Peers.documents, cave).replace("Combined length", "Length of {cave}")
-  })
-
-  expect stdout.contains("\n{lines.join("\n")}\nCollisions")
 }
 
 // What becomes of the trip that otter had.
@@ -1893,11 +1725,6 @@ test "an interrupted undo finishes, though a new station has a name that a later
       """
     expect Peers.documents["n1.trip"] == "*cave badger\nA1 s1 3 0\n"
   })
-}
-
-fn rename_badgers_trips() {
-  Peers.rename("b1.trip", "b8.trip")
-  Peers.rename("b2.trip", "b9.trip")
 }
 
 fn merged(command: Str, dropped: Str, kept: Str) -> Text {
