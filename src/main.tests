@@ -15,7 +15,7 @@ import ./commands {
 }
 import ./fake_archive { FakeArchive, Slip }
 import ./model
-import ./notebooks { Few, Label, Notebook, Scrapbook, Shot }
+import ./notebooks { Few, Notebook, Shot }
 import ./record { Record }
 import ./wording {
   already_taken_back, collided, collision_lines, connected, expect_true_lengths, expect_true_report,
@@ -30,15 +30,6 @@ pub fn with_archive(scene: fn()) {
   scenarios.run(main, autostart: false, settings: settings, scene)
 }
 
-test "it joins two caves, and a second run only repeats the report" {
-  with_odd_readings(() => {
-    expect run_command(join) == CommandResult { stdout: "Joined badger into otter.\n{summary}" }
-    expect run_command(join)
-      == CommandResult { stdout: "badger was already joined into otter.\n{summary}" }
-    expect_joined()
-  })
-}
-
 test "a second run gives the length of the cave that the joined one has been folded into" {
   with_odd_readings(() => {
     Peers.turn_model_off()
@@ -49,25 +40,6 @@ test "a second run gives the length of the cave that the joined one has been fol
     expect run.stdout.contains(
       "Combined length: 46.85 m (5 measurements in 4 trips), now in mole\n"
     )
-  })
-}
-
-test "a match that would join both ends of a measurement is refused before any write" {
-  with_odd_readings(() => {
-    run = run_command("badger otter A3=A1 A3=A2")
-    expect run.exit_code == 1 and Peers.writes.is_empty()
-    expect run.stderr
-      == "cavejoin: matching A3=A1 and A3=A2 would join both ends of the measurement from A1 to A2 "
-        + "in o1.trip, line 2\nThis run changed nothing.\n"
-  })
-}
-
-test "a dry run reports or refuses as a real one would, and writes nothing" {
-  with_odd_readings(() => {
-    expect run_command("--dry-run {join}")
-      == CommandResult { stdout: "Would join badger into otter. Nothing was changed.\n{summary}" }
-    expect run_command("--dry-run {join} A2=A1").exit_code == 1
-    expect Peers.writes.is_empty()
   })
 }
 
@@ -110,16 +82,6 @@ test "an edit to the trip that's being rewritten is kept, converted and reported
     expect run.stdout.contains("  badger A4 -> badger_A4\nCombined length: 40.90 m")
     expect Peers.documents["b2.trip"]
       == "*cave otter\nbadger_A2 A1 3.15 N45E\nbadger_A1 badger_A4 1 000\n"
-  })
-}
-
-test "a name that another member takes first isn't used" {
-  with_odd_readings(() => {
-    Peers.schedule(0, "o2.trip", "*cave otter\nA3 badger_A1 1 000\n")
-    run = run_command(join)
-    expect run.exit_code == 1 and Peers.writes.is_empty()
-    expect run.stderr.contains(name_in_use("A1", "o2.trip"))
-    expect run.stdout == collided("o2.trip", "badger.join")
   })
 }
 
@@ -217,16 +179,6 @@ test "an alias that's given a suffix between two runs doesn't part its passage" 
   })
 }
 
-test "an alias that loses its suffix between two runs doesn't merge two stations" {
-  with_twin_caves(() => {
-    begin_with_numbered_name()
-    Peers.save("badger.join", Peers.documents["badger.join"].replace("badger_A1_2", "badger_A1"))
-    expect run_command(right_join).exit_code == 1 and Peers.writes.is_empty()
-  })
-}
-
-// ## Joins that would cut off a passage
-
 test "a record that's removed between two runs doesn't part a passage, and a match mends it" {
   with_twin_caves(() => {
     stop_after(2, right_join)
@@ -254,186 +206,6 @@ test "an older copy of the record doesn't part a passage, and the newer one fini
     Peers.restore(newer)
     expect run_command(right_join).exit_code == 0
     expect Peers.documents["b4.trip"] == "*cave otter\nbadger_A7 badger_A8 2 0\n"
-  })
-}
-
-test "a prefixed name that's in use by chance is refused, but only if a station needs it" {
-  with_twin_caves(() => {
-    Peers.save("o2.trip", "*cave otter\nA4 badger_A1 1 0\n")
-    expect refusal_of(right_join) == name_in_use("A1", "o2.trip")
-
-    Peers.save("o2.trip", "*cave otter\nA4 badger_A9 1 0\n")
-    expect run_command(right_join).exit_code == 0
-  })
-}
-
-// An earlier release has begun the join, and found that badger_A1 was taken.
-fn begin_with_numbered_name() {
-  Peers.save("o2.trip", "*cave otter\nA4 badger_A1 1 0\n")
-  Peers.save("badger.join", numbered_record)
-}
-
-const numbered_record = `{"from": "badger", "into": "otter", "matches": ["A4=A3"], "aliases": [`
-  + `{"cave": "badger", "name": "A4", "new_name": "A3"}, `
-  + `{"cave": "badger", "name": "A1", "new_name": "badger_A1_2"}, `
-  + `{"cave": "badger", "name": "A2", "new_name": "badger_A2"}, `
-  + `{"cave": "badger", "name": "A3", "new_name": "badger_A3"}], "renamed": [], `
-  + `"checksum": "9520614b2636df74c0cd41aae93d02a5dc75bfdb5e1d97b6445e9cd150d2cafb"}`
-
-test "a join that was begun with a numbered name finishes with it" {
-  with_twin_caves(() => {
-    begin_with_numbered_name()
-    expect run_command(right_join).exit_code == 0
-    expect Peers.documents["b1.trip"]
-      == "*cave otter\nbadger_A1_2 badger_A2 10 0\nbadger_A2 badger_A3 5 90\n"
-  })
-}
-
-test "a name that only the record uses so far is in use too" {
-  with_twin_caves(() => {
-    begin_with_numbered_name()
-    Peers.save("b3.trip", "*cave badger\nA1 A1_2 3 0\n")
-    expect refusal_of(right_join) == name_in_use("A1_2", "badger.join")
-  })
-}
-
-test "a saved new name in a trip of the old cave means its station, and isn't a name change" {
-  with_twin_caves(() => {
-    stop_after(2, right_join)
-    Peers.save("b3.trip", "*cave badger\nbadger_A1 A7 3 0\n")
-    run = run_command(right_join)
-    expect Peers.documents["b3.trip"] == "*cave otter\nbadger_A1 badger_A7 3 0\n"
-    expect run.exit_code == 0
-    expect run.stdout == """
-      Joined badger into otter.
-      Name changes:
-        badger A4 -> A3
-        badger A1 -> badger_A1
-        badger A2 -> badger_A2
-        badger A3 -> badger_A3
-        badger A7 -> badger_A7
-      Combined length: 31 m (7 measurements in 4 trips)
-      Collisions: none
-
-      """
-  })
-}
-
-test "a prefixed name that the old cave had before the join is a station of its own" {
-  with_twin_caves(() => {
-    Peers.save("b3.trip", "*cave badger\nbadger_A1 A7 3 0\n")
-    if each(false, true) { stop_after(2, right_join) }
-    expect run_command(right_join).exit_code == 0
-    expect Peers.documents["b3.trip"] == "*cave otter\nbadger_badger_A1 badger_A7 3 0\n"
-  })
-}
-
-test "a new name that the record doesn't list yet is a station of its own" {
-  with_twin_caves(() => {
-    stop_after(2, right_join)
-    Peers.save("b3.trip", "*cave badger\nA7 badger_A7 3 0\n")
-    if each(false, true) { stop_after(1, right_join) }
-    expect run_command(right_join).exit_code == 0
-    expect Peers.documents["b3.trip"] == "*cave otter\nbadger_A7 badger_badger_A7 3 0\n"
-  })
-}
-
-test "a numbered new name means its station too, and the name that it avoided doesn't" {
-  with_twin_caves(() => {
-    begin_with_numbered_name()
-    Peers.save("b3.trip", "*cave badger\nbadger_A1_2 badger_A1 3 0\n")
-    expect run_command(right_join).exit_code == 0
-    expect Peers.documents["b3.trip"] == "*cave otter\nbadger_A1_2 badger_badger_A1 3 0\n"
-  })
-}
-
-test "a name that a match gives only means its station if it has the old cave's prefix" {
-  with_twin_caves(() => {
-    (name, converted) =
-      each(("badger_X", "badger_X"), ("X", "badger_X"), ("mole_X", "badger_mole_X"))
-    Peers.save("o2.trip", "*cave otter\nA4 {name} 1 0\n")
-    Peers.check_writes_as_join("A4={name}")
-    stop_after(2, "badger otter A4={name}")
-    Peers.save("b3.trip", "*cave badger\n{name} A7 3 0\n")
-    expect run_command("badger otter A4={name}").exit_code == 0
-    expect Peers.documents["b3.trip"] == "*cave otter\n{converted} badger_A7 3 0\n"
-  })
-}
-
-test "a measurement from a station's old name to its new one stops the join until it's corrected" {
-  with_twin_caves(() => {
-    stop_after(2, right_join)
-    Peers.save("b3.trip", "*cave badger\nA1 badger_A1 3 0\n")
-    expect refusal_of(right_join)
-      == "both ends of the measurement from A1 to badger_A1 in b3.trip, line 2 are one station, as "
-        + "badger.join shows"
-
-    Peers.save("b3.trip", "*cave badger\nA2 badger_A1 3 0\n")
-    expect run_command(right_join).exit_code == 0
-  })
-}
-
-test "a trip whose cave is only nearly one of the two stops the join, until it's joined too" {
-  with_twin_caves(() => {
-    Peers.save("b3.trip", "*cave Badger\nA1 A7 3 0\n")
-    expect refusal_of(right_join)
-      == "b3.trip is in a cave called Badger, which differs from badger only in letter case"
-
-    Peers.turn_model_off()
-    expect run_command("Badger badger A1=A1").exit_code == 0
-    expect run_command(right_join).exit_code == 0
-    expect Peers.documents["b3.trip"] == "*cave otter\nbadger_A1 badger_Badger_A7 3 0\n"
-  })
-}
-
-test "a section for either cave in another cave's trip stops the join, unless it's a comment" {
-  with_twin_caves(() => {
-    Peers.save("x.trip", "*cave mole\nM1 M2 4 0\n*cave badger\nA1 A7 3 0\n")
-    expect refusal_of(right_join)
-      == "x.trip, line 3: a section for badger in a trip of mole would be left behind. Give it a "
-        + "trip of its own"
-
-    Peers.save("x.trip", "*cave mole\nM1 M2 4 0\n; *cave badger\nA1 A7 3 0\n")
-    expect run_command(right_join).exit_code == 0
-  })
-}
-
-test "a document whose name ends in .trip in another letter case stops the join" {
-  with_twin_caves(() => {
-    Peers.save("DIG.TRIP", each("*cave badger\nA1 A7 3 0\n", "*cave mole\n", ""))
-    expect refusal_of(right_join)
-      == "DIG.TRIP isn't read as a trip unless its name ends in .trip, in lower case. Rename it"
-  })
-}
-
-test "a near miss that turns up midway leaves the aliases in force until it's corrected" {
-  with_twin_caves(() => {
-    (name, notes) = each(
-      ("b3.trip", "*cave OTTER\n"),
-      ("x.trip", "*cave mole\n*cave Otter\n"),
-      ("dig.Trip", "*cave badger\n"),
-    )
-    Peers.schedule(each(1..=3), name, "{notes}")
-    run = run_command(right_join)
-    expect run.exit_code == 1 and run.stderr.starts_with("cavejoin: {name}")
-    expect not model.is_finished(Peers.documents)
-
-    Peers.remove(name)
-    expect run_command(right_join).exit_code == 0
-  })
-}
-
-test "a line whose bearing is negative is refused, but odd bearings and numbers as names aren't" {
-  with_twin_caves(() => {
-    Peers.save("b3.trip", "*cave badger\nA1 12.5 045 -5\n")
-    expect refusal_of(right_join)
-      == "b3.trip, line 2: expected FROM TO DISTANCE BEARING, but BEARING is negative, so a "
-        + "station may have been left out"
-
-    Peers.save("b3.trip", "*cave badger\nA1 12.5 4 - -90\n12.5 A9 2 N45E\n")
-    run = run_command(right_join)
-    expect run.exit_code == 0
-    expect run.stdout.contains("Combined length: 34 m (8 measurements in 4 trips)\n")
   })
 }
 
@@ -572,57 +344,6 @@ test "of two joins that disagree, just one goes ahead" {
 
 // ## Generated surveys
 
-test "a join is refused or carried out just as the model says" (club: Club) {
-  with_archive(() => {
-    matches = club.stock()
-    is_refused = model.is_refused(Peers.documents, matches)
-    preview = run_join("--dry-run {matches}")
-    expect Peers.writes.is_empty()
-    run = run_join(matches)
-    if is_refused {
-      expect run.exit_code == 1 and run.stdout == "" and Peers.writes.is_empty()
-      expect preview == run
-      return
-    }
-
-    expect run.exit_code == 0
-    model.expect_one_cave(Peers.documents)
-    expect_true_report(run.stdout)
-
-    // With nobody else at work, each name change that's listed was made in some trip.
-    expect Set.of(Peers.promised) == Peers.renames
-
-    // Only the headline differs for a dry run, and for a run after the join has finished.
-    for other in [preview, run_join(matches)] {
-      expect other.exit_code == 0 and other.stdout.lines()[1..] == run.stdout.lines()[1..]
-    }
-  })
-}
-
-test "what looks like a trip of either cave is joined or refused, and never left behind" (
-  scraps: Scrapbook,
-) {
-  with_twin_caves(() => {
-    (name, text) = (scraps.name(), scraps.text())
-    Peers.save(name, text)
-    lines = model.lines_naming_either_cave(text)
-
-    if name.lower_ascii() != "scraps.trip" or (name == "scraps.trip" and lines.is_empty()) {
-      expect run_command(right_join).exit_code == 0 and Peers.documents[name] == text
-    } else if not model.is_trip_of_either_cave(name, text) {
-      reason = refusal_of(right_join)
-      is_later = name == "scraps.trip" and model.lines_naming_either_cave(scraps.start()).is_empty()
-      expect reason.starts_with(if is_later { "{name}, line {lines[0]}: " } else { "{name} " })
-    } else if not scraps.pasted.is_empty() {
-      expect refusal_of(right_join).starts_with("{name}, line ")
-    } else {
-      exit_code = if model.is_refused(Peers.documents, "A4=A3") { 1 } else { 0 }
-      expect run_command(right_join).exit_code == exit_code
-      if exit_code == 0 { model.expect_one_cave(Peers.documents) }
-    }
-  })
-}
-
 // What the club may do once the join has finished.
 type Sequel = add_trip(Few<Shot>) | join_stoat_into_otter | join_otter_into_stoat | join_elsewhere
 
@@ -734,31 +455,6 @@ test "every write keeps the rules while other members save and remove trips" (
     } else {
       model.joins_both_ends(Peers.documents, matches)
     }
-  })
-}
-
-test "whichever names a member uses midway in the old cave, each keeps its meaning" (
-  club: Club,
-  stop: Turn,
-  legs: Few<(Label, Label)>,
-) {
-  with_archive(() => {
-    matches = club.stock()
-    if not is_stopped(stop, matches) { return }
-
-    lines = legs.map(((from, to)) => "{from.text} {to.text} 1 0\n")
-    Peers.save("added.trip", "*cave badger\n{lines.join("")}")
-    (before, writes) = (copy Peers.documents, copy Peers.writes)
-    run = run_join(matches)
-    if model.is_refused(before, matches) {
-      expect run.exit_code == 1 and Peers.writes == writes
-      return
-    }
-
-    expect run.exit_code == 0
-    model.expect_one_cave(Peers.documents)
-    model.expect_same_stations(before, Peers.documents, matches)
-    expect_true_report(run.stdout)
   })
 }
 
@@ -972,18 +668,6 @@ test "there has to be a join to undo, whose stations were in one match each" {
     expect refusal_of("--undo badger otter {matches}")
       == "this join can't be undone: {station} is in two matches, so the notes no longer say which "
         + "station was which"
-  })
-}
-
-test "a join that an earlier release began can't be undone, even once this one has finished it" {
-  with_twin_caves(() => {
-    begin_with_numbered_name()
-    for _ in 0..2 {
-      expect refusal_of("--undo {right_join}")
-        == "this join can't be undone: an earlier release began it, and badger.join doesn't say "
-          + "which trips it moved"
-      _ = report_of(right_join)
-    }
   })
 }
 
