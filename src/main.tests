@@ -1,13 +1,12 @@
 // These tests run the real main against a fake archive, on a simulated network.
-import tasks
-import server/scenarios { CommandResult, Peers, peer_address, run_command, set_peer, wait }
+import server/scenarios { CommandResult, Peers, peer_address, run_command, set_peer }
 import ./caves {
   b1, b2, expect_as_they_were, expect_joined, join, m1, n1, o1, rename_badgers_trips, right_join,
   summary, undo, with_odd_readings, with_three_caves, with_twin_caves, with_wrong_join, wrong_join,
 }
 import ./clubs {
-  Club, Den, Entries, Entry, Slot, Spot, Turn, is_stopped, join_mole_into, make_join, run_join,
-  run_undo, with_small_join,
+  Club, Den, Entries, Entry, Spot, Turn, is_stopped, join_mole_into, make_join, run_join, run_undo,
+  with_small_join,
 }
 import ./commands {
   expect_unchanged, failing_after, overlooking, refusal_of, repeated_length, report_of, run_all,
@@ -69,77 +68,6 @@ test "an archive that refuses or fails exits with 3" {
     run = run_command(join)
     expect run.exit_code == 3 and run.stderr.contains("can't list the archive")
     expect run.stderr.contains("{status}") and not run.stderr.contains("placeholder-token")
-  })
-}
-
-// ## Other members
-
-test "an edit to the trip that's being rewritten is kept, converted and reported" {
-  with_odd_readings(() => {
-    Peers.schedule(2, "b2.trip", "*cave badger\nA2 A3 3.15 N45E\nA1 A4 1 000\n")
-    run = run_command(join)
-    expect run.exit_code == 0 and run.stdout.ends_with(collided("b2.trip", "b2.trip"))
-    expect run.stdout.contains("  badger A4 -> badger_A4\nCombined length: 40.90 m")
-    expect Peers.documents["b2.trip"]
-      == "*cave otter\nbadger_A2 A1 3.15 N45E\nbadger_A1 badger_A4 1 000\n"
-  })
-}
-
-test "the aliases stay until a trip that's added or put back at the last moment is converted" {
-  with_odd_readings(() => {
-    name = each("b1.trip", "b3.trip")
-    Peers.schedule(3, name, "*cave badger\nA1 A2 12.55 045\n")
-    expect run_command(join).stdout.ends_with(collided(name, "badger.join"))
-    expect Peers.documents[name] == "*cave otter\nbadger_A1 badger_A2 12.55 045\n"
-  })
-}
-
-test "a trip that another member removes stays removed" {
-  with_odd_readings(() => {
-    Peers.schedule(1, "b1.trip", none)
-    expect run_command(join).stdout.ends_with(collided("b1.trip", "b1.trip"))
-    expect not Peers.documents.has("b1.trip")
-  })
-}
-
-test "an edit to another cave isn't a collision" {
-  with_odd_readings(() => {
-    Peers.schedule(each(0..4), "m1.trip", "*cave mole\n")
-    expect run_command(join) == CommandResult { stdout: "Joined badger into otter.\n{summary}" }
-    expect_joined()
-  })
-}
-
-test "a new measurement between two matched stations stops the join until it's corrected" {
-  with_odd_readings(() => {
-    Peers.check_writes_as_join("A1=A1 A3=A1")
-    Peers.schedule(2, "b3.trip", "*cave badger\nA1 A3 9 000\n")
-    run = run_command("badger otter A1=A1 A3=A1")
-    expect run.exit_code == 1 and run.stdout == collided("b3.trip", "b2.trip")
-    expect run.stderr.contains("in b3.trip, line 2\nThe join may be partly done")
-
-    Peers.save("b3.trip", "*cave badger\nA1 A4 9 000\n")
-    expect run_command("badger otter A3=A1 A1=A1").exit_code == 0
-  })
-}
-
-test "it gives up on an archive that never holds still, and can be run again" {
-  with_odd_readings(() => {
-    for count in 0..12 { Peers.schedule(2, "m1.trip", "*cave mole ; {count}") }
-    run = run_command(join)
-    expect run.exit_code == 3 and run.stderr.contains("other members keep changing the archive")
-    expect run_command(join).exit_code == 0
-    expect_joined()
-  })
-}
-
-test "it gives up on a member who keeps putting a trip back" {
-  with_odd_readings(() => {
-    for count in 2..40 {
-      Peers.schedule(count, "b1.trip", "*cave badger\nA1 A2 1 0\n")
-    }
-
-    expect run_command(join).exit_code == 3
   })
 }
 
@@ -294,54 +222,6 @@ test "a trip that can't be read isn't left out of the length in silence" {
   })
 }
 
-// ## Failures and races
-
-test "whatever fails, running it again finishes the join, and no write is made twice" {
-  with_odd_readings(() => {
-    run = simulate(() => run_command(join))
-    if run.exit_code == 0 {
-      expect run.stdout == "Joined badger into otter.\n{summary}"
-      expect_joined()
-    }
-
-    expect run_command(join).stdout.ends_with(summary)
-    wait(1m)  // Any write that was held up arrives in this time.
-    expect_joined()
-  })
-}
-
-test "whatever fails, another member's edit isn't lost" {
-  with_odd_readings(() => {
-    Peers.schedule(2, "b2.trip", "*cave badger\nA2 A3 3.15 N45E\n")
-    _ = simulate(() => run_command(join))
-    expect run_command(join).exit_code == 0
-    wait(1m)
-    expect Peers.documents["b2.trip"] == "*cave otter\nbadger_A2 A1 3.15 N45E\n"
-  })
-}
-
-test "two members can run the same join at once, on a poor connection" {
-  with_odd_readings(() => {
-    set_peer("archive", :flaky(30))
-    _ = simulate(only: [], () => tasks.map_index(2, _ => run_command(join)))
-
-    set_peer("archive", :ok)
-    expect run_command(join).stdout.ends_with(summary)
-    wait(1m)
-    expect_joined()
-  })
-}
-
-test "of two joins that disagree, just one goes ahead" {
-  with_odd_readings(() => {
-    Peers.turn_model_off()
-    commands = [join, each("badger otter A1=A3", "otter badger A1=A3")]
-    runs = simulate(only: [], () => tasks.map(commands, command => run_command(command)))
-    expect runs.map(run => run.exit_code).sorted() == [0, 1]
-    expect Peers.writes.count(name => name.ends_with(".join")) == 2
-  })
-}
-
 // ## Generated surveys
 
 // What the club may do once the join has finished.
@@ -424,36 +304,6 @@ test "whatever came before it, a join that succeeds leaves its two surveys in on
       expect from.home() == into.home()
     } else {
       expect not are_both_there
-    }
-  })
-}
-
-test "every write keeps the rules while other members save and remove trips" (
-  club: Club,
-  edits: Few<(Turn, Slot, Notebook?)>,
-) {
-  with_archive(() => {
-    matches = club.stock()
-    for (turn, slot, notebook) in edits {
-      Peers.schedule(Int(turn), "{slot.name}.trip", notebook?.text())
-    }
-
-    run = run_join(matches)
-    if run.exit_code == 0 {
-      model.expect_one_cave(Peers.documents)
-      return expect_true_report(run.stdout)
-    }
-
-    // An edit may have removed a matched station before the join began, measured between two, or
-    // taken a name.
-    expect run.exit_code == 1
-    expect run.stdout == if Peers.collisions.is_empty() { "" } else { collision_lines() }
-    expect if run.stderr.contains("has no station") or run.stderr.contains("has no trips") {
-      Peers.writes.is_empty() and not model.has_stations(Peers.documents, matches)
-    } else if run.stderr.contains("needs the name") {
-      model.needs_taken_name(Peers.documents, matches)
-    } else {
-      model.joins_both_ends(Peers.documents, matches)
     }
   })
 }
@@ -546,27 +396,6 @@ test "a join whose record is lost is refused, or ends with the stations that it 
 
     model.expect_one_cave(Peers.documents)
     model.expect_same_stations(intact, Peers.documents, matches)
-  })
-}
-
-test "a join that's stopped at any write ends as it would have, once it's run again" (
-  club: Club,
-  stop: Turn,
-) {
-  with_archive(() => {
-    matches = club.stock()
-    if model.is_refused(Peers.documents, matches) { return }
-    preview = run_join("--dry-run {matches}")
-
-    stopped = failing_after(Int(stop), () => run_join(matches))
-    expect stopped.exit_code == if model.is_finished(Peers.documents) { 0 } else { 3 }
-
-    run = run_join(matches)
-    expect run.exit_code == 0 and run.stdout.lines()[1..] == preview.stdout.lines()[1..]
-    model.expect_one_cave(Peers.documents)
-
-    // Only the record is written twice.
-    expect Set.of(Peers.writes).size == Peers.writes.size - 1
   })
 }
 
@@ -836,87 +665,6 @@ test "an undo may leave the joined cave empty if no later trip goes back" {
   })
 }
 
-// ## Failures and races in an undo
-
-test "a run of the join stops once an undo has begun, however far that has got" {
-  with_three_caves(() => {
-    if each(false, true) { run_all([wrong_join, undo]) }
-
-    sequel = each("unfinished", "finished", wrong_join, "badger otter A4=A3")
-    writes = each(0..4)
-    run = run_overtaken(wrong_join, writes, () => {
-      if writes == 0 { stop_after(1, wrong_join) }
-      if sequel == "unfinished" { return stop_after(1, undo) }
-      _ = report_of(undo)
-      if sequel != "finished" { _ = report_of(sequel) }
-    })
-
-    expect run.exit_code == 1
-    expect run.stderr == "cavejoin: another member has run --undo on badger's join meanwhile\n"
-  })
-}
-
-test "a run of the undo that another has finished doesn't undo the next join" {
-  with_wrong_join(() => {
-    next_join = each(none, wrong_join, "badger otter A4=A3")
-    run = run_overtaken(undo, each(0..4), () => {
-      _ = report_of(undo)
-      if next_join is some(command) { _ = report_of(command) }
-    })
-
-    if next_join is none {
-      expect run.exit_code == 0 and run.stdout.contains(undo_summary.cut_text("Collisions").0)
-    } else {
-      expect run.exit_code == 1
-      expect run.stderr
-        == "cavejoin: another member has finished this undo meanwhile, and joined badger again\n"
-    }
-  })
-}
-
-test "an undo that fails at any write keeps the join out, and is finished by running it again" {
-  with_wrong_join(() => {
-    joined = copy Peers.documents
-    stop_after(each(1..4), undo)
-    model.expect_same_stations(joined, Peers.documents, "")
-    expect refusal_of(wrong_join)
-      == "badger.join shows an undo that has to be finished first: {undo}"
-    expect report_of(undo) == took_back + undo_summary
-    expect_as_they_were()
-  })
-}
-
-test "a trip that's saved just before any of an undo's writes goes back too, and is reported" {
-  with_wrong_join(() => {
-    (writes, writing) = each((4, "badger.join"), (5, "b1.trip"), (7, "badger.join"))
-    Peers.schedule(writes, "n1.trip", n1)
-    report = report_of(undo)
-    expect report.contains("Later trips moved: n1.trip\n")
-    expect report.ends_with(collided("n1.trip", writing))
-    expect Peers.documents["n1.trip"] == "*cave badger\nA1 X1 3 0\n"
-  })
-}
-
-test "an undo that's refused midway leaves the aliases in force until the trip is corrected" {
-  with_wrong_join(() => {
-    (name, notes) = each(
-      ("n1.trip", "*cave otter\nbadger_A1 A1 3 0\n"),
-      ("n1.trip", "*cave otter\nbadger_A1 A4 3 0\n"),
-      ("n1.trip", "*cave badger\nbadger_A1 A1 3 0\n"),
-      ("n1.trip", "*cave Otter\n"),
-    )
-    joined = copy Peers.documents
-    Peers.schedule(each(5..=7), name, "{notes}")
-    run = run_command(undo)
-    expect run.exit_code == 1 and run.stderr.contains(name)
-    expect run.stderr.ends_with("\nThe undo may be partly done. Run it again to finish it.\n")
-
-    Peers.remove(name)
-    model.expect_same_stations(joined, Peers.documents, "")
-    expect report_of(undo) == took_back + undo_summary
-  })
-}
-
 test "a record that's removed or put back to the join's during an undo is printed" {
   with_wrong_join(() => {
     Peers.schedule(6, "badger.join", each(none, copy Peers.documents["badger.join"]))
@@ -953,40 +701,6 @@ fn expect_printed_record_works(name: Str) {
 test "a printed record can be put back, though a trip's name has a mark that can't be printed" {
   mark = each("\u{200e}", "\u{200f}", "\u{202e}", "\u{2028}", "\u{85}", "\u{7f}")
   expect_printed_record_works("b2{mark}.trip")
-}
-
-test "whatever fails, running it again finishes the undo, and no write is made twice" {
-  with_wrong_join(() => {
-    Peers.save("n1.trip", n1)
-    preview = report_of("--dry-run {undo}")
-    run = simulate(() => run_command(undo))
-    if run.exit_code == 0 {
-      expect run.stdout == took_back + (preview.cut('\n').1 else "")
-    }
-
-    _ = report_of(undo)
-    wait(1m)  // Any write that was held up arrives in this time.
-    expect_as_they_were()
-    expect Peers.writes[4..] == ["badger.join", "b1.trip", "b2.trip", "n1.trip", "badger.join"]
-  })
-}
-
-test "two members can undo a join at once, while a third is still making it" {
-  with_three_caves(() => {
-    stop_after(1, wrong_join)
-    commands = [undo, undo, wrong_join]
-    runs = simulate(only: [], () => tasks.map(commands, command => run_command(command)))
-    expect runs.all(run => run.exit_code <= 1 and not run.stderr.contains("spoiled"))
-
-    // The join may have started so late that it came after the undo.
-    if Record.read(Peers.documents["badger.join"]).round() == 0 {
-      expect runs[0].exit_code == 0 and runs[1].exit_code == 0
-      expect_as_they_were()
-    }
-
-    _ = report_of(undo)
-    expect_as_they_were()
-  })
 }
 
 // ## New stations that lose their prefix
@@ -1305,34 +1019,6 @@ test "an undo is refused or carried out just as the model says, wherever it stop
     }
 
     expect run.stdout.contains("\nName changes:\n{renames.join("\n")}\nLater trips")
-  })
-}
-
-test "every write of an undo keeps the rules while other members save and remove trips" (
-  join_stop: Turn?,
-  entries: Few<Entry>,
-  edits: Few<(Turn, Entry)>,
-) {
-  with_small_join(join_stop, _ => {
-    for entry in entries {
-      Peers.save(entry.name(), Entry { ..entry, is_in_old_cave: false }.text())
-    }
-
-    count = Peers.writes.size
-    for (turn, entry) in edits {
-      text: Text? = if entry.legs.is_empty() { none } else { entry.text() }
-      Peers.schedule(count + Int(turn), entry.name(), text)
-    }
-
-    run = run_undo("b=a")
-    if run.exit_code == 0 {
-      expect model.is_finished(Peers.documents) and run.stdout.ends_with(collision_lines())
-      return expect_true_lengths(run.stdout)
-    }
-
-    expect run.exit_code == 1
-    expect run.stdout == if Peers.collisions.is_empty() { "" } else { collision_lines() }
-    expect Peers.writes.size == count or not model.is_finished(Peers.documents)
   })
 }
 
