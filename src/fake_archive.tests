@@ -78,6 +78,7 @@ pub shared type FakeArchive {
   pub edits: List<Edit> = [],
   pub overtaking: Overtaking? = none,
   pub write_limit: Int? = none,  // how many of the command's writes it takes before it forbids them
+  pub unanswered_write: Int? = none,  // the number of a write that lands, but whose reply is lost
   pub saved_record: Text? = none,  // the latest that the command has saved
   pub has_lost_aliases: Bool = false,
   // What the report has to list, in its words.
@@ -144,6 +145,8 @@ pub fn FakeArchive.check_writes_as_undo(edit self, matches: Str) { @checked_as =
 pub fn FakeArchive.turn_model_off(edit self) { @checked_as = :off }
 
 pub fn FakeArchive.limit_writes(edit self, limit: Int?) { @write_limit = limit }
+
+pub fn FakeArchive.lose_reply(edit self, write: Int) { @unanswered_write = write }
 
 // Keeps the documents, forgets how they came to be there, and turns the model off.
 pub fn FakeArchive.start_afresh(edit self) {
@@ -215,6 +218,7 @@ pub FakeArchive is Peers {
         @promised = model.promised_renames(before)
         if name == "badger.join" { @saved_record = request.body }
         @writes.push(name)
+        if @unanswered_write == @writes.size { return FakeResponse { status: 504 } }
         FakeResponse { body: json.object().put("revision", @revision).finish() }
       }
       else => FakeResponse { status: 404 }

@@ -1,15 +1,15 @@
 // The archive or the network fails, and the same command is run again.
 import server/scenarios { Peers, run_command, wait }
 import ../caves {
-  expect_as_they_were, expect_joined, join, n1, summary, undo, with_odd_readings, with_wrong_join,
-  wrong_join,
+  expect_as_they_were, expect_joined, join, n1, summary, undo, with_odd_readings, with_three_caves,
+  with_wrong_join, wrong_join,
 }
 import ../clubs { Club, Turn, run_join }
 import ../commands { failing_after, refusal_of, report_of, stop_after }
 import ../fake_archive { FakeArchive }
 import ../main { with_archive }
 import ../model
-import ../wording { took_back, undo_summary }
+import ../wording { names_back, took_back, undo_summary }
 
 with scenarios
 with Peers = FakeArchive {}
@@ -37,6 +37,29 @@ test "whatever fails, another member's edit isn't lost" {
     expect run_command(join).exit_code == 0
     wait(1m)
     expect Peers.documents["b2.trip"] == "*cave otter\nbadger_A2 A1 3.15 N45E\n"
+  })
+}
+
+test "a stopped join saves its record again for a new trip, and a dry run shows that trip" {
+  with_three_caves(() => {
+    stop_after(2, wrong_join)
+    Peers.save("b3.trip", "*cave badger\nA4 A7 3 0\n")
+    expect report_of("--dry-run {wrong_join}") == """
+      Would join badger into otter. Nothing was changed.
+      Name changes:
+        badger A4 -> A2
+        badger A1 -> badger_A1
+        badger A2 -> badger_A2
+        badger A3 -> badger_A3
+        badger A7 -> badger_A7
+      Combined length: 28 m (6 measurements in 4 trips)
+      Collisions: none
+
+      """
+    expect Peers.writes.size == 2
+
+    _ = report_of(wrong_join)
+    expect Peers.writes[2..] == ["badger.join", "b2.trip", "b3.trip", "badger.join"]
   })
 }
 
@@ -87,6 +110,22 @@ test "whatever fails, running it again finishes the undo, and no write is made t
     _ = report_of(undo)
     wait(1m)  // Any write that was held up arrives in this time.
     expect_as_they_were()
+    expect Peers.writes[4..] == ["badger.join", "b1.trip", "b2.trip", "n1.trip", "badger.join"]
+  })
+}
+
+test "an undo whose last reply is lost still gives its whole report" {
+  with_wrong_join(() => {
+    Peers.save("n1.trip", "*cave otter\nbadger_A1 badger_A5 3 0\nbadger_A5 X1 1.5 0\n")
+    Peers.lose_reply(Peers.writes.size + 5)
+    expect report_of(undo) == took_back + names_back + """
+        otter badger_A5 -> A5
+      Later trips moved: n1.trip
+      Length of badger: 26.5 m (5 measurements in 3 trips)
+      Length of otter: 3 m (2 measurements in 1 trip)
+      Collisions: none
+
+      """
     expect Peers.writes[4..] == ["badger.join", "b1.trip", "b2.trip", "n1.trip", "badger.join"]
   })
 }

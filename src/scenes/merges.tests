@@ -1,6 +1,8 @@
 // An undo is refused if a later join has merged one of its stations with another.
 import server/scenarios { Peers, run_command }
-import ../caves { b1, b2, expect_as_they_were, rename_badgers_trips, right_join, with_three_caves }
+import ../caves {
+  b1, b2, expect_as_they_were, rename_badgers_trips, right_join, undo, with_three_caves, wrong_join,
+}
 import ../clubs { Den, join_mole_into }
 import ../commands { expect_unchanged, overlooking, refusal_of, report_of, run_all, stop_after }
 import ../fake_archive { FakeArchive }
@@ -30,6 +32,19 @@ test "a join's record lists the joins that it found, and still does once it's re
     badger = Record.read(Peers.documents["badger.join"])
     expect mole.history?.earlier_joins == []
     expect badger.history?.earlier_joins == [mole.fingerprint()]
+  })
+}
+
+test "the checksum of a join that found another, and of its undo, is the same in every release" {
+  with_three_caves(() => {
+    run_all(["mole otter M1=A1", wrong_join])
+    expect Record.read(Peers.documents["badger.join"]).checksum
+      == "73ac429aa1af9660ea5a8ee65c7798ecfa32226f848be55f99e848fe7714cec3"
+
+    Peers.save("n1.trip", "*cave otter\nbadger_A1 badger_A5 3 0\n")
+    stop_after(1, undo)
+    expect Record.read(Peers.documents["badger.join"]).checksum
+      == "61fe856b72cf9252e5974c49f8f4324511085d7a2af4cd87c9be7bf32895364b"
   })
 }
 
@@ -65,6 +80,17 @@ test "a later merge is named, whichever station it merged with one of the join's
     command = "mole otter M1={dropped} M1={kept}"
     _ = report_of(command)
     expect refusal_of("--undo badger otter A4=s2") == merged(command, dropped, kept)
+  })
+}
+
+test "a later merge is named ahead of a name that's needed" {
+  with_three_caves(() => {
+    _ = report_of(right_join)
+    Peers.save("n1.trip", "*cave otter\nbadger_A1 A4 3 0\n")
+    expect refusal_of("--undo {right_join}").starts_with("A4 in n1.trip would go back to badger")
+
+    _ = report_of(merging_join)
+    expect refusal_of("--undo {right_join}") == merged(merging_join, "A1", "A3")
   })
 }
 

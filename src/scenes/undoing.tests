@@ -1,7 +1,7 @@
 // Which trips an undo takes back, and when it's refused.
 import server/scenarios { Peers, run_command }
 import ../caves {
-  b1, expect_as_they_were, n1, o1, undo, with_three_caves, with_wrong_join, wrong_join,
+  b1, expect_as_they_were, n1, o1, right_join, undo, with_three_caves, with_wrong_join, wrong_join,
 }
 import ../clubs { Club, Entries, Entry, Turn, make_join, run_undo, with_small_join }
 import ../commands { expect_unchanged, failing_after, refusal_of, report_of, run_all, stop_after }
@@ -82,6 +82,28 @@ test "an unfinished join is undone, with a new name that was written in the old 
   })
 }
 
+test "a trip that's been put in a third cave is left there" {
+  with_wrong_join(() => {
+    Peers.save("b2.trip", "*cave mole\nbadger_A3 A2 7 45\n")
+    report = report_of(undo)
+    expect Peers.writes[4..] == ["badger.join", "b1.trip", "badger.join"]
+    expect report.contains("  otter A2 -> A4\n")
+    expect report.contains("Length of badger: 15 m (2 measurements in 1 trip)\n")
+  })
+}
+
+test "a finished undo is repeated whatever else is unreadable, but only for its own matches" {
+  with_wrong_join(() => {
+    _ = report_of(undo)
+    Peers.save("x.trip", "*cave badger\nA1\n")
+    Peers.save("mole.join", "")
+    expect report_of(undo) == already_taken_back and Peers.writes.size == 8
+
+    for name in ["x.trip", "mole.join"] { Peers.remove(name) }
+    expect refusal_of("--undo {right_join}") == "badger has no join to undo"
+  })
+}
+
 // ## Refusals
 
 test "there has to be a join to undo, whose stations were in one match each" {
@@ -127,6 +149,20 @@ test "an undo is refused if more than the matches connect the caves, or a name i
     Peers.save("o1.trip", "{o1}A3 badger_A1 1 0\n")
     expect refusal_of(undo)
       == "o1.trip was in otter when the join began, but it uses badger_A1, {connected}"
+  })
+}
+
+test "a measurement from an old name to its new one stops the undo, and one to itself doesn't" {
+  with_wrong_join(() => {
+    stop_after(1, undo)
+    Peers.save("b3.trip", "*cave badger\nA1 badger_A1 3 0\n")
+    expect refusal_of(undo)
+      == "both ends of the measurement from A1 to badger_A1 in b3.trip, line 2 are one station, as "
+        + "badger.join shows"
+
+    Peers.save("b3.trip", "*cave badger\nbadger_A1 badger_A1 3 0\n")
+    _ = report_of(undo)
+    expect Peers.documents["b3.trip"] == "*cave badger\nA1 A1 3 0\n"
   })
 }
 
