@@ -7,7 +7,7 @@ import sha256
 import system
 import tasks
 import web
-import ./plan { Document, Documents }
+import ./documents { Document, Documents, is_survey_document }
 
 pub type Archive { api: web.Client }
 
@@ -85,7 +85,7 @@ pub fn Archive.read(self, known: Documents) -> Snapshot {
   }
 
   // The order decides who gets a contested name, so it's the same for every run.
-  var entries = listing.documents.filter(entry => plan.is_survey_document(entry.name))
+  var entries = listing.documents.filter(entry => is_survey_document(entry.name))
   entries.sort_by(entry => entry.name[..])
 
   fetched = tasks.map(entries, max_tasks: 8, entry => {

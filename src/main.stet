@@ -7,7 +7,8 @@ import system
 import web
 import ./archive { Archive, Trouble }
 import ./notes { Name }
-import ./plan { LostAliases, Overtaken, Plan, Refusal }
+import ./plan { LostAliases, Overtaken, Plan }
+import ./refusals { Refusal }
 import ./report
 import ./request { Action, Match, Request }
 import ./session { Session }

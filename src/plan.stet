@@ -2,47 +2,28 @@
 part undo_plan
 
 import ./aliases { Aliases }
+import ./documents { Documents, document_for, is_misnamed_trip, is_record, is_trip, record_name }
 import ./history { History }
 import ./join { Clash, Collapse, Join, Survey, Write }
 import ./layout
 import ./notes { Name }
 import ./record { Record, lists, one_list_has_one_meaning }
+import ./refusals {
+  Refusal, explain_clash, explain_collapse, explain_emptying, explain_half_back, explain_need,
+  explain_pull, in_the_way, unreadable,
+}
 import ./request { Action, Request, Station }
 import ./reversal { Reversal }
 import ./trips { Trip, documents_where, stations_in }
 import ./undo { Emptied, HalfBack, NameNeeded, Pulled, Undo }
 
-pub type Documents = Map<Text, List<u8>>
-
-pub data Document { name: Text, content: List<u8> }
-
 pub type Plan = to_do(Join) | done(Record, List<Trip>) | to_undo(Undo) | undone(Record)
-
-// Why the join can't go ahead until someone corrects the command or a document.
-pub data Refusal { reason: Text }
 
 // A member has removed or spoiled the document `name`, which held this record.
 pub data LostAliases { name: Text, record: Record }
 
 // Another member's run has gone the other way, so running this one again would reverse their work.
 pub data Overtaken { reason: Text }
-
-fn is_trip(name: Str) -> Bool { name.ends_with(".trip") }
-
-fn is_misnamed_trip(name: Str) -> Bool { not is_trip(name) and is_trip(name.lower_ascii()) }
-
-fn is_record(name: Str) -> Bool { name.ends_with(".join") }
-
-// The archive may hold other things, such as photographs.
-pub fn is_survey_document(name: Str) -> Bool {
-  is_trip(name) or is_misnamed_trip(name) or is_record(name)
-}
-
-fn record_name(from: Name) -> Text {
-  claim is_record(result)
-
-  "{from}.join"
-}
 
 fn involves(request: Request, cave: Name) -> Bool { cave == request.from or cave == request.into }
 
@@ -180,10 +161,6 @@ fn check_unrelated(name: Str, content: [u8], cave: Name, request: Request) {
   }
 }
 
-fn unreadable(name: Str, problem: notes.Unreadable) -> Refusal {
-  Refusal { reason: "{name}, line {problem.line}: {problem.mistake.message}" }
-}
-
 fn read_trips(documents: Documents, request: Request) -> List<Trip> {
   claim if succeeds { are_read_from(result, documents, request) }
   claim if succeeds { leave_none_out(result, documents, request) }
@@ -235,22 +212,6 @@ pub fn trips_of(documents: Documents, cave: Name) -> List<Trip> {
   }
 
   trips
-}
-
-// Explains why a record's aliases stop this run. No run could finish one that's misnamed.
-fn in_the_way(name: Str, record: Record) -> Refusal {
-  home = record_name(record.from)
-  if name == home {
-    work = if record.is_undo() { "an undo" } else { "a join" }
-    return Refusal {
-      reason: "{name} shows {work} that has to be finished first: {record.command()}",
-    }
-  }
-
-  Refusal {
-    reason: "{name} has aliases that belong in {home}. If it's a copy, give it a name that doesn't "
-      + "end in .join",
-  }
 }
 
 // Whether `name` is the record of a join that's taking the survey on, now that this one has
@@ -353,27 +314,6 @@ fn check_no_late_trips(trips: [Trip], request: Request) {
     reason: "{request.from} has already been joined into {request.into}, but it's still named in "
       + "{late.join(", ")}. See {record_name(request.from)} for its stations' new names",
   }
-}
-
-fn explain_collapse(collapse: Collapse, request: Request) -> Text {
-  Collapse { document, leg, station } = collapse
-  matched = Aliases.of_matches(request)
-  culprits = request.matches.filter(pair => matched.resolve(request.existing(pair)) == station)
-  ends = "both ends of the measurement from {leg.from} to {leg.to} in {document}, line {leg.line}"
-  if culprits.is_empty() {
-    return "{ends} are one station, as {record_name(request.from)} shows"
-  }
-
-  "matching {culprits.map(pair => "{pair}").join(" and ")} would join {ends}"
-}
-
-fn explain_clash(clash: Clash, request: Request) -> Text {
-  Clash { station, name, document } = clash
-  record = record_name(request.from)
-  "{station.cave}'s {station.name} needs the name {name}, which {document else record} already "
-    + "uses. If {record} was removed or is an older copy, put the record back. If the two are one "
-    + "station and no record stands, add the match {station.name}={name}. Otherwise rename one of "
-    + "them by hand"
 }
 
 fn begin(take survey: Survey, request: Request) -> Join {
@@ -503,51 +443,6 @@ pub fn make_for(documents: Documents, request: Request, action: Action) -> Plan 
     :join => make(documents, request)
     :undo => make_undo(documents, request)
   }
-}
-
-// The join's rules are proved of notes that have been read, so the bytes have to read back as
-// those.
-fn trip_document(trip: Trip) -> Document {
-  content = trip.notes.written()
-  reread = notes.parse(content) catch _ { panic("converted notes can be read") }
-  if reread != trip.notes { panic("converted notes read back the same") }
-  Document { name: trip.document, content }
-}
-
-pub fn document_for(write: Write, request: Request, history: History?) -> Document {
-  claim if write is :rewrite(trip) {
-    result.name == trip.document and result.content == trip.notes.written()
-  }
-
-  // The record lists just these aliases, under the name where a later run looks for it.
-  claim if write is :publish(aliases) {
-    saved = Record.read(result.content)
-    result.name == record_name(request.from)
-      and saved.is_of(request)
-      and lists(saved.aliases, aliases)
-  }
-
-  claim if write is :retire(aliases) {
-    saved = Record.read(result.content)
-    result.name == record_name(request.from)
-      and saved.is_of(request)
-      and saved.aliases.is_empty()
-      and lists(saved.renamed, aliases)
-  }
-
-  // It has a checksum, and a later run won't take it for a record that's been edited.
-  claim if write is :publish(_) | :retire(_) {
-    saved = Record.read(result.content)
-    saved.checksum is not none and not saved.is_edited() and saved.history == history
-  }
-
-  record = match write {
-    :rewrite(trip) => return trip_document(trip)
-    :publish(aliases) => Record.under_way(request, aliases, history)
-    :retire(aliases) => Record.finished(request, aliases, history)
-  }
-
-  Document { name: record_name(request.from), content: record.written() }
 }
 
 // If a later run makes a plan, that starts from the aliases that were saved, whatever else has

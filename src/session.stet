@@ -3,7 +3,8 @@
 import backoff { Backoff }
 import ./aliases { Aliases }
 import ./archive { Archive, Trouble }
-import ./plan { Document, Documents, Plan }
+import ./documents { Document, Documents, document_for }
+import ./plan { Plan }
 import ./record { name_changes }
 import ./report { Collision, Ending, Extent, JoinReport, Outcome, UndoReport }
 import ./request { Action, Request }
@@ -133,7 +134,7 @@ fn Session.attempt(edit self) -> Outcome {
   claim if succeeds and not old @is_dry_run { last Plan.next_write returned none }
 
   // Every record that a join publishes is one that a later run accepts (see record.is_accepted).
-  claim before plan.document_for(write, request, _) {
+  claim before document_for(write, request, _) {
     request == old @request
       and request.is_valid()
       and if old @action == :join
@@ -144,8 +145,8 @@ fn Session.attempt(edit self) -> Outcome {
   }
 
   // Each document that's sent is the one for the plan's latest write.
-  claim before Archive.write(_, _, document) { last plan.document_for returned document }
-  claim before plan.document_for(write, _, _) {
+  claim before Archive.write(_, _, document) { last document_for returned document }
+  claim before document_for(write, _, _) {
     last Plan.next_write returned some(next) and next == write
   }
 
@@ -168,7 +169,7 @@ fn Session.attempt(edit self) -> Outcome {
       work is :done(_, _) or (work is :to_do(join) and join.planned.extends(matched, @request.from))
     }
 
-    document = plan.document_for(write, @request, work.history())
+    document = document_for(write, @request, work.history())
     @has_sent_write = true
     revision = @archive.write(revision, document) catch e {
       @unconfirmed = document

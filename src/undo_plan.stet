@@ -137,32 +137,6 @@ fn check_not_merged_since(
   }
 }
 
-fn explain_pull(pulled: Pulled, origin: Str, request: Request) -> Text {
-  Pulled { document, station, by } = pulled
-  tie = if by is some(other) { "shares {station} with {other}" } else { "uses {station}" }
-  "{document} {origin}, but it {tie}, which goes back to {request.from}. So more than the matches "
-    + "connect the caves"
-}
-
-fn explain_emptying(emptied: Emptied, request: Request) -> Text {
-  Request { from, into, .. } = request
-  "{into} would be left with no trips, since these later ones would go back to {from}: "
-    + "{emptied.later.join(", ")}. If one is {into}'s own under a new name, correct the trip that "
-    + "ties it to {from}"
-}
-
-fn explain_half_back(station: HalfBack, request: Request) -> Text {
-  HalfBack { document, name, other, short } = station
-  "{name} in {document} would go back to {request.from}, where {short} in {other} may be the same "
-    + "station. If {record_name(request.from)} is an older copy, put the record back. Otherwise "
-    + "rename the station by hand"
-}
-
-fn explain_need(need: NameNeeded, request: Request) -> Text {
-  "{need.name} in {need.document} would go back to {request.from}, whose own {need.name} needs "
-    + "that name. Rename the new station by hand"
-}
-
 pub fn make_undo(documents: Documents, request: Request) -> Plan {
   // It's only this join that's undone, and only if a checksum vouches for its record.
   spec content = documents.get(record_name(request.from))

@@ -1,0 +1,78 @@
+// Puts into words what stops a join or an undo.
+import ./aliases { Aliases }
+import ./documents { record_name }
+import ./join { Clash, Collapse }
+import ./notes
+import ./record { Record }
+import ./request { Request }
+import ./undo { Emptied, HalfBack, NameNeeded, Pulled }
+
+// Why the run can't go ahead until someone corrects the command or a document.
+pub data Refusal { reason: Text }
+
+pub fn unreadable(name: Str, problem: notes.Unreadable) -> Refusal {
+  Refusal { reason: "{name}, line {problem.line}: {problem.mistake.message}" }
+}
+
+// Explains why a record's aliases stop this run. No run could finish one that's misnamed.
+pub fn in_the_way(name: Str, record: Record) -> Refusal {
+  home = record_name(record.from)
+  if name == home {
+    work = if record.is_undo() { "an undo" } else { "a join" }
+    return Refusal {
+      reason: "{name} shows {work} that has to be finished first: {record.command()}",
+    }
+  }
+
+  Refusal {
+    reason: "{name} has aliases that belong in {home}. If it's a copy, give it a name that doesn't "
+      + "end in .join",
+  }
+}
+
+pub fn explain_collapse(collapse: Collapse, request: Request) -> Text {
+  Collapse { document, leg, station } = collapse
+  matched = Aliases.of_matches(request)
+  culprits = request.matches.filter(pair => matched.resolve(request.existing(pair)) == station)
+  ends = "both ends of the measurement from {leg.from} to {leg.to} in {document}, line {leg.line}"
+  if culprits.is_empty() {
+    return "{ends} are one station, as {record_name(request.from)} shows"
+  }
+
+  "matching {culprits.map(pair => "{pair}").join(" and ")} would join {ends}"
+}
+
+pub fn explain_clash(clash: Clash, request: Request) -> Text {
+  Clash { station, name, document } = clash
+  record = record_name(request.from)
+  "{station.cave}'s {station.name} needs the name {name}, which {document else record} already "
+    + "uses. If {record} was removed or is an older copy, put the record back. If the two are one "
+    + "station and no record stands, add the match {station.name}={name}. Otherwise rename one of "
+    + "them by hand"
+}
+
+pub fn explain_pull(pulled: Pulled, origin: Str, request: Request) -> Text {
+  Pulled { document, station, by } = pulled
+  tie = if by is some(other) { "shares {station} with {other}" } else { "uses {station}" }
+  "{document} {origin}, but it {tie}, which goes back to {request.from}. So more than the matches "
+    + "connect the caves"
+}
+
+pub fn explain_emptying(emptied: Emptied, request: Request) -> Text {
+  Request { from, into, .. } = request
+  "{into} would be left with no trips, since these later ones would go back to {from}: "
+    + "{emptied.later.join(", ")}. If one is {into}'s own under a new name, correct the trip that "
+    + "ties it to {from}"
+}
+
+pub fn explain_half_back(station: HalfBack, request: Request) -> Text {
+  HalfBack { document, name, other, short } = station
+  "{name} in {document} would go back to {request.from}, where {short} in {other} may be the same "
+    + "station. If {record_name(request.from)} is an older copy, put the record back. Otherwise "
+    + "rename the station by hand"
+}
+
+pub fn explain_need(need: NameNeeded, request: Request) -> Text {
+  "{need.name} in {need.document} would go back to {request.from}, whose own {need.name} needs "
+    + "that name. Rename the new station by hand"
+}
