@@ -6,8 +6,9 @@ import io
 import system
 import web
 import ./archive { Archive, Trouble }
+import ./meanwhile { LostAliases, Overtaken }
 import ./notes { Name }
-import ./plan { LostAliases, Overtaken, Plan }
+import ./plan { Plan }
 import ./refusals { Refusal }
 import ./report
 import ./request { Action, Match, Request }

@@ -1,26 +1,26 @@
 import ./helpers { Field, record_without, request_for }
 
-fn two_caves() -> Documents {
+pub fn two_caves() -> Documents {
   Map.of_pairs([
     ("b.trip", copy "*cave badger\nA1 A2 1 0\nA2 A3 2 0\n".bytes),
     ("o.trip", copy "*cave otter\nA1 A2 3 0\n".bytes),
   ])
 }
 
-fn adding(take documents: Documents, name: Str, text: Str) -> Documents {
+pub fn adding(take documents: Documents, name: Str, text: Str) -> Documents {
   documents[name] = text.bytes
   documents
 }
 
 // The documents after `count` writes of the join that matches A3=A1.
-fn after_writes(count: Int) -> Documents {
+pub fn after_writes(count: Int) -> Documents {
   var documents = two_caves()
   for _ in 0..count { documents = after_next_write(documents) }
 
   documents
 }
 
-fn after_next_write(take documents: Documents) -> Documents {
+pub fn after_next_write(take documents: Documents) -> Documents {
   request = request_for("A3=A1")
   :to_do(planned) = make(documents, request) else panic("there's a write left")
   var join = planned
@@ -148,18 +148,6 @@ test "a trip that turns up under the old cave's name after the join isn't guesse
   expect refusal(adding(after_writes(3), "late.trip", "*cave badger\nA1 A9 1 0"))
     == "badger has already been joined into otter, but it's still named in late.trip. "
       + "See badger.join for its stations' new names"
-}
-
-test "a record may gain aliases or finish between two reads, but can't go missing" {
-  request = request_for("A3=A1")
-  grown = adding(after_writes(1), "new.trip", "*cave badger\nA3 A4 1 0\n")
-  republished = after_next_write(grown)
-
-  expect check_aliases_kept(two_caves(), after_writes(1), request) succeeds
-  expect check_aliases_kept(after_writes(1), republished, request) succeeds
-  expect check_aliases_kept(after_writes(1), after_writes(3), request) succeeds
-  expect check_aliases_kept(republished, after_writes(1), request) fails LostAliases { .. }
-  expect check_aliases_kept(after_writes(1), two_caves(), request) fails LostAliases { .. }
 }
 
 fn history_in(documents: Documents) -> History? { Record.read(documents["badger.join"]).history }

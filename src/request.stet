@@ -71,6 +71,8 @@ pub spec fn Request.is_valid(self) -> Bool {
   @from != @into and not @matches.is_empty() and is_in_order(@matches)
 }
 
+pub fn Request.involves(self, cave: Name) -> Bool { cave == @from or cave == @into }
+
 pub fn Request.incoming(self, pair: Match) -> Station { Station { cave: @from, name: pair.from } }
 
 pub fn Request.existing(self, pair: Match) -> Station { Station { cave: @into, name: pair.into } }

@@ -4,6 +4,9 @@ import backoff { Backoff }
 import ./aliases { Aliases }
 import ./archive { Archive, Trouble }
 import ./documents { Document, Documents, document_for }
+import ./find_records { home_of, successor }
+import ./find_trips { trips_of }
+import ./meanwhile
 import ./plan { Plan }
 import ./record { name_changes }
 import ./report { Collision, Ending, Extent, JoinReport, Outcome, UndoReport }
@@ -55,24 +58,24 @@ fn Session.catch_up(edit self) -> Int {
     if snapshot.documents.get(write.name) == write.content {
       @note_saved(write)
     } else {
-      for edited in plan.edited(@documents, snapshot.documents, @request) {
+      for edited in meanwhile.edited(@documents, snapshot.documents, @request) {
         @collisions.push(Collision { writing: write.name, edited })
       }
     }
 
-    plan.check_not_overtaken(@documents, snapshot.documents, @request, @action)
+    meanwhile.check_not_overtaken(@documents, snapshot.documents, @request, @action)
   }
 
-  plan.check_aliases_kept(@documents, snapshot.documents, @request)
+  meanwhile.check_aliases_kept(@documents, snapshot.documents, @request)
   @documents = snapshot.documents
   snapshot.revision
 }
 
 // Finds a finished join's survey, given the trips that still name the joined cave.
 fn Session.extent_now(self, take trips: List<Trip>) -> Extent {
-  next = plan.successor(@documents, @request.into) else return :trips(trips)
-  home = plan.home_of(@documents, @request.into) else return :moved_to(next)
-  :now_in(home, plan.trips_of(@documents, home))
+  next = successor(@documents, @request.into) else return :trips(trips)
+  home = home_of(@documents, @request.into) else return :moved_to(next)
+  :now_in(home, trips_of(@documents, home))
 }
 
 // What to report, once the plan's writes have been made, or left out in a dry run. A plan may find
@@ -103,8 +106,8 @@ fn Session.outcome(self, take finished: Plan) -> Outcome {
       is_preview: false,
       changes: record.renamed,
       history: record.history else panic("an undo has a history"),
-      from_trips: plan.trips_of(@documents, @request.from),
-      into_trips: plan.trips_of(@documents, @request.into),
+      from_trips: trips_of(@documents, @request.from),
+      into_trips: trips_of(@documents, @request.into),
     })
   }
 }
