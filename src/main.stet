@@ -24,7 +24,7 @@ claim never uses Stdout except [io.write_stdout, cli.read, cli.report]
 
 // Every plan is for just the caves and the matches on the command line, and only undoes the join
 // if that says to.
-claim before plan.make_for(_, request, action) {
+claim before plan.make(_, request, action) {
   any cli.read<Options>(_, _, _, _, _) returned options {
     (action == :undo) == options.undo
       and request.from == options.from

@@ -1,5 +1,5 @@
 import ./helpers { request_for }
-import ./plan { adding, after_next_write, after_writes, two_caves }
+import ./join_plan { adding, after_next_write, after_writes, two_caves }
 
 test "a record may gain aliases or finish between two reads, but can't go missing" {
   request = request_for("A3=A1")

@@ -82,12 +82,12 @@ fn Session.extent_now(self, take trips: List<Trip>) -> Extent {
 // the work done because this run's last write landed, though its reply was lost.
 fn Session.outcome(self, take finished: Plan) -> Outcome {
   match take finished {
-    :to_do(join) => {
+    :to_join(join) => {
       ending: Ending = if @is_dry_run { :previewed } else { :joined }
       changes = name_changes(join.planned)
       :join(JoinReport { ending, changes, extent: :trips(join.survey.trips) })
     }
-    :done(record, trips) => {
+    :joined(record, trips) => {
       ending: Ending = if @has_sent_write { :joined } else { :already_joined }
       :join(JoinReport { ending, changes: record.renamed, extent: @extent_now(trips) })
     }
@@ -114,8 +114,8 @@ fn Session.outcome(self, take finished: Plan) -> Outcome {
 
 fn Session.attempt(edit self) -> Outcome {
   // There's one read, and one plan, which is made from just the documents that were read.
-  claim Archive.read.calls.size <= 1 and plan.make_for.calls.size <= 1
-  claim before plan.make_for(documents, request, action) {
+  claim Archive.read.calls.size <= 1 and plan.make.calls.size <= 1
+  claim before plan.make(documents, request, action) {
     request == old @request
       and action == old @action
       and last Archive.read returned snapshot
@@ -127,7 +127,7 @@ fn Session.attempt(edit self) -> Outcome {
     if Plan.next_write called {
       last Plan.next_write(previous) returned _ and identical(previous, work)
     } else {
-      last plan.make_for returned planned and identical(planned, work)
+      last plan.make returned planned and identical(planned, work)
     }
   }
 
@@ -166,10 +166,11 @@ fn Session.attempt(edit self) -> Outcome {
   }
 
   var revision = @catch_up()
-  var work = plan.make_for(@documents, @request, @action)
+  var work = plan.make(@documents, @request, @action)
   while not @is_dry_run and work.next_write() is some(write) {
     invariant if @action == :join and Aliases.of_matches(@request) returns matched {
-      work is :done(_, _) or (work is :to_do(join) and join.planned.extends(matched, @request.from))
+      work is :joined(_, _)
+        or (work is :to_join(join) and join.planned.extends(matched, @request.from))
     }
 
     document = document_for(write, @request, work.history())

@@ -1,5 +1,22 @@
 // Decides from the archive's documents whether a join can be undone, and what's left to do.
-part of plan
+import ./aliases { Aliases }
+import ./documents { Documents, record_name }
+import ./find_records { join_of, joins_beside, read_record, record_of }
+import ./find_trips { are_read_from, leave_none_out, read_trips }
+import ./history { History }
+import ./join { Collapse, Survey }
+import ./join_plan { plan_join }
+import ./notes { Name }
+import ./plan { Plan }
+import ./record { Record, lists }
+import ./refusals {
+  Refusal, explain_collapse, explain_emptying, explain_half_back, explain_need, explain_pull,
+  in_the_way,
+}
+import ./request { Request, Station }
+import ./reversal { Reversal }
+import ./trips { Trip, documents_where, stations_in }
+import ./undo { Emptied, HalfBack, NameNeeded, Pulled, Undo }
 
 fn check_no_station_is_matched_twice(request: Request) {
   var matched = Set<Station>()
@@ -48,9 +65,9 @@ fn survey_to_undo(
     return Survey { trips: read_trips(documents, request), aliases }
   }
 
-  match take make(documents, request) {
-    :to_do(join) => Survey { trips: join.survey.trips, aliases }
-    :done(_, trips) => Survey { trips, aliases: Aliases.empty(request.into) }
+  match take plan_join(documents, request) {
+    :to_join(join) => Survey { trips: join.survey.trips, aliases }
+    :joined(_, trips) => Survey { trips, aliases: Aliases.empty(request.into) }
     :to_undo(_) | :undone(_) => panic("a join's plan is no undo")
   }
 }
@@ -137,7 +154,7 @@ fn check_not_merged_since(
   }
 }
 
-pub fn make_undo(documents: Documents, request: Request) -> Plan {
+pub fn plan_undo(documents: Documents, request: Request) -> Plan {
   // It's only this join that's undone, and only if a checksum vouches for its record.
   spec content = documents.get(record_name(request.from))
   claim if succeeds {

@@ -1,4 +1,5 @@
 import ./helpers { Field, record_without, request_for }
+import ./join { Write }
 
 pub fn two_caves() -> Documents {
   Map.of_pairs([
@@ -22,7 +23,7 @@ pub fn after_writes(count: Int) -> Documents {
 
 pub fn after_next_write(take documents: Documents) -> Documents {
   request = request_for("A3=A1")
-  :to_do(planned) = make(documents, request) else panic("there's a write left")
+  :to_join(planned) = plan_join(documents, request) else panic("there's a write left")
   var join = planned
   write = join.next_write() else panic("there's a write left")
   document = document_for(write, request, join.history)
@@ -31,14 +32,14 @@ pub fn after_next_write(take documents: Documents) -> Documents {
 }
 
 fn refusal(documents: Documents, matches: Str = "A3=A1") -> Text? {
-  _ = make(documents, request_for(matches)) catch e { return e.reason }
+  _ = plan_join(documents, request_for(matches)) catch e { return e.reason }
   none
 }
 
 test "the documents alone say how far a join has got" {
   documents = after_writes(3)
   expect documents["b.trip"] == "*cave otter\nbadger_A1 badger_A2 1 0\nbadger_A2 A1 2 0\n".bytes
-  expect make(documents, request_for("A3=A1")) is :done(_, _)
+  expect plan_join(documents, request_for("A3=A1")) is :joined(_, _)
 }
 
 test "a match has to name stations that exist" {
@@ -199,8 +200,8 @@ test "neither cave of an undo can be in a join until it's finished, and then bot
   )
   expect refusal(with_undo(from, into, is_finished: false))
     == "{from}.join shows an undo that has to be finished first: --undo {from} {into} A3=A1"
-  expect make(with_undo(from, into, is_finished: true), request_for(each("A3=A1", "A1=A2")))
-    is :to_do(_)
+  expect plan_join(with_undo(from, into, is_finished: true), request_for(each("A3=A1", "A1=A2")))
+    is :to_join(_)
 }
 
 test "a record can't be passed off as undone, with its checksum or without" {
