@@ -121,6 +121,53 @@ proof fn ends_stay_apart(survey: Survey, aliases: Aliases, near: End) {
   }
 }
 
+// Returns the aliases that the join needs: those that are in force, or else the matches', and one
+// for each other station of the old cave.
+pub fn pick_aliases(survey: Survey, request: Request) -> Aliases fails Collapse | Clash {
+  var planned = copy survey.aliases
+  if planned.names.is_empty() { planned = Aliases.of_matches(request) }
+
+  // Only a name that's been saved can have been meant. Any other is a station of the old cave.
+  stations = survey.aliases.without_new_names(stations_in(survey.trips))
+  planned.name_all(stations) catch e {
+    holder = Station { cave: request.into, name: e.name }
+    user: read Trip? = survey.trips.first_where(trip => trip.has_station(holder))
+    fail Clash { station: e.station, name: e.name, document: user?.document }
+  }
+
+  prove if not survey.aliases.names.is_empty() {
+    every end: End {
+      if survey.written_at(end) is some(written) {
+        if survey.aliases.is_new_name(written) {
+          planned.is_new_name(written)
+        } else {
+          stations.has(written) and planned.meaning(written) == planned.resolve(written)
+        }
+      }
+    }
+  }
+
+  for trip in survey.trips {
+    for leg in trip.notes.legs {
+      if trip.collapses(leg, planned) {
+        station = Station { cave: request.into, name: planned.resolve(trip.station(leg.from)).name }
+        fail Collapse { document: trip.document, leg, station }
+      }
+    }
+  }
+
+  prove every near: End {
+    far = End { ..near, is_far: true }
+    if survey.station_at(near, planned) == survey.station_at(far, planned) {
+      survey.written_at(near) == survey.written_at(far)
+    }
+  } by {
+    ends_stay_apart(survey, planned, near)
+  }
+
+  planned
+}
+
 // Plans the join. If it's already under way, its aliases stand, and new stations are added to them.
 pub fn Join.begin(take survey: Survey, request: Request) -> Join fails Collapse | Clash {
   require survey.aliases.cave == request.into
@@ -198,47 +245,7 @@ pub fn Join.begin(take survey: Survey, request: Request) -> Join fails Collapse 
       and (matched.mention(clash.name) or any trip in start.trips { trip.has_station(holder) })
   }
 
-  var planned = copy survey.aliases
-  if planned.names.is_empty() { planned = Aliases.of_matches(request) }
-
-  // Only a name that's been saved can have been meant. Any other is a station of the old cave.
-  stations = survey.aliases.without_new_names(stations_in(survey.trips))
-  planned.name_all(stations) catch e {
-    holder = Station { cave: request.into, name: e.name }
-    user: read Trip? = survey.trips.first_where(trip => trip.has_station(holder))
-    fail Clash { station: e.station, name: e.name, document: user?.document }
-  }
-
-  prove if not is_new {
-    every end: End {
-      if start.written_at(end) is some(written) {
-        if start.aliases.is_new_name(written) {
-          planned.is_new_name(written)
-        } else {
-          stations.has(written) and planned.meaning(written) == planned.resolve(written)
-        }
-      }
-    }
-  }
-
-  for trip in survey.trips {
-    for leg in trip.notes.legs {
-      if trip.collapses(leg, planned) {
-        station = Station { cave: request.into, name: planned.resolve(trip.station(leg.from)).name }
-        fail Collapse { document: trip.document, leg, station }
-      }
-    }
-  }
-
-  prove every near: End {
-    far = End { ..near, is_far: true }
-    if survey.station_at(near, planned) == survey.station_at(far, planned) {
-      survey.written_at(near) == survey.written_at(far)
-    }
-  } by {
-    ends_stay_apart(survey, planned, near)
-  }
-
+  planned = pick_aliases(survey, request)
   history = survey.history.map(saved => saved.moving(survey.trips, request))
   Join { survey, planned, history, stage: :publishing, next_trip: 0 }
 }

@@ -4,11 +4,11 @@ import ./documents { Documents, document_for, record_name }
 import ./find_records { joins_beside, read_record, record_of, successor }
 import ./find_trips { are_read_from, leave_none_out, read_trips }
 import ./history { History }
-import ./join { Clash, Collapse, Join, Survey }
+import ./join { Clash, Collapse, Join, Survey, pick_aliases }
 import ./notes { Name }
 import ./plan { Plan }
 import ./record { Record, lists, one_list_has_one_meaning }
-import ./refusals { Refusal, explain_clash, explain_collapse, in_the_way }
+import ./refusals { Refusal, disagreeing_record, explain_clash, explain_collapse, in_the_way }
 import ./request { Request }
 import ./trips { Trip, stations_in }
 
@@ -51,12 +51,26 @@ fn check_no_late_trips(trips: [Trip], request: Request) {
 
 fn begin_join(take survey: Survey, request: Request) -> Join {
   Join.begin(survey, request) catch e {
-    reason = match e {
+    fail match e {
       Collapse(collapse) => explain_collapse(collapse, request)
       Clash(clash) => explain_clash(clash, request)
     }
+  }
+}
 
-    fail Refusal { reason }
+// Refuses whatever would stop a join that has begun, if it were run again.
+pub fn check_could_run_again(survey: Survey, record: Record, request: Request) {
+  claim if succeeds and record.is_finished() {
+    every trip in survey.trips { trip.notes.cave != request.from }
+  }
+
+  if record.is_finished() { return check_no_late_trips(survey.trips, request) }
+  if record.checked_aliases() is none { fail disagreeing_record(request) }
+  _ = pick_aliases(survey, request) catch e {
+    fail match e {
+      Collapse(collapse) => explain_collapse(collapse, request)
+      Clash(clash) => explain_clash(clash, request)
+    }
   }
 }
 
@@ -113,9 +127,7 @@ pub fn plan_join(documents: Documents, request: Request) -> Plan {
     return :joined(record, trips)
   }
 
-  aliases = record.checked_aliases() else fail Refusal {
-    reason: "{record_name(request.from)} is damaged: its aliases don't agree with its matches",
-  }
+  aliases = record.checked_aliases() else fail disagreeing_record(request)
 
   // The record's matches are the request's, so its aliases have been checked against those.
   prove if Aliases.of_matches(request) returns matched { aliases.extends(matched, request.from) }

@@ -5,13 +5,13 @@ import ./find_records { join_of, joins_beside, read_record, record_of }
 import ./find_trips { are_read_from, leave_none_out, read_trips }
 import ./history { History }
 import ./join { Collapse, Survey }
-import ./join_plan { plan_join }
+import ./join_plan { check_could_run_again }
 import ./notes { Name }
 import ./plan { Plan }
 import ./record { Record, lists }
 import ./refusals {
-  Refusal, explain_collapse, explain_emptying, explain_half_back, explain_need, explain_pull,
-  in_the_way,
+  Refusal, disagreeing_record, explain_collapse, explain_emptying, explain_half_back, explain_need,
+  explain_pull, in_the_way,
 }
 import ./request { Request, Station }
 import ./reversal { Reversal }
@@ -40,35 +40,6 @@ fn check_still_there(documents: Documents, cave: Name) {
   if not next.is_finished() { fail in_the_way(record_name(cave), next) }
   fail Refusal {
     reason: "{cave} has been joined into {next.into}. Undo that first: --undo {next.command()}",
-  }
-}
-
-// Reads the two caves. Until the undo has begun, it's refused if the join would be.
-fn survey_to_undo(
-  documents: Documents,
-  request: Request,
-  record: Record,
-  aliases: Aliases,
-) -> Survey {
-  claim if succeeds {
-    are_read_from(result.trips, documents, request)
-      and leave_none_out(result.trips, documents, request)
-  }
-
-  claim if succeeds {
-    identical(result.aliases, aliases)
-      or (result.aliases == Aliases.empty(request.into)
-        and every trip in result.trips { trip.notes.cave == request.into })
-  }
-
-  if record.is_undo() {
-    return Survey { trips: read_trips(documents, request), aliases }
-  }
-
-  match take plan_join(documents, request) {
-    :to_join(join) => Survey { trips: join.survey.trips, aliases }
-    :joined(_, trips) => Survey { trips, aliases: Aliases.empty(request.into) }
-    :to_undo(_) | :undone(_) => panic("a join's plan is no undo")
   }
 }
 
@@ -194,23 +165,23 @@ pub fn plan_undo(documents: Documents, request: Request) -> Plan {
 
   check_no_station_is_matched_twice(request)
   check_still_there(documents, request.into)
-  names = record.reversal()
-    else fail Refusal { reason: "{name} is damaged: its aliases don't agree with its matches" }
+  names = record.reversal() else fail disagreeing_record(request)
 
-  survey = survey_to_undo(documents, request, record, names.aliases)
+  in_force = if record.is_finished() { Aliases.empty(request.into) } else { copy names.aliases }
+  survey = Survey { trips: read_trips(documents, request), aliases: in_force }
+  if not record.is_undo() { check_could_run_again(survey, record, request) }
+
   others = joins_beside(documents, request)
   staying = staying_trips(survey.trips, history, others, request.into)
   check_not_merged_since(survey.trips, names, history, others, staying.keys(), request)
   undo = Undo.begin(survey, names, history, Set.of(staying.keys()), request) catch e {
-    reason = match e {
+    fail match e {
       Pulled(pulled) => explain_pull(pulled, staying[pulled.document], request)
       Emptied(emptied) => explain_emptying(emptied, request)
       HalfBack(station) => explain_half_back(station, request)
       NameNeeded(need) => explain_need(need, request)
       Collapse(collapse) => explain_collapse(collapse, request)
     }
-
-    fail Refusal { reason }
   }
 
   :to_undo(undo)
