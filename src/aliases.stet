@@ -131,8 +131,8 @@ pub spec fn is_prefixed_name(name: Name, station: Station) -> Bool {
   name.bytes == station.cave.bytes + "_".bytes + station.name.bytes
 }
 
-// Whether `name` is the station's prefixed name, or that with a suffix. Earlier releases added a
-// number to a name that was taken, and their records are still accepted.
+// Whether `name` is the station's prefixed name, or that with a suffix. An older record may have a
+// numbered name (see older_records.stet).
 pub spec fn is_made_from(name: Name, station: Station) -> Bool {
   opaque
 

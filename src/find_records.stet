@@ -15,16 +15,6 @@ pub fn join_of(documents: Documents, cave: Name) -> Record? {
   if record.from == cave and not record.is_undone() { record } else { none }
 }
 
-// The records of the other joins into the same cave, unless they've been undone.
-pub fn joins_beside(documents: Documents, request: Request) -> List<Record> {
-  documents.filter_map((name, _) => {
-    cave = try Name.of(try name.strip_suffix(".join"))
-    if cave == request.from { return none }
-    other = try join_of(documents, cave)
-    if other.into == request.into { other } else { none }
-  })
-}
-
 // The cave that this one has been folded into, if any.
 pub fn successor(documents: Documents, cave: Name) -> Name? { join_of(documents, cave)?.into }
 

@@ -13,8 +13,8 @@ pub data History {
   round: Size = 0,         // how many joins of this cave had been undone when this one began
   // The new stations that lose their prefix in the undo. Their aliases look just like the join's.
   unprefixed: List<Name> = [],
-  // The fingerprints of the other joins into the same cave that stood when this one began. Earlier
-  // releases saved none.
+  // The fingerprints of the other joins into the same cave that stood when this one began. An older
+  // record lacks them (see older_records.stet).
   earlier_joins: List<Text>? = none,
 }
 
@@ -30,22 +30,6 @@ pub fn History.moving(self, trips: [Trip], request: Request) -> History {
   moved =
     documents_where(trips, trip => trip.notes.cave == request.from or listed.has(trip.document))
   History { ..self, moved }
-}
-
-// Whether the names of the documents show that this join came before the other. If it came after,
-// it found the other's trips in the joined cave, though perhaps under new names.
-pub fn History.is_plainly_before(self, other: History, trips: [Trip]) -> Bool {
-  (found, other_found) = (Set.of(@existing), Set.of(other.existing))
-  if found.has_any(Set.of(other.moved)) { return false }
-
-  strangers = found.difference(other_found)
-  if strangers.is_empty() { return found != other_found }
-
-  // Those have to be gone, and the other has to have found this join's trips. That shows nothing if
-  // a join that has since been undone could have brought them.
-  not trips.any(trip => strangers.has(trip.document))
-    and other_found.has_any(Set.of(@moved))
-    and @round == 0
 }
 
 // Whether the record has to be saved again before the trips that are planned can be moved.

@@ -9,8 +9,8 @@ import ./notes { Leg, Name }
 import ./request { Request, Station }
 import ./trips { Trip, differ_only_in_names, stations_in }
 
-// What the archive holds of the two caves: their trips, and the aliases that are in force. A join
-// that an earlier release began has no history.
+// What the archive holds of the two caves: their trips, and the aliases that are in force. An
+// older record has no history.
 pub data Survey { trips: List<Trip>, aliases: Aliases, history: History? = none }
 
 pub type Write = publish(Aliases) | rewrite(Trip) | retire(Aliases)

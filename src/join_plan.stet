@@ -1,11 +1,12 @@
 // Decides from the archive's documents whether a join can go ahead, and what's left to do.
 import ./aliases { Aliases }
 import ./documents { Documents, document_for, record_name }
-import ./find_records { joins_beside, read_record, record_of, successor }
+import ./find_records { read_record, record_of, successor }
 import ./find_trips { are_read_from, leave_none_out, read_trips }
 import ./history { History }
 import ./join { Clash, Collapse, Join, Survey, pick_aliases }
 import ./notes { Name }
+import ./other_joins
 import ./plan { Plan }
 import ./record { Record, lists, one_list_has_one_meaning }
 import ./refusals { Refusal, disagreeing_record, explain_clash, explain_collapse, in_the_way }
@@ -114,7 +115,7 @@ pub fn plan_join(documents: Documents, request: Request) -> Plan {
     check_not_folded_away(documents, request.into)
     check_names(trips, request)
     round = record_of(documents, request.from)?.undos() else 0
-    earlier_joins = joins_beside(documents, request).map(other => other.fingerprint())
+    earlier_joins = other_joins.fingerprints(documents, request)
     history = History(trips, request, round, earlier_joins)
     return :to_join(
       begin_join(Survey { trips, aliases: Aliases.empty(request.into), history }, request)

@@ -8,7 +8,6 @@ import ./history { History }
 import ./notes { Name }
 import ./request { Match, Request, Station }
 import ./reversal { Reversal }
-import ./trips { Trip }
 
 pub data NameChange { cave: Name, name: Name, new_name: Name }
 
@@ -20,8 +19,9 @@ pub data Record {
   matches: List<Match>,
   aliases: List<NameChange>,
   renamed: List<NameChange>,
-  history: History? = none,  // Releases that had no undo saved none.
-  checksum: Text? = none,    // The first release saved none.
+  // Only an older record lacks these (see older_records.stet).
+  history: History? = none,
+  checksum: Text? = none,
 }
 
 pub Record is Json { is_saved = true }
@@ -140,21 +140,6 @@ pub fn Record.carries_on(self, earlier: Record) -> Bool {
     and @request() == earlier.request()
     and @undos() >= earlier.undos()
     and Set.of(@changes()).has_all(Set.of(earlier.changes()))
-}
-
-// Whether this join is known to have come before the other. The two caves have `trips` now.
-pub fn Record.precedes(self, other: History, trips: [Trip]) -> Bool {
-  if other.earlier_joins is some(joins) { return joins.has(@fingerprint()) }
-  @checked_history() is some(own) and own.is_plainly_before(other, trips)
-}
-
-// Whether this join lists its trips, and came after the other. If the other lists no earlier joins,
-// this one has to have found its trips in the joined cave, and not the other way round.
-pub fn Record.follows(self, other: History) -> Bool {
-  own = @checked_history() else return false
-  if other.earlier_joins is some(joins) { return not joins.has(@fingerprint()) }
-  Set.of(own.existing).has_any(Set.of(other.moved))
-    and not Set.of(other.existing).has_any(Set.of(own.moved))
 }
 
 pub fn Record.request(self) -> Request { Request(@from, @into, @matches) }

@@ -3,7 +3,8 @@ import ./aliases { Aliases }
 import ./documents { record_name }
 import ./join { Clash, Collapse }
 import ./notes
-import ./record { Record }
+import ./other_joins { OtherJoin }
+import ./record { NameChange, Record }
 import ./request { Request }
 import ./undo { Emptied, HalfBack, NameNeeded, Pulled }
 
@@ -57,6 +58,16 @@ pub fn explain_clash(clash: Clash, request: Request) -> Refusal {
       + "two are one station and no record stands, add the match {station.name}={name}. Otherwise "
       + "rename one of them by hand",
   }
+}
+
+pub fn explain_merge(merge: NameChange, other: OtherJoin) -> Refusal {
+  var reason = "this join can't be undone: {other.record.command()} has merged {merge.name} with "
+    + "{merge.new_name}, so the notes no longer say which station was which"
+  if other.order == :unknown {
+    reason.add(". An earlier release's records don't show which of the two joins came first")
+  }
+
+  Refusal { reason }
 }
 
 pub fn explain_pull(pulled: Pulled, origin: Str, request: Request) -> Refusal {

@@ -104,13 +104,13 @@ test "a later merge stops an undo, though its cave had been joined and undone be
   })
 }
 
-test "a later merge stops an undo, though the trips were renamed or the first release made it" {
+test "a later merge stops an undo, though the trips were renamed or its record has no history" {
   with_three_caves(() => {
-    is_first_release = each(false, true)
+    has_no_history = each(false, true)
     _ = report_of(double_join)
-    if not is_first_release { rename_badgers_trips() }
+    if not has_no_history { rename_badgers_trips() }
     _ = report_of(merging_join)
-    if is_first_release { Peers.strip_record("mole.join", [:history, :checksum]) }
+    if has_no_history { Peers.strip_record("mole.join", [:history, :checksum]) }
     expect refusal_of("--undo {double_join}") == merged(merging_join, "A1", "A3")
   })
 }
@@ -189,7 +189,7 @@ test "an interrupted undo finishes, though a new station has a name that a later
 
 const order_unknown = ". An earlier release's records don't show which of the two joins came first"
 
-test "the last release's join is undone if its trips show that the merge came first" {
+test "a join that lists no earlier ones is undone if its trips show that the merge came first" {
   with_three_caves(() => {
     change = each("none", "undone before", "m1.trip", "o1.trip")
     if change == "undone before" { run_all(["mole otter M1=A2", "--undo mole otter M1=A2"]) }
@@ -205,18 +205,18 @@ test "the last release's join is undone if its trips show that the merge came fi
   })
 }
 
-test "the last release's join isn't undone if the merge may have come later" {
+test "a join that lists no earlier ones isn't undone if the merge may have come later" {
   with_three_caves(() => {
     was_undone = each(false, true)
     if was_undone { _ = report_of("mole otter M1=A2") }
     _ = report_of(double_join)
     if was_undone { _ = report_of("--undo mole otter M1=A2") }
 
-    disguise = each("none", "record removed", "renamed back", "first release")
+    disguise = each("none", "record removed", "renamed back", "no history")
     rename_badgers_trips()
     if disguise == "record removed" { Peers.remove("mole.join") }
     _ = report_of(merging_join)
-    if disguise == "first release" { Peers.strip_record("mole.join", [:history, :checksum]) }
+    if disguise == "no history" { Peers.strip_record("mole.join", [:history, :checksum]) }
     if disguise == "renamed back" {
       Peers.rename("b8.trip", "b1.trip")
       Peers.rename("b9.trip", "b2.trip")
@@ -227,7 +227,7 @@ test "the last release's join isn't undone if the merge may have come later" {
   })
 }
 
-test "nothing shows that the first release's merge came before the last release's join" {
+test "nothing shows that a merge with no history came before a join that lists no earlier ones" {
   with_three_caves(() => {
     run_all([merging_join, right_join])
     Peers.strip_record("mole.join", [:history, :checksum])
@@ -241,7 +241,7 @@ fn begin_undo_despite_merge(command: Str, writes: Int) {
   Peers.strip_every_record([:earlier_joins])
 }
 
-test "an undo that the last release began finishes, if a merge has changed none of its trips" {
+test "an undo that was begun in spite of a merge finishes, if that has changed none of its trips" {
   with_three_caves(() => {
     run_all(each([right_join, merging_join], [merging_join, right_join]))
     if each(false, true) { Peers.strip_record("mole.join", [:history, :checksum]) }
@@ -251,7 +251,7 @@ test "an undo that the last release began finishes, if a merge has changed none 
   })
 }
 
-test "an undo that the last release began is refused, if it may give two stations one name" {
+test "an undo that was begun in spite of a merge is refused, if it may give two stations one name" {
   with_three_caves(() => {
     command = each(double_join, right_join)
     _ = report_of(command)
@@ -272,7 +272,7 @@ type Guest = mole | stoat
 
 // What the club may do before badger's join, or after it.
 type Deed =
-  | merge(Guest, Peg, Peg, is_name_reused: Bool, is_first_release: Bool)
+  | merge(Guest, Peg, Peg, is_name_reused: Bool, has_no_history: Bool)
   | join_or_undo(Guest)
   | survey(Peg, Peg)
   | rename_trips(Den)
@@ -295,10 +295,10 @@ fn with_pegs(scene: fn()) {
 // refused changes nothing, which is as good a deed as any.
 fn Deed.happen(self) -> Text? {
   match self {
-    :merge(guest, a, b, is_name_reused, is_first_release) => {
+    :merge(guest, a, b, is_name_reused, has_no_history) => {
       command = "{guest.name} otter g={a.name} g={b.name}"
       if not run_command(command).stdout.starts_with("Joined") { return none }
-      if is_first_release {
+      if has_no_history {
         Peers.strip_record("{guest.name}.join", [:history, :checksum])
       }
 

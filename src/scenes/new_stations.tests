@@ -201,8 +201,8 @@ test "a run that finds its undo finished by another still lists the new stations
 
 // ## An undo whose record lacks `unprefixed`
 
-// What the release that kept prefixes saved with its first write, apart from the layout.
-const earlier_undo_record = `{"from": "badger", "into": "otter", "matches": ["A4=A2"], "aliases": [`
+// What a release that had no `unprefixed` saved with the undo's first write, apart from the layout.
+const older_undo_record = `{"from": "badger", "into": "otter", "matches": ["A4=A2"], "aliases": [`
   + `{"cave": "badger", "name": "A4", "new_name": "A2"}, `
   + `{"cave": "badger", "name": "A1", "new_name": "badger_A1"}, `
   + `{"cave": "badger", "name": "A2", "new_name": "badger_A2"}, `
@@ -213,18 +213,18 @@ const earlier_undo_record = `{"from": "badger", "into": "otter", "matches": ["A4
   + `"later": ["n1.trip", "n2.trip"], "round": 0}, `
   + `"checksum": "398f70e1a9d72e9457c1a3794d03c174260aa6766e1abe78029452082bc8612e"}`
 
-test "an undo that an earlier release began finishes with the names that its aliases give" {
+test "an undo finishes with the names that an older record's aliases give" {
   with_bolt(() => {
-    Peers.save("badger.join", earlier_undo_record)
+    Peers.save("badger.join", older_undo_record)
     expect report_of(undo) == took_back + names_back + bolt_summary
     expect Peers.documents["n1.trip"] == "*cave badger\nA1 badger_A5 3 0 ; badger_A5 is the bolt\n"
     expect Peers.documents["n2.trip"] == "*cave badger\nbadger_A5 X1 4 0\nX1 A4 6 0\n"
   })
 }
 
-test "a station that an earlier release's undo has no alias for loses its prefix" {
+test "a station that an older record's undo has no alias for loses its prefix" {
   with_bolt(() => {
-    Peers.save("badger.join", earlier_undo_record)
+    Peers.save("badger.join", older_undo_record)
     Peers.save("n3.trip", "*cave otter\nbadger_A5 badger_A6 1 0\n")
     expect further_changes(report_of(undo)) == ["badger_A6 -> A6"]
     expect Peers.documents["n3.trip"] == "*cave badger\nbadger_A5 A6 1 0\n"

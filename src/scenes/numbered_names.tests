@@ -15,7 +15,7 @@ const numbered_record = `{"from": "badger", "into": "otter", "matches": ["A4=A3"
   + `{"cave": "badger", "name": "A3", "new_name": "badger_A3"}], "renamed": [], `
   + `"checksum": "9520614b2636df74c0cd41aae93d02a5dc75bfdb5e1d97b6445e9cd150d2cafb"}`
 
-// An earlier release has begun the join, and found that badger_A1 was taken.
+// The join was begun by a release that numbered a name if it was taken, as badger_A1 is.
 fn begin_with_numbered_name() {
   Peers.save("o2.trip", "*cave otter\nA4 badger_A1 1 0\n")
   Peers.save("badger.join", numbered_record)
@@ -55,7 +55,7 @@ test "an alias that loses its suffix between two runs doesn't merge two stations
   })
 }
 
-test "a join that an earlier release began can't be undone, even once this one has finished it" {
+test "a join whose record has no history can't be undone, even once it's been finished" {
   with_twin_caves(() => {
     begin_with_numbered_name()
     for _ in 0..2 {

@@ -45,7 +45,7 @@ test "a cave that was joined at one of the remaining cave's stations stays there
   })
 }
 
-test "a later trip isn't taken for one that an earlier release brought before the join" {
+test "a later trip isn't taken for one that an earlier join with no history brought" {
   with_three_caves(() => {
     _ = report_of("mole otter M1=A1")
     Peers.strip_record("mole.join", [:history, :checksum])
