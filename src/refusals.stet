@@ -2,11 +2,12 @@
 import ./aliases { Aliases }
 import ./documents { record_name }
 import ./join { Clash, Collapse }
+import ./new_stations { HalfBack, NameNeeded }
 import ./notes
 import ./other_joins { OtherJoin }
 import ./record { NameChange, Record }
 import ./request { Request }
-import ./undo { Emptied, HalfBack, NameNeeded, Pulled }
+import ./undo { Emptied, Pulled }
 
 // Why the run can't go ahead until someone corrects the command or a document.
 pub data Refusal { reason: Text }

@@ -3,24 +3,19 @@
 // 1. Publish the join's aliases again, and one for each new station that goes back.
 // 2. Rewrite the trips. An old name and a new one mean the same, so it's safe to stop anywhere.
 // 3. Retire the aliases. This parts the caves.
-import ./aliases { Aliases, without_prefix }
+import ./aliases { Aliases }
 import ./history { History }
 import ./join { Collapse, End, Stage, Survey, Write }
+import ./new_stations { HalfBack, NameNeeded, name_new_stations }
 import ./notes { Name }
 import ./request { Request, Station }
 import ./reversal { Reversal }
 import ./ties
-import ./trips { Trip, differ_only_in_names, documents_where, stations_in }
+import ./trips { Trip, differ_only_in_names, documents_where }
 
 // A trip that has to stay would be pulled back by this station. The trip `by` has it too, unless
 // it's a new name that no trip which goes back still uses.
 pub data Pulled { document: Text, station: Name, by: Text? }
-
-// A new station in this trip would go back under a name that a station of the old cave needs.
-pub data NameNeeded { document: Text, name: Name }
-
-// A new station in this trip may have gone back already, as `short` in the trip `other`.
-pub data HalfBack { document: Text, name: Name, other: Text, short: Name }
 
 // These later trips would go back, and the joined cave would have no trips left.
 pub data Emptied { later: List<Text> }
@@ -33,7 +28,7 @@ pub spec fn are_in_two_caves(trips: [Trip], names: Reversal) -> Bool {
   }
 }
 
-spec fn is_covered(trip: Trip, names: Reversal) -> Bool {
+pub spec fn is_covered(trip: Trip, names: Reversal) -> Bool {
   every leg in trip.notes.legs {
     names.covers(trip.station(leg.from)) and names.covers(trip.station(leg.to))
   }
@@ -187,123 +182,6 @@ fn choose_trips(
   }
 
   chosen
-}
-
-spec fn mean_the_same(a: Reversal, b: Reversal, stations: Set<Station>) -> Bool {
-  a.from == b.from
-    and a.aliases.cave == b.aliases.cave
-    and every station in stations { a.aliases.meaning(station) == b.aliases.meaning(station) }
-}
-
-// The stations that go back and have no alias yet, which are new since the join.
-fn new_stations(names: Reversal, trips: [Trip], going_back: Set<Text>) -> Set<Name> {
-  var found = Set<Name>()
-  for trip in trips {
-    if trip.notes.cave == names.from or not going_back.has(trip.document) { continue }
-    for station in trip.stations() {
-      if not names.old_names.has(station.name) { found.add(station.name) }
-    }
-  }
-
-  found
-}
-
-fn document_with(station: Station, trips: [Trip]) -> Text {
-  trips.first_where(trip => trip.has_station(station))?.document else panic("a trip has it")
-}
-
-// A new station may have lost its prefix in some of its trips, under a record that has since been
-// replaced by an older copy. To keep the prefix in the rest would part it.
-fn check_none_half_back(
-  stations: Set<Name>,
-  names: Reversal,
-  written: Set<Station>,
-  trips: [Trip],
-  has_begun: Bool,
-) {
-  for name in stations {
-    short = without_prefix(name, names.from) else continue
-    namesake = Station { cave: names.from, name: short }
-    if not written.has(namesake) or names.aliases.names.has(namesake) { continue }
-
-    // One of the record's new names is a member's work, unless an undo could have written it.
-    if not has_begun and names.meaning(namesake) != namesake { continue }
-    document = document_with(Station { cave: names.aliases.cave, name }, trips)
-    fail HalfBack { document, name, other: document_with(namesake, trips), short }
-  }
-}
-
-// Picks each new station's name in the old cave. It loses its prefix, unless another station there
-// would then have the same name.
-fn pick_old_names(stations: Set<Name>, names: Reversal, written: Set<Station>) -> Map<Name, Name> {
-  claim every name, old_name in result { names.may_give(name, old_name) }
-
-  var picked = Map<Name, Name>()
-
-  // The shortest come first, since badger_A7 is only free for badger_badger_A7 once it's become A7.
-  for name in stations.keys().sorted_by(name => name.size) {
-    picked[name] = name
-    short = without_prefix(name, names.from) else continue
-    namesake = Station { cave: names.from, name: short }
-    is_needed = names.aliases.names.has(namesake) or written.has(namesake)
-    if not is_needed and picked.get(short) != short { picked[name] = short }
-  }
-
-  picked
-}
-
-// Gives an alias to each station that's new since the join, and goes back.
-fn name_new_stations(edit names: Reversal, trips: [Trip], going_back: Set<Text>, has_begun: Bool) {
-  proved require are_in_two_caves(trips, names)
-  claim names.from == (old names).from and names.aliases.cave == (old names).aliases.cave
-  claim names.extends(old names)
-  claim every trip in trips {
-    every station: Station {
-      if trip.has_station(station) {
-        names.aliases.meaning(station) == (old names).aliases.meaning(station)
-      }
-    }
-  }
-
-  claim if succeeds {
-    every trip in trips {
-      if going_back.has(trip.document) { is_covered(trip, names) }
-    }
-  }
-
-  written = Set.of(stations_in(trips))
-  unnamed = new_stations(names, trips, going_back)
-  check_none_half_back(unnamed, names, written, trips, has_begun)
-  picked = pick_old_names(unnamed, names, written)
-  for at, trip in trips {
-    invariant mean_the_same(names, old names, written) and names.extends(old names)
-    invariant every done in trips[..at] {
-      if going_back.has(done.document) { is_covered(done, names) }
-    }
-
-    if trip.notes.cave == names.from or not going_back.has(trip.document) { continue }
-    stations = trip.stations()
-    for count, station in stations {
-      invariant mean_the_same(names, old names, written) and names.extends(old names)
-      invariant every done in trips[..at] {
-        if going_back.has(done.document) { is_covered(done, names) }
-      }
-
-      invariant every done in stations[..count] { names.covers(done) }
-
-      if names.old_names.has(station.name) { continue }
-      restored = Station { cave: names.from, name: picked[station.name] }
-      is_needed = names.aliases.names.has(restored) or written.has(restored)
-
-      // Once it has an alias, its prefixed name means this station in the old cave too.
-      namesake = Station { cave: names.from, name: station.name }
-      if is_needed or (written.has(namesake) and not names.aliases.names.has(namesake)) {
-        fail NameNeeded { document: trip.document, name: station.name }
-      }
-
-      names.add(station.name, old_name: restored.name)
-    }
-  }
 }
 
 // A member may have measured from a station's old name to its new one.

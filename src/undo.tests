@@ -1,4 +1,5 @@
 import ./helpers { badger, remaining_writes, request_for, trip }
+import ./new_stations { HalfBack, NameNeeded }
 
 // Plans the undo of A4=A2, with one more trip in the archive for each of these notes.
 fn undo_with(later: [Str]) -> Undo {

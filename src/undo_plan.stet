@@ -5,6 +5,7 @@ import ./find_records { join_of, read_record, record_of }
 import ./find_trips { are_read_from, leave_none_out, read_trips }
 import ./join { Collapse, Survey }
 import ./join_plan { check_could_run_again }
+import ./new_stations { HalfBack, NameNeeded }
 import ./notes { Name }
 import ./other_joins
 import ./plan { Plan }
@@ -14,7 +15,7 @@ import ./refusals {
   explain_pull, in_the_way,
 }
 import ./request { Request, Station }
-import ./undo { Emptied, HalfBack, NameNeeded, Pulled, Undo }
+import ./undo { Emptied, Pulled, Undo }
 
 fn check_no_station_is_matched_twice(request: Request) {
   var matched = Set<Station>()
