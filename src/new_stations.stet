@@ -1,7 +1,9 @@
 // The stations that are new since the join, and the names that an undo takes them back with.
 import ./aliases { without_prefix }
+import ./history { History }
 import ./notes { Name }
-import ./request { Station }
+import ./record { NameChange }
+import ./request { Request, Station }
 import ./reversal { Reversal }
 import ./trips { Trip, stations_in }
 import ./undo { are_in_two_caves, is_covered }
@@ -11,6 +13,33 @@ pub data NameNeeded { document: Text, name: Name }
 
 // A new station in this trip may have gone back already, as `short` in the trip `other`.
 pub data HalfBack { document: Text, name: Name, other: Text, short: Name }
+
+// ## Telling them from the join's
+
+// The stations that the join matched or renamed, by their names in the joined cave. Once the undo
+// has begun, `changes` has new stations too. Each of those is listed as `unprefixed`, or else keeps
+// its name, which only a matched station does in a join.
+pub fn stations_of_join(changes: [NameChange], history: History, request: Request) -> Set<Name> {
+  listed = Set.of(history.unprefixed)
+  var stations = Set<Name>()
+  for change in changes {
+    if change.name != change.new_name and not listed.has(change.new_name) {
+      stations.add(change.new_name)
+    }
+  }
+
+  for pair in request.matches { stations.add(pair.into) }
+  stations
+}
+
+// The new stations that lose their prefix, which the record has to list for `stations_of_join`.
+pub fn losing_prefix(names: Reversal, of_join: Set<Name>) -> List<Name> {
+  names.old_names.filter_map((name, old_name) => {
+    if name == old_name or of_join.has(name) { none } else { copy name }
+  })
+}
+
+// ## Naming them
 
 // Whether a name is needed in the old cave, and by what.
 type Need =

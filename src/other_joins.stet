@@ -5,9 +5,10 @@
 import ./documents { Documents }
 import ./find_records { join_of }
 import ./history { History }
+import ./new_stations { stations_of_join }
 import ./notes { Name }
 import ./older_records
-import ./record { Record }
+import ./record { Record, name_changes }
 import ./refusals { explain_merge }
 import ./request { Request }
 import ./reversal { Reversal }
@@ -83,12 +84,6 @@ pub fn staying_trips(
   staying
 }
 
-// The stations that the join matched or renamed, by their names in the joined cave. Once its undo
-// has begun, the record has aliases for new stations too.
-fn joined_stations(names: Reversal, history: History, request: Request) -> Set<Name> {
-  Set.of(names.changing_except(history.unprefixed) + request.matches.map(pair => pair.into))
-}
-
 // A later join's matches may have merged one of the join's stations with another, under either
 // name. A join that may have come later counts too, since a wrong guess would give two stations one
 // name.
@@ -102,7 +97,7 @@ pub fn check_not_merged_since(
 ) {
   if others.all(other => other.order == :earlier) { return }
 
-  stations = joined_stations(names, history, request)
+  stations = stations_of_join(name_changes(names.aliases), history, request)
   excused = older_records.excused_stations(stations, trips, names, history, staying)
   for other in others {
     if other.order == :earlier { continue }

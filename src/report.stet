@@ -1,9 +1,10 @@
 // What the command prints.
 import printf
 import ./history { History }
+import ./new_stations { stations_of_join }
 import ./notes { Name }
 import ./record { NameChange }
-import ./request { Match, Request }
+import ./request { Request }
 import ./trips { Trip, stations_in, total_length }
 
 pub type Ending = joined | already_joined | previewed
@@ -60,20 +61,14 @@ fn join_summary(outcome: JoinReport, request: Request) -> Text {
 
 // The join's name changes, and then those of the new stations that lose their prefix.
 fn changes_undone(outcome: UndoReport, request: Request) -> List<NameChange> {
+  of_join = stations_of_join(outcome.changes, outcome.history, request)
   unprefixed = Set.of(outcome.history.unprefixed)
-
-  // The undo's other aliases let a new station keep its name. Only a match does that in a join.
-  matched = Set.of(request.matches)
-  of_join = outcome.changes.filter(change => {
-    pair = Match { from: change.name, into: change.new_name }
-    not unprefixed.has(pair.into) and (pair.from != pair.into or matched.has(pair))
-  })
 
   // After an edit midway, a station that has an alias may not go back after all.
   gone_back = Set.of(stations_in(outcome.from_trips).map(station => station.name))
-  of_join + outcome.changes.filter(change => {
-    unprefixed.has(change.new_name) and gone_back.has(change.name)
-  })
+  outcome.changes.filter(change => of_join.has(change.new_name)) + outcome.changes.filter(
+    change => unprefixed.has(change.new_name) and gone_back.has(change.name)
+  )
 }
 
 fn undo_summary(outcome: UndoReport, request: Request) -> Text {

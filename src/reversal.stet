@@ -74,14 +74,6 @@ pub spec fn Reversal.extends(self, earlier: Reversal) -> Bool {
     }
 }
 
-// The names in the joined cave that will change, apart from these.
-pub fn Reversal.changing_except(self, left_out: [Name]) -> List<Name> {
-  skipped = Set.of(left_out)
-  @old_names.filter_map((name, old_name) => {
-    if name == old_name or skipped.has(name) { none } else { copy name }
-  })
-}
-
 pub fn Reversal.meaning(self, written: Station) -> Station {
   claim result == @aliases.meaning(written)
 

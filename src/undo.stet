@@ -6,8 +6,9 @@
 import ./aliases { Aliases }
 import ./history { History }
 import ./join { Collapse, End, Stage, Survey, Write }
-import ./new_stations { HalfBack, NameNeeded, name_new_stations }
+import ./new_stations { HalfBack, NameNeeded, losing_prefix, name_new_stations, stations_of_join }
 import ./notes { Name }
+import ./record { name_changes }
 import ./request { Request, Station }
 import ./reversal { Reversal }
 import ./ties
@@ -102,11 +103,12 @@ spec fn share_only_matches(a: Trip, b: Trip, names: Reversal, request: Request) 
   }
 }
 
-// Returns the documents of the trips that belong in the old cave. The join gave `new_names`.
+// Returns the documents of the trips that belong in the old cave. The join matched or renamed
+// the stations in `of_join`.
 fn choose_trips(
   trips: [Trip],
   names: Reversal,
-  new_names: [Name],
+  of_join: [Name],
   moved: Set<Text>,
   staying: Set<Text>,
   request: Request,
@@ -150,7 +152,7 @@ fn choose_trips(
     if was_moved or trip.notes.cave == request.from { starts.push(at) }
   }
 
-  pulled = ties.pull(shared, starts, new_names)
+  pulled = ties.pull(shared, starts, of_join)
   prove every name in matched {
     any pair in request.matches { pair.into == name }
   }
@@ -262,10 +264,10 @@ pub fn Undo.begin(
     }
   }
 
-  // A station that's new since the join may be either cave's, even once it has an alias.
-  new_names = names.changing_except(saved.unprefixed)
+  // Only the join's stations pull a trip back. A new one may be either cave's, even with an alias.
+  of_join = stations_of_join(name_changes(names.aliases), saved, request)
   moved = Set.of(saved.moved)
-  going_back = choose_trips(survey.trips, names, new_names, moved, staying, request)
+  going_back = choose_trips(survey.trips, names, of_join.keys(), moved, staying, request)
   listed = Set.of(saved.later)
   later = documents_where(survey.trips, trip => {
     if trip.notes.cave == request.from { return listed.has(trip.document) }
@@ -279,7 +281,7 @@ pub fn Undo.begin(
   name_new_stations(edit names, survey.trips, going_back, has_begun: saved.is_undo)
   check_ends_apart(survey.trips, names)
 
-  unprefixed = names.changing_except(new_names)
+  unprefixed = losing_prefix(names, of_join)
   history = History { ..saved, is_undo: true, later: later.sorted(), unprefixed }
   is_published = history == saved and names.aliases == survey.aliases
   stage: Stage = if is_published { :rewriting } else { :publishing }
