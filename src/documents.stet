@@ -1,9 +1,9 @@
 // The archive's documents: which are trips and records, and what each write saves.
 import ./history { History }
-import ./join { Write }
 import ./notes { Name }
 import ./record { Record, lists }
 import ./request { Request }
+import ./survey { Write }
 import ./trips { Trip }
 
 pub type Documents = Map<Text, List<u8>>

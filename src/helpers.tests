@@ -1,8 +1,8 @@
 // The tests join a cave called badger into one called otter.
-import ./join { Write }
 import ./notes { Name }
 import ./record { Record }
 import ./request { Match, Request, Station }
+import ./survey { Write }
 import ./trips { Trip }
 
 pub fn name(text: Str) -> Name { Name.of(text) else panic("{text} isn't a name") }

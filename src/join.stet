@@ -5,85 +5,42 @@
 // 3. Retire the aliases, now that no trip needs them.
 import ./aliases { Aliases, is_prefixed_name }
 import ./history { History, is_behind }
-import ./notes { Leg, Name }
+import ./notes { Name }
 import ./request { Request, Station }
+import ./survey { Collapse, End, Stage, Survey, Write }
 import ./trips { Trip, differ_only_in_names, stations_in }
-
-// What the archive holds of the two caves: their trips, and the aliases that are in force. An
-// older record has no history.
-pub data Survey { trips: List<Trip>, aliases: Aliases, history: History? = none }
-
-pub type Write = publish(Aliases) | rewrite(Trip) | retire(Aliases)
-
-// Both ends of this leg would be at `station`.
-pub data Collapse { document: Text, leg: Leg, station: Station }
 
 // `station` needs this name, but a trip of the joined cave uses it, or else only an alias does.
 pub data Clash { station: Station, name: Name, document: Text? }
 
-// ## Terms for the claims
-
-// One end of one leg, by its position. Passages are connected where two ends meet at one station.
-pub data End { trip: Size, leg: Size, is_far: Bool }
-
-// The station that's written at this end, or none if there's no such leg.
-pub spec fn Survey.written_at(self, end: End) -> Station? {
-  trip = @trips.get(end.trip) else return none
-  leg = trip.notes.legs.get(end.leg) else return none
-  Station { cave: trip.notes.cave, name: if end.is_far { leg.to } else { leg.from } }
-}
-
-// The station that someone finds at this end, if they read the trips with these aliases.
-pub spec fn Survey.station_at(self, end: End, aliases: Aliases) -> Station? {
-  written = @written_at(end) else return none
-  aliases.meaning(written)
-}
-
-pub spec fn Survey.meet(self, a: End, b: End) -> Bool {
-  @station_at(a, @aliases) == @station_at(b, @aliases)
-}
-
-// Whether `after` is what the archive holds once it has carried out this write.
-pub spec fn Survey.becomes(self, write: Write, after: Survey) -> Bool {
-  match write {
-    :publish(aliases) => after.trips == @trips and after.aliases == aliases
-    :retire(_) => after.trips == @trips and after.aliases.names.is_empty()
-    :rewrite(trip) => {
-      after.aliases == @aliases and any at, was in @trips {
-        differ_only_in_names(was, trip) and after.trips == @trips.with_item_at(at, trip)
-      }
+// Converts one trip by the aliases that are in force, which leaves each end at the same station.
+fn convert_at(edit survey: Survey, at: Size) -> Trip {
+  require at < survey.trips.size
+  proved require every end: End {
+    if survey.station_at(end, survey.aliases) is some(station) {
+      station.cave == survey.aliases.cave
     }
   }
-}
 
-// ## The join
-
-// Converts one trip by the aliases that are in force, which leaves each end at the same station.
-fn Survey.rewrite(edit self, at: Size) -> Trip {
-  require at < @trips.size
-  proved require every end: End {
-    if @station_at(end, @aliases) is some(station) { station.cave == @aliases.cave }
-  }
-
-  claim identical(@aliases, old @aliases) and @trips == (old @trips).with_item_at(at, result)
-  claim differ_only_in_names((old @trips)[at], result) and result.is_converted(@aliases)
+  spec start = old survey
+  claim identical(survey.aliases, start.aliases)
+    and survey.trips == start.trips.with_item_at(at, result)
+  claim differ_only_in_names(start.trips[at], result) and result.is_converted(survey.aliases)
   claim every end: End {
-    @station_at(end, @aliases) == (old self).station_at(end, @aliases)
+    survey.station_at(end, survey.aliases) == start.station_at(end, survey.aliases)
   }
 
-  prove every index, leg in @trips[at].notes.legs {
-    @station_at(End { trip: at, leg: index, is_far: false }, @aliases)
-        == @aliases.meaning(@trips[at].station(leg.from))
-      and @station_at(End { trip: at, leg: index, is_far: true }, @aliases)
-        == @aliases.meaning(@trips[at].station(leg.to))
+  prove every index, leg in survey.trips[at].notes.legs {
+    survey.station_at(End { trip: at, leg: index, is_far: false }, survey.aliases)
+        == survey.aliases.meaning(survey.trips[at].station(leg.from))
+      and survey.station_at(End { trip: at, leg: index, is_far: true }, survey.aliases)
+        == survey.aliases.meaning(survey.trips[at].station(leg.to))
   }
 
-  trip = @trips[at].converted(@aliases)
-  @trips[at] = trip
+  trip = survey.trips[at].converted(survey.aliases)
+  survey.trips[at] = trip
   trip
 }
-
-pub type Stage = publishing | rewriting | finished
 
 // `survey` is what the archive holds once the writes so far have been made. The trips before
 // `next_trip` need no more writes.
@@ -283,7 +240,7 @@ pub fn Join.next_write(edit self) -> Write? {
 
   if @survey.trips[@next_trip..].find_where(trip => not trip.is_converted(@planned)) is some(skip) {
     at = @next_trip + skip
-    trip = @survey.rewrite(at)
+    trip = convert_at(edit @survey, at)
     @next_trip = at + 1
     return :rewrite(trip)
   }

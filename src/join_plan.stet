@@ -4,13 +4,14 @@ import ./documents { Documents, document_for, record_name }
 import ./find_records { read_record, record_of, successor }
 import ./find_trips { are_read_from, leave_none_out, read_trips }
 import ./history { History }
-import ./join { Clash, Collapse, Join, Survey, pick_aliases }
+import ./join { Clash, Join, pick_aliases }
 import ./notes { Name }
 import ./other_joins
 import ./plan { Plan }
 import ./record { Record, lists, one_list_has_one_meaning }
 import ./refusals { Refusal, disagreeing_record, explain_clash, explain_collapse, in_the_way }
 import ./request { Request }
+import ./survey { Collapse, Survey }
 import ./trips { Trip, stations_in }
 
 // A late trip may still name a cave that's been folded away, but the rest of its survey has gone.

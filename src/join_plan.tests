@@ -1,5 +1,5 @@
 import ./helpers { Field, record_without, request_for }
-import ./join { Write }
+import ./survey { Write }
 
 pub fn two_caves() -> Documents {
   Map.of_pairs([

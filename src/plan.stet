@@ -1,10 +1,11 @@
 // What a run has left to do. join_plan.stet and undo_plan.stet work that out from the documents.
 import ./documents { Documents }
 import ./history { History }
-import ./join { Join, Write }
+import ./join { Join }
 import ./join_plan { plan_join }
 import ./record { Record }
 import ./request { Action, Request }
+import ./survey { Write }
 import ./trips { Trip }
 import ./undo { Undo }
 import ./undo_plan { plan_undo }

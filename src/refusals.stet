@@ -1,12 +1,13 @@
 // Puts into words what stops a join or an undo.
 import ./aliases { Aliases }
 import ./documents { record_name }
-import ./join { Clash, Collapse }
+import ./join { Clash }
 import ./new_stations { HalfBack, NameNeeded }
 import ./notes
 import ./other_joins { OtherJoin }
 import ./record { NameChange, Record }
 import ./request { Request }
+import ./survey { Collapse }
 import ./undo { Emptied, Pulled }
 
 // Why the run can't go ahead until someone corrects the command or a document.

@@ -5,12 +5,12 @@
 // 3. Retire the aliases. This parts the caves.
 import ./aliases { Aliases }
 import ./history { History }
-import ./join { Collapse, End, Stage, Survey, Write }
 import ./new_stations { HalfBack, NameNeeded, losing_prefix, name_new_stations, stations_of_join }
 import ./notes { Name }
 import ./record { name_changes }
 import ./request { Request, Station }
 import ./reversal { Reversal }
+import ./survey { Collapse, End, Stage, Survey, Write }
 import ./ties
 import ./trips { Trip, differ_only_in_names, documents_where }
 

@@ -3,7 +3,6 @@ import ./aliases { Aliases }
 import ./documents { Documents, record_name }
 import ./find_records { join_of, read_record, record_of }
 import ./find_trips { are_read_from, leave_none_out, read_trips }
-import ./join { Collapse, Survey }
 import ./join_plan { check_could_run_again }
 import ./new_stations { HalfBack, NameNeeded }
 import ./notes { Name }
@@ -15,6 +14,7 @@ import ./refusals {
   explain_pull, in_the_way,
 }
 import ./request { Request, Station }
+import ./survey { Collapse, Survey }
 import ./undo { Emptied, Pulled, Undo }
 
 fn check_no_station_is_matched_twice(request: Request) {
