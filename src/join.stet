@@ -125,8 +125,10 @@ pub fn pick_aliases(survey: Survey, request: Request) -> Aliases fails Collapse 
   planned
 }
 
-// Plans the join. If it's already under way, its aliases stand, and new stations are added to them.
-pub fn Join.begin(take survey: Survey, request: Request) -> Join fails Collapse | Clash {
+// Plans the join, from the history that the record has, or that a new one starts with. If it's
+// already under way, its aliases stand, and new stations are added to them.
+pub fn Join.begin(take survey: Survey, saved: History?, request: Request) -> Join
+    fails Collapse | Clash {
   require survey.aliases.cave == request.into
   spec start = old survey
   spec is_new = start.aliases.names.is_empty()
@@ -203,8 +205,10 @@ pub fn Join.begin(take survey: Survey, request: Request) -> Join fails Collapse 
   }
 
   planned = pick_aliases(survey, request)
-  history = survey.history.map(saved => saved.moving(survey.trips, request))
-  Join { survey, planned, history, stage: :publishing, next_trip: 0 }
+  history = saved.map(known => known.moving(survey.trips, request))
+  is_published = planned == survey.aliases and not is_behind(saved, history)
+  stage: Stage = if is_published { :rewriting } else { :publishing }
+  Join { survey, planned, history, stage, next_trip: 0 }
 }
 
 // Returns the next write, and counts it as made. Returns none once the join is finished.
@@ -231,11 +235,8 @@ pub fn Join.next_write(edit self) -> Write? {
   if @stage == :finished { return none }
   if @stage == :publishing {
     @stage = :rewriting
-    if @survey.aliases != @planned or is_behind(@survey.history, @history) {
-      @survey.aliases = @planned
-      @survey.history = @history
-      return :publish(@planned)
-    }
+    @survey.aliases = @planned
+    return :publish(@planned)
   }
 
   if @survey.trips[@next_trip..].find_where(trip => not trip.is_converted(@planned)) is some(skip) {

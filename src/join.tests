@@ -10,7 +10,7 @@ fn two_caves() -> Survey {
 }
 
 fn writes_for(survey: Survey, matches: Str) -> List<Text> {
-  var join = Join.begin(survey, request_for(matches))
+  var join = Join.begin(survey, none, request_for(matches))
   remaining_writes(() => join.next_write())
 }
 
@@ -25,13 +25,13 @@ test "a join publishes aliases, rewrites the trips that need it, and retires the
 
 test "a join that stops after any write goes on from there" {
   count = each(0..4)
-  var join = Join.begin(two_caves(), request_for("A3=A1"))
+  var join = Join.begin(two_caves(), none, request_for("A3=A1"))
   for _ in 0..count { _ = join.next_write() }
   expect writes_for(join.survey, "A3=A1") == writes_for(two_caves(), "A3=A1")[count..]
 }
 
 test "a station that's added midway gets an alias before its trip is rewritten" {
-  var join = Join.begin(two_caves(), request_for("A3=A1"))
+  var join = Join.begin(two_caves(), none, request_for("A3=A1"))
   for _ in 0..3 { _ = join.next_write() }
   var survey = copy join.survey
   survey.trips.push(trip("b3", "*cave badger\nA2 A4 5 0"))

@@ -51,8 +51,8 @@ fn check_no_late_trips(trips: [Trip], request: Request) {
   }
 }
 
-fn begin_join(take survey: Survey, request: Request) -> Join {
-  Join.begin(survey, request) catch e {
+fn begin_join(take survey: Survey, saved: History?, request: Request) -> Join {
+  Join.begin(survey, saved, request) catch e {
     fail match e {
       Collapse(collapse) => explain_collapse(collapse, request)
       Clash(clash) => explain_clash(clash, request)
@@ -118,9 +118,8 @@ pub fn plan_join(documents: Documents, request: Request) -> Plan {
     round = record_of(documents, request.from)?.undos() else 0
     earlier_joins = other_joins.fingerprints(documents, request)
     history = History(trips, request, round, earlier_joins)
-    return :to_join(
-      begin_join(Survey { trips, aliases: Aliases.empty(request.into), history }, request)
-    )
+    survey = Survey { trips, aliases: Aliases.empty(request.into) }
+    return :to_join(begin_join(survey, history, request))
   }
 
   if record.is_undo() { fail in_the_way(record_name(request.from), record) }
@@ -133,7 +132,7 @@ pub fn plan_join(documents: Documents, request: Request) -> Plan {
 
   // The record's matches are the request's, so its aliases have been checked against those.
   prove if Aliases.of_matches(request) returns matched { aliases.extends(matched, request.from) }
-  :to_join(begin_join(Survey { trips, aliases, history: record.checked_history() }, request))
+  :to_join(begin_join(Survey { trips, aliases }, record.checked_history(), request))
 }
 
 // If a later run makes a plan, that starts from the aliases that were saved, whatever else has

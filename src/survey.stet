@@ -1,14 +1,12 @@
 // What a join and its undo have in common: the two caves, the writes that change them, and the
 // terms in which their claims are stated.
 import ./aliases { Aliases }
-import ./history { History }
 import ./notes { Leg }
 import ./request { Station }
 import ./trips { Trip, differ_only_in_names }
 
-// What the archive holds of the two caves: their trips, and the aliases that are in force. An
-// older record has no history.
-pub data Survey { trips: List<Trip>, aliases: Aliases, history: History? = none }
+// What the archive holds of the two caves: their trips, and the aliases that are in force.
+pub data Survey { trips: List<Trip>, aliases: Aliases }
 
 pub type Write = publish(Aliases) | rewrite(Trip) | retire(Aliases)
 
