@@ -3,7 +3,7 @@ import ./documents { Documents }
 import ./history { History }
 import ./join { Join }
 import ./join_plan { plan_join }
-import ./record { Record }
+import ./record { NameChange, Record, name_changes }
 import ./request { Action, Request }
 import ./survey { Write }
 import ./trips { Trip }
@@ -50,6 +50,15 @@ pub fn Plan.next_write(edit self) -> Write? {
     :to_join(join) => join.next_write()
     :to_undo(undo) => undo.next_write()
     :joined(_, _) | :undone(_) => none
+  }
+}
+
+// The name changes that the record lists once the plan's writes have been made.
+pub fn Plan.changes(self) -> List<NameChange> {
+  match self {
+    :to_join(join) => name_changes(join.planned)
+    :to_undo(undo) => name_changes(undo.planned.aliases)
+    :joined(record, _) | :undone(record) => record.renamed
   }
 }
 

@@ -8,7 +8,6 @@ import ./find_records { home_of, successor }
 import ./find_trips { trips_of }
 import ./meanwhile
 import ./plan { Plan }
-import ./record { name_changes }
 import ./report { Collision, Ending, Extent, JoinReport, Outcome, UndoReport }
 import ./request { Action, Request }
 import ./trips { Trip }
@@ -78,37 +77,32 @@ fn Session.extent_now(self, take trips: List<Trip>) -> Extent {
   :now_in(home, trips_of(@documents, home))
 }
 
+// The two caves' trips, as an undo leaves them. If it was found finished, the archive has them.
+fn Session.parted(self, finished: Plan) -> (List<Trip>, List<Trip>) {
+  if finished is :to_undo(undo) { return undo.parted() }
+  (trips_of(@documents, @request.from), trips_of(@documents, @request.into))
+}
+
 // What to report, once the plan's writes have been made, or left out in a dry run. A plan may find
 // the work done because this run's last write landed, though its reply was lost.
 fn Session.outcome(self, take finished: Plan) -> Outcome {
+  if finished is :undone(_) and not @has_sent_write { return :already_undone }
+
+  changes = finished.changes()
   match take finished {
     :to_join(join) => {
       ending: Ending = if @is_dry_run { :previewed } else { :joined }
-      changes = name_changes(join.planned)
       :join(JoinReport { ending, changes, extent: :trips(join.survey.trips) })
     }
-    :joined(record, trips) => {
+    :joined(_, trips) => {
       ending: Ending = if @has_sent_write { :joined } else { :already_joined }
-      :join(JoinReport { ending, changes: record.renamed, extent: @extent_now(trips) })
+      :join(JoinReport { ending, changes, extent: @extent_now(trips) })
     }
-    :to_undo(undo) => {
-      (from_trips, into_trips) = undo.parted()
-      :undo(UndoReport {
-        is_preview: @is_dry_run,
-        changes: name_changes(undo.planned.aliases),
-        history: undo.history,
-        from_trips,
-        into_trips,
-      })
+    undo_plan => {
+      history = undo_plan.history() else panic("an undo has a history")
+      (from_trips, into_trips) = @parted(undo_plan)
+      :undo(UndoReport { is_preview: @is_dry_run, changes, history, from_trips, into_trips })
     }
-    :undone(_) if not @has_sent_write => :already_undone
-    :undone(record) => :undo(UndoReport {
-      is_preview: false,
-      changes: record.renamed,
-      history: record.history else panic("an undo has a history"),
-      from_trips: trips_of(@documents, @request.from),
-      into_trips: trips_of(@documents, @request.into),
-    })
   }
 }
 
