@@ -140,7 +140,8 @@ pub spec fn is_made_from(name: Name, station: Station) -> Bool {
   prefixed.is_prefix_of(name.bytes) and (name.size == prefixed.size or name[prefixed.size] == '_')
 }
 
-fn could_pick(name: Name, station: Station) -> Bool {
+// Whether a record may give the station this name. The command itself only picks the prefixed one.
+fn is_accepted_name(name: Name, station: Station) -> Bool {
   claim result == is_made_from(name, station)
 
   suffix = name.bytes.strip_prefix("{station.cave}_{station.name}") else return false
@@ -193,7 +194,7 @@ fn Aliases.taken_names(self, stations: [Station]) -> Set<Name> {
   taken
 }
 
-// Whether no other station has an alias to this one's new name, and it's a name of the usual form.
+// Whether no other station has an alias to this one's new name, and that's made from its old one.
 pub spec fn Aliases.has_own_name(self, station: Station) -> Bool {
   name = @names.get(station) else return false
   is_made_from(name, station) and every other, used in @names { other == station or used != name }
@@ -297,8 +298,8 @@ pub spec fn Aliases.extends(self, matched: Aliases, from: Name) -> Bool {
     }
 }
 
-// Whether the command could have picked these aliases, starting from the matches'.
-pub fn Aliases.could_come_from(self, matched: Aliases, from: Name) -> Bool {
+// Whether a record with these aliases agrees with its matches, whose own aliases are `matched`.
+pub fn Aliases.agrees_with(self, matched: Aliases, from: Name) -> Bool {
   claim result == @extends(matched, from)
 
   if @cave != matched.cave { return false }
@@ -329,7 +330,9 @@ pub fn Aliases.could_come_from(self, matched: Aliases, from: Name) -> Bool {
     }
 
     if matched.names.has(station) { continue }
-    if station.cave != from or not could_pick(name, station) or used.has(name) { return false }
+    if station.cave != from or not is_accepted_name(name, station) or used.has(name) {
+      return false
+    }
 
     used.add(name)
   }

@@ -11,7 +11,7 @@ import ./documents { Document, Documents, is_survey_document }
 
 pub type Archive { api: web.Client }
 
-// The trips and the join records, just as they were at one revision of the archive.
+// The survey's documents, just as they were at one revision of the archive.
 pub data Snapshot { revision: Int, documents: Documents }
 
 // Neither case says that a write wasn't made, since an earlier try of it may have been.
@@ -84,7 +84,8 @@ pub fn Archive.read(self, known: Documents) -> Snapshot {
     fail Trouble.stop("can't list the archive: {e.operator_message()}")
   }
 
-  // The order decides who gets a contested name, so it's the same for every run.
+  // The writes, the name changes and the choice of a refusal all follow this order, so it mustn't
+  // depend on the archive's.
   var entries = listing.documents.filter(entry => is_survey_document(entry.name))
   entries.sort_by(entry => entry.name[..])
 

@@ -27,8 +27,7 @@ pub fn record_name(from: Name) -> Text {
   "{from}.join"
 }
 
-// The join's rules are proved of notes that have been read, so the bytes have to read back as
-// those.
+// The rules are proved of notes that have been read, so the bytes have to read back as those.
 fn trip_document(trip: Trip) -> Document {
   content = trip.notes.written()
   reread = notes.parse(content) catch _ { panic("converted notes can be read") }

@@ -17,7 +17,7 @@ pub data Overtaking { after_writes: Int, documents: Map<Text, Text> }
 
 pub type Change = replace(Text?) | slip(Slip)
 
-// What a member might do to a join's record. Only the first leaves its aliases as they were.
+// What a member might do to a join's record. Only the first leaves what it says as it was.
 pub type Slip =
   | respaced
   | removed

@@ -15,7 +15,7 @@ pub fn join_of(documents: Documents, cave: Name) -> Record? {
   if record.from == cave and not record.is_undone() { record } else { none }
 }
 
-// The cave that this one has been folded into, if any.
+// The cave that this one has been folded into, or is being folded into, if any.
 pub fn successor(documents: Documents, cave: Name) -> Name? { join_of(documents, cave)?.into }
 
 // The cave that holds this one's survey now. Returns none if the joins that lead there can't all be

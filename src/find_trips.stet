@@ -58,6 +58,7 @@ fn check_unrelated(name: Str, content: [u8], cave: Name, request: Request) {
   }
 }
 
+// Reads the trips of the request's two caves, for a plan.
 pub fn read_trips(documents: Documents, request: Request) -> List<Trip> {
   claim if succeeds { are_read_from(result, documents, request) }
   claim if succeeds { leave_none_out(result, documents, request) }
@@ -95,8 +96,8 @@ pub fn read_trips(documents: Documents, request: Request) -> List<Trip> {
   trips
 }
 
-// Reads the trips of a cave that's no part of this join, so that its length can be given.
-pub fn trips_of(documents: Documents, cave: Name) -> List<Trip> {
+// Reads any one cave's trips, so that its length can be given. It doesn't look for near misses.
+pub fn trips_in_cave(documents: Documents, cave: Name) -> List<Trip> {
   var trips = List<Trip>()
   for name, content in documents {
     {

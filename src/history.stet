@@ -1,5 +1,5 @@
-// What a join's record says about the trips. Once they're in one cave, their notes can't show which
-// came from where, or when, and an undo has to know.
+// What a join's record says for the sake of an undo. Once the trips are in one cave, their notes
+// can't show where each came from, or when a trip, a station or another join was added.
 import ./notes { Name }
 import ./request { Request }
 import ./trips { Trip, documents_where }

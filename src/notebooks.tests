@@ -1,7 +1,7 @@
 // Notes for the generated tests, written in all the ways that README.md allows.
 
-// So few names that they clash, with each other, with a reading and with the ones that the command
-// would pick.
+// So few names that they clash, with each other, with a reading and with the prefixed and numbered
+// ones that a record may give.
 pub table Label | text: Str {
   a             | "a"
   b             | "b"

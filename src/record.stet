@@ -1,5 +1,5 @@
-// The document in which a join keeps its aliases. It's all that a later run needs to carry on, on
-// any member's machine, and afterward it's the record of which names changed.
+// The document in which a join or its undo keeps its aliases. It's all that a later run needs to
+// carry on, on any member's machine, and afterward it's the record of which names changed.
 import codec
 import json { Json }
 import sha256
@@ -11,8 +11,9 @@ import ./reversal { Reversal }
 
 pub data NameChange { cave: Name, name: Name, new_name: Name }
 
-// `aliases` are in force. When the join finishes they move to `renamed`, which is only history.
-// An undo goes through the same two states, and its `history` says that it's an undo.
+// `aliases` are in force. When the join finishes they move to `renamed`, where they no longer
+// affect what a name means, and where an undo finds the old names. An undo goes through the same
+// two states, and its `history` says that it's an undo.
 pub data Record {
   from: Name,
   into: Name,
@@ -129,7 +130,7 @@ pub fn Record.undos(self) -> Size {
   if @is_undo() { @round() + 1 } else { @round() }
 }
 
-// The join's name changes, whether or not it has finished.
+// The name changes, whether or not they're in force. An undo's include its new stations'.
 pub fn Record.changes(self) -> [NameChange] {
   if @is_finished() { @renamed } else { @aliases }
 }
@@ -221,7 +222,7 @@ pub fn Record.reversal(self) -> Reversal? {
 }
 
 // Returns the aliases that are in force, or none if they aren't the matches' aliases plus a
-// prefixed name of its own for each other station.
+// prefixed or numbered name of its own for each other station.
 pub fn Record.checked_aliases(self) -> Aliases? {
   spec matched = Aliases.of_matches(@request())
   claim if result is some(aliases) { lists(@aliases, aliases) and aliases.extends(matched, @from) }
@@ -237,7 +238,7 @@ pub fn Record.checked_aliases(self) -> Aliases? {
     equal_aliases_extend_alike(other, aliases, base, @from)
   }
 
-  if aliases.could_come_from(base, @from) { aliases } else { none }
+  if aliases.agrees_with(base, @from) { aliases } else { none }
 }
 
 // A later run takes a record that this command saved for its own, and finds nothing wrong with it.

@@ -50,7 +50,7 @@ test "an alias that was added by hand is refused if it could confuse two station
   expect record.checked_aliases() is none
 }
 
-test "two aliases can't give one name, even if the command could have picked it for either" {
+test "two aliases can't give one name, even if either of them could have it alone" {
   var record = sample()
   record.aliases.push(NameChange { cave: "badger", name: "B4", new_name: "badger_B4_2" })
   expect record.checked_aliases() is not none

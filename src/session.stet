@@ -5,7 +5,7 @@ import ./aliases { Aliases }
 import ./archive { Archive, Trouble }
 import ./documents { Document, Documents, document_for }
 import ./find_records { home_of, successor }
-import ./find_trips { trips_of }
+import ./find_trips { trips_in_cave }
 import ./meanwhile
 import ./plan { Plan }
 import ./report { Collision, Ending, Extent, JoinReport, Outcome, UndoReport }
@@ -74,13 +74,13 @@ fn Session.catch_up(edit self) -> Int {
 fn Session.extent_now(self, take trips: List<Trip>) -> Extent {
   next = successor(@documents, @request.into) else return :trips(trips)
   home = home_of(@documents, @request.into) else return :moved_to(next)
-  :now_in(home, trips_of(@documents, home))
+  :now_in(home, trips_in_cave(@documents, home))
 }
 
 // The two caves' trips, as an undo leaves them. If it was found finished, the archive has them.
 fn Session.parted(self, finished: Plan) -> (List<Trip>, List<Trip>) {
   if finished is :to_undo(undo) { return undo.parted() }
-  (trips_of(@documents, @request.from), trips_of(@documents, @request.into))
+  (trips_in_cave(@documents, @request.from), trips_in_cave(@documents, @request.into))
 }
 
 // What to report, once the plan's writes have been made, or left out in a dry run. A plan may find
