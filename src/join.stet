@@ -79,7 +79,7 @@ proof fn ends_stay_apart(survey: Survey, aliases: Aliases, near: End) {
 }
 
 // Returns the aliases that the join needs: those that are in force, or else the matches', and one
-// for each other station of the old cave.
+// for each other station of the old cave. Its `prove` steps are for the claims on `Join.begin`.
 pub fn pick_aliases(survey: Survey, request: Request) -> Aliases fails Collapse | Clash {
   var planned = copy survey.aliases
   if planned.names.is_empty() { planned = Aliases.of_matches(request) }
