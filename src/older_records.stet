@@ -70,6 +70,7 @@ pub fn guess_trips_brought(
 // so long as it kept their names. Until the undo has begun, there are none. A release that saved no
 // `earlier_joins` may have begun it in spite of a merge, and to refuse it now would leave it stuck.
 // So from then on, only a trip that no join has listed is taken to have meant the other station.
+// That goes for any undo that has begun, whatever its record has.
 pub fn excused_stations(
   stations: Set<Name>,
   trips: [Trip],

@@ -62,13 +62,14 @@ fn join_summary(outcome: JoinReport, request: Request) -> Text {
 // The join's name changes, and then those of the new stations that lose their prefix.
 fn changes_undone(outcome: UndoReport, request: Request) -> List<NameChange> {
   of_join = stations_of_join(outcome.changes, outcome.history, request)
-  unprefixed = Set.of(outcome.history.unprefixed)
+  reversed = outcome.changes.filter(change => of_join.has(change.new_name))
 
   // After an edit midway, a station that has an alias may not go back after all.
+  unprefixed = Set.of(outcome.history.unprefixed)
   gone_back = Set.of(stations_in(outcome.from_trips).map(station => station.name))
-  outcome.changes.filter(change => of_join.has(change.new_name)) + outcome.changes.filter(
-    change => unprefixed.has(change.new_name) and gone_back.has(change.name)
-  )
+  shortened =
+    outcome.changes.filter(change => unprefixed.has(change.new_name) and gone_back.has(change.name))
+  reversed + shortened
 }
 
 fn undo_summary(outcome: UndoReport, request: Request) -> Text {
