@@ -4,11 +4,13 @@ import contextlib
 import json
 import os
 import pathlib
+import re
 import subprocess
 import sys
 import time
 
-demo = pathlib.Path(__file__).resolve().parent.parent / "demo"
+project = pathlib.Path(__file__).resolve().parent.parent
+demo = project / "demo"
 sys.dont_write_bytecode = True
 sys.path.insert(0, str(demo))
 from archive import Archive, read_folder
@@ -68,6 +70,22 @@ def trips():
 
 def stock_demo():
     archive.documents = read_folder(demo / "trips")
+
+
+def test_readme_examples():
+    """Each command that README.md shows with its output prints that, if they're run in order."""
+    stock_demo()
+    readme = (project / "README.md").read_text(encoding="utf-8")
+    examples = re.findall(r"```sh\n([^\n]*)\n```\n```text\n(.*?)```", readme, re.DOTALL)
+    assert examples
+    for command, shown in examples:
+        program, *arguments = command.split()
+        if program == "curl":
+            printed = archive.documents[command.rpartition("/documents/")[2]].decode()
+        else:
+            assert program == "cavejoin", command
+            printed = report_of(*arguments)
+        assert printed == shown, command
 
 
 def test_demo():
@@ -240,6 +258,7 @@ Collisions: none
 """)
 
 
+test_readme_examples()
 test_demo()
 test_demo_is_corrected()
 test_any_name_is_put_back()
